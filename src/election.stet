@@ -1,0 +1,4 @@
+// One election, as it's stored.
+import ./constitution { Constitution }
+
+pub data Election { constitution: Constitution }
