@@ -1,0 +1,99 @@
+// Phragmén's sequential method. Each seat costs 1, which the winner's supporters share so that they
+// all end up carrying the same load. The candidate who would leave that load lightest is first in
+// line, which favors the voters who carry little so far.
+//
+// Loads are exact fractions, so rounding never makes or breaks a tie.
+import big { Integer }
+
+pub type Load { numerator: Integer, denominator: Integer }
+
+pub fn Load.compare(self, other: Load) -> Int {
+  @numerator.mul(other.denominator).compare(other.numerator.mul(@denominator))
+}
+
+// In lowest terms, as in "5/12".
+pub fn Load.fraction(self) -> Text {
+  divisor = @numerator.magnitude.gcd(@denominator.magnitude).to_integer()
+  "{divided(@numerator, divisor)}/{divided(@denominator, divisor)}"
+}
+
+// To four significant digits, as in "0.25" or "about 0.4167".
+pub fn Load.in_words(self) -> Text {
+  var scaled = copy @numerator, places = 0
+  while scaled.compare(@denominator.mul_int(1000)) < 0 {
+    scaled = scaled.mul_int(10)
+    places += 1
+  }
+
+  rounded = divided(scaled, @denominator)
+  digits = rounded.decimal().pad_start(places + 1, '0')
+  point = digits.size - places
+  number = "{digits[..point]}.{digits[point..]}".without_trailing_zeros()
+  if rounded.mul(@denominator) == scaled { number } else { "about {number}" }
+}
+
+fn divided(dividend: Integer, divisor: Integer) -> Integer {
+  dividend.div_rounded(divisor, :half_even) else panic("a load's denominator is positive")
+}
+
+// What electing a candidate would do. One whom nobody approves has no load.
+pub data Bid { candidate: Size, supporters: Size, load: Load? }
+
+// Negative if this bid is the better one, and 0 if they tie. A bid with no supporters is the worst.
+pub fn Bid.compare(self, other: Bid) -> Int {
+  match (@load, other.load) {
+    (some(mine), some(theirs)) => mine.compare(theirs)
+    (some(_), none) => -1
+    (none, some(_)) => 1
+    (none, none) => 0
+  }
+}
+
+// What every ballot carries so far. That's the load of the last winner whom it approves, so there
+// are only as many different loads as winners, and each ballot just says which it has.
+pub type Loads {
+  supporters: List<List<Size>>,  // for each candidate, the ballots that approve them
+  level_of: List<Size>,          // for each ballot, a position in `levels`
+  levels: List<Integer>,         // numerators over `denominator`
+  denominator: Integer,
+}
+
+// Each ballot lists the positions of the candidates that it approves.
+pub fn Loads.new(candidates: Size, ballots: [List<Size>]) -> Loads {
+  var supporters = List.filled(candidates, List<Size>())
+  for ballot, approved in ballots {
+    for candidate in approved {
+      if supporters[candidate].last() != ballot { supporters[candidate].push(ballot) }
+    }
+  }
+
+  Loads {
+    supporters,
+    level_of: List.filled(ballots.size, 0),
+    levels: [Integer.from_int(0)],
+    denominator: Integer.from_int(1),
+  }
+}
+
+// The candidate's supporters would share the seat's cost, plus all that they already carry.
+pub fn Loads.bid(self, candidate: Size) -> Bid {
+  supporters = @supporters[candidate]
+  if supporters.is_empty() { return Bid { candidate, supporters: 0, load: none } }
+
+  var at_level = List.filled(@levels.size, 0)
+  for ballot in supporters { at_level[@level_of[ballot]] += 1 }
+  var numerator = copy @denominator
+  for i, level in @levels { numerator = numerator.add(level.mul_int(at_level[i])) }
+  load = Load { numerator, denominator: @denominator.mul_int(supporters.size) }
+  Bid { candidate, supporters: supporters.size, load }
+}
+
+// Spreads the cost of a seat over the winner's supporters, if they have any.
+pub fn Loads.charge(edit self, winner: Size) {
+  bid = @bid(winner)
+  load = bid.load else return
+  for edit level in @levels { level = level.mul_int(bid.supporters) }
+  @denominator = load.denominator
+  for ballot in @supporters[winner] { @level_of[ballot] = @levels.size }
+  @levels.push(load.numerator)
+}
