@@ -36,3 +36,59 @@ pub fn sets_meeting_guarantees(field: Field) -> List<List<Size>> {
 pub fn councils(field: Field) -> List<List<Size>> {
   sets_meeting_guarantees(field).filter(set => set.size == field.seats)
 }
+
+pub data Fraction { top: Int, bottom: Int }
+
+fn fraction(top: Int, bottom: Int) -> Fraction {
+  Fraction { top: top / top.gcd(bottom), bottom: bottom / top.gcd(bottom) }
+}
+
+fn Fraction.plus(self, other: Fraction) -> Fraction {
+  fraction(@top * other.bottom + other.top * @bottom, @bottom * other.bottom)
+}
+
+// The load that each of a candidate's supporters would carry, if there are any.
+fn load_with(candidate: Size, ballots: [List<Size>], loads: [Fraction]) -> Fraction? {
+  var total = fraction(1, 1), supporters = 0
+  for voter, ballot in ballots {
+    if ballot.has(candidate) {
+      total = total.plus(loads[voter])
+      supporters += 1
+    }
+  }
+
+  if supporters == 0 { none } else { fraction(total.top, total.bottom * supporters) }
+}
+
+fn is_lighter(load: Fraction?, than: Fraction?) -> Bool {
+  mine = load else return false
+  theirs = than else return true
+  mine.top * theirs.bottom < theirs.top * mine.bottom
+}
+
+// The winners in order, each with their supporters' load. Each seat goes to the lightest of those
+// who are in some valid council together with the winners so far.
+pub fn elect(field: Field, ballots: [List<Size>], lots: [Size]) -> List<(Size, Fraction?)> {
+  var possible = councils(field), loads = List.filled(ballots.size, fraction(0, 1))
+  var winners = List<(Size, Fraction?)>()
+  for _ in 0..field.seats {
+    var best: (Size, Fraction?)? = none
+    for candidate in lots {
+      if winners.any(((winner, _)) => winner == candidate) { continue }
+      if not possible.any(council => council.has(candidate)) { continue }
+      load = load_with(candidate, ballots, loads)
+      if best is some((_, best_load)) and not is_lighter(load, best_load) { continue }
+      best = (candidate, load)
+    }
+
+    (winner, load) = best else panic("there's no valid council")
+    for voter, ballot in ballots {
+      if ballot.has(winner) and load is some(shared) { loads[voter] = shared }
+    }
+
+    possible.retain(council => council.has(winner))
+    winners.push((winner, load))
+  }
+
+  winners
+}
