@@ -2,6 +2,7 @@
 //
 // A candidate may count toward several guarantees at once, so filling them greedily, or adding up
 // the places, gives wrong answers. This module does an exact search instead.
+part proofs/guarantees
 
 // Candidates and guarantees are known here by their positions.
 pub data Field {
@@ -12,9 +13,41 @@ pub data Field {
 
 pub fn Field.size(self) -> Size { @counts_toward.size }
 
+// A set of candidates, such as a council, is a flag for each position.
+pub spec fn headcount(council: [Bool]) -> Int { council.count(is_in => is_in) }
+
+pub spec fn nobody(size: Int) -> [Bool] { range_list(0, size).map(_ => false) }
+
+pub spec fn includes(council: [Bool], others: [Bool]) -> Bool {
+  council.size == others.size and every c in 0..others.size {
+    if others[c] { council[c] }
+  }
+}
+
+pub spec fn Field.is_met_by(self, council: [Bool]) -> Bool {
+  council.size == @size() and every g in 0..@places.size { @holders(council, g, 0) >= @places[g] }
+}
+
+// How many of a council belong to a guarantee, from position `first` on.
+pub spec fn Field.holders(self, council: [Bool], guarantee: Int, first: Int) -> Int {
+  range_list(first, @size()).count(c => council.get(c) == true and @belongs(c, guarantee))
+}
+
+pub spec fn Field.belongs(self, candidate: Int, guarantee: Int) -> Bool {
+  0 <= candidate < @size() and @counts_toward[candidate].has(guarantee)
+}
+
+// Whether some council has these candidates, meets every guarantee, and fits in the seats.
+pub spec fn Field.has_room_for(self, seated: [Bool]) -> Bool {
+  any council: List<Bool> {
+    includes(council, seated) and @is_met_by(council) and headcount(council) <= @seats
+  }
+}
+
 // How many candidates belong to a guarantee, from position `first` on.
-pub fn Field.supply(self, guarantee: Int, first: Size = 0) -> Size {
+pub fn Field.supply(self, guarantee: Size, first: Size = 0) -> Size {
   require first <= @size()
+  claim result == @available(guarantee, first)
 
   @counts_toward[first..].count(guarantees => guarantees.has(guarantee))
 }
@@ -33,6 +66,24 @@ pub const max_states = 1 << 20
 // good enough answer would lose that.
 pub fn Field.smallest_council(self, seated: [Bool], limit: Int = max_states) -> Int? {
   require seated.size == @size()
+  claim if succeeds { (result is not none) == @can_supply(0, @places) }
+  claim if succeeds {
+    every council: List<Bool> {
+      if includes(council, seated) and @is_met_by(council) {
+        result is some(size) and size <= headcount(council)
+      }
+    }
+  } by {
+    no_council_is_smaller(self, seated)
+  }
+
+  claim if succeeds and result is some(size) {
+    any council: List<Bool> {
+      includes(council, seated) and @is_met_by(council) and headcount(council) == size
+    }
+  } by {
+    some_council_is_that_small(self, seated)
+  }
 
   supplies = List.filled_by(@size() + 1, at => List.filled_by(@places.size, g => @supply(g, at)))
   if not is_enough(supplies[0], @places) { return none }
@@ -50,6 +101,12 @@ type Known = Map<(Size, List<u8>), Int>
 // A guarantee's need is 0 in every state after its last candidate. So when candidates are grouped
 // by region, only one region's need varies at a time, and many regions cost no more than one.
 fn Search.fewest(self, edit known: Known, at: Size, needs: List<u8>) -> Int {
+  proved require @is_set_up() and @agrees_with(known)
+  proved require at <= @field.size() and needs.size == @field.places.size
+  claim if succeeds {
+    @agrees_with(known) and result == least(@field, @seated, at, needs)
+  }
+
   if at == @field.size() { return 0 }
   if known.get((at, needs)) is some(answer) { return answer }
 
@@ -69,6 +126,8 @@ fn is_enough(supplies: [Size], needs: [u8]) -> Bool {
 
 // What's still needed once a candidate who counts toward `guarantees` is on the council.
 fn needs_after(needs: [u8], guarantees: [Size]) -> List<u8> {
+  claim result == reduced(needs, guarantees)
+
   List.filled_by(needs.size, g => if needs[g] > 0 and guarantees.has(g) {
     needs[g] - 1
   } else {
@@ -85,12 +144,20 @@ pub type Obstacle =
 
 // Returns what stops voting from opening, which is nothing if some council meets every guarantee.
 pub fn Field.obstacles(self, limit: Int = max_states) -> List<Obstacle> {
+  claim if not result.has(:too_tangled) {
+    result.is_empty() == (@seats <= @size() and @has_room_for(nobody(@size())))
+  }
+
   var found = List<Obstacle>()
   if @size() < @seats { found.push(:too_few_candidates) }
   for guarantee, places in @places {
+    invariant found.is_empty()
+      == (@seats <= @size() and every g in 0..guarantee { @places[g] <= @available(g, 0) })
+
     if @supply(guarantee) < places { found.push(:short(guarantee)) }
   }
 
+  prove List.filled(@size(), false) == nobody(@size())
   needed = @seats_needed(limit) catch TooTangled(_) { return found + [:too_tangled] }
   if needed is some(seats) and seats > @seats { found.push(@narrowed_conflict(seats, limit)) }
   found
@@ -103,6 +170,8 @@ fn Field.seats_needed(self, limit: Int) -> Int? {
 // Drops each guarantee that the conflict doesn't depend on, so that the report names only those
 // that are worth looking at. One is kept if the search without it is too tangled to tell.
 fn Field.narrowed_conflict(self, seats_needed: Int, limit: Int) -> Obstacle {
+  claim result is :conflict(_, _)
+
   var rest = copy self, needed = seats_needed, kept = List<Size>()
   for guarantee, places in @places {
     if places == 0 { continue }

@@ -1,21 +1,36 @@
 // The council as it fills. A candidate joins it only through `offer`, which keeps the guarantees
 // within reach whatever order the candidates come in.
-import ./guarantees { Field }
+import ./guarantees { Field, headcount, includes, nobody }
 
 pub type Seating {
   pub readonly field: Field,
   pub readonly seated: List<Bool>,
   pub readonly passed_over: List<Bool>,
 }
+  claim @seated.size == @field.size() and @passed_over.size == @field.size()
+  // The guaranteed places can always still be filled.
+  claim @field.has_room_for(@seated)
+  // No council that meets the guarantees has both those who are seated and someone who's passed
+  // over.
+  claim every c in 0..@passed_over.size {
+    if @passed_over[c] { not @field.has_room_for(@seated.with_item_at(c, true)) }
+  }
 
 // The field has to be one that had no obstacles.
 pub fn Seating.new(field: Field) -> Seating {
-  nobody = List.filled(field.size(), false)
-  if seats_needed(field, nobody) > field.seats { panic("voting opened despite a conflict") }
-  Seating { field, seated: nobody, passed_over: nobody }
+  claim result.field == field and result.seated == nobody(field.size())
+
+  empty = List.filled(field.size(), false)
+  if seats_needed(field, empty) > field.seats { panic("voting opened despite a conflict") }
+  Seating { field, seated: empty, passed_over: empty }
 }
 
-pub fn Seating.is_full(self) -> Bool { @seated.count(is_seated => is_seated) == @field.seats }
+pub fn Seating.is_full(self) -> Bool {
+  claim result == (headcount(@seated) == @field.seats)
+  claim if result { @field.is_met_by(@seated) } by { full_council_is_final(@field, @seated) }
+
+  @seated.count(is_seated => is_seated) == @field.seats
+}
 
 // Someone who was passed over stays out, since seating others can't make room for them.
 pub fn Seating.is_waiting(self, candidate: Size) -> Bool {
@@ -28,6 +43,10 @@ pub type Answer = seated | passed_over(seats_needed: Int)
 // Seats the candidate, unless that would make the guarantees impossible to meet.
 pub fn Seating.offer(edit self, candidate: Size) -> Answer {
   require candidate < @seated.size and @is_waiting(candidate)
+  spec with_candidate = (old @seated).with_item_at(candidate, true)
+  claim (result is :seated) == @field.has_room_for(with_candidate)
+  claim @seated == if result is :seated { with_candidate } else { old @seated }
+  claim @field == old @field
 
   var proposed = copy @seated
   proposed[candidate] = true
@@ -42,6 +61,28 @@ pub fn Seating.offer(edit self, candidate: Size) -> Answer {
 }
 
 fn seats_needed(field: Field, seated: [Bool]) -> Int {
+  require seated.size == field.size()
+  claim (result <= field.seats) == field.has_room_for(seated)
+
   smallest = field.smallest_council(seated) catch _ { panic("voting opened on a tangled field") }
   smallest else panic("voting opened despite a shortage")
+}
+
+// A council that includes a full one, and is no larger, is that same council.
+proof fn full_council_is_final(field: Field, seated: [Bool]) {
+  require field.has_room_for(seated)
+  claim if headcount(seated) == field.seats { field.is_met_by(seated) }
+
+  prove every council: List<Bool> {
+    if includes(council, seated) and headcount(council) <= headcount(seated) { council == seated }
+  } by {
+    including_adds_heads(council, seated)
+  }
+}
+
+proof fn including_adds_heads(council: [Bool], seated: [Bool]) {
+  require includes(council, seated)
+  claim headcount(council) > headcount(seated) or council == seated
+
+  if seated.size > 0 { including_adds_heads(council[1..], seated[1..]) }
 }
