@@ -50,3 +50,51 @@ test "a malformed constitution is refused" {
     }
   })
 }
+
+// Returns the path of a new election for `two_seats`. Its candidates are Amina, Baraka, Chebet and
+// Daudi, numbered 1 to 4. Only Baraka and Daudi are Deaf, and only Chebet and Daudi are from the
+// Coast.
+fn draft_election(officer: TestClient) -> Text {
+  path = "/elections/{officer.post("/elections", two_seats).text_at("id")}"
+  for nomination in [
+    `{"name": "Amina", "region": "Nairobi"}`,
+    `{"name": "Baraka", "region": "Nairobi", "groups": ["Deaf"]}`,
+    `{"name": "Chebet", "region": "Coast"}`,
+    `{"name": "Daudi", "region": "Coast", "groups": ["Deaf"]}`,
+  ] {
+    expect officer.post("{path}/candidates", nomination).status() == 201
+  }
+
+  path
+}
+
+test "a withdrawn candidate's number isn't used again" {
+  with_server(() => {
+    officer = log_in("officer")
+    path = draft_election(officer)
+    expect officer.delete("{path}/candidates/4").status() == 204
+    expect officer.delete("{path}/candidates/4").status() == 404
+    expect officer.post("{path}/candidates", `{"name": "Esther"}`).int_at("number") == 5
+    expect officer.get(path).int_at("candidates.size") == 4
+  })
+}
+
+test "a candidate has their own name, and only the constitution's regions and groups" {
+  with_server(() => {
+    officer = log_in("officer")
+    path = draft_election(officer)
+    for (nomination, code) in [
+      (`{"name": "AMINA "}`, "name_taken"),
+      (`{"name": "Esther", "region": "Cost"}`, "not_in_constitution"),
+      (`{"name": "Esther", "groups": ["Coast"]}`, "not_in_constitution"),
+      (`{"name": "Esther", "groups": ["Deaf", "Deaf"]}`, "repeated_group"),
+    ] {
+      expect officer.post("{path}/candidates", nomination).text_at("error") == code
+    }
+
+    renamed = officer.put("{path}/constitution", two_seats.replace("Coast", "Pwani"))
+    expect renamed.text_at("error") == "still_in_use"
+    expect officer.put("{path}/constitution", two_seats.replace("2", "3")).status() == 200
+    expect officer.get(path).int_at("constitution.seats") == 3
+  })
+}

@@ -1,4 +1,5 @@
 // The stored data, and the rules that every change to it has to follow.
+import error
 import server/saved_state { Tx }
 import server/store
 import ./election { Election }
@@ -10,6 +11,8 @@ pub type State { pub elections: store.Table<Text, Election> = store.Table() }
 pub State is store.Tables
 
 pub const database = saved_state.Database<State>.new()
+
+pub fn State.election(self, id: Str) -> Election { error.found(@elections.get(id)) }
 
 pub State is saved_state.Stored {
   keeps_members = true
