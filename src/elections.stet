@@ -1,12 +1,14 @@
 // The routes that set an election up and show it.
 import json { Json }
-import server/http { Created, Reply, Request, Response, Staff }
+import server/http { Created, Reply, Request, Response, SignedIn, Staff }
 import server/verbs { Verbs }
+import ./access
 import ./constitution { Constitution }
 import ./election { Candidate, Election, Nomination }
 import ./state { database }
 
 pub fn add_routes(edit router: http.Router<Text>) {
+  router.read("GET /elections", list)
   router.write("POST /elections", create)
   router.read("GET /elections/:id", show)
   router.write("PUT /elections/:id/constitution", amend)
@@ -20,6 +22,21 @@ fn view(id: Str, election: Election) -> ElectionView {
   ElectionView { id, constitution: election.constitution, candidates: election.candidates }
 }
 
+data Summary is Json { id: Text, title: Text }
+data Summaries is Json { elections: List<Summary> }
+
+// Only officers add elections, so there are few, and the list has no pages.
+fn list(caller: SignedIn<Text>, request: Request) -> Summaries {
+  database.read(request, state => {
+    ids = state.elections.all().keys().filter(id => access.may_see(state, caller, id))
+    Summaries { elections: ids.map(id => summary(id, state.election(id))) }
+  })
+}
+
+fn summary(id: Str, election: Election) -> Summary {
+  Summary { id, title: election.constitution.title }
+}
+
 fn create(officer: Staff<Text>, request: Request, constitution: Constitution) -> Response {
   database.write(request, officer, (state, tx) => {
     (id, election) = (tx.new_id(), Election { constitution })
@@ -28,7 +45,9 @@ fn create(officer: Staff<Text>, request: Request, constitution: Constitution) ->
   })
 }
 
-fn show(_: Staff<Text>, id: Str) -> ElectionView { view(id, database.state().election(id)) }
+fn show(caller: SignedIn<Text>, id: Str) -> ElectionView {
+  view(id, access.election(database.state(), caller, id))
+}
 
 fn amend(officer: Staff<Text>, request: Request, id: Str, constitution: Constitution) -> Response {
   database.write(request, officer, (state, _) => {

@@ -10,11 +10,13 @@ import server/members
 import server/saved_state
 import ./accounts
 import ./elections
+import ./roll
 import ./state { database, officer_role }
 
 fn add_routes(edit router: http.Router<Text>) {
   accounts.add_routes(edit router)
   elections.add_routes(edit router)
+  roll.add_routes(edit router)
   router.health("/healthz", () => true)
 }
 

@@ -1,5 +1,5 @@
 // These tests run the real server on a simulated network, disk and clock.
-import server/scenarios { TestClient, anonymous, as_user }
+import server/scenarios { Reply, TestClient, anonymous, as_user }
 
 with scenarios
 
@@ -96,5 +96,46 @@ test "a candidate has their own name, and only the constitution's regions and gr
     expect renamed.text_at("error") == "still_in_use"
     expect officer.put("{path}/constitution", two_seats.replace("2", "3")).status() == 200
     expect officer.get(path).int_at("constitution.seats") == 3
+  })
+}
+
+fn enroll(officer: TestClient, path: Str, entries: [(Str, Str)]) -> Reply {
+  members =
+    entries.map(((name, number)) => "\{\"name\": \"{name}\", \"membership_number\": \"{number}\"}")
+  officer.post("{path}/roll", "\{\"members\": [{members.join(", ")}]}")
+}
+
+test "nobody is on a roll twice, under one account or two" {
+  with_server(() => {
+    officer = log_in("officer")
+    path = draft_election(officer)
+    for name in ["ann", "ann2", "bo"] { _ = sign_up(name) }
+    expect enroll(officer, path, [("ann", "K1")]).status() == 204
+    expect enroll(officer, path, [("ANN", "K2")]).status() == 409
+    expect enroll(officer, path, [("bo", "K2"), ("ann2", "k1")]).status() == 409
+    expect enroll(officer, path, [("bo", "K2"), ("ann2", "K2")]).status() == 409
+    expect enroll(officer, path, [("bo", "K2"), ("nobody", "K3")]).text_at("error") == "no_account"
+    expect officer.get("{path}/roll").int_at("total") == 1
+
+    expect enroll(officer, path, [("bo", "K2")]).status() == 204
+    first = officer.get("{path}/roll?limit=1")
+    second = officer.get("{path}/roll?from={first.text_at("next")}")
+    expect [first, second].map(page => page.text_at("members.0.name")).sorted() == ["ann", "bo"]
+  })
+}
+
+test "a member sees an election only while they're on its roll" {
+  with_server(() => {
+    (officer, ann) = (log_in("officer"), sign_up("ann"))
+    path = draft_election(officer)
+    _ = draft_election(officer)
+    expect enroll(officer, path, [("ann", "K1")]).status() == 204
+    expect ann.get(path).text_at("candidates.0.name") == "Amina"
+    expect ann.get("/elections").int_at("elections.size") == 1
+    expect ann.get("{path}/roll").status() == 403
+
+    expect officer.delete("{path}/roll/ann").status() == 204
+    expect ann.get(path).status() == 404
+    expect ann.get("/elections").int_at("elections.size") == 0
   })
 }

@@ -12,7 +12,12 @@ fn is_allowed(before: State, user: Str, make_edit: fn(edit State)) -> Bool {
 
 const draft = Election { constitution: Constitution { title: "Council", seats: 1 } }
 
+fn enroll(edit state: State, member: Str) {
+  state.roll.put(("e", member), Voter { name: member, membership_number: member })
+}
+
 test "only an officer runs an election" {
   expect is_allowed(State {}, "officer", state => state.elections.put("e", draft))
   expect not is_allowed(State {}, "ann", state => state.elections.put("e", draft))
+  expect not is_allowed(State {}, "ann", state => enroll(edit state, "ann"))
 }
