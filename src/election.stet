@@ -9,10 +9,15 @@ const max_candidates = 100
 // Ballots name a candidate by `number`. The region and groups are spelled as in the constitution.
 pub data Candidate is Json { number: Int, name: Name, region: Name?, groups: List<Name> }
 
+pub type Stage = draft | open | closed
+pub Stage is Json
+
 pub data Election {
   constitution: Constitution,
   candidates: List<Candidate> = [],
   nominations: Int = 0,  // This includes withdrawn ones, so that no number is used twice.
+  stage: Stage = :draft,
+  lots: List<Int> = [],  // The candidates' numbers in the order that wins ties, once voting opens.
 }
 
 pub data Nomination is Json { name: Name, region: Name?, groups: List<Name> = [] }

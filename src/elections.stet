@@ -4,7 +4,7 @@ import server/http { Created, Reply, Request, Response, SignedIn, Staff }
 import server/verbs { Verbs }
 import ./access
 import ./constitution { Constitution }
-import ./election { Candidate, Election, Nomination }
+import ./election { Candidate, Election, Nomination, Stage }
 import ./state { database }
 
 pub fn add_routes(edit router: http.Router<Text>) {
@@ -16,13 +16,20 @@ pub fn add_routes(edit router: http.Router<Text>) {
   router.write("DELETE /elections/:id/candidates/:number", withdraw)
 }
 
-data ElectionView is Json { id: Text, constitution: Constitution, candidates: List<Candidate> }
-
-fn view(id: Str, election: Election) -> ElectionView {
-  ElectionView { id, constitution: election.constitution, candidates: election.candidates }
+pub data ElectionView is Json {
+  id: Text,
+  stage: Stage,
+  constitution: Constitution,
+  candidates: List<Candidate>,
+  lots: List<Int>,
 }
 
-data Summary is Json { id: Text, title: Text }
+pub fn view(id: Str, election: Election) -> ElectionView {
+  Election { stage, constitution, candidates, lots, .. } = election
+  ElectionView { id, stage, constitution, candidates, lots }
+}
+
+data Summary is Json { id: Text, title: Text, stage: Stage }
 data Summaries is Json { elections: List<Summary> }
 
 // Only officers add elections, so there are few, and the list has no pages.
@@ -34,7 +41,7 @@ fn list(caller: SignedIn<Text>, request: Request) -> Summaries {
 }
 
 fn summary(id: Str, election: Election) -> Summary {
-  Summary { id, title: election.constitution.title }
+  Summary { id, title: election.constitution.title, stage: election.stage }
 }
 
 fn create(officer: Staff<Text>, request: Request, constitution: Constitution) -> Response {
@@ -51,7 +58,7 @@ fn show(caller: SignedIn<Text>, id: Str) -> ElectionView {
 
 fn amend(officer: Staff<Text>, request: Request, id: Str, constitution: Constitution) -> Response {
   database.write(request, officer, (state, _) => {
-    var election = state.election(id)
+    var election = state.draft(id)
     election.amend(constitution)
     state.elections.put(id, election)
     http.json_of(200, view(id, election))
@@ -60,7 +67,7 @@ fn amend(officer: Staff<Text>, request: Request, id: Str, constitution: Constitu
 
 fn nominate(officer: Staff<Text>, request: Request, id: Str, nomination: Nomination) -> Response {
   database.write(request, officer, (state, _) => {
-    var election = state.election(id)
+    var election = state.draft(id)
     candidate = election.nominate(nomination)
     state.elections.put(id, election)
     Created(candidate).respond()
@@ -69,7 +76,7 @@ fn nominate(officer: Staff<Text>, request: Request, id: Str, nomination: Nominat
 
 fn withdraw(officer: Staff<Text>, request: Request, id: Str, number: Int) -> Response {
   database.write(request, officer, (state, _) => {
-    var election = state.election(id)
+    var election = state.draft(id)
     election.withdraw(number)
     state.elections.put(id, election)
     http.empty(204)

@@ -10,6 +10,7 @@ import server/members
 import server/saved_state
 import ./accounts
 import ./elections
+import ./polls
 import ./roll
 import ./state { database, officer_role }
 
@@ -17,6 +18,7 @@ fn add_routes(edit router: http.Router<Text>) {
   accounts.add_routes(edit router)
   elections.add_routes(edit router)
   roll.add_routes(edit router)
+  polls.add_routes(edit router)
   router.health("/healthz", () => true)
 }
 

@@ -1,4 +1,6 @@
 // These tests run the real server on a simulated network, disk and clock.
+import json
+import tasks
 import server/scenarios { Reply, TestClient, anonymous, as_user }
 
 with scenarios
@@ -137,5 +139,76 @@ test "a member sees an election only while they're on its roll" {
     expect officer.delete("{path}/roll/ann").status() == 204
     expect ann.get(path).status() == 404
     expect ann.get("/elections").int_at("elections.size") == 0
+  })
+}
+
+// Puts these accounts on the roll of a new draft, with their names as their membership numbers.
+fn election_for(officer: TestClient, members: [Str]) -> Text {
+  path = draft_election(officer)
+  expect enroll(officer, path, members.map(name => (name, name))).status() == 204
+  path
+}
+
+test "guarantees that the candidates can't meet are reported, and voting doesn't open" {
+  with_server(() => {
+    (officer, _) = (log_in("officer"), sign_up("ann"))
+    path = election_for(officer, ["ann"])
+    expect officer.get("{path}/readiness").json_at("is_ready") == "true"
+
+    _ = officer.delete("{path}/candidates/4")
+    _ = officer.put("{path}/constitution", two_seats.replace("2", "1"))
+    expect officer.get("{path}/readiness").text_at("problems.0.message")
+      == "The council has 1 seat, but with these candidates it would take 2 to fill these "
+        + "guaranteed places: 1 for the Coast region and 1 for the Deaf group."
+    expect officer.post("{path}/open", "").text_at("problems.0.code") == "conflict"
+
+    _ = officer.delete("{path}/candidates/3")
+    _ = officer.put("{path}/constitution", two_seats.replace("2", "3"))
+    refused = officer.post("{path}/open", "")
+    expect refused.status() == 409 and refused.text_at("error") == "not_ready"
+    expect refused.text_at("problems.0.message")
+      == "The council has 3 seats, but only 2 candidates are standing."
+    expect refused.text_at("problems.1.message")
+      == "The constitution guarantees 1 place for the Coast region, "
+        + "but no candidate is standing from it."
+    expect officer.get(path).text_at("stage") == "draft"
+  })
+}
+
+test "opening draws the lots, and fixes the constitution, the candidates and the roll" {
+  with_server(() => {
+    (officer, _, _) = (log_in("officer"), sign_up("ann"), sign_up("bo"))
+    expect officer.post("{draft_election(officer)}/open", "").text_at("error") == "empty_roll"
+
+    path = election_for(officer, ["ann"])
+    opened = officer.post("{path}/open", "")
+    expect json.decode<List<Int>>(opened.json_at("lots")).sorted() == [1, 2, 3, 4]
+    for refused in [
+      officer.post("{path}/open", ""),
+      officer.put("{path}/constitution", two_seats),
+      officer.post("{path}/candidates", `{"name": "Esther"}`),
+      officer.delete("{path}/candidates/1"),
+      enroll(officer, path, [("bo", "bo")]),
+      officer.delete("{path}/roll/ann"),
+    ] {
+      expect refused.text_at("error") == "not_draft"
+    }
+
+    expect officer.get(path).body == opened.body
+  })
+}
+
+test "voting doesn't open on a field that a withdrawal has just spoiled" {
+  with_server(() => {
+    (officer, _) = (log_in("officer"), sign_up("ann"))
+    path = election_for(officer, ["ann"])
+    _ = officer.delete("{path}/candidates/3")
+    calls = [
+      officer.new_request("POST", "{path}/open", ""),
+      officer.new_request("DELETE", "{path}/candidates/4", ""),
+    ]
+
+    statuses = simulate(only: [], () => tasks.map_index(2, i => calls[i].send().status()))
+    expect statuses == [200, 409] or statuses == [409, 204]
   })
 }

@@ -38,7 +38,7 @@ data Enrollment is Json { members: Batch }
 // If any entry is refused, none is added.
 fn enroll(officer: Staff<Text>, request: Request, id: Str, enrollment: Enrollment) -> Response {
   database.write(request, officer, (state, tx) => {
-    _ = state.election(id)
+    _ = state.draft(id)
     for i, entry in enrollment.members {
       account = tx.members.by_name(entry.name)
         else fail error.bad_request("members[{i}] has no account", code: "no_account")
@@ -60,7 +60,7 @@ fn enroll(officer: Staff<Text>, request: Request, id: Str, enrollment: Enrollmen
 
 fn strike_off(officer: Staff<Text>, request: Request, id: Str, member: Str) -> Response {
   database.write(request, officer, (state, tx) => {
-    _ = state.election(id)
+    _ = state.draft(id)
     key = (id, error.found(tx.members.by_name(member)).id)
     if not state.roll.has(key) { fail error.not_found() }
     state.roll.remove(key)

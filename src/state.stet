@@ -3,7 +3,7 @@ import error
 import unicode
 import server/saved_state { Tx }
 import server/store
-import ./election { Election }
+import ./election { Election, Stage }
 
 // The role of a returning officer, who runs elections. Every other account has role 0.
 pub const officer_role = 1
@@ -32,6 +32,16 @@ pub const database = saved_state.Database<State>.new()
 
 pub fn State.election(self, id: Str) -> Election { error.found(@elections.get(id)) }
 
+// An election that can still be edited.
+pub fn State.draft(self, id: Str) -> Election {
+  election = @election(id)
+  if election.stage is not :draft {
+    fail error.conflict("voting has already opened", code: "not_draft")
+  }
+
+  election
+}
+
 pub State is saved_state.Stored {
   keeps_members = true
 
@@ -42,6 +52,27 @@ pub State is saved_state.Stored {
     is_officer = tx.role >= officer_role
     by_officer = elections.all_changes(before.elections, (_, _, _) => is_officer)
       and roll.all_changes(before.roll, (_, _, _) => is_officer)
-    tx.guard_rule("only an officer runs an election", by_officer)
+    kept_by_officer = tx.keeps_rule("only an officer runs an election", by_officer)
+    proved require kept_by_officer
+
+    is_fixed = elections.all_changes(before.elections, (_, was, now) => may_become(was, now))
+    kept_is_fixed = tx.keeps_rule("once voting opens, an election can only close", is_fixed)
+    proved require kept_is_fixed
+
+    roll_is_fixed =
+      roll.all_changes(before.roll, ((election, _), _, _) => before.stage(election) == :draft)
+    kept_roll_is_fixed = tx.keeps_rule("a roll changes only before voting opens", roll_is_fixed)
+    proved require kept_roll_is_fixed
+  }
+}
+
+fn State.stage(self, election_id: Str) -> Stage? { @elections.get(election_id)?.stage }
+
+fn may_become(before: Election?, after: Election?) -> Bool {
+  was = before else return after?.stage == :draft
+  match was.stage {
+    :draft => after?.stage != :closed
+    :open => after == was or after == Election { ..was, stage: :closed }
+    :closed => after == was
   }
 }

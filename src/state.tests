@@ -21,3 +21,29 @@ test "only an officer runs an election" {
   expect not is_allowed(State {}, "ann", state => state.elections.put("e", draft))
   expect not is_allowed(State {}, "ann", state => enroll(edit state, "ann"))
 }
+
+// An election "e" at this stage, with Ann and Bo on its roll.
+fn at_stage(stage: Stage) -> State {
+  var state = State {}
+  state.elections.put("e", Election { ..draft, stage })
+  for member in ["ann", "bo"] { enroll(edit state, member) }
+  state
+}
+
+test "an election's stages come in order" {
+  (from, to) = (each(Stage.all), each(Stage.all))
+  moved = Election { ..draft, stage: to }
+  expect is_allowed(at_stage(from), "officer", state => state.elections.put("e", moved))
+    == (0 <= Int(to) - Int(from) <= 1)
+  expect is_allowed(State {}, "officer", state => state.elections.put("e", moved)) == (to is :draft)
+}
+
+test "an election and its roll are edited only before voting opens" {
+  stage = each(Stage.all)
+  (before, is_draft) = (at_stage(stage), stage is :draft)
+  redrawn = Election { ..draft, stage, lots: [1] }
+  expect is_allowed(before, "officer", state => state.elections.put("e", redrawn)) == is_draft
+  expect is_allowed(before, "officer", state => state.elections.remove("e")) == is_draft
+  expect is_allowed(before, "officer", state => enroll(edit state, "cy")) == is_draft
+  expect is_allowed(before, "officer", state => state.roll.remove(("e", "ann"))) == is_draft
+}

@@ -1,0 +1,60 @@
+// The routes that open and close voting.
+import error
+import json
+import server/http { Request, Response, Staff }
+import server/verbs { Verbs }
+import ./election { Candidate }
+import ./elections
+import ./readiness { Readiness }
+import ./state { database }
+
+pub fn add_routes(edit router: http.Router<Text>) {
+  // These search the field, which takes moments for most, and up to a minute for the most tangled.
+  router.with(http.Options { time_limit: 10m, memory: 1 << 30 }, group => {
+    group.read("GET /elections/:id/readiness", show_readiness)
+    group.write("POST /elections/:id/open", open)
+  })
+}
+
+fn show_readiness(_: Staff<Text>, request: Request, id: Str) -> Readiness {
+  election = database.state().election(id)
+  request.compute(() => readiness.assess(election))
+}
+
+// The search is too slow to run inside a change, so the change checks that it was of this draft.
+fn open(officer: Staff<Text>, request: Request, id: Str) -> Response {
+  assessed = database.state().election(id)
+  report = request.compute(() => readiness.assess(assessed))
+  database.write(request, officer, (state, _) => {
+    var election = state.draft(id)
+    if election != assessed {
+      fail error.conflict("the election changed while it was checked; try again", code: "changed")
+    }
+
+    if not report.is_ready {
+      return http.json(409, json.encode(NotReady { problems: report.problems }))
+    }
+
+    if state.roll.count_under(id) == 0 {
+      fail error.conflict("nobody is on the roll", code: "empty_roll")
+    }
+
+    election.stage = :open
+    election.lots = draw_lots(election.candidates)
+    state.elections.put(id, election)
+    http.json_of(200, elections.view(id, election))
+  })
+}
+
+// This is shaped like any other error, with the problems added.
+data NotReady is json.Json {
+  error: Text = "not_ready",
+  message: Text = "voting can't open until these problems are solved",
+  problems: List<readiness.Problem>,
+}
+
+fn draw_lots(candidates: [Candidate]) -> List<Int> {
+  var hat = candidates.map(candidate => candidate.number), drawn = List<Int>()
+  while not hat.is_empty() { drawn.push(hat.swap_remove(Random.below(hat.size))) }
+  drawn
+}

@@ -1,0 +1,54 @@
+// The report on whether voting can open.
+import json { Json }
+import ./election { Election }
+import ./guarantees { Obstacle }
+import ./lineup { Lineup }
+
+pub data Problem is Json { code: Text, message: Text }
+pub data Readiness is Json { is_ready: Bool, problems: List<Problem> }
+
+pub fn assess(election: Election) -> Readiness {
+  lineup = Lineup(election)
+  problems = lineup.field.obstacles().map(obstacle => describe(lineup, obstacle))
+  Readiness { is_ready: problems.is_empty(), problems }
+}
+
+fn describe(lineup: Lineup, obstacle: Obstacle) -> Problem {
+  field = lineup.field
+  seats = field.seats.with_noun("seat", "seats")
+  match obstacle {
+    :too_few_candidates => Problem {
+      code: "too_few_candidates",
+      message: "The council has {seats}, but {standing(field.size())}.",
+    }
+    :short(guarantee) => {
+      places = Int(field.places[guarantee]).with_noun("place", "places")
+      Problem {
+        code: "shortage",
+        message: "The constitution guarantees {places} for {lineup.guarantees[guarantee]}, "
+          + "but {standing(field.supply(guarantee))} from it.",
+      }
+    }
+    :conflict(guarantees, seats_needed) => {
+      places = lineup.list_places(guarantees.map(g => (g, Int(field.places[g]))))
+      Problem {
+        code: "conflict",
+        message: "The council has {seats}, but with these candidates it would take {seats_needed} "
+          + "to fill these guaranteed places: {places}.",
+      }
+    }
+    :too_tangled => Problem {
+      code: "too_tangled",
+      message: "These candidates could fill the guarantees in too many ways to check them all "
+        + "before each seat. It would take fewer candidates, or fewer places for disability groups.",
+    }
+  }
+}
+
+fn standing(candidates: Int) -> Text {
+  match candidates {
+    0 => "no candidate is standing"
+    1 => "only 1 candidate is standing"
+    else => "only {candidates} candidates are standing"
+  }
+}
