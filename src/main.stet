@@ -7,18 +7,25 @@ import server/auth
 import server/config
 import server/http
 import server/members
+import server/private_rows
 import server/saved_state
+import ./access
 import ./accounts
+import ./ballots
 import ./elections
 import ./polls
 import ./roll
 import ./state { database, officer_role }
+
+// There's no other way to look inside a ballot, and each of these has a claim about when it does.
+claim never uses private_rows.read_as except [access.read_ballot]
 
 fn add_routes(edit router: http.Router<Text>) {
   accounts.add_routes(edit router)
   elections.add_routes(edit router)
   roll.add_routes(edit router)
   polls.add_routes(edit router)
+  ballots.add_routes(edit router)
   router.health("/healthz", () => true)
 }
 

@@ -1,7 +1,7 @@
 // These tests run the real server on a simulated network, disk and clock.
 import json
 import tasks
-import server/scenarios { Reply, TestClient, anonymous, as_user }
+import server/scenarios { Reply, TestClient, anonymous, as_user, power_loss, start }
 
 with scenarios
 
@@ -210,5 +210,51 @@ test "voting doesn't open on a field that a withdrawal has just spoiled" {
 
     statuses = simulate(only: [], () => tasks.map_index(2, i => calls[i].send().status()))
     expect statuses == [200, 409] or statuses == [409, 204]
+  })
+}
+
+fn open_election(officer: TestClient, members: [Str]) -> Text {
+  path = election_for(officer, members)
+  expect officer.post("{path}/open", "").status() == 200
+  path
+}
+
+fn vote(client: TestClient, path: Str, member: Str, approved: List<Int>) -> Reply {
+  client.put("{path}/ballots/{member}", json.object().put("approved", approved).finish())
+}
+
+test "a member can cast, replace and withdraw their ballot once voting is open" {
+  with_server(() => {
+    (officer, ann) = (log_in("officer"), sign_up("ann"))
+    path = election_for(officer, ["ann"])
+    expect vote(ann, path, "ann", [1]).text_at("error") == "not_open"
+    _ = officer.post("{path}/open", "")
+
+    expect vote(ann, path, "ann", []).status() == 204
+    expect vote(ann, path, "ANN", [4, 2, 4]).status() == 204
+    expect vote(ann, path, "ann", [1, 5]).text_at("error") == "no_candidate"
+    power_loss()
+    start([])
+    expect ann.get("{path}/ballots/ann").body == `{"approved":[2,4],"cast_by":"ann"}`
+
+    expect ann.delete("{path}/ballots/ann").status() == 204
+    expect ann.get("{path}/ballots/ann").status() == 404
+  })
+}
+
+test "nobody else can read or change a member's ballot, not even an officer" {
+  with_server(() => {
+    (officer, ann, bo, cy) = (log_in("officer"), sign_up("ann"), sign_up("bo"), sign_up("cy"))
+    path = open_election(officer, ["ann", "bo"])
+    _ = vote(ann, path, "ann", [1])
+    for (client, status) in [(officer, 403), (bo, 403), (cy, 404), (anonymous(), 401)] {
+      for member in ["ann", "cy", "officer", "nobody"] {
+        expect client.get("{path}/ballots/{member}").status() == status
+        expect vote(client, path, member, [2]).status() == status
+        expect client.delete("{path}/ballots/{member}").status() == status
+      }
+    }
+
+    expect ann.get("{path}/ballots/ann").json_at("approved") == "[1]"
   })
 }

@@ -1,6 +1,7 @@
 // The stored data, and the rules that every change to it has to follow.
 import error
 import unicode
+import server/private_rows { Private }
 import server/saved_state { Tx }
 import server/store
 import ./election { Election, Stage }
@@ -21,9 +22,17 @@ pub RollIndexes is store.Indexes<MemberKey, Voter> {
   }
 }
 
+// The numbers of the approved candidates.
+pub data Choices { approved: List<Int> }
+
+// `cast_by` is an account's id. Only access.stet can look inside `choices`.
+pub data Ballot { cast_by: Text, choices: Private<Choices> }
+
 pub type State {
   pub elections: store.Table<Text, Election> = store.Table(),
   pub roll: store.Table<MemberKey, Voter, store.InMemory, RollIndexes> = store.Table(),
+  // The key is the member's, whoever casts the ballot, so there's no room for a second one.
+  pub ballots: store.Table<MemberKey, Ballot> = store.Table(),
 }
 
 pub State is store.Tables
@@ -42,12 +51,15 @@ pub fn State.draft(self, id: Str) -> Election {
   election
 }
 
+// Whether `user` may cast the ballot that has this key.
+pub fn State.acts_for(self, user: Str, key: MemberKey) -> Bool { @roll.has(key) and user == key.1 }
+
 pub State is saved_state.Stored {
   keeps_members = true
 
   // This runs after every change, whichever route made it. If a rule is broken, nothing is saved.
   fn rules(before: State, after: State, edit tx: Tx) {
-    State { elections, roll } = after  // A new table won't compile until it's listed here.
+    State { elections, roll, ballots } = after  // A new table won't compile until it's listed here.
 
     is_officer = tx.role >= officer_role
     by_officer = elections.all_changes(before.elections, (_, _, _) => is_officer)
@@ -63,6 +75,27 @@ pub State is saved_state.Stored {
       roll.all_changes(before.roll, ((election, _), _, _) => before.stage(election) == :draft)
     kept_roll_is_fixed = tx.keeps_rule("a roll changes only before voting opens", roll_is_fixed)
     proved require kept_roll_is_fixed
+
+    in_time =
+      ballots.all_changes(before.ballots, ((election, _), _, _) => before.stage(election) == :open)
+    kept_in_time = tx.keeps_rule("a ballot changes only while voting is open", in_time)
+    proved require kept_in_time
+
+    // This spells out who may vote, so that a mistake in `acts_for` doesn't also change the rule.
+    by_member = ballots.all_changes(before.ballots, (key, _, _) => {
+      before.roll.has(key) and tx.user_id == key.1
+    })
+
+    kept_by_member = tx.keeps_rule("only a member on the roll changes their ballot", by_member)
+    proved require kept_by_member
+
+    is_labeled = ballots.all_changes(before.ballots, (key, _, now) => {
+      ballot = now else return true
+      ballot.cast_by == tx.user_id and ballot.choices.owner == key.1
+    })
+
+    kept_is_labeled = tx.keeps_rule("a ballot says whose it is, and who cast it", is_labeled)
+    proved require kept_is_labeled
   }
 }
 

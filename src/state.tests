@@ -47,3 +47,35 @@ test "an election and its roll are edited only before voting opens" {
   expect is_allowed(before, "officer", state => enroll(edit state, "cy")) == is_draft
   expect is_allowed(before, "officer", state => state.roll.remove(("e", "ann"))) == is_draft
 }
+
+fn cast(edit state: State, member: Str, cast_by: Str) {
+  choices = Private(member, Choices { approved: [1] })
+  state.ballots.put(("e", member), Ballot { cast_by, choices })
+}
+
+test "a ballot changes only while voting is open" {
+  stage = each(Stage.all)
+  var before = at_stage(stage)
+  cast(edit before, "bo", "bo")
+  expect is_allowed(before, "ann", state => cast(edit state, "ann", "ann")) == (stage is :open)
+  expect is_allowed(before, "bo", state => state.ballots.remove(("e", "bo"))) == (stage is :open)
+}
+
+test "only a member on the roll changes their ballot" {
+  var before = at_stage(:open)
+  cast(edit before, "ann", "ann")
+  user = each("bo", "cy", "officer")
+  expect not is_allowed(before, user, state => cast(edit state, "ann", user))
+  expect not is_allowed(before, user, state => state.ballots.remove(("e", "ann")))
+  expect is_allowed(before, user, state => cast(edit state, user, user)) == (user == "bo")
+}
+
+test "a ballot says whose it is, and who cast it" {
+  expect not is_allowed(at_stage(:open), "ann", state => cast(edit state, "ann", "bo"))
+  mislabeled = Ballot { cast_by: "ann", choices: Private("bo", Choices { approved: [] }) }
+  expect not is_allowed(
+    at_stage(:open),
+    "ann",
+    state => state.ballots.put(("e", "ann"), mislabeled),
+  )
+}

@@ -1,0 +1,69 @@
+// The routes for a member's ballot. `:member` is the name of that member's account.
+import error
+import json { Json }
+import server/http { Request, Response, SignedIn }
+import server/members { Member }
+import server/private_rows { Private }
+import server/verbs { Verbs }
+import ./access
+import ./election { Election }
+import ./state { Ballot, Choices, database, MemberKey, State }
+
+pub fn add_routes(edit router: http.Router<Text>) {
+  router.read("GET /elections/:id/ballots/:member", show)
+  router.write("PUT /elections/:id/ballots/:member", cast)
+  router.write("DELETE /elections/:id/ballots/:member", withdraw)
+}
+
+data BallotView is Json { approved: List<Int>, cast_by: Text }
+
+fn show(caller: SignedIn<Text>, id: Str, member: Str) -> BallotView {
+  (state, accounts) = (database.state(), database.members())
+  _ = access.election(state, caller, id)
+  key = access.ballot_key(state, caller.id, id, accounts.by_name(member))
+  ballot = error.found(access.read_ballot(state, caller, key))
+  caster = accounts.get(ballot.cast_by) else panic("accounts are never removed")
+  BallotView { approved: ballot.approved, cast_by: caster.name }
+}
+
+data Marks is Json { approved: List<Int> }
+
+// A ballot replaces the member's earlier one. The reply is empty, since the library stores replies.
+fn cast(caller: SignedIn<Text>, request: Request, id: Str, member: Str, marks: Marks) -> Response {
+  database.write(request, caller, (state, tx) => {
+    election = access.election(state, caller, id)
+    key = key_to_change(state, tx.user_id, id, tx.members.by_name(member))
+    choices = Choices { approved: checked_numbers(election, marks.approved) }
+    state.ballots.put(key, Ballot { cast_by: tx.user_id, choices: Private(key.1, choices) })
+    http.empty(204)
+  })
+}
+
+fn withdraw(caller: SignedIn<Text>, request: Request, id: Str, member: Str) -> Response {
+  database.write(request, caller, (state, tx) => {
+    _ = access.election(state, caller, id)
+    state.ballots.remove(key_to_change(state, tx.user_id, id, tx.members.by_name(member)))
+    http.empty(204)
+  })
+}
+
+fn key_to_change(state: State, user: Str, id: Str, member: Member?) -> MemberKey {
+  key = access.ballot_key(state, user, id, member)
+  if state.election(id).stage is not :open {
+    fail error.conflict("voting isn't open", code: "not_open")
+  }
+
+  key
+}
+
+// Returns each number once, in order. The refusal doesn't repeat a number, since it's logged.
+fn checked_numbers(election: Election, approved: [Int]) -> List<Int> {
+  standing = election.candidates.map(candidate => candidate.number)
+  marked = Set.of(approved)
+  error.check(
+    Set.of(standing).has_all(marked),
+    "a number isn't a candidate's",
+    code: "no_candidate",
+  )
+  standing.filter(number => marked.has(number))
+}
