@@ -100,12 +100,16 @@ type Known = Map<(Size, List<u8>), Int>
 //
 // A guarantee's need is 0 in every state after its last candidate. So when candidates are grouped
 // by region, only one region's need varies at a time, and many regions cost no more than one.
+// allow(deep-input): It goes one level deeper for each candidate, and an election has at most 100.
 fn Search.fewest(self, edit known: Known, at: Size, needs: List<u8>) -> Int {
   proved require @is_set_up() and @agrees_with(known)
   proved require at <= @field.size() and needs.size == @field.places.size
   claim if succeeds {
     @agrees_with(known) and result == least(@field, @seated, at, needs)
   }
+
+  claim terminates
+  decreases @field.size() - at
 
   if at == @field.size() { return 0 }
   if known.get((at, needs)) is some(answer) { return answer }
