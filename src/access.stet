@@ -8,7 +8,9 @@ import ./state { MemberKey, State, officer_role }
 
 // An election names its candidates' disabilities, so it's shown only to those who take part in it.
 pub fn may_see(state: State, caller: SignedIn<Text>, election_id: Str) -> Bool {
-  caller.role >= officer_role or state.roll.has((election_id, caller.id))
+  caller.role >= officer_role
+    or state.roll.has((election_id, caller.id))
+    or state.helpers.count_by(it => it.helper, (election_id, caller.id)) > 0
 }
 
 // An election that the caller may not see gets 404, as if it didn't exist.
@@ -17,23 +19,48 @@ pub fn election(state: State, caller: SignedIn<Text>, id: Str) -> Election {
   state.election(id)
 }
 
+pub fn own_key(state: State, user: Str, election_id: Str) -> MemberKey {
+  if not state.roll.has((election_id, user)) {
+    fail error.forbidden("you aren't on this election's roll", code: "not_on_roll")
+  }
+
+  (election_id, user)
+}
+
 // The key of a ballot that `user` may act on. A refusal doesn't say whether the member exists.
 pub fn ballot_key(state: State, user: Str, election_id: Str, member: Member?) -> MemberKey {
   if member is some(account) and state.acts_for(user, (election_id, account.id)) {
     return (election_id, account.id)
   }
 
-  fail error.forbidden("only the member may use this ballot", code: "not_your_ballot")
+  fail error.forbidden(
+    "only the member and their helper may use this ballot",
+    code: "not_your_ballot",
+  )
+}
+
+// A member who has voted alone may not want their helper to know, or to decide, how they vote.
+pub fn check_not_overruling(state: State, user: Str, key: MemberKey) {
+  if user != key.1 and state.ballots.get(key)?.cast_by == key.1 {
+    fail error.conflict(
+      "the member cast this ballot, so only they can change it",
+      code: "cast_alone",
+    )
+  }
 }
 
 pub data OpenedBallot { cast_by: Text, approved: List<Int> }
 
 // Returns none if there's no ballot, or the caller may not see it.
 pub fn read_ballot(state: State, caller: SignedIn<Text>, key: MemberKey) -> OpenedBallot? {
-  claim if result is not none { caller.id == key.1 }
+  claim if result is not none {
+    caller.id == key.1
+      or (state.helpers.row(key)?.id == caller.id and state.ballots.row(key)?.cast_by == caller.id)
+  }
 
   ballot = try state.ballots.get(key)
-  if caller.id != key.1 { return none }
+  helped_cast_it = ballot.cast_by == caller.id and state.acts_for(caller.id, key)
+  if caller.id != key.1 and not helped_cast_it { return none }
   choices = try ballot.choices.read(private_rows.read_as(key.1))
   OpenedBallot { cast_by: ballot.cast_by, approved: choices.approved }
 }

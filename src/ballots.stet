@@ -53,6 +53,7 @@ fn key_to_change(state: State, user: Str, id: Str, member: Member?) -> MemberKey
     fail error.conflict("voting isn't open", code: "not_open")
   }
 
+  access.check_not_overruling(state, user, key)
   key
 }
 

@@ -13,6 +13,7 @@ import ./access
 import ./accounts
 import ./ballots
 import ./elections
+import ./helpers
 import ./polls
 import ./roll
 import ./state { database, officer_role }
@@ -25,6 +26,7 @@ fn add_routes(edit router: http.Router<Text>) {
   elections.add_routes(edit router)
   roll.add_routes(edit router)
   polls.add_routes(edit router)
+  helpers.add_routes(edit router)
   ballots.add_routes(edit router)
   router.health("/healthz", () => true)
 }

@@ -1,7 +1,7 @@
 // These tests run the real server on a simulated network, disk and clock.
 import json
 import tasks
-import server/scenarios { Reply, TestClient, anonymous, as_user, power_loss, start }
+import server/scenarios { Reply, TestClient, anonymous, as_user, power_loss, start, stored_rows }
 
 with scenarios
 
@@ -256,5 +256,78 @@ test "nobody else can read or change a member's ballot, not even an officer" {
     }
 
     expect ann.get("{path}/ballots/ann").json_at("approved") == "[1]"
+  })
+}
+
+fn appoint(member: TestClient, path: Str, helper: Str) -> Reply {
+  member.put("{path}/helper", json.object().put("name", helper).finish())
+}
+
+test "a helper casts a member's ballot only while they're the one named" {
+  with_server(() => {
+    (officer, ann, hal, ivy) = (log_in("officer"), sign_up("ann"), sign_up("hal"), sign_up("ivy"))
+    (path, other) = (open_election(officer, ["ann"]), open_election(officer, ["ann", "hal"]))
+    expect appoint(ann, path, "nobody").text_at("error") == "no_account"
+    expect appoint(ann, path, "ann").text_at("error") == "own_helper"
+    expect appoint(ann, path, "hal").status() == 200
+    expect ann.get("{path}/helper").text_at("name") == "hal"
+    expect hal.get("{path}/helping").body == `{"members":[{"name":"ann"}]}`
+
+    expect vote(hal, path, "ann", [1]).status() == 204
+    for client in [ann, hal] {
+      expect client.get("{path}/ballots/ann").body == `{"approved":[1],"cast_by":"hal"}`
+    }
+
+    // Helping gives no vote, can't be handed on, and is for one election.
+    expect vote(hal, path, "hal", [1]).status() == 403
+    expect appoint(hal, path, "ivy").text_at("error") == "not_on_roll"
+    expect vote(hal, other, "ann", [1]).status() == 403
+
+    _ = appoint(ann, path, "ivy")
+    expect hal.get("{path}/ballots/ann").status() == 404
+    expect vote(hal, path, "ann", [2]).status() == 404
+    expect ivy.get("{path}/ballots/ann").status() == 404
+    expect vote(ivy, path, "ann", [3]).status() == 204
+
+    expect ann.delete("{path}/helper").status() == 204
+    expect vote(ivy, path, "ann", [4]).status() == 404
+    expect ann.get("{path}/ballots/ann").body == `{"approved":[3],"cast_by":"ivy"}`
+  })
+}
+
+test "a helper can't see or overrule a ballot that the member cast alone" {
+  with_server(() => {
+    (officer, ann, hal) = (log_in("officer"), sign_up("ann"), sign_up("hal"))
+    path = open_election(officer, ["ann"])
+    _ = appoint(ann, path, "hal")
+    _ = vote(ann, path, "ann", [1])
+    expect hal.get("{path}/ballots/ann").status() == 404
+    expect vote(hal, path, "ann", [2]).text_at("error") == "cast_alone"
+    expect hal.delete("{path}/ballots/ann").text_at("error") == "cast_alone"
+
+    _ = ann.delete("{path}/ballots/ann")
+    expect vote(hal, path, "ann", [2]).status() == 204
+  })
+}
+
+test "when a member and their helper vote at once, the one ballot is the member's" {
+  with_server(() => {
+    (officer, ann, hal) = (log_in("officer"), sign_up("ann"), sign_up("hal"))
+    path = open_election(officer, ["ann"])
+    _ = appoint(ann, path, "hal")
+    _ = simulate(only: [], () => tasks.map_index(2, i => vote([ann, hal][i], path, "ann", [i + 1])))
+    expect ann.get("{path}/ballots/ann").body == `{"approved":[1],"cast_by":"ann"}`
+    expect stored_rows("ballots").size == 1
+  })
+}
+
+test "a helper loses their access when their member is taken off the roll" {
+  with_server(() => {
+    (officer, ann, hal) = (log_in("officer"), sign_up("ann"), sign_up("hal"))
+    path = election_for(officer, ["ann"])
+    _ = appoint(ann, path, "hal")
+    expect hal.get(path).status() == 200
+    _ = officer.delete("{path}/roll/ann")
+    expect hal.get(path).status() == 404
   })
 }

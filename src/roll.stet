@@ -64,6 +64,7 @@ fn strike_off(officer: Staff<Text>, request: Request, id: Str, member: Str) -> R
     key = (id, error.found(tx.members.by_name(member)).id)
     if not state.roll.has(key) { fail error.not_found() }
     state.roll.remove(key)
+    state.helpers.remove(key)
     http.empty(204)
   })
 }

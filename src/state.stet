@@ -22,6 +22,14 @@ pub RollIndexes is store.Indexes<MemberKey, Voter> {
   }
 }
 
+// The account that a member has named to help them.
+pub data Helper { id: Text, name: Text }
+pub data HelperIndexes { helper: store.Index<MemberKey> }
+
+pub HelperIndexes is store.Indexes<MemberKey, Helper> {
+  fn add_keys(edit self, key: MemberKey, helper: Helper) { @helper.add((key.0, helper.id)) }
+}
+
 // The numbers of the approved candidates.
 pub data Choices { approved: List<Int> }
 
@@ -31,6 +39,7 @@ pub data Ballot { cast_by: Text, choices: Private<Choices> }
 pub type State {
   pub elections: store.Table<Text, Election> = store.Table(),
   pub roll: store.Table<MemberKey, Voter, store.InMemory, RollIndexes> = store.Table(),
+  pub helpers: store.Table<MemberKey, Helper, store.InMemory, HelperIndexes> = store.Table(),
   // The key is the member's, whoever casts the ballot, so there's no room for a second one.
   pub ballots: store.Table<MemberKey, Ballot> = store.Table(),
 }
@@ -52,14 +61,17 @@ pub fn State.draft(self, id: Str) -> Election {
 }
 
 // Whether `user` may cast the ballot that has this key.
-pub fn State.acts_for(self, user: Str, key: MemberKey) -> Bool { @roll.has(key) and user == key.1 }
+pub fn State.acts_for(self, user: Str, key: MemberKey) -> Bool {
+  @roll.has(key) and (user == key.1 or @helpers.get(key)?.id == user)
+}
 
 pub State is saved_state.Stored {
   keeps_members = true
 
   // This runs after every change, whichever route made it. If a rule is broken, nothing is saved.
   fn rules(before: State, after: State, edit tx: Tx) {
-    State { elections, roll, ballots } = after  // A new table won't compile until it's listed here.
+    // A new table won't compile until it's listed here.
+    State { elections, roll, helpers, ballots } = after
 
     is_officer = tx.role >= officer_role
     by_officer = elections.all_changes(before.elections, (_, _, _) => is_officer)
@@ -76,17 +88,26 @@ pub State is saved_state.Stored {
     kept_roll_is_fixed = tx.keeps_rule("a roll changes only before voting opens", roll_is_fixed)
     proved require kept_roll_is_fixed
 
+    // A helper also goes when an officer takes their member off the roll.
+    named_by_member = helpers.all_changes(before.helpers, (key, _, now) => {
+      if roll.has(key) { tx.user_id == key.1 } else { now is none }
+    })
+
+    kept_named_by_member = tx.keeps_rule("only a member chooses their helper", named_by_member)
+    proved require kept_named_by_member
+
     in_time =
       ballots.all_changes(before.ballots, ((election, _), _, _) => before.stage(election) == :open)
     kept_in_time = tx.keeps_rule("a ballot changes only while voting is open", in_time)
     proved require kept_in_time
 
     // This spells out who may vote, so that a mistake in `acts_for` doesn't also change the rule.
-    by_member = ballots.all_changes(before.ballots, (key, _, _) => {
-      before.roll.has(key) and tx.user_id == key.1
+    by_member = ballots.all_changes(before.ballots, (key, was, _) => {
+      is_helping = before.helpers.get(key)?.id == tx.user_id and was?.cast_by != key.1
+      before.roll.has(key) and (tx.user_id == key.1 or is_helping)
     })
 
-    kept_by_member = tx.keeps_rule("only a member on the roll changes their ballot", by_member)
+    kept_by_member = tx.keeps_rule("only a member or their helper changes their ballot", by_member)
     proved require kept_by_member
 
     is_labeled = ballots.all_changes(before.ballots, (key, _, now) => {

@@ -79,3 +79,26 @@ test "a ballot says whose it is, and who cast it" {
     state => state.ballots.put(("e", "ann"), mislabeled),
   )
 }
+
+fn appoint(edit state: State, member: Str, helper: Str) {
+  state.helpers.put(("e", member), Helper { id: helper, name: helper })
+}
+
+test "only a member chooses their helper" {
+  var before = at_stage(:open)
+  appoint(edit before, "ann", "cy")
+  user = each("ann", "bo", "cy", "officer")
+  expect is_allowed(before, user, state => appoint(edit state, "ann", "di")) == (user == "ann")
+  expect is_allowed(before, user, state => state.helpers.remove(("e", "ann"))) == (user == "ann")
+  expect not is_allowed(before, user, state => appoint(edit state, "cy", "di"))
+}
+
+test "a helper changes only their own member's ballot, unless the member cast it" {
+  var before = at_stage(:open)
+  appoint(edit before, "ann", "cy")
+  expect is_allowed(before, "cy", state => cast(edit state, "ann", "cy"))
+  expect not is_allowed(before, "cy", state => cast(edit state, "bo", "cy"))
+  cast(edit before, "ann", "ann")
+  expect not is_allowed(before, "cy", state => cast(edit state, "ann", "cy"))
+  expect not is_allowed(before, "cy", state => state.ballots.remove(("e", "ann")))
+}
