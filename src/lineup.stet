@@ -35,6 +35,22 @@ pub fn Lineup.new(election: Election) -> Lineup {
   }
 }
 
+// The positions of the candidates who have these numbers, in the same order.
+pub fn Lineup.positions(self, numbers: [Int]) -> List<Size> {
+  numbers.map(number => {
+    @candidates.find_where(candidate => candidate.number == number)
+      else panic("ballots and lots name only candidates who are standing")
+  })
+}
+
+pub fn Lineup.name(self, candidate: Size) -> Text { @candidates[candidate].name }
+
+// The start of a sentence about one guarantee.
+pub fn Lineup.promise(self, guarantee: Size) -> Text {
+  places = Int(@field.places[guarantee]).with_noun("place", "places")
+  "The constitution guarantees {places} for {@guarantees[guarantee]}"
+}
+
 // Says how many places each guarantee has, as in "1 for the Coast region and 2 for the Deaf group".
 pub fn Lineup.list_places(self, places: [(Size, Int)]) -> Text {
   listed(places.map(((guarantee, count)) => "{count} for {@guarantees[guarantee]}"))

@@ -21,13 +21,9 @@ fn describe(lineup: Lineup, obstacle: Obstacle) -> Problem {
       code: "too_few_candidates",
       message: "The council has {seats}, but {standing(field.size())}.",
     }
-    :short(guarantee) => {
-      places = Int(field.places[guarantee]).with_noun("place", "places")
-      Problem {
-        code: "shortage",
-        message: "The constitution guarantees {places} for {lineup.guarantees[guarantee]}, "
-          + "but {standing(field.supply(guarantee))} from it.",
-      }
+    :short(guarantee) => Problem {
+      code: "shortage",
+      message: "{lineup.promise(guarantee)}, but {standing(field.supply(guarantee))} from it.",
     }
     :conflict(guarantees, seats_needed) => {
       places = lineup.list_places(guarantees.map(g => (g, Int(field.places[g]))))

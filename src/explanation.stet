@@ -1,0 +1,109 @@
+// The account of a count, in short paragraphs that can be read aloud.
+import ./count { PassedOver, Round }
+import ./lineup { Lineup, listed }
+import ./phragmen { Bid }
+
+const method = "Each seat has a cost of 1, which is shared by the voters who approved its winner. "
+  + "What a voter has paid so far is called their load. "
+  + "Each seat is offered first to the candidate whose supporters would end up with the lightest "
+  + "load, which favors voters who aren't yet represented."
+
+pub fn explain(lineup: Lineup, members: Size, ballots: Size, rounds: [Round]) -> List<Text> {
+  var paragraphs: List<Text> = [turnout(lineup, members, ballots), method], council = List<Size>()
+  for round in rounds {
+    for passed in round.passed_over { paragraphs.push(passing_over(lineup, council, passed)) }
+    paragraphs.push(winning(lineup, council, round))
+    council.push(round.winner.candidate)
+  }
+
+  paragraphs.push("The council is {listed(council.map(c => lineup.name(c)))}.")
+  for guarantee, places in lineup.field.places {
+    if places == 0 { continue }
+    paragraphs.push(
+      "{lineup.promise(guarantee)}, and the council has {holders(lineup, council, guarantee)}."
+    )
+  }
+
+  paragraphs
+}
+
+fn turnout(lineup: Lineup, members: Size, ballots: Size) -> Text {
+  "{ballots.with_commas()} of {members.with_noun("member", "members")} voted, "
+    + "to fill {lineup.field.seats.with_noun("seat", "seats")} "
+    + "from {lineup.field.size().with_noun("candidate", "candidates")}."
+}
+
+// `council` is who was elected before this seat.
+fn passing_over(lineup: Lineup, council: [Size], passed: PassedOver) -> Text {
+  (name, with_them) = (lineup.name(passed.bid.candidate), council + [passed.bid.candidate])
+  seats_left = match lineup.field.seats - with_them.size {
+    0 => "no seats"
+    1 => "only 1 seat"
+    else => "only {lineup.field.seats - with_them.size} seats"
+  }
+
+  support = match passed.bid.load {
+    some(load) => "{approval(lineup, passed.bid)}, whose load would have been {load.in_words()}."
+    none => "Nobody approved {name}."
+  }
+
+  "{name} is next in line for seat {with_them.size}, but is passed over. {support} "
+    + "Electing {name} would leave {seats_left}, and it would take "
+    + "{passed.seats_needed - with_them.size} to fill the guaranteed places that remain: "
+    + "{lineup.list_places(unfilled(lineup, with_them))}."
+}
+
+fn winning(lineup: Lineup, council: [Size], round: Round) -> Text {
+  winner = round.winner
+  name = lineup.name(winner.candidate)
+  var sentences: List<Text> = ["Seat {council.size + 1} goes to {name}."]
+  sentences.push(match winner.load {
+    some(load) => "{approval(lineup, winner)}, whose load is now {load.in_words()}."
+    none => "Nobody approved {name}, but no approved candidate can take this seat."
+  })
+
+  if round.behind is some(behind) { sentences.push(margin(lineup, winner, behind)) }
+
+  filled = unfilled(lineup, council)
+    .filter(((guarantee, _)) => lineup.field.counts_toward[winner.candidate].has(guarantee))
+    .map(((guarantee, _)) => lineup.guarantees[guarantee])
+  if not filled.is_empty() {
+    sentences.push("{name} fills a guaranteed place for {listed(filled)}.")
+  }
+
+  sentences.join(" ")
+}
+
+fn approval(lineup: Lineup, bid: Bid) -> Text {
+  "{lineup.name(bid.candidate)} was approved by {bid.supporters.with_noun("voter", "voters")}"
+}
+
+// How the winner compares with the candidate who came just after them.
+fn margin(lineup: Lineup, winner: Bid, behind: Bid) -> Text {
+  name = lineup.name(behind.candidate)
+  if winner.compare(behind) == 0 {
+    return "{name} was tied, but came later in the drawing of lots."
+  }
+
+  load = behind.load?.in_words() else return "Nobody else in line had any approvals."
+  if load == winner.load?.in_words() {
+    return "{name} came next, with a very slightly heavier load."
+  }
+
+  "{name} came next, with a load of {load}."
+}
+
+fn holders(lineup: Lineup, council: [Size], guarantee: Size) -> Size {
+  council.count(candidate => lineup.field.counts_toward[candidate].has(guarantee))
+}
+
+// Each guarantee that this council doesn't meet yet, with how many places it lacks.
+fn unfilled(lineup: Lineup, council: [Size]) -> List<(Size, Int)> {
+  var lacking = List<(Size, Int)>()
+  for guarantee, places in lineup.field.places {
+    missing = Int(places) - holders(lineup, council, guarantee)
+    if missing > 0 { lacking.push((guarantee, missing)) }
+  }
+
+  lacking
+}
