@@ -64,3 +64,18 @@ pub fn read_ballot(state: State, caller: SignedIn<Text>, key: MemberKey) -> Open
   choices = try ballot.choices.read(private_rows.read_as(key.1))
   OpenedBallot { cast_by: ballot.cast_by, approved: choices.approved }
 }
+
+// Every ballot of a closed election, without the members' ids.
+pub fn ballots_to_count(state: State, election_id: Str) -> List<List<Int>> {
+  claim if succeeds { state.elections.row(election_id)?.stage == :closed }
+
+  if state.election(election_id).stage is not :closed { panic("no count begins before closing") }
+  var ballots = List<List<Int>>()
+  for row in state.ballots.all().under(election_id) {
+    choices = row.value().choices.read(private_rows.read_as(row.key().1))
+      else panic("a rule keeps each ballot labeled with its member")
+    ballots.push(choices.approved)
+  }
+
+  ballots
+}

@@ -49,10 +49,7 @@ fn withdraw(caller: SignedIn<Text>, request: Request, id: Str, member: Str) -> R
 
 fn key_to_change(state: State, user: Str, id: Str, member: Member?) -> MemberKey {
   key = access.ballot_key(state, user, id, member)
-  if state.election(id).stage is not :open {
-    fail error.conflict("voting isn't open", code: "not_open")
-  }
-
+  _ = state.open_election(id)
   access.check_not_overruling(state, user, key)
   key
 }

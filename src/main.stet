@@ -14,20 +14,22 @@ import ./accounts
 import ./ballots
 import ./elections
 import ./helpers
-import ./polls
+import ./opening
+import ./results
 import ./roll
 import ./state { database, officer_role }
 
 // There's no other way to look inside a ballot, and each of these has a claim about when it does.
-claim never uses private_rows.read_as except [access.read_ballot]
+claim never uses private_rows.read_as except [access.read_ballot, access.ballots_to_count]
 
 fn add_routes(edit router: http.Router<Text>) {
   accounts.add_routes(edit router)
   elections.add_routes(edit router)
   roll.add_routes(edit router)
-  polls.add_routes(edit router)
+  opening.add_routes(edit router)
   helpers.add_routes(edit router)
   ballots.add_routes(edit router)
+  results.add_routes(edit router)
   router.health("/healthz", () => true)
 }
 

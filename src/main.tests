@@ -1,7 +1,9 @@
 // These tests run the real server on a simulated network, disk and clock.
 import json
 import tasks
-import server/scenarios { Reply, TestClient, anonymous, as_user, power_loss, start, stored_rows }
+import server/scenarios {
+  Reply, TestClient, anonymous, as_user, becomes_true, kill, power_loss, start, stored_rows, wait,
+}
 
 with scenarios
 
@@ -329,5 +331,74 @@ test "a helper loses their access when their member is taken off the roll" {
     expect hal.get(path).status() == 200
     _ = officer.delete("{path}/roll/ann")
     expect hal.get(path).status() == 404
+  })
+}
+
+fn result_once_counted(client: TestClient, path: Str) -> Reply {
+  expect becomes_true(15m, () => client.get("{path}/result").status() == 200)
+  client.get("{path}/result")
+}
+
+test "closing counts each member's last ballot, in this election alone" {
+  with_server(() => {
+    (officer, ann, bo, cy) = (log_in("officer"), sign_up("ann"), sign_up("bo"), sign_up("cy"))
+    (path, other) = (open_election(officer, ["ann", "bo", "cy"]), open_election(officer, ["cy"]))
+    _ = appoint(bo, path, "ann")
+    _ = vote(ann, path, "ann", [1, 3])
+    _ = vote(ann, path, "bo", [2])
+    _ = vote(bo, path, "bo", [1])
+    _ = vote(cy, other, "cy", [2])
+    expect officer.get("{path}/result").text_at("error") == "not_closed"
+
+    expect ann.post("{path}/close", "").status() == 403
+    expect officer.post("{path}/close", "").status() == 202
+    result = result_once_counted(cy, path)
+    expect result.int_at("members") == 3 and result.int_at("ballots") == 2
+    expect result.text_at("seats.0.winner.candidate.name") == "Amina"
+    expect result.text_at("seats.1.passed_over.0.candidate.name") == "Chebet"
+    expect result.text_at("seats.1.winner.candidate.name") == "Daudi"
+    expect result.contains("Chebet is next in line for seat 2, but is passed over.")
+
+    expect vote(cy, path, "cy", [2]).text_at("error") == "not_open"
+    expect ann.delete("{path}/ballots/ann").text_at("error") == "not_open"
+    expect officer.post("{path}/close", "").text_at("error") == "not_open"
+    expect officer.post("{path}/open", "").text_at("error") == "not_draft"
+    kill()
+    start([])
+    expect ann.get("{path}/result").body == result.body
+  })
+}
+
+test "a ballot that races with the closing is counted if and only if it's accepted" {
+  with_server(() => {
+    (officer, ann, bo) = (log_in("officer"), sign_up("ann"), sign_up("bo"))
+    path = open_election(officer, ["ann", "bo"])
+    calls = [
+      ann.new_request("PUT", "{path}/ballots/ann", `{"approved": [1]}`),
+      officer.new_request("POST", "{path}/close", ""),
+      bo.new_request("PUT", "{path}/ballots/bo", `{"approved": [1]}`),
+    ]
+
+    statuses = simulate(only: [], () => tasks.map_index(3, i => calls[i].send().status()))
+    expect result_once_counted(ann, path).int_at("ballots") == statuses.count(it => it == 204)
+  })
+}
+
+test "whatever fails, an accepted ballot is counted, and a closed election gets its result" {
+  set_time_limit(5m)
+  with_server(() => {
+    (officer, ann) = (log_in("officer"), sign_up("ann"))
+    path = open_election(officer, ["ann"])
+    voted = simulate(() => {
+      reply = vote(ann, path, "ann", [2])
+      _ = officer.post("{path}/close", "")
+      wait(1s)  // The count runs in this time.
+      reply
+    })
+
+    if officer.get(path).text_at("stage") == "open" { _ = officer.post("{path}/close", "") }
+    is_saved = ann.get("{path}/ballots/ann").status() == 200
+    if voted.end is :status(204) { expect is_saved }
+    expect result_once_counted(ann, path).int_at("ballots") == if is_saved { 1 } else { 0 }
   })
 }

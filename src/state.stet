@@ -5,6 +5,7 @@ import server/private_rows { Private }
 import server/saved_state { Tx }
 import server/store
 import ./election { Election, Stage }
+import ./outcome { Outcome }
 
 // The role of a returning officer, who runs elections. Every other account has role 0.
 pub const officer_role = 1
@@ -42,6 +43,7 @@ pub type State {
   pub helpers: store.Table<MemberKey, Helper, store.InMemory, HelperIndexes> = store.Table(),
   // The key is the member's, whoever casts the ballot, so there's no room for a second one.
   pub ballots: store.Table<MemberKey, Ballot> = store.Table(),
+  pub outcomes: store.Table<Text, Outcome> = store.Table(),
 }
 
 pub State is store.Tables
@@ -60,6 +62,12 @@ pub fn State.draft(self, id: Str) -> Election {
   election
 }
 
+pub fn State.open_election(self, id: Str) -> Election {
+  election = @election(id)
+  if election.stage is not :open { fail error.conflict("voting isn't open", code: "not_open") }
+  election
+}
+
 // Whether `user` may cast the ballot that has this key.
 pub fn State.acts_for(self, user: Str, key: MemberKey) -> Bool {
   @roll.has(key) and (user == key.1 or @helpers.get(key)?.id == user)
@@ -67,11 +75,12 @@ pub fn State.acts_for(self, user: Str, key: MemberKey) -> Bool {
 
 pub State is saved_state.Stored {
   keeps_members = true
+  keeps_jobs = true
 
   // This runs after every change, whichever route made it. If a rule is broken, nothing is saved.
   fn rules(before: State, after: State, edit tx: Tx) {
     // A new table won't compile until it's listed here.
-    State { elections, roll, helpers, ballots } = after
+    State { elections, roll, helpers, ballots, outcomes } = after
 
     is_officer = tx.role >= officer_role
     by_officer = elections.all_changes(before.elections, (_, _, _) => is_officer)
@@ -117,6 +126,13 @@ pub State is saved_state.Stored {
 
     kept_is_labeled = tx.keeps_rule("a ballot says whose it is, and who cast it", is_labeled)
     proved require kept_is_labeled
+
+    is_final = outcomes.all_changes(before.outcomes, (election, was, _) => {
+      was is none and before.stage(election) == :closed
+    })
+
+    kept_is_final = tx.keeps_rule("a result is published once, after voting closes", is_final)
+    proved require kept_is_final
   }
 }
 

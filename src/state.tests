@@ -102,3 +102,15 @@ test "a helper changes only their own member's ballot, unless the member cast it
   expect not is_allowed(before, "cy", state => cast(edit state, "ann", "cy"))
   expect not is_allowed(before, "cy", state => state.ballots.remove(("e", "ann")))
 }
+
+test "a result is published once, after voting closes" {
+  stage = each(Stage.all)
+  var before = at_stage(stage)
+  first = Outcome { members: 2, ballots: 0, seats: [], explanation: [] }
+  expect is_allowed(before, "", state => state.outcomes.put("e", first)) == (stage is :closed)
+
+  before.outcomes.put("e", first)
+  second = Outcome { ..first, ballots: 1 }
+  expect not is_allowed(before, "officer", state => state.outcomes.put("e", second))
+  expect not is_allowed(before, "officer", state => state.outcomes.remove("e"))
+}

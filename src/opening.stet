@@ -1,4 +1,4 @@
-// The routes that open and close voting.
+// The routes that check a draft and open voting on it.
 import error
 import json
 import server/http { Request, Response, Staff }

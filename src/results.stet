@@ -1,0 +1,68 @@
+// Closing an election, counting it, and showing the result.
+//
+// A count can take too long for a change, so closing saves a job for it. That survives a crash.
+import cores
+import error
+import tasks
+import server/http { Request, Response, SignedIn, Staff }
+import server/jobs
+import server/saved_state { Tx }
+import server/verbs { Verbs }
+import ./access
+import ./elections
+import ./outcome { Outcome }
+import ./state { database, State }
+
+data Counts {}
+Counts is jobs.Queue { name = "counts" }
+
+const count_options = jobs.Options {
+  give_up: :not_ever,
+  max_concurrent: 1,
+  try_timeout: 1h,
+  limits: tasks.Limits { cpu: :total(1h) },
+}
+
+pub fn add_routes(edit router: http.Router<Text>) {
+  router.write("POST /elections/:id/close", close)
+  router.read("GET /elections/:id/result", show)
+  router.background(() => Counts {}.run(database, :exact, count, publish, count_options))
+}
+
+fn close(officer: Staff<Text>, request: Request, id: Str) -> Response {
+  database.write(request, officer, (state, tx) => {
+    var election = state.open_election(id)
+    election.stage = :closed
+    state.elections.put(id, election)
+    Counts {}.add(edit tx, id, id)
+    http.json_of(202, elections.view(id, election))
+  })
+}
+
+fn count(job: jobs.Job<Text>) -> Outcome {
+  (id, state) = (job.value, database.state())
+  counted = cores.compute(() => {
+    outcome.decide(
+      state.election(id),
+      state.roll.count_under(id),
+      access.ballots_to_count(state, id),
+    )
+  })
+
+  counted else fail error.unavailable("the count was interrupted")
+}
+
+fn publish(edit state: State, edit _tx: Tx, id: Text, counted: Outcome) {
+  if state.election(id).stage is not :closed { panic("only closing an election starts a count") }
+  state.outcomes.insert(id, counted)
+}
+
+fn show(caller: SignedIn<Text>, id: Str) -> Outcome {
+  state = database.state()
+  if access.election(state, caller, id).stage is not :closed {
+    fail error.conflict("there's no result until voting closes", code: "not_closed")
+  }
+
+  state.outcomes.get(id)
+    else fail error.conflict("the ballots are being counted; ask again shortly", code: "counting")
+}
