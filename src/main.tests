@@ -402,3 +402,15 @@ test "whatever fails, an accepted ballot is counted, and a closed election gets 
     expect result_once_counted(ann, path).int_at("ballots") == if is_saved { 1 } else { 0 }
   })
 }
+
+test "a new password shuts out whoever knew the old one" {
+  with_server(() => {
+    (ann, shared_phone) = (sign_up("ann"), log_in("ann"))
+    expect ann.post("/password", `{"old_password": "a wrong guess", "password": "only mine now"}`)
+        .status()
+      == 403
+    changed = ann.post("/password", `{"old_password": "ann password", "password": "only mine now"}`)
+    expect as_user("ann").with_login(changed).get("/elections").status() == 200
+    expect shared_phone.get("/elections").status() == 401
+  })
+}
