@@ -1,6 +1,9 @@
 // These tests run the real server on a simulated network, disk and clock.
 import json
 import tasks
+import server/access_test { Customer }
+import server/request_search
+import server/two_worlds
 import server/scenarios {
   Reply, TestClient, anonymous, as_user, becomes_true, kill, power_loss, start, stored_rows, wait,
 }
@@ -412,5 +415,83 @@ test "a new password shuts out whoever knew the old one" {
     changed = ann.post("/password", `{"old_password": "ann password", "password": "only mine now"}`)
     expect as_user("ann").with_login(changed).get("/elections").status() == 200
     expect shared_phone.get("/elections").status() == 401
+  })
+}
+
+// The next two tests find every route by themselves. A "customer" here is a member and their
+// helper, with an election of their own at each stage.
+fn set_up_customer(name: Str) -> Customer {
+  (officer, helper, spare) = (log_in("officer"), sign_up("{name}-helper"), sign_up("{name}-spare"))
+  passwords = json.object().put("old_password", "{name} password").put("password", "{name} second")
+  member = as_user(name).with_login(sign_up(name).post("/password", passwords.finish()))
+  paths = List.filled_by(3, _ => election_for(officer, [name, "{name}-spare"]))
+  constitution = two_seats
+    .replace("Council", "{name}'s council")
+    .replace(`{"name": "Deaf"`, `{"name": "Blind", "places": 0}, {"name": "Deaf"`)
+  for path in paths {
+    _ = officer.put("{path}/constitution", constitution)
+    _ = officer.post("{path}/candidates", `{"name": "Esther", "groups": ["Blind", "Deaf"]}`)
+    for client in [member, spare] { _ = appoint(client, path, "{name}-helper") }
+  }
+
+  _ = officer.delete("{paths[0]}/roll/{name}-spare")
+  for path in paths[1..] {
+    _ = officer.post("{path}/open", "")
+
+    // Every election numbers its candidates from 1. Sending them all shows the access test that
+    // none of those numbers is the other customer's id.
+    _ = vote(helper, path, name, [1, 2, 3, 4, 5])
+  }
+
+  _ = officer.post("{paths[2]}/close", "")
+  _ = result_once_counted(member, paths[2])
+  Customer {
+    people: [member, helper],
+    staff: [officer],
+    staff_only: [
+      "POST /elections",
+      "/elections/:id/constitution",
+      "/elections/:id/candidates/*",
+      "/elections/:id/roll/*",
+      "/elections/:id/readiness",
+      "/elections/:id/open",
+      "/elections/:id/close",
+    ],
+  }
+}
+
+test "each route keeps one election's people out of another's" {
+  set_time_limit(5m)
+
+  // A member may name any account as their helper.
+  access_test.run(with_server, set_up_customer, [
+    :shared_input("PUT /elections/:id/helper", "name"),
+  ])
+}
+
+test "no sequence of requests breaks a rule" (seed: request_search.Seed) {
+  set_time_limit(5m)
+  request_search.run(with_server, seed, set_up_customer)
+}
+
+// This runs twice, with Ann approving different candidates, and compares all that the others are
+// sent.
+test "while voting is open, nobody else can tell whom a member approved" {
+  set_time_limit(5m)
+  two_worlds.run(with_server, except: ["POST /elections/:id/close"], worlds => {
+    (officer, ann, bo, hal) = (log_in("officer"), sign_up("ann"), sign_up("bo"), sign_up("hal"))
+    path = open_election(officer, ["ann", "bo"])
+    _ = appoint(ann, path, "hal")
+    _ = worlds.secretly_either(
+      owner: ann,
+      outsiders: [officer, bo, hal, anonymous()],
+      () => vote(ann, path, "ann", [1]),
+      () => vote(ann, path, "ann", [2, 3]),
+    )
+
+    // The test can't make these requests up by itself.
+    _ = officer.put("{path}/constitution", two_seats)
+    _ = officer.delete("{path}/candidates/1")
+    _ = officer.delete("{path}/roll/ann")
   })
 }
