@@ -93,3 +93,16 @@ test "any election that may open ends in a council that meets its constitution" 
     }
   }
 }
+
+test "many groups alone don't make a field too tangled" {
+  groups = List.filled_by(50, i => Guarantee { name: "Group {i}", places: 1 })
+  candidates = List.filled_by(100, i => Candidate {
+    number: i,
+    name: "Candidate {i}",
+    region: none,
+    groups: [groups[i % 50].name],
+  })
+
+  constitution = Constitution { title: "Council", seats: 50, groups }
+  expect readiness.assess(Election { constitution, candidates }).is_ready
+}
