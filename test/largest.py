@@ -1,0 +1,139 @@
+#!/usr/bin/env python3
+"""Runs the largest elections that the limits allow through the built server."""
+import json
+import os
+import random
+import subprocess
+import time
+import urllib.error
+import urllib.request
+from fractions import Fraction
+
+PASSWORD = "a long password"
+
+
+def start():
+    settings = dict(os.environ, OFFICER_NAME="officer", OFFICER_PASSWORD=PASSWORD)
+    started = subprocess.Popen([os.environ["PROGRAM"]], env=settings, stdout=subprocess.PIPE)
+    assert started.stdout.readline(), "the server didn't start"
+    return started
+
+
+def send(token, method, path, body=None):
+    headers = {"content-type": "application/json"}
+    if token:
+        headers["authorization"] = f"Bearer {token}"
+    data = None if body is None else json.dumps(body, ensure_ascii=False).encode()
+    try:
+        reply = urllib.request.urlopen(urllib.request.Request(os.environ["URL"] + path, data, headers, method=method))
+    except urllib.error.HTTPError as refusal:
+        reply = refusal
+    return reply.status, json.loads(reply.read() or "null")
+
+
+def call(token, method, path, body=None, expect=200):
+    status, reply = send(token, method, path, body)
+    assert status == expect, (method, path, status, reply)
+    return reply
+
+
+def longest(name):
+    return name.ljust(100, "\U0001F30D")
+
+
+def draft(seats, regions, groups, candidates):
+    constitution = {"title": longest("Council"), "seats": seats, "regions": regions, "groups": groups}
+    path = "/elections/" + call(officer, "POST", "/elections", constitution, 201)["id"]
+    for candidate in candidates:
+        call(officer, "POST", path + "/candidates", candidate, 201)
+    roll = [{"name": name, "membership_number": longest(name)} for name in voters]
+    call(officer, "POST", path + "/roll", {"members": roll}, 204)
+    return path
+
+
+def vote_and_close(path, ballots):
+    for (name, token), approved in zip(voters.items(), ballots):
+        call(token, "PUT", f"{path}/ballots/{name}", {"approved": approved}, 204)
+    call(officer, "POST", path + "/close", expect=202)
+
+
+def result_of(path):
+    for _ in range(3000):
+        status, reply = send(officer, "GET", path + "/result")
+        if status == 200:
+            return reply
+        assert reply["error"] == "counting", reply
+        time.sleep(0.1)
+    raise AssertionError("the count didn't finish")
+
+
+def phragmen(ballots, lots):
+    """Every candidate in the order of their election, with their supporters' load."""
+    loads, waiting = [Fraction(0)] * len(ballots), list(lots)
+    supporters = {c: [v for v, ballot in enumerate(ballots) if c in ballot] for c in lots}
+    while waiting:
+        bids = {c: (1 + sum(loads[v] for v in supporters[c])) / len(supporters[c]) for c in waiting}
+        winner = min(waiting, key=bids.get)
+        for voter in supporters[winner]:
+            loads[voter] = bids[winner]
+        waiting.remove(winner)
+        yield winner, bids[winner]
+
+
+def most_of_everything():
+    """Loads outgrow 64 bits here, and have to match Python's fractions exactly."""
+    regions = [{"name": longest(f"Region {i}"), "places": 2} for i in range(50)]
+    groups = [{"name": longest(f"Group {i}"), "places": 100} for i in range(50)]
+    names = [group["name"] for group in groups]
+    candidates = [
+        {"name": longest(f"Candidate {i}"), "region": regions[i % 50]["name"], "groups": names} for i in range(100)
+    ]
+    path = draft(100, regions, groups, candidates)
+    assert call(officer, "POST", path + "/candidates", {"name": "One more"}, 409)["error"] == "field_full"
+    lots = call(officer, "POST", path + "/open")["lots"]
+    assert lots != sorted(lots)
+    ballots = [rng.sample(lots, rng.randint(1, 100)) for _ in voters]
+    vote_and_close(path, ballots)
+    winners = [seat["winner"] for seat in result_of(path)["seats"]]
+    assert [(w["candidate"]["number"], Fraction(w["load"])) for w in winners] == list(phragmen(ballots, lots))
+
+
+def tangled_draft(group_count, size):
+    """Every way of filling some of the groups' single places is a state of the search."""
+    regions = [{"name": f"Region {i}", "places": 0} for i in range(50)]
+    groups = [{"name": f"Group {i}", "places": int(i < group_count)} for i in range(50)]
+    candidates = [
+        {"name": f"Candidate {i}", "region": f"Region {i // group_count}", "groups": [f"Group {i % group_count}"]}
+        for i in range(size)
+    ]
+    return draft(group_count + 2, regions, groups, candidates)
+
+
+def at_the_limit_of_the_search():
+    """The count is long enough to be killed partway, and has to finish after the restart."""
+    global server
+    assert call(officer, "POST", tangled_draft(50, 100) + "/open", expect=409)["problems"][0]["code"] == "too_tangled"
+
+    path = tangled_draft(14, 88)
+    lots = call(officer, "POST", path + "/open")["lots"]
+    vote_and_close(path, [rng.sample(lots, 20) for _ in voters])
+    server.kill()
+    server.wait()
+    server = start()
+    result = result_of(path)
+    assert result["ballots"] == len(voters) and len(result["seats"]) == 16
+    assert len({seat["winner"]["candidate"]["groups"][0] for seat in result["seats"]}) == 14
+
+
+rng = random.Random(1)
+server = start()
+try:
+    officer = call(None, "POST", "/login", {"name": "officer", "password": PASSWORD})["token"]
+    accounts = [{"name": f"member{i}", "password": PASSWORD} for i in range(40)]
+    voters = {account["name"]: call(None, "POST", "/join", account)["token"] for account in accounts}
+    most_of_everything()
+    at_the_limit_of_the_search()
+    server.terminate()
+    assert server.wait(30) == 0, "the server didn't stop cleanly"
+finally:
+    server.kill()
