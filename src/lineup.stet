@@ -12,7 +12,8 @@ pub fn Lineup.new(election: Election) -> Lineup {
   (regions, groups) = (election.constitution.regions, election.constitution.groups)
 
   // The search is far smaller when candidates who fill the same places are next to each other.
-  candidates = election.candidates.sorted_by(candidate => (candidate.region else "", candidate.groups))
+  candidates =
+    election.candidates.sorted_by(candidate => (candidate.region else "", candidate.groups))
   counts_toward = candidates.map(candidate => {
     var positions = List<Size>()
     for i, region in regions {

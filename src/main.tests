@@ -183,7 +183,9 @@ test "guarantees that the candidates can't meet are reported, and voting doesn't
 test "opening draws the lots, and fixes the constitution, the candidates and the roll" {
   with_server(() => {
     (officer, _, _) = (log_in("officer"), sign_up("ann"), sign_up("bo"))
-    expect officer.post("{draft_election(officer)}/open", "").text_at("error") == "empty_roll"
+    unenrolled = draft_election(officer)
+    expect officer.get("{unenrolled}/readiness").text_at("problems.0.code") == "empty_roll"
+    expect officer.post("{unenrolled}/open", "").text_at("problems.0.code") == "empty_roll"
 
     path = election_for(officer, ["ann"])
     opened = officer.post("{path}/open", "")

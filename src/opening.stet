@@ -3,10 +3,10 @@ import error
 import json
 import server/http { Request, Response, Staff }
 import server/verbs { Verbs }
-import ./election { Candidate }
+import ./election { Candidate, Election }
 import ./elections
 import ./readiness { Readiness }
-import ./state { database }
+import ./state { database, State }
 
 pub fn add_routes(edit router: http.Router<Text>) {
   // These search the field, which takes moments for most, and up to a minute for the most tangled.
@@ -17,26 +17,26 @@ pub fn add_routes(edit router: http.Router<Text>) {
 }
 
 fn show_readiness(_: Staff<Text>, request: Request, id: Str) -> Readiness {
-  election = database.state().election(id)
-  request.compute(() => readiness.assess(election))
+  (election, members) = election_and_roll_size(database.state(), id)
+  request.compute(() => readiness.assess(election, members))
+}
+
+fn election_and_roll_size(state: State, id: Str) -> (Election, Size) {
+  (state.election(id), state.roll_size(id))
 }
 
 // The search is too slow to run inside a change, so the change checks that it was of this draft.
 fn open(officer: Staff<Text>, request: Request, id: Str) -> Response {
-  assessed = database.state().election(id)
-  report = request.compute(() => readiness.assess(assessed))
+  (assessed, members) = election_and_roll_size(database.state(), id)
+  report = request.compute(() => readiness.assess(assessed, members))
   database.write(request, officer, (state, _) => {
     var election = state.draft(id)
-    if election != assessed {
+    if election != assessed or state.roll_size(id) != members {
       fail error.conflict("the election changed while it was checked; try again", code: "changed")
     }
 
     if not report.is_ready {
       return http.json(409, json.encode(NotReady { problems: report.problems }))
-    }
-
-    if state.roll.count_under(id) == 0 {
-      fail error.conflict("nobody is on the roll", code: "empty_roll")
     }
 
     election.stage = :open

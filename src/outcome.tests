@@ -74,7 +74,7 @@ test "any election that may open ends in a council that meets its constitution" 
   var rng = random.new(seed)
   for _ in 0..10 {
     election = any_election(edit rng)
-    if not readiness.assess(election).is_ready { continue }
+    if not readiness.assess(election, 9).is_ready { continue }
     ballots = List.filled_by(rng.below(9), _ => election.lots.filter(_ => rng.below(3) == 0))
     winners = decide(election, 9, ballots).seats.map(seat => seat.winner)
 
@@ -104,5 +104,5 @@ test "many groups alone don't make a field too tangled" {
   })
 
   constitution = Constitution { title: "Council", seats: 50, groups }
-  expect readiness.assess(Election { constitution, candidates }).is_ready
+  expect readiness.assess(Election { constitution, candidates }, 9).is_ready
 }

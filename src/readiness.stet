@@ -7,9 +7,14 @@ import ./lineup { Lineup }
 pub data Problem is Json { code: Text, message: Text }
 pub data Readiness is Json { is_ready: Bool, problems: List<Problem> }
 
-pub fn assess(election: Election) -> Readiness {
+// `members` is the roll's size.
+pub fn assess(election: Election, members: Size) -> Readiness {
   lineup = Lineup(election)
-  problems = lineup.field.obstacles().map(obstacle => describe(lineup, obstacle))
+  var problems = lineup.field.obstacles().map(obstacle => describe(lineup, obstacle))
+  if members == 0 {
+    problems.push(Problem { code: "empty_roll", message: "Nobody is on the roll." })
+  }
+
   Readiness { is_ready: problems.is_empty(), problems }
 }
 

@@ -42,11 +42,7 @@ fn close(officer: Staff<Text>, request: Request, id: Str) -> Response {
 fn count(job: jobs.Job<Text>) -> Outcome {
   (id, state) = (job.value, database.state())
   counted = cores.compute(() => {
-    outcome.decide(
-      state.election(id),
-      state.roll.count_under(id),
-      access.ballots_to_count(state, id),
-    )
+    outcome.decide(state.election(id), state.roll_size(id), access.ballots_to_count(state, id))
   })
 
   counted else fail error.unavailable("the count was interrupted")

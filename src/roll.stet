@@ -28,7 +28,7 @@ fn list(_: Staff<Text>, request: Request, id: Str, wanted: Wanted) -> RollPage {
       Entry { name: voter.name, membership_number: voter.membership_number }
     })
 
-    RollPage { members: page.items, total: state.roll.count_under(id), next: page.next }
+    RollPage { members: page.items, total: state.roll_size(id), next: page.next }
   })
 }
 

@@ -52,6 +52,8 @@ pub const database = saved_state.Database<State>.new()
 
 pub fn State.election(self, id: Str) -> Election { error.found(@elections.get(id)) }
 
+pub fn State.roll_size(self, id: Str) -> Size { Size(@roll.count_under(id)) }
+
 // An election that can still be edited.
 pub fn State.draft(self, id: Str) -> Election {
   election = @election(id)
