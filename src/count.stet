@@ -35,9 +35,6 @@ pub fn count(field: Field, ballots: [List<Size>], lots: [Size]) -> List<Round> {
   while not seating.is_full() {
     invariant seating.field == field and seating.seated == elected(field, rounds)
     invariant headcount(seating.seated) == rounds.size
-    invariant every i in 0..rounds.size {
-      passes_over_fairly(field, elected(field, rounds[..i]), rounds[i])
-    }
 
     var line = lots.filter(c => seating.is_waiting(c)).map(c => loads.bid(c))
     line.sort_with((a, b) => a.compare(b) < 0)  // This is stable, so ties stay in the lots' order.

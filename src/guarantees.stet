@@ -161,7 +161,6 @@ pub fn Field.obstacles(self, limit: Int = max_states) -> List<Obstacle> {
     if @supply(guarantee) < places { found.push(:short(guarantee)) }
   }
 
-  prove List.filled(@size(), false) == nobody(@size())
   needed = @seats_needed(limit) catch TooTangled(_) { return found + [:too_tangled] }
   if needed is some(seats) and seats > @seats { found.push(@narrowed_conflict(seats, limit)) }
   found

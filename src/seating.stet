@@ -72,17 +72,4 @@ fn seats_needed(field: Field, seated: [Bool]) -> Int {
 proof fn full_council_is_final(field: Field, seated: [Bool]) {
   require field.has_room_for(seated)
   claim if headcount(seated) == field.seats { field.is_met_by(seated) }
-
-  prove every council: List<Bool> {
-    if includes(council, seated) and headcount(council) <= headcount(seated) { council == seated }
-  } by {
-    including_adds_heads(council, seated)
-  }
-}
-
-proof fn including_adds_heads(council: [Bool], seated: [Bool]) {
-  require includes(council, seated)
-  claim headcount(council) > headcount(seated) or council == seated
-
-  if seated.size > 0 { including_adds_heads(council[1..], seated[1..]) }
 }

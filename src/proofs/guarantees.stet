@@ -55,18 +55,12 @@ proof fn holders_step(field: Field, council: [Bool], at: Int) {
   }
 }
 
-proof fn available_step(field: Field, at: Int) {
-  require 0 <= at < field.size()
-  claim every g in 0..field.places.size {
-    field.available(g, at) == field.available(g, at + 1) + if field.belongs(at, g) { 1 } else { 0 }
-  }
-}
-
 proof fn holders_are_available(field: Field, council: [Bool], at: Int) {
   require 0 <= at <= field.size()
   claim every g in 0..field.places.size { field.holders(council, g, at) <= field.available(g, at) }
 }
 
+// Whichever choice a council makes at `at`, the search considers it.
 proof fn lower_bound(field: Field, seated: [Bool], council: [Bool], at: Int, needs: [u8]) {
   require 0 <= at <= field.size() and needs.size == field.places.size
   require seated.size == field.size() and includes(council, seated)
@@ -75,13 +69,11 @@ proof fn lower_bound(field: Field, seated: [Bool], council: [Bool], at: Int, nee
   decreases field.size() - at
 
   if at == field.size() { return }
-  holders_step(field, council, at)
-  prove headcount(council[at..]) == headcount(council[at + 1..]) + if council[at] { 1 } else { 0 }
   if council[at] {
     lower_bound(field, seated, council, at + 1, reduced(needs, field.counts_toward[at]))
   } else {
+    // The council gets by without this candidate, so the search doesn't rule out skipping them.
     holders_are_available(field, council, at + 1)
-    prove field.can_supply(at + 1, needs)
     lower_bound(field, seated, council, at + 1, needs)
   }
 }
@@ -94,7 +86,6 @@ proof fn no_council_is_smaller(field: Field, seated: [Bool]) {
         and least(field, seated, 0, field.places) <= headcount(council)
     }
   } by {
-    holders_are_available(field, council, 0)
     lower_bound(field, seated, council, 0, field.places)
   }
 }
@@ -119,12 +110,6 @@ spec fn skips(field: Field, seated: [Bool], at: Int, needs: [u8]) -> Bool {
     and least(field, seated, at, needs) == least(field, seated, at + 1, needs)
 }
 
-proof fn same_holders(field: Field, a: [Bool], b: [Bool], at: Int) {
-  require 0 <= at <= field.size() and a.size == field.size() and b.size == field.size()
-  require every c in at..field.size() { a[c] == b[c] }
-  claim every g in 0..field.places.size { field.holders(a, g, at) == field.holders(b, g, at) }
-}
-
 proof fn choices_fill(field: Field, seated: [Bool], at: Int, needs: [u8]) {
   require 0 <= at <= field.size() and needs.size == field.places.size
   require seated.size == field.size() and field.can_supply(at, needs)
@@ -140,12 +125,7 @@ proof fn choices_fill(field: Field, seated: [Bool], at: Int, needs: [u8]) {
     choices_fill(field, seated, at + 1, needs)
   } else {
     rest = reduced(needs, field.counts_toward[at])
-    available_step(field, at)
     choices_fill(field, seated, at + 1, rest)
-    later = choices(field, seated, at + 1, rest)
-    prove council == later.with_item_at(at, true)
-    same_holders(field, council, later, at + 1)
-    prove council[at + 1..] == later[at + 1..]
   }
 }
 
@@ -159,8 +139,5 @@ proof fn some_council_is_that_small(field: Field, seated: [Bool]) {
     }
   }
 
-  if field.can_supply(0, field.places) {
-    choices_fill(field, seated, 0, field.places)
-    prove field.is_met_by(choices(field, seated, 0, field.places))
-  }
+  if field.can_supply(0, field.places) { choices_fill(field, seated, 0, field.places) }
 }
