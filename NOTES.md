@@ -13,6 +13,11 @@ SPEC.md is silent on these. Each says what the service does until the owner deci
    the member cast alone. To get help after that, the member withdraws it first.
 5. **Who is a member?** Whoever a returning officer puts on the election's roll, with a membership
    number. The officer has to check, outside the service, that the account is that person's.
+6. **What if a member is left off the roll, or forgets their password, once voting is open?** There's
+   no cure, though a helper they've already named can still cast their ballot. An officer who could
+   add members or reset passwords could also add or take over ballots.
+7. **How small is the field?** At most 100 candidates. A large field with many places for groups can
+   be too tangled to check exactly, and then voting doesn't open. README.md gives the sizes.
 
 ## Rules that must always hold
 
@@ -25,3 +30,20 @@ SPEC.md is silent on these. Each says what the service does until the owner deci
 5. If the candidates can't meet the guarantees, we're told which, and voting doesn't open.
 6. Once voting opens, nobody can change the constitution, the candidates or the roll. Once the
    result is out, nobody can change that.
+
+## Other rules
+
+- A new ballot replaces the member's earlier one. A blank ballot counts toward turnout, a number
+  that's repeated counts once, and a number that isn't a candidate's gets the ballot refused.
+- A member has one helper at a time in each election, and can change them at any stage. A helper
+  needs an account but not a place on the roll, isn't asked first, and may help many members.
+- A ballot that a helper cast still counts after they're dismissed. The member can see who cast it.
+- A helper who is refused with `cast_alone` learns that the member has voted, but not how.
+- A candidate has at most one region and any number of groups, spelled exactly as in the
+  constitution. A region or a group may be named with 0 places.
+- Candidates' names and membership numbers are each unique in an election, ignoring case.
+- Voting doesn't open with an empty roll. An officer opens and closes it by hand, and can't reopen it.
+- Every officer can run every election, and votes only if they're on its roll.
+- An election gets 404 for anyone but officers, its members and their helpers. Turnout isn't shown
+  until the result is.
+- Accounts and elections can't be deleted.

@@ -1,4 +1,119 @@
 # Representative Council Election
 
 An HTTP service that elects a council from approval ballots by Phragmén's method, with guaranteed
-places for regions and disability groups. SPEC.md is the brief, and NOTES.md has the rules.
+places for regions and disability groups. Members vote privately, alone or through a helper they've
+named, and the count is explained in plain sentences. SPEC.md is the brief. NOTES.md has the rules,
+and the questions that the brief leaves open.
+
+## Running it
+
+`stet build` writes the program to tmp/main. These settings create the returning officer's account:
+
+    OFFICER_NAME=officer OFFICER_PASSWORD='a long password' tmp/main
+
+It listens on `HOST` (127.0.0.1) and `PORT` (8080), and saves its data in the folder `DATA` (data).
+Here's a whole election, in another terminal:
+
+```sh
+api=http://127.0.0.1:8080
+field() { python3 -c "import json, sys; print(json.load(sys.stdin)['$1'])"; }
+call() { curl -s -w '\n' -H "Authorization: Bearer $1" -X "$2" "$api$3" --json "$4"; }
+
+officer=$(curl -s $api/login --json '{"name": "officer", "password": "a long password"}' | field token)
+ann=$(curl -s $api/join --json '{"name": "ann", "password": "known only to Ann"}' | field token)
+hal=$(curl -s $api/join --json '{"name": "hal", "password": "known only to Hal"}' | field token)
+
+e=/elections/$(call $officer POST /elections '{"title": "Council", "seats": 2,
+  "regions": [{"name": "Coast", "places": 1}], "groups": [{"name": "Deaf", "places": 1}]}' | field id)
+call $officer POST $e/candidates '{"name": "Amina"}'
+call $officer POST $e/candidates '{"name": "Baraka", "groups": ["Deaf"]}'
+call $officer POST $e/candidates '{"name": "Chebet", "region": "Coast"}'
+call $officer POST $e/roll '{"members": [{"name": "ann", "membership_number": "K-001"}]}'
+call $officer POST $e/open ''
+
+call $ann PUT $e/helper '{"name": "hal"}'
+call $hal PUT $e/ballots/ann '{"approved": [1]}'
+
+call $officer POST $e/close ''
+sleep 1
+call $ann GET $e/result ''
+```
+
+The result's `explanation` has paragraphs such as this one:
+
+> Amina is next in line for seat 1, but is passed over. Amina was approved by 1 voter, whose load
+> would have been 1. Electing Amina would leave only 1 seat, and it would take 2 to fill the
+> guaranteed places that remain: 1 for the Coast region and 1 for the Deaf group.
+
+## Routes
+
+An election's `stage` goes from `draft` to `open` to `closed`. Below, `…` stands for
+`/elections/:id`, and `:member` is an account's name. A refusal is `{"error": code, "message": text}`.
+
+| Who | Route | What it does |
+|-|-|-|
+| Anyone | `POST /join`, `POST /login` | Takes a `name` and a `password`, and returns a bearer `token` |
+| Anyone | `GET /healthz` | Says that the service is up |
+| Signed in | `POST /password`, `POST /logout` | Changes `old_password` to `password`, or ends the session |
+| Signed in | `GET /elections` | Lists the elections that the caller takes part in |
+| Officer | `POST /elections`, `PUT …/constitution` | Creates a draft, or amends it |
+| Officer | `POST …/candidates`, `DELETE …/candidates/:number` | Nominates or withdraws a candidate |
+| Officer | `GET`, `POST …/roll`, `DELETE …/roll/:member` | Lists the roll (`?from=` takes a page's `next`), or edits it |
+| Officer | `GET …/readiness` | Lists the `problems` that would stop voting from opening |
+| Officer | `POST …/open` | Draws the `lots` and opens voting, or replies 409 with those problems |
+| Officer | `POST …/close` | Closes voting and starts the count |
+| Member | `GET`, `PUT`, `DELETE …/helper` | Shows, names or dismisses their helper |
+| Helper | `GET …/helping` | Lists the members who have named them |
+| Member or helper | `GET`, `PUT`, `DELETE …/ballots/:member` | Shows, casts or withdraws that member's ballot |
+| All three | `GET …` | Shows the constitution, the candidates with their numbers, and the lots |
+| All three | `GET …/result` | Shows the seats and the explanation, or 409 `counting` until they're ready |
+
+## Limits
+
+An election has at most 100 seats, 100 candidates, 50 regions and 50 groups. A name has at most 100
+characters, and members are enrolled up to 1,000 at a time. Counting 100,000 ballots for 100 seats
+takes about 3 seconds.
+
+The check on the guarantees is an exact search, which is limited to about a million partial
+councils. Any field of up to 20 candidates fits, and so do most larger ones: a trial with 100
+candidates, 47 regions and 13 groups, at one place each, took milliseconds. A trial with 80
+candidates, 8 regions and 12 groups, at two places each, didn't fit. Such a field is reported as
+`too_tangled` before voting opens. Near the limit, a trial count took 10 seconds and 300 MB.
+
+## What's proved, and what's only tested
+
+Proved, for every field of candidates and every set of ballots:
+
+- A count that finishes gives each seat a different winner, and meets every guarantee.
+- A candidate is passed over only if no council with them and the earlier winners meets the
+  guarantees. Otherwise the seat goes to the first in line.
+- Unless a field is too tangled, the check before voting finds a problem with it exactly when there
+  are too few candidates for the seats, or no council could meet the guarantees.
+
+Those three are about numbered candidates and guarantees. Turning an election's names into those
+numbers, and the winners back into names, is only tested.
+
+Proved for every route, and checked again at each change:
+
+- A ballot changes only while voting is open, for a member on the roll, and by that member or their
+  current helper. A helper never changes one that the member cast. Only a member names their helper.
+- Only an officer changes an election or its roll. Once voting opens, the only such change is to
+  close it. A result is saved only after that, and never changes.
+
+Also proved: only two functions can look inside a ballot. One shows it only to its member, or to
+their current helper if that helper cast it. The other feeds the count, and checks on every call that
+voting has closed.
+
+Only tested:
+
+- That the line is in Phragmén's order, with the right loads and ties. Tests compare it with his own
+  example, with a plain model, and with Python's exact fractions.
+- That the count always finishes once voting has been allowed to open, even after a crash, and
+  counts each member's last accepted ballot once.
+- That voting doesn't open when the check finds a problem, and which guarantees the report names.
+- That a membership number is on a roll only once, which the store also checks at each change.
+- That an election is shown only to those who take part, and the wording of the explanation.
+
+Ballots are private from other users and from officers, but not from whoever can read the data
+folder. The log shows who made each change, and not whom they approved. The result gives approval
+counts and loads, which in a very small election can show how someone voted.
