@@ -2,22 +2,7 @@
 
 ## Open questions
 
-SPEC.md is silent on these. Each says what the service does until the owner decides otherwise.
-
-1. **Can one winner fill several guaranteed places?** Yes. They count toward their region and
-   toward every disability group that they belong to. A guarantee is a minimum, never a cap.
-2. **Can a candidate whom nobody approved win?** Yes, but only when no approved candidate can take
-   the seat. So every seat is filled and every guarantee met, even if nobody votes. There's no quorum.
-3. **How are ties broken?** By lots, which are drawn and shown when voting opens.
-4. **May a helper overrule the member?** No. A helper can't read, replace or withdraw a ballot that
-   the member cast alone. To get help after that, the member withdraws it first.
-5. **Who is a member?** Whoever a returning officer puts on the election's roll, with a membership
-   number. The officer has to check, outside the service, that the account is that person's.
-6. **What if a member is left off the roll, or forgets their password, once voting is open?** There's
-   no cure, though a helper they've already named can still cast their ballot. An officer who could
-   add members or reset passwords could also add or take over ballots.
-7. **How small is the field?** At most 100 candidates. A large field with many places for groups can
-   be too tangled to check exactly, and then voting doesn't open. README.md gives the sizes.
+None.
 
 ## Rules that must always hold
 
@@ -33,6 +18,20 @@ SPEC.md is silent on these. Each says what the service does until the owner deci
 
 ## Other rules
 
+- One winner can fill several guaranteed places. They count toward their region and toward every
+  disability group that they belong to. A guarantee is a minimum, never a cap.
+- A candidate whom nobody approved can win, but only when no approved candidate can take the seat.
+  So every seat is filled and every guarantee met, even if nobody votes. There's no quorum.
+- Ties are broken by lots, which are drawn and shown when voting opens.
+- A helper can't read, replace or withdraw a ballot that the member cast alone. To get help after
+  that, the member withdraws it first.
+- A member is whoever a returning officer puts on the election's roll, with a membership number. The
+  officer has to check, outside the service, that the account is that person's.
+- Once voting is open, there's no cure for a member who is left off the roll or forgets their
+  password, though a helper they've already named can still cast their ballot. An officer who could
+  add members or reset passwords could also add or take over ballots.
+- A field has at most 100 candidates. A large field with many places for groups can be too tangled
+  to check exactly, and then voting doesn't open. README.md gives the sizes.
 - A new ballot replaces the member's earlier one. A blank ballot counts toward turnout, a number
   that's repeated counts once, and a number that isn't a candidate's gets the ballot refused.
 - A member has one helper at a time in each election, and can change them at any stage. A helper

@@ -2,8 +2,7 @@
 
 An HTTP service that elects a council from approval ballots by Phragmén's method, with guaranteed
 places for regions and disability groups. Members vote privately, alone or through a helper they've
-named, and the count is explained in plain sentences. SPEC.md is the brief. NOTES.md has the rules,
-and the questions that the brief leaves open.
+named, and the count is explained in plain sentences. SPEC.md is the brief. NOTES.md has the rules.
 
 ## Running it
 
