@@ -420,6 +420,31 @@ test "a new password shuts out whoever knew the old one" {
   })
 }
 
+fn send_name(route: Str, name: Str) -> Reply {
+  body = json.object().put("name", name).put("password", "a long password")
+  anonymous().post(route, body.finish())
+}
+
+fn refuses_address(reply: Reply, code: Str) -> Bool {
+  reply.status() == 400
+    and reply.text_at("error") == code
+    and reply.text_at("message").contains("an email address can't be used as a name")
+}
+
+test "nobody can join under an email address" {
+  with_server(() => {
+    unknown = send_name("/login", "nobody")
+    for name in ["amina@example.org", "Baraka.O@Example.co.ke", "ann@home", "ann@"] {
+      refused = send_name("/join", name)
+      expect refuses_address(refused, "bad_name") and refused.contains("choose another name")
+      login = send_name("/login", name)
+      expect login.status() == 401 and login.body == unknown.body
+    }
+
+    expect send_name("/join", "amina").status() == 200
+  })
+}
+
 // The next two tests find every route by themselves. A "customer" here is a member and their
 // helper, with an election of their own at each stage.
 fn set_up_customer(name: Str) -> Customer {
