@@ -107,8 +107,10 @@ test "a candidate has their own name, and only the constitution's regions and gr
 }
 
 fn enroll(officer: TestClient, path: Str, entries: [(Str, Str)]) -> Reply {
-  members =
-    entries.map(((name, number)) => "\{\"name\": \"{name}\", \"membership_number\": \"{number}\"}")
+  members = entries.map(((name, number)) => {
+    json.object().put("name", name).put("membership_number", number).finish()
+  })
+
   officer.post("{path}/roll", "\{\"members\": [{members.join(", ")}]}")
 }
 
@@ -443,6 +445,53 @@ test "nobody can join under an email address" {
 
     expect send_name("/join", "amina").status() == 200
   })
+}
+
+// Tries to join under `name`, and returns whether that was allowed. If it was, the name has to work
+// wherever one is asked for. If it wasn't, nothing may have been saved.
+fn join_and_take_part(name: Str) -> Bool {
+  officer = log_in("officer")
+  rows = stored_rows()
+  joined = send_name("/join", name)
+  if joined.status() != 200 {
+    expect joined.status() is 400 | 409
+    expect stored_rows() == rows
+    return false
+  }
+
+  member = as_user("member").with_login(joined)
+  path = election_for(officer, ["officer"])
+  expect enroll(officer, path, [(name, "K1")]).status() == 204
+  expect appoint(officer, path, name).status() == 200
+  expect officer.post("{path}/open", "").status() == 200
+  expect vote(member, path, name.percent_encode(), [1]).status() == 204
+  true
+}
+
+// These mean something in an address, a path or JSON, or change when case and accents are folded.
+const name_pieces =
+  "ann|K|@|@|example.org|.| |/|\\|%|%2F|#|?|+|;|:|'|\"|ũ|u\u{303}|İ|ß|＠".split('|').list()
+
+type Piece = Int where 0 <= it < name_pieces.size
+type Spelling = List<Piece> where it.size <= 5
+
+test "whoever can join can be enrolled, be a helper and vote" (spelling: Spelling) {
+  with_server(() => {
+    _ = join_and_take_part(spelling.map(piece => name_pieces[piece]).join(""))
+  })
+}
+
+test "a name needn't be a plain word" {
+  name = each(
+    "@wanjiru",
+    "Wanjiku Mwangi",
+    "ng'ang'a",
+    "+254700111222",
+    "wanjikũ",
+    "KDR#12",
+    "@ann@home",
+  )
+  with_server(() => { expect join_and_take_part(name) })
 }
 
 // The next two tests find every route by themselves. A "customer" here is a member and their
