@@ -15,6 +15,10 @@ None.
 5. If the candidates can't meet the guarantees, we're told which, and voting doesn't open.
 6. Once voting opens, nobody can change the constitution, the candidates or the roll. Once the
    result is out, nobody can change that.
+7. If the service let me join, an officer can put me on a roll, a member can name me as their helper,
+   and once I'm enrolled I can cast my ballot, all under the name that I joined with. The one
+   exception is an account that already has an email address as its name (README.md, Names).
+8. A refused sign-up leaves nothing behind.
 
 ## Other rules
 

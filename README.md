@@ -67,11 +67,26 @@ An election's `stage` goes from `draft` to `open` to `closed`. Below, `…` stan
 | All three | `GET …` | Shows the constitution, the candidates with their numbers, and the lots |
 | All three | `GET …/result` | Shows the seats and the explanation, or 409 `counting` until they're ready |
 
+## Names
+
+An account's name has 1 to 64 bytes, in any script, and may have spaces and punctuation, as in
+`Wanjiku Mwangi`, `ng'ang'a` or `+254700111222`. Case is ignored. Percent-encode a name in a path.
+`POST /join` replies 400 `bad_name` to:
+
+- An email address, since the service sends no mail and can't tell whose it is. That's any name that
+  has an `@` and doesn't begin with one. So `ann@home` is refused, and `@wanjiru` is allowed.
+- A name with an invisible character, or a space at either end.
+- A name that can't be one part of a path, such as `a/b` or `..`.
+
+An account that already joined under an email address still logs in, but can't be enrolled or be a
+helper, so its owner has to join again under another name. `OFFICER_NAME` may be an email address,
+and that account works like any other.
+
 ## Limits
 
-An election has at most 100 seats, 100 candidates, 50 regions and 50 groups. A name has at most 100
-characters, and members are enrolled up to 1,000 at a time. Counting 100,000 ballots for 100 seats
-takes about 3 seconds.
+An election has at most 100 seats, 100 candidates, 50 regions and 50 groups. Each of their names has
+at most 100 characters, and members are enrolled up to 1,000 at a time. Counting 100,000 ballots for
+100 seats takes about 3 seconds.
 
 The check on the guarantees is an exact search, which is limited to about a million partial
 councils. Any field of up to 20 candidates fits, and so do most larger ones: a trial with 100
@@ -111,6 +126,8 @@ Only tested:
   counts each member's last accepted ballot once.
 - That voting doesn't open when the check finds a problem, and which guarantees the report names.
 - That a membership number is on a roll only once, which the store also checks at each change.
+- That whoever can join can be enrolled, be a helper and vote under that name, and that a refused
+  sign-up saves nothing. A test tries generated names.
 - That an election is shown only to those who take part, and the wording of the explanation.
 
 Ballots are private from other users and from officers, but not from whoever can read the data

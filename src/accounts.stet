@@ -1,4 +1,5 @@
 // Signing up and logging in. An account gives no vote until an officer puts it on a roll.
+import error
 import json
 import server/account { Password }
 import server/http { Anyone, NoLimit, Request, Response, SignedIn }
@@ -17,8 +18,18 @@ pub fn add_routes(edit router: http.Router<Text>) {
   })
 }
 
+// Whether server/members takes this name for an email address. Its `by_name` doesn't find whoever
+// joins under one until the address is confirmed, which this service has no way to do. That's more
+// names than `account.is_email` accepts, such as "ann@home", but none that begins with an @.
+fn is_address(name: Str) -> Bool { name.has('@') and not name.starts_with("@") }
+
 // server/members limits the rate of these two itself.
 fn join(_: Anyone<NoLimit>, request: Request) -> Response {
+  error.check(
+    not is_address(account.text_in(request, "name")),
+    "an email address can't be used as a name, so choose another name",
+    code: "bad_name",
+  )
   members.sign_up_by_name(request, database)
 }
 
