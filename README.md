@@ -80,7 +80,8 @@ An account's name has 1 to 64 bytes, in any script, and may have spaces and punc
 
 An account that already joined under an email address still logs in, but can't be enrolled or be a
 helper, so its owner has to join again under another name. `OFFICER_NAME` may be an email address,
-and that account works like any other.
+and that account works like any other. Enrolling any other address, or naming one as a helper, gets
+400 `no_account` with a message that says why, whether or not it has an account.
 
 ## Limits
 

@@ -21,7 +21,7 @@ pub fn add_routes(edit router: http.Router<Text>) {
 // Whether server/members takes this name for an email address. Its `by_name` doesn't find whoever
 // joins under one until the address is confirmed, which this service has no way to do. That's more
 // names than `account.is_email` accepts, such as "ann@home", but none that begins with an @.
-fn is_address(name: Str) -> Bool { name.has('@') and not name.starts_with("@") }
+pub fn is_address(name: Str) -> Bool { name.has('@') and not name.starts_with("@") }
 
 // server/members limits the rate of these two itself.
 fn join(_: Anyone<NoLimit>, request: Request) -> Response {

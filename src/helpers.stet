@@ -4,6 +4,7 @@ import json { Json }
 import server/http { Request, Response, SignedIn }
 import server/verbs { Verbs }
 import ./access
+import ./accounts
 import ./state { database, Helper }
 
 pub fn add_routes(edit router: http.Router<Text>) {
@@ -26,12 +27,21 @@ fn appoint(caller: SignedIn<Text>, request: Request, id: Str, named: Account) ->
   database.write(request, caller, (state, tx) => {
     _ = access.election(state, caller, id)
     key = access.own_key(state, tx.user_id, id)
-    helper = tx.members.by_name(named.name)
-      else fail error.bad_request("there's no account with that name", code: "no_account")
+    helper = tx.members.by_name(named.name) else fail no_account(named.name)
     error.check(helper.id != tx.user_id, "a helper has to be someone else", code: "own_helper")
     state.helpers.put(key, Helper { id: helper.id, name: helper.name })
     http.json_of(200, Account { name: helper.name })
   })
+}
+
+fn no_account(name: Str) -> error.Error {
+  reason: error.Sentence = if accounts.is_address(name) {
+    "an email address can't be used as a name"
+  } else {
+    "there's no account with that name"
+  }
+
+  error.bad_request(reason, code: "no_account")
 }
 
 fn dismiss(caller: SignedIn<Text>, request: Request, id: Str) -> Response {

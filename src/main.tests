@@ -1,22 +1,21 @@
 // These tests run the real server on a simulated network, disk and clock.
 import json
+import shlex
 import tasks
 import server/access_test { Customer }
 import server/request_search
+import server/rules
 import server/two_worlds
 import server/scenarios {
-  Reply, TestClient, anonymous, as_user, becomes_true, kill, power_loss, start, stored_rows, wait,
+  Reply, TestClient, anonymous, as_user, becomes_true, kill, power_loss, run_command, start,
+  stored_rows, wait,
 }
 
 with scenarios
 
-fn with_server(scene: fn()) {
-  scenarios.run(
-    main,
-    settings: ["OFFICER_NAME=officer", "OFFICER_PASSWORD=officer password"],
-    scene,
-  )
-}
+const officer_settings = ["OFFICER_NAME=officer", "OFFICER_PASSWORD=officer password"]
+
+fn with_server(scene: fn()) { scenarios.run(main, settings: officer_settings, scene) }
 
 fn sign_up(name: Str) -> TestClient {
   as_user(name).with_login(anonymous().post("/join", "name={name}&password={name}+password", :form))
@@ -492,6 +491,88 @@ test "a name needn't be a plain word" {
     "@ann@home",
   )
   with_server(() => { expect join_and_take_part(name) })
+}
+
+test "an officer or a member who gives an email address is told that it can't be used" {
+  with_server(() => {
+    (officer, ann, _) = (log_in("officer"), sign_up("ann"), sign_up("hal"))
+    path = draft_election(officer)
+    refused = enroll(officer, path, [("ann", "K1"), ("amina@example.org", "K2")])
+    expect refuses_address(refused, "no_account") and refused.contains("members[1]")
+    expect officer.get("{path}/roll").int_at("total") == 0
+
+    _ = enroll(officer, path, [("ann", "K1")])
+    _ = appoint(ann, path, "hal")
+    expect refuses_address(appoint(ann, path, "amina@example.org"), "no_account")
+    expect ann.get("{path}/helper").text_at("name") == "hal"
+
+    for name in ["nobody", "@nobody"] {
+      expect enroll(officer, path, [(name, "K2")]).body
+        == `{"error":"no_account","message":"members[0] has no account"}`
+      expect appoint(ann, path, name).body
+        == `{"error":"no_account","message":"there's no account with that name"}`
+    }
+  })
+}
+
+test "an officer from the settings may be named by an email address" {
+  settings = ["OFFICER_NAME=ro@example.org", "OFFICER_PASSWORD=ro@example.org password"]
+  scenarios.run(main, settings: settings, () => {
+    (officer, ann) = (log_in("ro@example.org"), sign_up("ann"))
+    path = open_election(officer, ["ro@example.org", "ann"])
+    expect appoint(ann, path, "ro@example.org").status() == 200
+    expect vote(officer, path, "ro@example.org", [1]).status() == 204
+    expect refuses_address(send_name("/join", "ro@example.org"), "bad_name")
+  })
+}
+
+// Restarts the server with an account that the library made without the check in POST /join.
+fn restart_with_account(name: Str) {
+  kill()
+  expect run_command(shlex.join(["add-account", name])).exit_code == 0
+  start([])
+}
+
+fn main_or_add_account() -> u8 {
+  ["add-account", name] = Env.args().map(arg => arg.utf8_lossy()) else return main()
+  add_account(name) catch _ { return 1 }
+  0
+}
+
+fn add_account(name: Str) {
+  with saved_state.Store = database.open() {
+    password = members.hash_password("a long password", database)
+    database.change(rules.no_caller(), (_, tx) => {
+      _ = members.add_account(edit tx, name, password, database)
+    })
+  }
+}
+
+test "an account that already has an email address logs in, and no refusal shows that it exists" {
+  name = each("amina@example.org", "ann@home", "ann@")
+  scenarios.run(main_or_add_account, settings: officer_settings, () => {
+    (officer, ann) = (log_in("officer"), sign_up("ann"))
+    path = election_for(officer, ["ann"])
+    unenrolled = enroll(officer, path, [(name, "K2")])
+    unappointed = appoint(ann, path, name)
+    expect [unenrolled, unappointed].all(reply => refuses_address(reply, "no_account"))
+
+    restart_with_account(name)
+    expect send_name("/login", name).status() == 200
+    expect enroll(officer, path, [(name, "K2")]).body == unenrolled.body
+    expect appoint(ann, path, name).body == unappointed.body
+    expect refuses_address(send_name("/join", name), "bad_name")
+  })
+}
+
+test "a name is refused as an email address only if its account would be of no use" {
+  name = each("a", "@", "é") + each("", "a", "@") + each("", "@", ".org")
+  scenarios.run(main_or_add_account, settings: officer_settings, () => {
+    if send_name("/join", name).status() == 200 { return }
+    restart_with_account(name)
+    officer = log_in("officer")
+    expect enroll(officer, draft_election(officer), [(name, "K1")]).text_at("error") == "no_account"
+  })
 }
 
 // The next two tests find every route by themselves. A "customer" here is a member and their

@@ -3,6 +3,7 @@ import error
 import json { Json }
 import server/http { Request, Response, Staff }
 import server/verbs { Verbs }
+import ./accounts
 import ./constitution { Name }
 import ./state { database, Voter }
 
@@ -40,8 +41,7 @@ fn enroll(officer: Staff<Text>, request: Request, id: Str, enrollment: Enrollmen
   database.write(request, officer, (state, tx) => {
     _ = state.draft(id)
     for i, entry in enrollment.members {
-      account = tx.members.by_name(entry.name)
-        else fail error.bad_request("members[{i}] has no account", code: "no_account")
+      account = tx.members.by_name(entry.name) else fail no_account(i, entry.name)
       key = (id, account.id)
       voter = Voter { name: account.name, membership_number: entry.membership_number }
       if state.roll.has(key) or state.roll.has_conflict(key, voter) {
@@ -56,6 +56,16 @@ fn enroll(officer: Staff<Text>, request: Request, id: Str, enrollment: Enrollmen
 
     http.empty(204)
   })
+}
+
+fn no_account(i: Int, name: Str) -> error.Error {
+  reason: error.Sentence = if accounts.is_address(name) {
+    "members[{i}] is refused, since an email address can't be used as a name"
+  } else {
+    "members[{i}] has no account"
+  }
+
+  error.bad_request(reason, code: "no_account")
 }
 
 fn strike_off(officer: Staff<Text>, request: Request, id: Str, member: Str) -> Response {
