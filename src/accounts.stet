@@ -26,7 +26,7 @@ pub fn is_address(name: Str) -> Bool { name.has('@') and not name.starts_with("@
 // server/members limits the rate of these two itself.
 fn join(_: Anyone<NoLimit>, request: Request) -> Response {
   error.check(
-    not is_address(account.text_in(request, "name")),
+    not is_address(members.login_in(request, "name").name),
     "an email address can't be used as a name, so choose another name",
     code: "bad_name",
   )

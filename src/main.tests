@@ -442,7 +442,23 @@ test "nobody can join under an email address" {
       expect login.status() == 401 and login.body == unknown.body
     }
 
+    // The name is refused before the password is judged.
+    expect refuses_address(anonymous().post("/join", "name=a%40b&password=x", :form), "bad_name")
     expect send_name("/join", "amina").status() == 200
+  })
+}
+
+test "joining without one readable name gets bad_name" {
+  with_server(() => {
+    for body in [
+      "",
+      "[",
+      `{"password": "a long password"}`,
+      `{"name": "ann", "name": "ann@home"}`,
+    ] {
+      refused = anonymous().post("/join", body)
+      expect refused.status() == 400 and refused.text_at("error") == "bad_name"
+    }
   })
 }
 
