@@ -85,9 +85,9 @@ and that account works like any other. Enrolling any other address, or naming on
 
 ## Limits
 
-An election has at most 100 seats, 100 candidates, 50 regions and 50 groups. Each of their names has
-at most 100 characters, and members are enrolled up to 1,000 at a time. Counting 100,000 ballots for
-100 seats takes about 3 seconds.
+An election has at most 100 seats, 100 candidates, 50 regions and 50 groups. A name, other than an
+account's, has at most 100 characters, and members are enrolled up to 1,000 at a time. Counting
+100,000 ballots for 100 seats takes about 3 seconds.
 
 The check on the guarantees is an exact search, which is limited to about a million partial
 councils. Any field of up to 20 candidates fits, and so do most larger ones: a trial with 100
