@@ -375,6 +375,32 @@ test "closing counts each member's last ballot, in this election alone" {
   })
 }
 
+// With fair lots, the chance that one of the three never comes first is about one in a billion.
+test "an officer who repeats the same steps can't choose who wins a tie" {
+  set_time_limit(5m)
+  with_server(() => {
+    (officer, ann) = (log_in("officer"), sign_up("ann"))
+    var winners = Set<Int>()
+    for _ in 0..54 {
+      id = officer.post("/elections", `{"title": "Chair", "seats": 1}`).text_at("id")
+      path = "/elections/{id}"
+      for name in ["Amina", "Baraka", "Chebet"] {
+        _ = officer.post("{path}/candidates", json.object().put("name", name).finish())
+      }
+
+      _ = enroll(officer, path, [("ann", "K1")])
+      expect officer.get(path).json_at("lots") == "[]"
+      first = officer.post("{path}/open", "").int_at("lots.0")
+      expect vote(ann, path, "ann", [1, 2, 3]).status() == 204
+      _ = officer.post("{path}/close", "")
+      expect result_once_counted(ann, path).int_at("seats.0.winner.candidate.number") == first
+      winners.add(first)
+    }
+
+    expect winners.size == 3
+  })
+}
+
 test "a ballot that races with the closing is counted if and only if it's accepted" {
   with_server(() => {
     (officer, ann, bo) = (log_in("officer"), sign_up("ann"), sign_up("bo"))
