@@ -7,8 +7,8 @@ import server/request_search
 import server/rules
 import server/two_worlds
 import server/scenarios {
-  Reply, TestClient, anonymous, as_user, becomes_true, kill, power_loss, run_command, start,
-  stored_rows, wait,
+  Reply, TestClient, anonymous, as_user, becomes_true, checkpoint, kill, power_loss, run_command,
+  start, stored_rows, wait,
 }
 
 with scenarios
@@ -681,16 +681,109 @@ test "while voting is open, nobody else can tell whom a member approved" {
     (officer, ann, bo, hal) = (log_in("officer"), sign_up("ann"), sign_up("bo"), sign_up("hal"))
     path = open_election(officer, ["ann", "bo"])
     _ = appoint(ann, path, "hal")
+    outsiders = [officer, bo, hal, anonymous()]
     _ = worlds.secretly_either(
       owner: ann,
-      outsiders: [officer, bo, hal, anonymous()],
+      outsiders: outsiders,
       () => vote(ann, path, "ann", [1]),
       () => vote(ann, path, "ann", [2, 3]),
     )
 
-    // The test can't make these requests up by itself.
-    _ = officer.put("{path}/constitution", two_seats)
-    _ = officer.delete("{path}/candidates/1")
-    _ = officer.delete("{path}/roll/ann")
+    try_refused_writes(outsiders, path)
+  })
+}
+
+// A two-worlds test can't make these requests up by itself.
+fn try_refused_writes(outsiders: [TestClient], path: Str) {
+  for outsider in outsiders {
+    _ = outsider.put("{path}/constitution", two_seats)
+    _ = outsider.delete("{path}/candidates/1")
+    _ = outsider.delete("{path}/roll/ann")
+    _ = outsider.delete("{path}/ballots/ann")
+  }
+}
+
+// A member, who cast their last ballot, and who their helper is afterward. Hal helped each of them
+// to cast an earlier one.
+const histories: List<(Text, Text, Text?)> = [
+  ("ann", "ann", "hal"),
+  ("bo", "jo", "jo"),
+  ("cy", "hal", none),
+  ("di", "hal", "ivy"),
+  ("ed", "ivy", "hal"),
+]
+
+// The same ballots are cast whatever `shift` is, but by different members.
+fn cast_last_ballots(people: Map<Text, TestClient>, path: Str, shift: Size) -> Reply {
+  ballots: List<List<Int>> = [[1], [2, 3], [], [1, 4], [3]]
+  for i, (member, caster, _) in histories {
+    approved = ballots[(i + shift) % ballots.size]
+    expect vote(people[caster], path, member, approved).status() == 204
+  }
+
+  people["ann"].get("{path}/ballots/ann")
+}
+
+// Not even the result may differ between these worlds. Jo is the one helper who may see a ballot.
+test "nobody else can tell which ballot is whose, whoever cast it, even after the count" {
+  set_time_limit(10m)
+  is_counted = each(false, true)
+  two_worlds.run(with_server, worlds => {
+    // The helpers are on the roll too, so that being dismissed doesn't hide the election from them.
+    names = ["ann", "bo", "cy", "di", "ed", "hal", "ivy", "jo"]
+    (officer, people) = (log_in("officer"), Map.of(names, name => (Text(name), sign_up(name))))
+    path = open_election(officer, names)
+    for (member, caster, _) in histories {
+      expect appoint(people[member], path, "hal").status() == 200
+      expect vote(people["hal"], path, member, [1]).status() == 204
+      if caster != member { expect appoint(people[member], path, caster).status() == 200 }
+    }
+
+    outsiders = [officer, people["hal"], people["ivy"], anonymous()]
+    _ = worlds.secretly_either(
+      owner: people["ann"],
+      outsiders: outsiders,
+      () => cast_last_ballots(people, path, 0),
+      () => cast_last_ballots(people, path, 1),
+    )
+
+    for (member, _, helper) in histories {
+      match helper {
+        some(name) => expect appoint(people[member], path, name).status() == 200
+        none => expect people[member].delete("{path}/helper").status() == 204
+      }
+    }
+
+    expect people["jo"].get("{path}/ballots/bo").status() == 200
+    worlds.also_get(histories.map(((member, _, _)) => "{path}/ballots/{member}"))
+    if is_counted {
+      expect officer.post("{path}/close", "").status() == 202
+      expect result_once_counted(officer, path).int_at("ballots") == histories.size
+    }
+
+    try_refused_writes(outsiders, path)
+  })
+}
+
+// What's logged as Ann casts and reads a ballot, and has one refused, apart from the requests' ids.
+fn log_of_voting(ann: TestClient, path: Str, approved: List<Int>, unknown: Int) -> List<Text> {
+  wait(1m)  // Earlier requests' lines are written in this time.
+  since = checkpoint()
+  expect vote(ann, path, "ann", approved).status() == 204
+  expect ann.get("{path}/ballots/ann").status() == 200
+  expect vote(ann, path, "ann", approved + [unknown]).status() == 400
+  wait(1m)
+  since.log_lines().map(line => line.words().filter(word => not is_request_id(word)).join(" "))
+}
+
+fn is_request_id(word: Str) -> Bool { word.size > 18 and word.to_float() is not none }
+
+test "the log doesn't show whom a member approved" {
+  with_server(() => {
+    (officer, ann) = (log_in("officer"), sign_up("ann"))
+    path = open_election(officer, ["ann"])
+    logged = log_of_voting(ann, path, [1], 7)
+    expect not logged.is_empty()
+    expect log_of_voting(ann, path, [2, 4], 8) == logged
   })
 }

@@ -94,6 +94,20 @@ test "any election that may open ends in a council that meets its constitution" 
   }
 }
 
+// The store gives ballots in the roll's order, so a result that depended on it could say who voted
+// how.
+test "the result is the same whatever order the ballots are in" (seed: u64) {
+  var rng = random.new(seed)
+  for _ in 0..10 {
+    election = any_election(edit rng)
+    if not readiness.assess(election, 9).is_ready { continue }
+    var ballots = List.filled_by(rng.below(9), _ => election.lots.filter(_ => rng.below(3) == 0))
+    outcome = decide(election, 9, ballots)
+    rng.shuffle(edit ballots)
+    expect decide(election, 9, ballots) == outcome
+  }
+}
+
 test "many groups alone don't make a field too tangled" {
   groups = List.filled_by(50, i => Guarantee { name: "Group {i}", places: 1 })
   candidates = List.filled_by(100, i => Candidate {
