@@ -1,6 +1,8 @@
 // A slow, plain version of the rules, for tests to compare with. It's written from SPEC.md's words,
 // and calls none of the service's code.
 import random
+import ./constitution { Constitution, Guarantee, Name }
+import ./election { Candidate, Election }
 import ./guarantees { Field }
 
 // Up to 7 candidates, each in any of up to 4 guarantees.
@@ -13,6 +15,25 @@ pub fn small_field(edit rng: random.Rng) -> Field {
   }
 }
 
+// Regions and groups share the names "a" to "c", and mustn't be taken for each other.
+pub fn any_election(edit rng: random.Rng) -> Election {
+  names: List<Name> = ["a", "b", "c"]
+  regions = names.map(name => Guarantee { name, places: rng.below(2) })
+  groups = names.map(name => Guarantee { name, places: rng.below(3) })
+  var candidates = List.filled_by(8, i => Candidate {
+    number: 2 * i,
+    name: "Candidate {i}",
+    region: if rng.below(5) == 0 { none } else { names[rng.below(3)] },
+    groups: names.filter(_ => rng.below(2) == 0),
+  })
+
+  rng.shuffle(edit candidates)
+  constitution = Constitution { title: "Council", seats: 1 + rng.below(5), regions, groups }
+  var lots = candidates.map(candidate => candidate.number)
+  rng.shuffle(edit lots)
+  Election { constitution, candidates, lots }
+}
+
 // Each number below `n` has an even chance of being in the list.
 pub fn some_of(edit rng: random.Rng, n: Size) -> List<Size> {
   var chosen = List<Size>()
@@ -23,12 +44,16 @@ pub fn some_of(edit rng: random.Rng, n: Size) -> List<Size> {
   chosen
 }
 
+// Every set of numbers below `n`.
+pub fn subsets(n: Size) -> List<List<Size>> {
+  var sets: List<List<Size>> = [[]]
+  for i in 0..n { sets = sets + sets.map(set => set + [i]) }
+  sets
+}
+
 // Every set of candidates, of any size, that meets all the guarantees.
 pub fn sets_meeting_guarantees(field: Field) -> List<List<Size>> {
-  var sets: List<List<Size>> = [[]]
-  for candidate in 0..field.counts_toward.size { sets = sets + sets.map(set => set + [candidate]) }
-
-  sets.filter(set => every g, places in field.places {
+  subsets(field.counts_toward.size).filter(set => every g, places in field.places {
     set.count(candidate => field.counts_toward[candidate].has(g)) >= places
   })
 }
@@ -48,7 +73,7 @@ fn Fraction.plus(self, other: Fraction) -> Fraction {
 }
 
 // The load that each of a candidate's supporters would carry, if there are any.
-fn load_with(candidate: Size, ballots: [List<Size>], loads: [Fraction]) -> Fraction? {
+pub fn load_with(candidate: Size, ballots: [List<Size>], loads: [Fraction]) -> Fraction? {
   var total = fraction(1, 1), supporters = 0
   for voter, ballot in ballots {
     if ballot.has(candidate) {
@@ -60,7 +85,7 @@ fn load_with(candidate: Size, ballots: [List<Size>], loads: [Fraction]) -> Fract
   if supporters == 0 { none } else { fraction(total.top, total.bottom * supporters) }
 }
 
-fn is_lighter(load: Fraction?, than: Fraction?) -> Bool {
+pub fn is_lighter(load: Fraction?, than: Fraction?) -> Bool {
   mine = load else return false
   theirs = than else return true
   mine.top * theirs.bottom < theirs.top * mine.bottom

@@ -1,5 +1,6 @@
 import random
-import ./constitution { Constitution, Guarantee, Name }
+import ./constitution { Constitution, Guarantee }
+import ./model
 import ./readiness
 
 // The regions are out of order, so that no candidate's position is the one they were nominated in.
@@ -53,27 +54,10 @@ test "a tie is told apart from a lead that rounding hides" {
     and close.ends_with("Amina came next, with a very slightly heavier load.")
 }
 
-// Regions and groups share the names "a" to "c", and mustn't be taken for each other.
-fn any_election(edit rng: random.Rng) -> Election {
-  names: List<Name> = ["a", "b", "c"]
-  regions = names.map(name => Guarantee { name, places: rng.below(2) })
-  groups = names.map(name => Guarantee { name, places: rng.below(3) })
-  var candidates = List.filled_by(8, i => Candidate {
-    number: 2 * i,
-    name: "Candidate {i}",
-    region: if rng.below(5) == 0 { none } else { names[rng.below(3)] },
-    groups: names.filter(_ => rng.below(2) == 0),
-  })
-
-  rng.shuffle(edit candidates)
-  constitution = Constitution { title: "Council", seats: 1 + rng.below(5), regions, groups }
-  Election { constitution, candidates, lots: List.filled_by(8, i => 2 * i) }
-}
-
 test "any election that may open ends in a council that meets its constitution" (seed: u64) {
   var rng = random.new(seed)
   for _ in 0..10 {
-    election = any_election(edit rng)
+    election = model.any_election(edit rng)
     if not readiness.assess(election, 9).is_ready { continue }
     ballots = List.filled_by(rng.below(9), _ => election.lots.filter(_ => rng.below(3) == 0))
     winners = decide(election, 9, ballots).seats.map(seat => seat.winner)
@@ -99,7 +83,7 @@ test "any election that may open ends in a council that meets its constitution" 
 test "the result is the same whatever order the ballots are in" (seed: u64) {
   var rng = random.new(seed)
   for _ in 0..10 {
-    election = any_election(edit rng)
+    election = model.any_election(edit rng)
     if not readiness.assess(election, 9).is_ready { continue }
     var ballots = List.filled_by(rng.below(9), _ => election.lots.filter(_ => rng.below(3) == 0))
     outcome = decide(election, 9, ballots)
