@@ -3,7 +3,10 @@
 // line, which favors the voters who carry little so far.
 //
 // Loads are exact fractions, so rounding never makes or breaks a tie.
+part proofs/phragmen
+
 import big { Integer }
+import ./ledger { Ledger, supporters_of }
 
 pub type Load { numerator: Integer, denominator: Integer }
 
@@ -39,6 +42,15 @@ fn divided(dividend: Integer, divisor: Integer) -> Integer {
 // What electing a candidate would do. One whom nobody approves has no load.
 pub data Bid { candidate: Size, supporters: Size, load: Load? }
 
+// Whether this bid has the figures that the method gives its candidate.
+pub spec fn Bid.agrees_with(self, ledger: Ledger) -> Bool {
+  if @supporters != ledger.approvals(@candidate) { return false }
+  load = @load else return @supporters == 0
+  @supporters > 0
+    and load.numerator.value() == ledger.due(@candidate)
+    and load.denominator.value() == ledger.seat_cost * @supporters
+}
+
 // Negative if this bid is the better one, and 0 if they tie. A bid with no supporters is the worst.
 pub fn Bid.compare(self, other: Bid) -> Int {
   match (@load, other.load) {
@@ -56,13 +68,38 @@ pub type Loads {
   level_of: List<Size>,          // for each ballot, a position in `levels`
   levels: List<Integer>,         // numerators over `denominator`
   denominator: Integer,
+  ballots: ProofOnly<List<List<Size>>>,
+}
+  claim @denominator.value() > 0
+  claim @level_of.size == @ballots.size
+  claim every c in 0..@supporters.size { @supporters[c] == supporters_of(c, @ballots) }
+  claim every level in @level_of { level < @levels.size }
+
+pub spec fn Loads.ledger(self) -> Ledger {
+  Ledger {
+    ballots: @ballots,
+    seat_cost: @denominator.value(),
+    paid: @level_of.map(i => @levels.get(i)?.value() else 0),
+  }
 }
 
 // Each ballot lists the positions of the candidates that it approves.
 pub fn Loads.new(candidates: Size, ballots: [List<Size>]) -> Loads {
+  claim result.ledger() == Ledger.after(ballots, [])
+
   var supporters = List.filled(candidates, List<Size>())
   for ballot, approved in ballots {
-    for candidate in approved {
+    invariant every c in 0..candidates { supporters[c] == supporters_before(ballot, c, ballots) }
+
+    for done, candidate in approved {
+      invariant every c in 0..candidates {
+        supporters[c] == supporters_before(
+          if approved[..done].has(c) { ballot + 1 } else { ballot },
+          c,
+          ballots,
+        )
+      }
+
       if supporters[candidate].last() != ballot { supporters[candidate].push(ballot) }
     }
   }
@@ -72,28 +109,69 @@ pub fn Loads.new(candidates: Size, ballots: [List<Size>]) -> Loads {
     level_of: List.filled(ballots.size, 0),
     levels: [Integer.from_int(0)],
     denominator: Integer.from_int(1),
+    ballots: proof_only(ballots),
   }
 }
 
 // The candidate's supporters would share the seat's cost, plus all that they already carry.
 pub fn Loads.bid(self, candidate: Size) -> Bid {
+  claim result.candidate == candidate and result.agrees_with(@ledger())
+
   supporters = @supporters[candidate]
   if supporters.is_empty() { return Bid { candidate, supporters: 0, load: none } }
 
   var at_level = List.filled(@levels.size, 0)
-  for ballot in supporters { at_level[@level_of[ballot]] += 1 }
+  for done, ballot in supporters {
+    invariant weighted(@levels, at_level, @levels.size)
+      == supporters[..done].sum(voter => @ledger().paid.get(voter) else 0)
+
+    proof one_more_at(@levels, at_level, @level_of[ballot])
+    at_level[@level_of[ballot]] += 1
+  }
+
   var numerator = copy @denominator
-  for i, level in @levels { numerator = numerator.add(level.mul_int(at_level[i])) }
+  for i, level in @levels {
+    invariant numerator.value() == @denominator.value() + weighted(@levels, at_level, i)
+
+    numerator = numerator.add(level.mul_int(at_level[i]))
+  }
+
   load = Load { numerator, denominator: @denominator.mul_int(supporters.size) }
   Bid { candidate, supporters: supporters.size, load }
 }
 
 // Spreads the cost of a seat over the winner's supporters, if they have any.
 pub fn Loads.charge(edit self, winner: Size) {
+  claim @ledger() == (old self).ledger().with_winner(winner)
+
   bid = @bid(winner)
   load = bid.load else return
-  for edit level in @levels { level = level.mul_int(bid.supporters) }
+  for done, edit level in @levels {
+    invariant every i in 0..@levels.size {
+      @levels[i].value()
+        == if i < done {
+          (old @levels)[i].value() * bid.supporters
+        } else {
+          (old @levels)[i].value()
+        }
+    }
+
+    level = level.mul_int(bid.supporters)
+  }
+
   @denominator = load.denominator
-  for ballot in @supporters[winner] { @level_of[ballot] = @levels.size }
+  for done, ballot in @supporters[winner] {
+    invariant every voter in 0..@level_of.size {
+      @level_of[voter]
+        == if @supporters[winner][..done].has(voter) {
+          @levels.size
+        } else {
+          (old @level_of)[voter]
+        }
+    }
+
+    @level_of[ballot] = @levels.size
+  }
+
   @levels.push(load.numerator)
 }
