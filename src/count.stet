@@ -1,5 +1,6 @@
 // The count. Each seat is offered to the candidates in Phragmén's order, until one can take it.
 import ./guarantees { Field, headcount }
+import ./ledger { Ledger }
 import ./phragmen { Bid, Loads }
 import ./seating { Seating }
 
@@ -21,6 +22,41 @@ pub spec fn passes_over_fairly(field: Field, seated: [Bool], round: Round) -> Bo
   }
 }
 
+pub spec fn ledger_after(ballots: [List<Size>], rounds: [Round]) -> Ledger {
+  Ledger.after(ballots, rounds.map(round => round.winner.candidate))
+}
+
+// The bids of those who were offered this seat, in turn.
+pub spec fn Round.offers(self) -> [Bid] { @passed_over.map(passed => passed.bid) + [@winner] }
+
+pub spec fn Round.has_offer_to(self, candidate: Int) -> Bool {
+  @winner.candidate == candidate or @passed_over.any(passed => passed.bid.candidate == candidate)
+}
+
+// The seat was offered in Phragmén's order, and on the right figures.
+pub spec fn Round.is_in_order(self, ledger: Ledger, lots: [Size]) -> Bool {
+  every j, bid in @offers() {
+    bid.agrees_with(ledger)
+      and lots.has(bid.candidate)
+      and every i in 0..j { ledger.is_ahead(@offers()[i].candidate, bid.candidate, lots) }
+  }
+}
+
+// The winner was ahead of everyone else who could have joined those who were `seated`.
+pub spec fn Round.is_deserved(
+  self,
+  field: Field,
+  seated: [Bool],
+  ledger: Ledger,
+  lots: [Size],
+) -> Bool {
+  every rival in lots {
+    if seated.get(rival) == false and field.has_room_for(seated.with_item_at(rival, true)) {
+      rival == @winner.candidate or ledger.is_ahead(@winner.candidate, rival, lots)
+    }
+  }
+}
+
 // Each ballot lists the positions of the candidates that it approves. `lots` has every position
 // once, in the order in which ties are won. The field has to be one that had no obstacles.
 pub fn count(field: Field, ballots: [List<Size>], lots: [Size]) -> List<Round> {
@@ -31,13 +67,37 @@ pub fn count(field: Field, ballots: [List<Size>], lots: [Size]) -> List<Round> {
     passes_over_fairly(field, elected(field, result[..i]), result[i])
   }
 
+  claim every i in 0..result.size {
+    result[i].is_in_order(ledger_after(ballots, result[..i]), lots)
+  }
+
+  claim every i in 0..result.size {
+    result[i].is_deserved(
+      field,
+      elected(field, result[..i]),
+      ledger_after(ballots, result[..i]),
+      lots,
+    )
+  }
+
+  // Nobody is skipped in silence. A winner is ahead of all who haven't yet been offered a seat.
+  claim every i in 0..result.size {
+    every rival in lots {
+      result[..=i].any(round => round.has_offer_to(rival))
+        or ledger_after(ballots, result[..i]).is_ahead(result[i].winner.candidate, rival, lots)
+    }
+  }
+
   var seating = Seating.new(field), loads = Loads.new(field.size(), ballots), rounds = List<Round>()
   while not seating.is_full() {
     invariant seating.field == field and seating.seated == elected(field, rounds)
     invariant headcount(seating.seated) == rounds.size
+    invariant loads.ledger() == ledger_after(ballots, rounds)
+    invariant every c in 0..field.size() {
+      if seating.passed_over[c] { rounds.any(round => round.has_offer_to(c)) }
+    }
 
-    var line = lots.filter(c => seating.is_waiting(c)).map(c => loads.bid(c))
-    line.sort_with((a, b) => a.compare(b) < 0)  // This is stable, so ties stay in the lots' order.
+    line = line_for_seat(seating, loads, lots)
     round = fill_seat(edit seating, line)
     loads.charge(round.winner.candidate)
     rounds.push(round)
@@ -46,12 +106,39 @@ pub fn count(field: Field, ballots: [List<Size>], lots: [Size]) -> List<Round> {
   rounds
 }
 
+fn line_for_seat(seating: Seating, loads: Loads, lots: [Size]) -> List<Bid> {
+  // The line holds every waiting candidate and nobody else, with the right loads, in Phragmén's
+  // order.
+  claim every c in lots {
+    if seating.seated.get(c) != true and seating.passed_over.get(c) != true {
+      result.any(bid => bid.candidate == c)
+    }
+  }
+
+  claim every bid in result {
+    lots.has(bid.candidate)
+      and seating.is_waiting(bid.candidate)
+      and bid.agrees_with(loads.ledger())
+  }
+
+  claim every j in 0..result.size {
+    every i in 0..j {
+      loads.ledger().is_ahead(result[i].candidate, result[j].candidate, lots)
+    }
+  }
+
+  loads.line_up(lots.filter(c => seating.is_waiting(c)))
+}
+
 fn fill_seat(edit seating: Seating, line: [Bid]) -> Round {
   spec winner = result.winner.candidate
   claim seating.field == old seating.field
   claim winner < seating.seated.size and not (old seating.seated)[winner]
   claim seating.seated == (old seating.seated).with_item_at(winner, true)
   claim passes_over_fairly(seating.field, old seating.seated, result)
+  claim every c in 0..seating.passed_over.size {
+    if seating.passed_over[c] { (old seating.passed_over)[c] or result.has_offer_to(c) }
+  }
 
   // Nobody who's ahead of the winner is left out of the record.
   claim (result.passed_over.map(passed => passed.bid) + [result.winner]).is_prefix_of(line)

@@ -4,6 +4,8 @@
 // A voter is known by their ballot's position. Their load is what they've `paid` over `seat_cost`.
 pub spec data Ledger { ballots: List<List<Int>>, seat_cost: Int, paid: List<Int> }
 
+pub spec fn Ledger.is_sound(self) -> Bool { @seat_cost > 0 and @paid.all(amount => amount >= 0) }
+
 // The ledger once these candidates have won, in this order.
 pub spec fn Ledger.after(ballots: [List<Int>], winners: [Int]) -> Ledger {
   claim result.ballots == ballots and result.paid.size == ballots.size
@@ -35,6 +37,17 @@ pub spec fn Ledger.with_winner(self, winner: Int) -> Ledger {
   })
 
   Ledger { ballots: @ballots, seat_cost: @seat_cost * approvals, paid }
+}
+
+// Whether `a`'s supporters would carry less than `b`'s. Each would carry what's due from them over
+// their number, so a candidate whom nobody approves is the heaviest.
+pub spec fn Ledger.is_lighter(self, a: Int, b: Int) -> Bool {
+  @due(a) * @approvals(b) < @due(b) * @approvals(a)
+}
+
+// Phragmén's order: the lighter load comes first, and the lots decide a tie.
+pub spec fn Ledger.is_ahead(self, a: Int, b: Int, lots: [Int]) -> Bool {
+  @is_lighter(a, b) or (not @is_lighter(b, a) and appears_before(lots, a, b))
 }
 
 // A seat adds exactly 1 to the total load, and nobody pays for a winner whom they didn't approve.

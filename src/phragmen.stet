@@ -53,6 +53,8 @@ pub spec fn Bid.agrees_with(self, ledger: Ledger) -> Bool {
 
 // Negative if this bid is the better one, and 0 if they tie. A bid with no supporters is the worst.
 pub fn Bid.compare(self, other: Bid) -> Int {
+  claim (result < 0) == @beats(other) and (result > 0) == other.beats(self)
+
   match (@load, other.load) {
     (some(mine), some(theirs)) => mine.compare(theirs)
     (some(_), none) => -1
@@ -70,12 +72,14 @@ pub type Loads {
   denominator: Integer,
   ballots: ProofOnly<List<List<Size>>>,
 }
-  claim @denominator.value() > 0
+  claim @denominator.value() > 0 and @levels.all(level => level.value() >= 0)
   claim @level_of.size == @ballots.size
   claim every c in 0..@supporters.size { @supporters[c] == supporters_of(c, @ballots) }
   claim every level in @level_of { level < @levels.size }
 
 pub spec fn Loads.ledger(self) -> Ledger {
+  claim result.is_sound()
+
   Ledger {
     ballots: @ballots,
     seat_cost: @denominator.value(),
@@ -138,6 +142,55 @@ pub fn Loads.bid(self, candidate: Size) -> Bid {
 
   load = Load { numerator, denominator: @denominator.mul_int(supporters.size) }
   Bid { candidate, supporters: supporters.size, load }
+}
+
+// These candidates' bids, in Phragmén's order. They have to be listed as they are in the lots.
+pub fn Loads.line_up(self, candidates: [Size]) -> List<Bid> {
+  claim is_permutation(result.map(bid => bid.candidate), candidates)
+  claim every bid in result { bid.agrees_with(@ledger()) }
+  claim every j in 0..result.size {
+    every i in 0..j {
+      @ledger().is_ahead(result[i].candidate, result[j].candidate, candidates)
+    }
+  }
+
+  // std's sorts say nothing of the order unless a comparison is proved never to panic, and a
+  // product of big integers isn't.
+  var line = List<Bid>()
+  for done, candidate in candidates {
+    invariant is_permutation(line.map(bid => bid.candidate), candidates[..done])
+    invariant every bid in line {
+      bid.agrees_with(@ledger()) and candidates[..done].has(bid.candidate)
+    }
+
+    invariant every j in 0..line.size {
+      every i in 0..j {
+        @ledger().is_ahead(line[i].candidate, line[j].candidate, candidates)
+      }
+    }
+
+    bid = @bid(candidate)
+    place = place_for(bid, line)
+    proof belongs_at(place, bid, line, @ledger(), candidates)
+    line.insert(place, bid)
+  }
+
+  line
+}
+
+// Where a bid joins a line, which is behind any that it ties with.
+fn place_for(bid: Bid, line: [Bid]) -> Int {
+  claim 0 <= result <= line.size
+  claim result == 0 or not bid.beats(line[result - 1])
+  claim result == line.size or bid.beats(line[result])
+
+  var low = 0, high = line.size
+  while low < high {
+    middle = (low + high) / 2
+    if bid.compare(line[middle]) < 0 { high = middle } else { low = middle + 1 }
+  }
+
+  low
 }
 
 // Spreads the cost of a seat over the winner's supporters, if they have any.

@@ -19,6 +19,7 @@ pub type Seating {
 // The field has to be one that had no obstacles.
 pub fn Seating.new(field: Field) -> Seating {
   claim result.field == field and result.seated == nobody(field.size())
+  claim result.passed_over == nobody(field.size())
 
   empty = List.filled(field.size(), false)
   if seats_needed(field, empty) > field.seats { panic("voting opened despite a conflict") }
@@ -46,6 +47,7 @@ pub fn Seating.offer(edit self, candidate: Size) -> Answer {
   spec with_candidate = (old @seated).with_item_at(candidate, true)
   claim (result is :seated) == @field.has_room_for(with_candidate)
   claim @seated == if result is :seated { with_candidate } else { old @seated }
+  claim @passed_over == (old @passed_over).with_item_at(candidate, result is not :seated)
   claim @field == old @field
 
   var proposed = copy @seated

@@ -17,3 +17,65 @@ proof fn one_more_at(levels: [Integer], at_level: [Int], level: Int) {
   claim weighted(levels, at_level.with_item_at(level, at_level[level] + 1), levels.size)
     == weighted(levels, at_level, levels.size) + levels[level].value()
 }
+
+spec fn Bid.beats(self, other: Bid) -> Bool {
+  mine = @load else return false
+  theirs = other.load else return true
+  mine.numerator.value() * theirs.denominator.value()
+    < theirs.numerator.value() * mine.denominator.value()
+}
+
+// A bid that's in order with its two neighbors is in order with the whole line.
+proof fn belongs_at(place: Int, bid: Bid, line: [Bid], ledger: Ledger, lots: [Int]) {
+  require 0 <= place <= line.size and ledger.is_sound() and bid.agrees_with(ledger)
+  require every other in line {
+    other.agrees_with(ledger) and appears_before(lots, other.candidate, bid.candidate)
+  }
+
+  require every j in 0..line.size {
+    every i in 0..j { ledger.is_ahead(line[i].candidate, line[j].candidate, lots) }
+  }
+
+  require place == 0 or not bid.beats(line[place - 1])
+  require place == line.size or bid.beats(line[place])
+  claim every i in 0..place { ledger.is_ahead(line[i].candidate, bid.candidate, lots) } by {
+    bids_are_ordered(bid, line[place - 1], line[i], ledger)
+  }
+
+  claim every i in place..line.size { ledger.is_ahead(bid.candidate, line[i].candidate, lots) } by {
+    bids_are_ordered(bid, line[i], line[place], ledger)
+  }
+}
+
+proof fn bids_are_ordered(a: Bid, b: Bid, c: Bid, ledger: Ledger) {
+  require ledger.is_sound()
+    and a.agrees_with(ledger)
+    and b.agrees_with(ledger)
+    and c.agrees_with(ledger)
+  claim a.beats(b) == ledger.is_lighter(a.candidate, b.candidate)
+  claim a.beats(c) == ledger.is_lighter(a.candidate, c.candidate)
+  claim if a.beats(c) { a.beats(b) or ledger.is_lighter(b.candidate, c.candidate) }
+
+  beats_if_lighter(a, b, ledger)
+  beats_if_lighter(a, c, ledger)
+  fractions_are_ordered(
+    ledger.due(a.candidate),
+    a.supporters,
+    ledger.due(b.candidate),
+    b.supporters,
+    ledger.due(c.candidate),
+    c.supporters,
+  )
+}
+
+proof fn beats_if_lighter(a: Bid, b: Bid, ledger: Ledger) {
+  require ledger.is_sound() and a.agrees_with(ledger) and b.agrees_with(ledger)
+  claim ledger.due(a.candidate) > 0 and ledger.due(b.candidate) > 0
+  claim a.beats(b) == ledger.is_lighter(a.candidate, b.candidate)
+}
+
+// If a/x < c/z, then b/y is above the one or below the other.
+proof fn fractions_are_ordered(a: Int, x: Int, b: Int, y: Int, c: Int, z: Int) {
+  require a > 0 and b > 0 and c > 0 and x >= 0 and y >= 0 and z >= 0
+  claim if a * z < c * x { a * y < b * x or b * z < c * y }
+}
