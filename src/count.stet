@@ -62,6 +62,7 @@ pub spec fn Round.is_deserved(
 pub fn count(field: Field, ballots: [List<Size>], lots: [Size]) -> List<Round> {
   // Every seat has a different winner, and together they meet every guarantee.
   claim result.size == field.seats and headcount(elected(field, result)) == field.seats
+  claim result.all_distinct(round => round.winner.candidate)
   claim field.is_met_by(elected(field, result))
   claim every i in 0..result.size {
     passes_over_fairly(field, elected(field, result[..i]), result[i])

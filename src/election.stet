@@ -20,6 +20,14 @@ pub data Election {
   lots: List<Int> = [],  // The candidates' numbers in the order that wins ties, once voting opens.
 }
 
+pub fn Election.has_distinct_numbers(self) -> Bool {
+  claim result == @candidates.all_distinct(candidate => candidate.number)
+
+  every i, candidate in @candidates {
+    @candidates[..i].all(other => other.number != candidate.number)
+  }
+}
+
 pub data Nomination is Json { name: Name, region: Name?, groups: List<Name> = [] }
 
 pub fn Election.nominate(edit self, nomination: Nomination) -> Candidate {

@@ -1,6 +1,10 @@
 // Turns an election's names and numbers into the positions that the search and the count work with.
+part proofs/lineup
+
+import ./constitution { Constitution, Guarantee }
+import ./council { are_among, has_room_for, meets }
 import ./election { Candidate, Election }
-import ./guarantees { Field }
+import ./guarantees { Field, headcount, includes }
 
 pub type Lineup {
   pub readonly field: Field,
@@ -8,25 +12,41 @@ pub type Lineup {
   pub readonly guarantees: List<Text>,       // by position, as in "the Coast region"
 }
 
+// Whether this has each of the election's candidates once, and its regions followed by its groups.
+pub spec fn Lineup.is_for(self, election: Election) -> Bool {
+  Constitution { seats, regions, groups, .. } = election.constitution
+  are_among(@candidates, election.candidates)
+    and are_among(election.candidates, @candidates)
+    and @field.size() == @candidates.size
+    and @field.size() == election.candidates.size
+    and @field.seats == seats
+    and @field.places.size == regions.size + groups.size
+    and (every i, region in regions {
+      @field.places[i] == region.places and every c, candidate in @candidates {
+        @field.belongs(c, i) == (candidate.region == region.name)
+      }
+    })
+    and every i, group in groups {
+      @field.places[regions.size + i] == group.places and every c, candidate in @candidates {
+        @field.belongs(c, regions.size + i) == candidate.groups.has(group.name)
+      }
+    }
+}
+
+// These candidates, as a flag for each position.
+pub spec fn Lineup.flags(self, members: [Candidate]) -> [Bool] {
+  range_list(0, @candidates.size).map(c => @candidates.get(c) is some(it) and members.has(it))
+}
+
 pub fn Lineup.new(election: Election) -> Lineup {
+  claim if election.has_distinct_numbers() { result.is_for(election) }
+
   (regions, groups) = (election.constitution.regions, election.constitution.groups)
 
   // The search is far smaller when candidates who fill the same places are next to each other.
   candidates =
     election.candidates.sorted_by(candidate => (candidate.region else "", candidate.groups))
-  counts_toward = candidates.map(candidate => {
-    var positions = List<Size>()
-    for i, region in regions {
-      if candidate.region == region.name { positions.push(i) }
-    }
-
-    for i, group in groups {
-      if candidate.groups.has(group.name) { positions.push(regions.size + i) }
-    }
-
-    positions
-  })
-
+  counts_toward = candidates.map(candidate => guarantees_of(candidate, regions, groups))
   places = (regions + groups).map(guarantee => u8(guarantee.places))
   Lineup {
     field: Field { seats: election.constitution.seats, places, counts_toward },
@@ -34,6 +54,34 @@ pub fn Lineup.new(election: Election) -> Lineup {
     guarantees: regions.map(region => "the {region.name} region")
       + groups.map(group => "the {group.name} group"),
   }
+}
+
+fn guarantees_of(candidate: Candidate, regions: [Guarantee], groups: [Guarantee]) -> List<Size> {
+  claim every i, region in regions { result.has(i) == (candidate.region == region.name) }
+  claim every i, group in groups {
+    result.has(regions.size + i) == candidate.groups.has(group.name)
+  }
+
+  var positions = List<Size>()
+  for i, region in regions {
+    invariant every g in positions { g < i and candidate.region == regions[g].name }
+
+    if candidate.region == region.name { positions.push(i) }
+  }
+
+  for i, group in groups {
+    invariant every g in positions {
+      if g < regions.size {
+        candidate.region == regions[g].name
+      } else {
+        g < regions.size + i and candidate.groups.has(groups[g - regions.size].name)
+      }
+    }
+
+    if candidate.groups.has(group.name) { positions.push(regions.size + i) }
+  }
+
+  positions
 }
 
 // The positions of the candidates who have these numbers, in the same order.

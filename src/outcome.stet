@@ -1,9 +1,12 @@
 // An election's result, in figures and in plain sentences.
+part proofs/outcome
+
 import json { Json }
-import ./count
+import ./council { has_room_for, is_council }
+import ./count { Round, elected }
 import ./election { Candidate, Election }
 import ./explanation
-import ./lineup { Lineup }
+import ./lineup { Lineup, same_by_name, same_room_by_name }
 import ./phragmen { Bid }
 
 // `load` is an exact fraction, so that a tie can be checked. It's left out if nobody approved them.
@@ -13,8 +16,22 @@ pub data Seat is Json { winner: Standing, passed_over: List<Standing> }
 // The seats are in the order in which they were filled.
 pub data Outcome is Json { members: Int, ballots: Int, seats: List<Seat>, explanation: List<Text> }
 
+pub spec fn Outcome.council(self) -> [Candidate] { @seats.map(seat => seat.winner.candidate) }
+
 // Each ballot lists the numbers of the candidates that it approves. `members` is the roll's size.
 pub fn decide(election: Election, members: Size, ballots: [List<Int>]) -> Outcome {
+  require election.has_distinct_numbers()
+  spec council = result.council()
+  claim is_council(council, election)
+
+  // Nobody is passed over who could have joined the earlier winners.
+  claim every i, seat in result.seats {
+    every passed in seat.passed_over {
+      election.candidates.has(passed.candidate)
+        and not has_room_for(council[..i] + [passed.candidate], election)
+    }
+  }
+
   lineup = Lineup(election)
   rounds = count.count(
     lineup.field,
@@ -26,6 +43,17 @@ pub fn decide(election: Election, members: Size, ballots: [List<Int>]) -> Outcom
     winner: standing(lineup, round.winner),
     passed_over: round.passed_over.map(passed => standing(lineup, passed.bid)),
   })
+
+  spec winners = seats.map(seat => seat.winner.candidate)
+  prove won(winners, rounds, lineup)
+  proof winners_are_a_council(lineup, election, rounds, winners)
+  prove every i, round in rounds {
+    every passed in round.passed_over {
+      not has_room_for(winners[..i] + [lineup.candidates[passed.bid.candidate]], election)
+    }
+  } by {
+    same_room_for(passed.bid.candidate, lineup, election, rounds[..i], winners[..i])
+  }
 
   sentences = explanation.explain(lineup, members, ballots.size, rounds)
   Outcome { members, ballots: ballots.size, seats, explanation: sentences }
