@@ -28,6 +28,10 @@ pub fn Election.has_distinct_numbers(self) -> Bool {
   }
 }
 
+pub fn Election.has_one_lot_each(self) -> Bool {
+  @lots.size == @candidates.size and @candidates.all(candidate => @lots.has(candidate.number))
+}
+
 pub data Nomination is Json { name: Name, region: Name?, groups: List<Name> = [] }
 
 pub fn Election.nominate(edit self, nomination: Nomination) -> Candidate {

@@ -84,8 +84,15 @@ fn guarantees_of(candidate: Candidate, regions: [Guarantee], groups: [Guarantee]
   positions
 }
 
+pub spec fn Lineup.are_positions(self, positions: [Size], numbers: [Int]) -> Bool {
+  positions.size == numbers.size
+    and every i, c in positions { @candidates.get(c)?.number == numbers[i] }
+}
+
 // The positions of the candidates who have these numbers, in the same order.
 pub fn Lineup.positions(self, numbers: [Int]) -> List<Size> {
+  claim @are_positions(result, numbers)
+
   numbers.map(number => {
     @candidates.find_where(candidate => candidate.number == number)
       else panic("ballots and lots name only candidates who are standing")

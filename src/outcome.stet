@@ -6,6 +6,7 @@ import ./council { has_room_for, is_council }
 import ./count { Round, elected }
 import ./election { Candidate, Election }
 import ./explanation
+import ./ledger { Ledger, supporters_of }
 import ./lineup { Lineup, same_by_name, same_room_by_name }
 import ./phragmen { Bid }
 
@@ -18,11 +19,30 @@ pub data Outcome is Json { members: Int, ballots: Int, seats: List<Seat>, explan
 
 pub spec fn Outcome.council(self) -> [Candidate] { @seats.map(seat => seat.winner.candidate) }
 
+pub spec fn ledger_after(ballots: [List<Int>], chosen: [Candidate]) -> Ledger {
+  Ledger.after(ballots, chosen.map(winner => winner.number))
+}
+
+// Whether Phragmén's method puts the winner ahead of everyone else who could join the `chosen`.
+pub spec fn comes_next(
+  winner: Candidate,
+  chosen: [Candidate],
+  election: Election,
+  ballots: [List<Int>],
+) -> Bool {
+  every rival in election.candidates {
+    if rival != winner and not chosen.has(rival) and has_room_for(chosen + [rival], election) {
+      ledger_after(ballots, chosen).is_ahead(winner.number, rival.number, election.lots)
+    }
+  }
+}
+
 // Each ballot lists the numbers of the candidates that it approves. `members` is the roll's size.
 pub fn decide(election: Election, members: Size, ballots: [List<Int>]) -> Outcome {
-  require election.has_distinct_numbers()
+  require election.has_distinct_numbers() and election.has_one_lot_each()
   spec council = result.council()
   claim is_council(council, election)
+  claim every i, winner in council { comes_next(winner, council[..i], election, ballots) }
 
   // Nobody is passed over who could have joined the earlier winners.
   claim every i, seat in result.seats {
@@ -32,13 +52,15 @@ pub fn decide(election: Election, members: Size, ballots: [List<Int>]) -> Outcom
     }
   }
 
-  lineup = Lineup(election)
-  rounds = count.count(
-    lineup.field,
-    ballots.map(approved => lineup.positions(approved)),
-    lineup.positions(election.lots),
-  )
+  claim result.members == members and result.ballots == ballots.size
+  claim every seat in result.seats {
+    seat.winner.approvals == supporters_of(seat.winner.candidate.number, ballots).size
+  }
 
+  lineup = Lineup(election)
+  placed_ballots = ballots.map(approved => lineup.positions(approved))
+  placed_lots = lineup.positions(election.lots)
+  rounds = count.count(lineup.field, placed_ballots, placed_lots)
   seats = rounds.map(round => Seat {
     winner: standing(lineup, round.winner),
     passed_over: round.passed_over.map(passed => standing(lineup, passed.bid)),
@@ -53,6 +75,19 @@ pub fn decide(election: Election, members: Size, ballots: [List<Int>]) -> Outcom
     }
   } by {
     same_room_for(passed.bid.candidate, lineup, election, rounds[..i], winners[..i])
+  }
+
+  spec votes = Votes { ballots, lots: election.lots, placed_ballots, placed_lots }
+  prove votes.fit(lineup)
+  prove every i, winner in winners { comes_next(winner, winners[..i], election, ballots) } by {
+    deserved_by_name(rounds[i], lineup, election, votes, rounds[..i], winners[..i])
+  }
+
+  prove every i, round in rounds {
+    round.winner.supporters == supporters_of(winners[i].number, ballots).size
+  } by {
+    prove round.offers()[round.passed_over.size] == round.winner
+    same_supporters(round.winner.candidate, lineup, votes)
   }
 
   sentences = explanation.explain(lineup, members, ballots.size, rounds)

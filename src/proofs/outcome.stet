@@ -43,3 +43,104 @@ proof fn same_room_for(
   prove lineup.flags(chosen + [lineup.candidates[rival]]) == seated.with_item_at(rival, true)
   same_room_by_name(lineup, election, chosen + [lineup.candidates[rival]])
 }
+
+// The ballots and the lots, both by the candidates' numbers and by their positions.
+spec data Votes {
+  ballots: List<List<Int>>,
+  lots: List<Int>,
+  placed_ballots: List<List<Size>>,
+  placed_lots: List<Size>,
+}
+
+spec fn Votes.fit(self, lineup: Lineup) -> Bool {
+  lineup.candidates.all_distinct(it => it.number)
+    and lineup.are_positions(@placed_lots, @lots)
+    and @placed_ballots.size == @ballots.size
+    and every voter, ballot in @ballots { lineup.are_positions(@placed_ballots[voter], ballot) }
+}
+
+proof fn same_supporters(c: Int, lineup: Lineup, votes: Votes) {
+  require votes.fit(lineup) and 0 <= c < lineup.candidates.size
+  claim supporters_of(c, votes.placed_ballots)
+    == supporters_of(lineup.candidates[c].number, votes.ballots)
+
+  prove every voter, ballot in votes.ballots {
+    votes.placed_ballots[voter].has(c) == ballot.has(lineup.candidates[c].number)
+  }
+
+  filter_same(
+    range_list(0, votes.ballots.size),
+    voter => votes.placed_ballots.get(voter)?.has(c) == true,
+    voter => votes.ballots.get(voter)?.has(lineup.candidates[c].number) == true,
+  )
+}
+
+proof fn same_ledger(lineup: Lineup, votes: Votes, rounds: [Round], chosen: [Candidate]) {
+  require votes.fit(lineup) and won(chosen, rounds, lineup)
+
+  spec placed = count.ledger_after(votes.placed_ballots, rounds)
+  spec named = ledger_after(votes.ballots, chosen)
+  claim placed.seat_cost == named.seat_cost and placed.paid == named.paid
+
+  decreases rounds.size
+
+  last = rounds.last() else return
+  n = rounds.size - 1
+  same_ledger(lineup, votes, rounds[..n], chosen[..n])
+  same_supporters(last.winner.candidate, lineup, votes)
+  prove placed
+    == count.ledger_after(votes.placed_ballots, rounds[..n]).with_winner(last.winner.candidate)
+  prove named == ledger_after(votes.ballots, chosen[..n]).with_winner(chosen[n].number)
+}
+
+proof fn same_order(
+  a: Int,
+  b: Int,
+  lineup: Lineup,
+  votes: Votes,
+  rounds: [Round],
+  chosen: [Candidate],
+) {
+  require votes.fit(lineup) and won(chosen, rounds, lineup)
+  require 0 <= a < lineup.candidates.size and 0 <= b < lineup.candidates.size
+  claim if count.ledger_after(votes.placed_ballots, rounds).is_ahead(a, b, votes.placed_lots) {
+    ledger_after(votes.ballots, chosen)
+      .is_ahead(lineup.candidates[a].number, lineup.candidates[b].number, votes.lots)
+  }
+
+  same_ledger(lineup, votes, rounds, chosen)
+  same_supporters(a, lineup, votes)
+  same_supporters(b, lineup, votes)
+}
+
+proof fn deserved_by_name(
+  round: Round,
+  lineup: Lineup,
+  election: Election,
+  votes: Votes,
+  rounds: [Round],
+  chosen: [Candidate],
+) {
+  require lineup.is_for(election) and votes.fit(lineup) and votes.lots == election.lots
+  require won(chosen, rounds, lineup) and round.winner.candidate < lineup.candidates.size
+  require election.candidates.all(it => election.lots.has(it.number))
+  require round.is_deserved(
+    lineup.field,
+    elected(lineup.field, rounds),
+    count.ledger_after(votes.placed_ballots, rounds),
+    votes.placed_lots,
+  )
+  claim comes_next(lineup.candidates[round.winner.candidate], chosen, election, votes.ballots)
+
+  winner = round.winner.candidate
+  prove every c, rival in lineup.candidates {
+    if c != winner and not chosen.has(rival) and has_room_for(chosen + [rival], election) {
+      ledger_after(votes.ballots, chosen)
+        .is_ahead(lineup.candidates[winner].number, rival.number, election.lots)
+    }
+  } by {
+    prove votes.placed_lots.has(c)
+    same_room_for(c, lineup, election, rounds, chosen)
+    same_order(winner, c, lineup, votes, rounds, chosen)
+  }
+}
