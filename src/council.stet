@@ -23,10 +23,28 @@ pub spec fn is_council(members: [Candidate], election: Election) -> Bool {
 // Whether some of the candidates, including the `chosen`, fit in the seats and meet every
 // guarantee.
 pub spec fn has_room_for(chosen: [Candidate], election: Election) -> Bool {
+  has_room_among(chosen, election.candidates, election.constitution)
+}
+
+// This takes only what it reads, so that a proof can see that opening or closing doesn't change it.
+spec fn has_room_among(
+  chosen: [Candidate],
+  standing: [Candidate],
+  constitution: Constitution,
+) -> Bool {
+  opaque
   any members: List<Candidate> {
-    members.size <= election.constitution.seats
-      and are_among(members, election.candidates)
-      and meets(members, election.constitution)
+    members.size <= constitution.seats
+      and are_among(members, standing)
+      and meets(members, constitution)
       and chosen.all(candidate => members.has(candidate))
   }
+}
+
+pub spec fn can_be_filled(election: Election) -> Bool {
+  election.constitution.seats <= election.candidates.size and has_room_for([], election)
+}
+
+pub spec fn is_fit_to_count(election: Election) -> Bool {
+  can_be_filled(election) and election.has_one_lot_each()
 }

@@ -3,9 +3,10 @@ import error
 import json
 import server/http { Request, Response, Staff }
 import server/verbs { Verbs }
+import ./council { is_fit_to_count }
 import ./election { Candidate, Election }
 import ./elections
-import ./readiness { Readiness }
+import ./readiness { Assessment, Readiness }
 import ./state { database, State }
 
 pub fn add_routes(edit router: http.Router<Text>) {
@@ -27,20 +28,18 @@ fn election_and_roll_size(state: State, id: Str) -> (Election, Size) {
 
 // The search is too slow to run inside a change, so the change checks that it was of this draft.
 fn open(officer: Staff<Text>, request: Request, id: Str) -> Response {
-  (assessed, members) = election_and_roll_size(database.state(), id)
-  report = request.compute(() => readiness.assess(assessed, members))
+  (draft, members) = election_and_roll_size(database.state(), id)
+  assessed = request.compute(() => Assessment(draft, members))
   database.write(request, officer, (state, _) => {
-    var election = state.draft(id)
-    if election != assessed or state.roll_size(id) != members {
+    if state.draft(id) != assessed.election or state.roll_size(id) != assessed.members {
       fail error.conflict("the election changed while it was checked; try again", code: "changed")
     }
 
-    if not report.is_ready {
-      return http.json(409, json.encode(NotReady { problems: report.problems }))
+    if not assessed.report.is_ready {
+      return http.json(409, json.encode(NotReady { problems: assessed.report.problems }))
     }
 
-    election.stage = :open
-    election.lots = draw_lots(election.candidates)
+    election = opened(assessed)
     state.elections.put(id, election)
     http.json_of(200, elections.view(id, election))
   })
@@ -53,8 +52,22 @@ data NotReady is json.Json {
   problems: List<readiness.Problem>,
 }
 
+fn opened(assessed: Assessment) -> Election {
+  claim identical(result, Election { ..assessed.election, stage: :open, lots: result.lots })
+  claim if assessed.report.is_ready { is_fit_to_count(result) }
+
+  Election { ..assessed.election, stage: :open, lots: draw_lots(assessed.election.candidates) }
+}
+
 fn draw_lots(candidates: [Candidate]) -> List<Int> {
+  claim is_permutation(result, candidates.map(candidate => candidate.number))
+
   var hat = candidates.map(candidate => candidate.number), drawn = List<Int>()
-  while not hat.is_empty() { drawn.push(hat.swap_remove(Random.below(hat.size))) }
+  while not hat.is_empty() {
+    invariant is_permutation(drawn + hat, candidates.map(candidate => candidate.number))
+
+    drawn.push(hat.swap_remove(Random.below(hat.size)))
+  }
+
   drawn
 }

@@ -1,15 +1,37 @@
 // The report on whether voting can open.
 import json { Json }
+import ./council { can_be_filled }
 import ./election { Election }
-import ./guarantees { Obstacle }
-import ./lineup { Lineup }
+import ./guarantees { Obstacle, nobody }
+import ./lineup { Lineup, same_room_by_name }
 
 pub data Problem is Json { code: Text, message: Text }
 pub data Readiness is Json { is_ready: Bool, problems: List<Problem> }
 
+// A report, together with the election and the size of the roll that it's about.
+pub type Assessment {
+  pub readonly election: Election,
+  pub readonly members: Size,
+  pub readonly report: Readiness,
+}
+  claim if @report.is_ready { can_be_filled(@election) and @members > 0 }
+
+pub fn Assessment.new(election: Election, members: Size) -> Assessment {
+  Assessment { election, members, report: assess(election, members) }
+}
+
 // `members` is the roll's size.
 pub fn assess(election: Election, members: Size) -> Readiness {
+  require election.has_distinct_numbers()
+  claim result.is_ready == result.problems.is_empty()
+  claim if result.is_ready { can_be_filled(election) and members > 0 }
+  claim if can_be_filled(election) and members > 0 {
+    result.is_ready or result.problems.any(problem => problem.code == "too_tangled")
+  }
+
   lineup = Lineup(election)
+  prove lineup.flags([]) == nobody(lineup.field.size())
+  proof same_room_by_name(lineup, election, [])
   var problems = lineup.field.obstacles().map(obstacle => describe(lineup, obstacle))
   if members == 0 {
     problems.push(Problem { code: "empty_roll", message: "Nobody is on the roll." })

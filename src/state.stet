@@ -4,6 +4,7 @@ import unicode
 import server/private_rows { Private }
 import server/saved_state { Tx }
 import server/store
+import ./council { is_fit_to_count }
 import ./election { Election, Stage }
 import ./outcome { Outcome }
 
@@ -135,7 +136,28 @@ pub State is saved_state.Stored {
 
     kept_is_final = tx.keeps_rule("a result is published once, after voting closes", is_final)
     proved require kept_is_final
+
+    // This would take a search to check, so it's only proved. Only tests skip the proof.
+    if not tx.skips_proof {
+      proved require if before.is_valid() { after.is_valid() }
+    }
   }
+}
+
+// Every election that has opened is one that the count can take.
+spec fn State.is_valid(self) -> Bool {
+  every id: Text {
+    if @elections.row(id) is some(election) {
+      is_well_numbered(election) and (election.stage is :draft or is_fit_to_count(election))
+    }
+  }
+}
+
+pub proof fn new_state_is_valid() { claim State {}.is_valid() }
+
+spec fn is_well_numbered(election: Election) -> Bool {
+  election.candidates.all_distinct(candidate => candidate.number)
+    and election.candidates.all(candidate => candidate.number <= election.nominations)
 }
 
 fn State.stage(self, election_id: Str) -> Stage? { @elections.get(election_id)?.stage }
