@@ -2,7 +2,7 @@
 //
 // A candidate may count toward several guarantees at once, so filling them greedily, or adding up
 // the places, gives wrong answers. This module does an exact search instead.
-part proofs/guarantees
+part proofs/guarantees, proofs/search_size
 
 // Candidates and guarantees are known here by their positions.
 pub data Field {
@@ -58,6 +58,14 @@ pub data TooTangled {}
 // This bounds a search's time and memory. A field of up to 20 candidates can't reach it.
 pub const max_states = 1 << 20
 
+// Whether all the states that a search could reach, whoever is seated, fit in the limit.
+pub spec fn Field.is_searchable(self, limit: Int) -> Bool {
+  opaque
+  any states: Known {
+    states.size <= limit and @is_closed(states) and @covers(states, 0, @places)
+  }
+}
+
 // Returns the size of the smallest council that includes the `seated` candidates and meets every
 // guarantee, however many seats that takes. Returns none if the whole field together doesn't.
 //
@@ -85,6 +93,12 @@ pub fn Field.smallest_council(self, seated: [Bool], limit: Int = max_states) -> 
     some_council_is_that_small(self, seated)
   }
 
+  claim if succeeds and result is not none and not seated.has(true) and limit >= 0 {
+    @is_searchable(limit)
+  }
+
+  claim if @is_searchable(limit) { succeeds }
+
   supplies = List.filled_by(@size() + 1, at => List.filled_by(@places.size, g => @supply(g, at)))
   if not is_enough(supplies[0], @places) { return none }
   var known = Known()
@@ -108,6 +122,26 @@ fn Search.fewest(self, edit known: Known, at: Size, needs: List<u8>) -> Int {
     @agrees_with(known) and result == least(@field, @seated, at, needs)
   }
 
+  claim if succeeds {
+    is_within(old known, known)
+      and @field.covers(known, at, needs)
+      and known.size <= max((old known).size, @limit)
+      and every state, _ in known { (old known).has(state) or state.0 >= at }
+  }
+
+  claim if succeeds and not @seated.has(true) and @field.is_closed(old known) {
+    @field.is_closed(known)
+  }
+
+  claim every states: Known {
+    if states.size <= @limit
+        and @field.is_closed(states)
+        and @field.covers(states, at, needs)
+        and is_within(old known, states) {
+      succeeds and is_within(known, states)
+    }
+  }
+
   claim terminates
   decreases @field.size() - at
 
@@ -119,6 +153,7 @@ fn Search.fewest(self, edit known: Known, at: Size, needs: List<u8>) -> Int {
     best = min(best, @fewest(edit known, at + 1, needs))
   }
 
+  proof has_room_for_state(known, (at, needs))
   if known.size >= @limit { fail TooTangled {} }
   known[(at, needs)] = best
   best
@@ -151,6 +186,8 @@ pub fn Field.obstacles(self, limit: Int = max_states) -> List<Obstacle> {
   claim if not result.has(:too_tangled) {
     result.is_empty() == (@seats <= @size() and @has_room_for(nobody(@size())))
   }
+
+  claim if result.is_empty() and limit >= 0 { @is_searchable(limit) }
 
   var found = List<Obstacle>()
   if @size() < @seats { found.push(:too_few_candidates) }
