@@ -44,7 +44,3 @@ spec fn has_room_among(
 pub spec fn can_be_filled(election: Election) -> Bool {
   election.constitution.seats <= election.candidates.size and has_room_for([], election)
 }
-
-pub spec fn is_fit_to_count(election: Election) -> Bool {
-  can_be_filled(election) and election.has_one_lot_each()
-}

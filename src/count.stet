@@ -2,7 +2,7 @@
 import ./guarantees { Field, headcount }
 import ./ledger { Ledger }
 import ./phragmen { Bid, Loads }
-import ./seating { Seating }
+import ./seating { Seating, give_up, someone_fits }
 
 pub data PassedOver { bid: Bid, seats_needed: Int }
 
@@ -89,6 +89,10 @@ pub fn count(field: Field, ballots: [List<Size>], lots: [Size]) -> List<Round> {
     }
   }
 
+  claim if field.is_fit_to_count() and (every c in 0..field.size() { lots.has(c) }) {
+    give_up never called
+  }
+
   var seating = Seating.new(field), loads = Loads.new(field.size(), ballots), rounds = List<Round>()
   while not seating.is_full() {
     invariant seating.field == field and seating.seated == elected(field, rounds)
@@ -99,6 +103,7 @@ pub fn count(field: Field, ballots: [List<Size>], lots: [Size]) -> List<Round> {
     }
 
     line = line_for_seat(seating, loads, lots)
+    proof someone_fits(field, seating.seated)
     round = fill_seat(edit seating, line)
     loads.charge(round.winner.candidate)
     rounds.push(round)
@@ -144,13 +149,27 @@ fn fill_seat(edit seating: Seating, line: [Bid]) -> Round {
   // Nobody who's ahead of the winner is left out of the record.
   claim (result.passed_over.map(passed => passed.bid) + [result.winner]).is_prefix_of(line)
 
+  claim if (old seating.field).is_fit_to_count()
+      and line.any(
+        bid => bid.candidate < (old seating.seated).size
+          and (old seating.field).has_room_for(
+            (old seating.seated).with_item_at(bid.candidate, true)
+          )
+      ) {
+    give_up never called
+  }
+
   var passed_over = List<PassedOver>()
   for place, bid in line {
+    invariant seating.field == old seating.field and seating.seated == old seating.seated
+    invariant passed_over.map(passed => passed.bid) == line[..place]
+    invariant every i in 0..place { seating.passed_over.get(line[i].candidate) == true }
+
     match seating.offer(bid.candidate) {
       :seated => return Round { passed_over, winner: bid, behind: line.get(place + 1) }
       :passed_over(seats_needed) => passed_over.push(PassedOver { bid, seats_needed })
     }
   }
 
-  panic("the council can still be completed, so someone who's waiting can take this seat")
+  give_up("the council can still be completed, so someone who's waiting can take this seat")
 }

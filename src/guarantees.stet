@@ -181,6 +181,10 @@ pub type Obstacle =
   | conflict(guarantees: List<Size>, seats_needed: Int)  // together they take too many seats
   | too_tangled
 
+pub spec fn Field.is_fit_to_count(self) -> Bool {
+  @seats <= @size() and @has_room_for(nobody(@size())) and @is_searchable(max_states)
+}
+
 // Returns what stops voting from opening, which is nothing if some council meets every guarantee.
 pub fn Field.obstacles(self, limit: Int = max_states) -> List<Obstacle> {
   claim if not result.has(:too_tangled) {

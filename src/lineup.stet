@@ -38,18 +38,18 @@ pub spec fn Lineup.flags(self, members: [Candidate]) -> [Bool] {
   range_list(0, @candidates.size).map(c => @candidates.get(c) is some(it) and members.has(it))
 }
 
-pub fn Lineup.new(election: Election) -> Lineup {
+pub fn Lineup.new(constitution: Constitution, standing: List<Candidate>) -> Lineup {
+  spec election = Election { constitution, candidates: standing }
   claim if election.has_distinct_numbers() { result.is_for(election) }
 
-  (regions, groups) = (election.constitution.regions, election.constitution.groups)
+  (regions, groups) = (constitution.regions, constitution.groups)
 
   // The search is far smaller when candidates who fill the same places are next to each other.
-  candidates =
-    election.candidates.sorted_by(candidate => (candidate.region else "", candidate.groups))
+  candidates = standing.sorted_by(candidate => (candidate.region else "", candidate.groups))
   counts_toward = candidates.map(candidate => guarantees_of(candidate, regions, groups))
   places = (regions + groups).map(guarantee => u8(guarantee.places))
   Lineup {
-    field: Field { seats: election.constitution.seats, places, counts_toward },
+    field: Field { seats: constitution.seats, places, counts_toward },
     candidates,
     guarantees: regions.map(region => "the {region.name} region")
       + groups.map(group => "the {group.name} group"),

@@ -3,7 +3,6 @@ import error
 import json
 import server/http { Request, Response, Staff }
 import server/verbs { Verbs }
-import ./council { is_fit_to_count }
 import ./election { Candidate, Election }
 import ./elections
 import ./readiness { Assessment, Readiness }
@@ -54,7 +53,9 @@ data NotReady is json.Json {
 
 fn opened(assessed: Assessment) -> Election {
   claim identical(result, Election { ..assessed.election, stage: :open, lots: result.lots })
-  claim if assessed.report.is_ready { is_fit_to_count(result) }
+  claim if assessed.report.is_ready {
+    readiness.has_fit_field(result) and result.has_one_lot_each()
+  }
 
   Election { ..assessed.election, stage: :open, lots: draw_lots(assessed.election.candidates) }
 }

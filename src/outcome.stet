@@ -6,9 +6,12 @@ import ./council { has_room_for, is_council }
 import ./count { Round, elected }
 import ./election { Candidate, Election }
 import ./explanation
+import ./guarantees { nobody }
 import ./ledger { Ledger, supporters_of }
 import ./lineup { Lineup, same_by_name, same_room_by_name }
 import ./phragmen { Bid }
+import ./readiness { has_fit_field }
+import ./seating
 
 // `load` is an exact fraction, so that a tie can be checked. It's left out if nobody approved them.
 pub data Standing is Json { candidate: Candidate, approvals: Int, load: Text? }
@@ -57,14 +60,19 @@ pub fn decide(election: Election, members: Size, ballots: [List<Int>]) -> Outcom
     seat.winner.approvals == supporters_of(seat.winner.candidate.number, ballots).size
   }
 
-  lineup = Lineup(election)
+  claim if has_fit_field(election) { seating.give_up never called }
+
+  lineup = Lineup(election.constitution, election.candidates)
+  prove lineup.flags([]) == nobody(lineup.field.size())
+  proof same_room_by_name(lineup, election, [])
   placed_ballots = ballots.map(approved => lineup.positions(approved))
   placed_lots = lineup.positions(election.lots)
+  prove every c in 0..lineup.field.size() { placed_lots.has(c) } by {
+    prove election.lots.has(lineup.candidates[c].number)
+  }
+
   rounds = count.count(lineup.field, placed_ballots, placed_lots)
-  seats = rounds.map(round => Seat {
-    winner: standing(lineup, round.winner),
-    passed_over: round.passed_over.map(passed => standing(lineup, passed.bid)),
-  })
+  seats = rounds.map(round => seat_of(lineup, round))
 
   spec winners = seats.map(seat => seat.winner.candidate)
   prove won(winners, rounds, lineup)
@@ -92,6 +100,19 @@ pub fn decide(election: Election, members: Size, ballots: [List<Int>]) -> Outcom
 
   sentences = explanation.explain(lineup, members, ballots.size, rounds)
   Outcome { members, ballots: ballots.size, seats, explanation: sentences }
+}
+
+fn seat_of(lineup: Lineup, round: Round) -> Seat {
+  claim result.winner.shows(round.winner, lineup)
+    and result.passed_over.size == round.passed_over.size
+  claim every i, passed in result.passed_over {
+    round.passed_over.get(i) is some(it) and passed.shows(it.bid, lineup)
+  }
+
+  Seat {
+    winner: standing(lineup, round.winner),
+    passed_over: round.passed_over.map(passed => standing(lineup, passed.bid)),
+  }
 }
 
 fn standing(lineup: Lineup, bid: Bid) -> Standing {

@@ -2,11 +2,19 @@
 import json { Json }
 import ./council { can_be_filled }
 import ./election { Election }
-import ./guarantees { Obstacle, nobody }
+import ./guarantees { Obstacle, max_states, nobody }
 import ./lineup { Lineup, same_room_by_name }
 
 pub data Problem is Json { code: Text, message: Text }
 pub data Readiness is Json { is_ready: Bool, problems: List<Problem> }
+
+// The candidates can form a valid council, and they aren't too tangled to check before each seat.
+pub spec fn has_fit_field(election: Election) -> Bool {
+  can_be_filled(election)
+    and if Lineup(election.constitution, election.candidates) returns lineup {
+      lineup.field.is_searchable(max_states)
+    }
+}
 
 // A report, together with the election and the size of the roll that it's about.
 pub type Assessment {
@@ -14,7 +22,7 @@ pub type Assessment {
   pub readonly members: Size,
   pub readonly report: Readiness,
 }
-  claim if @report.is_ready { can_be_filled(@election) and @members > 0 }
+  claim if @report.is_ready { has_fit_field(@election) and @members > 0 }
 
 pub fn Assessment.new(election: Election, members: Size) -> Assessment {
   Assessment { election, members, report: assess(election, members) }
@@ -24,12 +32,12 @@ pub fn Assessment.new(election: Election, members: Size) -> Assessment {
 pub fn assess(election: Election, members: Size) -> Readiness {
   require election.has_distinct_numbers()
   claim result.is_ready == result.problems.is_empty()
-  claim if result.is_ready { can_be_filled(election) and members > 0 }
+  claim if result.is_ready { has_fit_field(election) and members > 0 }
   claim if can_be_filled(election) and members > 0 {
     result.is_ready or result.problems.any(problem => problem.code == "too_tangled")
   }
 
-  lineup = Lineup(election)
+  lineup = Lineup(election.constitution, election.candidates)
   prove lineup.flags([]) == nobody(lineup.field.size())
   proof same_room_by_name(lineup, election, [])
   var problems = lineup.field.obstacles().map(obstacle => describe(lineup, obstacle))

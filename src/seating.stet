@@ -20,9 +20,10 @@ pub type Seating {
 pub fn Seating.new(field: Field) -> Seating {
   claim result.field == field and result.seated == nobody(field.size())
   claim result.passed_over == nobody(field.size())
+  claim if field.is_fit_to_count() { give_up never called }
 
   empty = List.filled(field.size(), false)
-  if seats_needed(field, empty) > field.seats { panic("voting opened despite a conflict") }
+  if seats_needed(field, empty) > field.seats { give_up("voting opened despite a conflict") }
   Seating { field, seated: empty, passed_over: empty }
 }
 
@@ -65,13 +66,52 @@ pub fn Seating.offer(edit self, candidate: Size) -> Answer {
 fn seats_needed(field: Field, seated: [Bool]) -> Int {
   require seated.size == field.size()
   claim (result <= field.seats) == field.has_room_for(seated)
+  claim if field.is_fit_to_count() { give_up never called }
 
-  smallest = field.smallest_council(seated) catch _ { panic("voting opened on a tangled field") }
-  smallest else panic("voting opened despite a shortage")
+  smallest = field.smallest_council(seated) catch _ { give_up("voting opened on a tangled field") }
+  smallest else give_up("voting opened despite a shortage")
 }
+
+// The count stops through here, so that claims can say that it doesn't.
+pub fn give_up(reason: Literal) -> never { panic(reason) }
 
 // A council that includes a full one, and is no larger, is that same council.
 proof fn full_council_is_final(field: Field, seated: [Bool]) {
   require field.has_room_for(seated)
   claim if headcount(seated) == field.seats { field.is_met_by(seated) }
+}
+
+// Either a valid council has someone who isn't seated yet, or the guarantees are met and anyone
+// fits.
+pub proof fn someone_fits(field: Field, seated: [Bool]) {
+  require field.has_room_for(seated)
+  claim if headcount(seated) != field.seats and field.seats <= field.size() {
+    any c in 0..seated.size {
+      not seated[c] and field.has_room_for(seated.with_item_at(c, true))
+    }
+  }
+
+  if headcount(seated) == field.seats or field.seats > field.size() { return }
+  prove every council: List<Bool> {
+    if includes(council, seated)
+        and field.is_met_by(council)
+        and headcount(council) <= field.seats {
+      any c in 0..seated.size {
+        not seated[c] and field.has_room_for(seated.with_item_at(c, true))
+      }
+    }
+  } by {
+    if range_list(0, seated.size).first_where(c => council.get(c) != seated.get(c)) is some(c) {
+      prove includes(council, seated.with_item_at(c, true))
+    } else {
+      prove council == seated
+      prove seated.has(false)
+      if seated.find(false) is some(c) {
+        larger = seated.with_item_at(c, true)
+        prove field.is_met_by(larger)
+          and includes(larger, larger)
+          and headcount(larger) <= field.seats
+      }
+    }
+  }
 }

@@ -4,9 +4,9 @@ import unicode
 import server/private_rows { Private }
 import server/saved_state { Tx }
 import server/store
-import ./council { is_fit_to_count }
 import ./election { Election, Stage }
 import ./outcome { Outcome }
+import ./readiness { has_fit_field }
 
 // The role of a returning officer, who runs elections. Every other account has role 0.
 pub const officer_role = 1
@@ -148,7 +148,8 @@ pub State is saved_state.Stored {
 spec fn State.is_valid(self) -> Bool {
   every id: Text {
     if @elections.row(id) is some(election) {
-      is_well_numbered(election) and (election.stage is :draft or is_fit_to_count(election))
+      is_well_numbered(election)
+        and (election.stage is :draft or (has_fit_field(election) and election.has_one_lot_each()))
     }
   }
 }

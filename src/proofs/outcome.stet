@@ -1,6 +1,10 @@
 // Why what's proved of the count's positions is true of the candidates who stand at them.
 part of outcome
 
+spec fn Standing.shows(self, bid: Bid, lineup: Lineup) -> Bool {
+  lineup.candidates.get(bid.candidate) == @candidate and @approvals == bid.supporters
+}
+
 // Whether `chosen` are the winners of these rounds.
 spec fn won(chosen: [Candidate], rounds: [Round], lineup: Lineup) -> Bool {
   chosen.size == rounds.size
