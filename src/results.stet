@@ -9,6 +9,8 @@ import server/jobs
 import server/saved_state { Tx }
 import server/verbs { Verbs }
 import ./access
+import ./council { is_council }
+import ./election { Election }
 import ./elections
 import ./outcome { Outcome }
 import ./state { database, State }
@@ -39,18 +41,32 @@ fn close(officer: Staff<Text>, request: Request, id: Str) -> Response {
   })
 }
 
-fn count(job: jobs.Job<Text>) -> Outcome {
-  (id, state) = (job.value, database.state())
-  counted = cores.compute(() => {
-    outcome.decide(state.election(id), state.roll_size(id), access.ballots_to_count(state, id))
-  })
+// A result, together with the election that it's for.
+type Counted { election: Election, outcome: Outcome }
+  claim is_council(@outcome.council(), @election)
 
-  counted else fail error.unavailable("the count was interrupted")
+fn count(job: jobs.Job<Text>) -> Counted {
+  (id, state) = (job.value, database.state())
+  cores.compute(() => count_ballots(state, id))
+    else fail error.unavailable("the count was interrupted")
 }
 
-fn publish(edit state: State, edit _tx: Tx, id: Text, counted: Outcome) {
-  if state.election(id).stage is not :closed { panic("only closing an election starts a count") }
-  state.outcomes.insert(id, counted)
+fn count_ballots(state: State, id: Str) -> Counted {
+  (election, ballots) = (state.election(id), access.ballots_to_count(state, id))
+  Counted { election, outcome: outcome.decide(election, state.roll_size(id), ballots) }
+}
+
+fn publish(edit state: State, edit _tx: Tx, id: Text, counted: Counted) {
+  election = state.election(id)
+  if election.stage is not :closed { panic("only closing an election starts a count") }
+  state.outcomes.insert(id, counted.outcome_of(election))
+}
+
+fn Counted.outcome_of(self, election: Election) -> Outcome {
+  require election == @election
+  claim is_council(result.council(), election)
+
+  @outcome
 }
 
 fn show(caller: SignedIn<Text>, id: Str) -> Outcome {

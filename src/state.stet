@@ -4,6 +4,7 @@ import unicode
 import server/private_rows { Private }
 import server/saved_state { Tx }
 import server/store
+import ./council { is_council }
 import ./election { Election, Stage }
 import ./outcome { Outcome }
 import ./readiness { has_fit_field }
@@ -137,15 +138,16 @@ pub State is saved_state.Stored {
     kept_is_final = tx.keeps_rule("a result is published once, after voting closes", is_final)
     proved require kept_is_final
 
-    // This would take a search to check, so it's only proved. Only tests skip the proof.
+    // These are only proved, since checking a field takes a search. Only tests skip the proof.
     if not tx.skips_proof {
-      proved require if before.is_valid() { after.is_valid() }
+      proved require if before.has_valid_elections() { after.has_valid_elections() }
+      proved require if before.has_valid_results() { after.has_valid_results() }
     }
   }
 }
 
 // Every election that has opened is one that the count can take.
-spec fn State.is_valid(self) -> Bool {
+spec fn State.has_valid_elections(self) -> Bool {
   every id: Text {
     if @elections.row(id) is some(election) {
       is_well_numbered(election)
@@ -154,7 +156,20 @@ spec fn State.is_valid(self) -> Bool {
   }
 }
 
-pub proof fn new_state_is_valid() { claim State {}.is_valid() }
+// Every published council meets the constitution of its own election.
+spec fn State.has_valid_results(self) -> Bool {
+  every id: Text {
+    if @outcomes.row(id) is some(outcome) {
+      @elections.row(id) is some(election)
+        and election.stage is :closed
+        and is_council(outcome.council(), election)
+    }
+  }
+}
+
+pub proof fn new_state_is_valid() {
+  claim State {}.has_valid_elections() and State {}.has_valid_results()
+}
 
 spec fn is_well_numbered(election: Election) -> Bool {
   election.candidates.all_distinct(candidate => candidate.number)
