@@ -2,7 +2,7 @@
 import error
 import json { Json }
 import server/http { Request, Response, SignedIn }
-import server/members { Member }
+import server/members { Member, Members }
 import server/private_rows { Private }
 import server/verbs { Verbs }
 import ./access
@@ -15,10 +15,19 @@ pub fn add_routes(edit router: http.Router<Text>) {
   router.write("DELETE /elections/:id/ballots/:member", withdraw)
 }
 
-data BallotView is Json { approved: List<Int>, cast_by: Text }
+pub data BallotView is Json { approved: List<Int>, cast_by: Text }
 
 fn show(caller: SignedIn<Text>, id: Str, member: Str) -> BallotView {
-  (state, accounts) = (database.state(), database.members())
+  view(database.state(), database.members(), caller, id, member)
+}
+
+pub fn view(
+  state: State,
+  accounts: Members,
+  caller: SignedIn<Text>,
+  id: Str,
+  member: Str,
+) -> BallotView {
   _ = access.election(state, caller, id)
   key = access.ballot_key(state, caller.id, id, accounts.by_name(member))
   ballot = error.found(access.read_ballot(state, caller, key))
@@ -56,6 +65,11 @@ fn key_to_change(state: State, user: Str, id: Str, member: Member?) -> MemberKey
 
 // Returns each number once, in order. The refusal doesn't repeat a number, since it's logged.
 fn checked_numbers(election: Election, approved: [Int]) -> List<Int> {
+  claim succeeds == approved.all(number => election.candidates.any(it => it.number == number))
+  claim if succeeds {
+    every number: Int { result.has(number) == approved.has(number) }
+  }
+
   standing = election.candidates.map(candidate => candidate.number)
   marked = Set.of(approved)
   error.check(

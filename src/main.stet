@@ -15,12 +15,19 @@ import ./ballots
 import ./elections
 import ./helpers
 import ./opening
+import ./privacy
 import ./results
 import ./roll
 import ./state { database, officer_role }
 
 // There's no other way to look inside a ballot, and each of these has a claim about when it does.
 claim never uses private_rows.read_as except [access.read_ballot, access.ballots_to_count]
+claim never uses private_rows.Private.read_for_index
+
+// Each has one caller. The count's ballots are in the roll's order, so they could show who cast
+// which.
+claim never uses access.read_ballot except [ballots.view]
+claim never uses access.ballots_to_count except [results.count_ballots]
 
 fn add_routes(edit router: http.Router<Text>) {
   accounts.add_routes(edit router)
