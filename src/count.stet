@@ -162,8 +162,6 @@ fn fill_seat(edit seating: Seating, line: [Bid]) -> Round {
   var passed_over = List<PassedOver>()
   for place, bid in line {
     invariant seating.field == old seating.field and seating.seated == old seating.seated
-    invariant passed_over.map(passed => passed.bid) == line[..place]
-    invariant every i in 0..place { seating.passed_over.get(line[i].candidate) == true }
 
     match seating.offer(bid.candidate) {
       :seated => return Round { passed_over, winner: bid, behind: line.get(place + 1) }

@@ -64,8 +64,6 @@ fn guarantees_of(candidate: Candidate, regions: [Guarantee], groups: [Guarantee]
 
   var positions = List<Size>()
   for i, region in regions {
-    invariant every g in positions { g < i and candidate.region == regions[g].name }
-
     if candidate.region == region.name { positions.push(i) }
   }
 

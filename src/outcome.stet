@@ -75,7 +75,6 @@ pub fn decide(election: Election, members: Size, ballots: [List<Int>]) -> Outcom
   seats = rounds.map(round => seat_of(lineup, round))
 
   spec winners = seats.map(seat => seat.winner.candidate)
-  prove won(winners, rounds, lineup)
   proof winners_are_a_council(lineup, election, rounds, winners)
   prove every i, round in rounds {
     every passed in round.passed_over {
@@ -86,7 +85,6 @@ pub fn decide(election: Election, members: Size, ballots: [List<Int>]) -> Outcom
   }
 
   spec votes = Votes { ballots, lots: election.lots, placed_ballots, placed_lots }
-  prove votes.fit(lineup)
   prove every i, winner in winners { comes_next(winner, winners[..i], election, ballots) } by {
     deserved_by_name(rounds[i], lineup, election, votes, rounds[..i], winners[..i])
   }

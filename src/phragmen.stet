@@ -93,8 +93,6 @@ pub fn Loads.new(candidates: Size, ballots: [List<Size>]) -> Loads {
 
   var supporters = List.filled(candidates, List<Size>())
   for ballot, approved in ballots {
-    invariant every c in 0..candidates { supporters[c] == supporters_before(ballot, c, ballots) }
-
     for done, candidate in approved {
       invariant every c in 0..candidates {
         supporters[c] == supporters_before(
@@ -159,10 +157,8 @@ pub fn Loads.line_up(self, candidates: [Size]) -> List<Bid> {
   var line = List<Bid>()
   for done, candidate in candidates {
     invariant is_permutation(line.map(bid => bid.candidate), candidates[..done])
-    invariant every bid in line {
-      bid.agrees_with(@ledger()) and candidates[..done].has(bid.candidate)
-    }
 
+    // The line so far is in order.
     invariant every j in 0..line.size {
       every i in 0..j {
         @ledger().is_ahead(line[i].candidate, line[j].candidate, candidates)

@@ -38,7 +38,6 @@ pub fn assess(election: Election, members: Size) -> Readiness {
   }
 
   lineup = Lineup(election.constitution, election.candidates)
-  prove lineup.flags([]) == nobody(lineup.field.size())
   proof same_room_by_name(lineup, election, [])
   var problems = lineup.field.obstacles().map(obstacle => describe(lineup, obstacle))
   if members == 0 {

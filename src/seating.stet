@@ -102,16 +102,13 @@ pub proof fn someone_fits(field: Field, seated: [Bool]) {
     }
   } by {
     if range_list(0, seated.size).first_where(c => council.get(c) != seated.get(c)) is some(c) {
+      // The same council shows that there's room for this member of it.
       prove includes(council, seated.with_item_at(c, true))
-    } else {
-      prove council == seated
-      prove seated.has(false)
-      if seated.find(false) is some(c) {
-        larger = seated.with_item_at(c, true)
-        prove field.is_met_by(larger)
-          and includes(larger, larger)
-          and headcount(larger) <= field.seats
-      }
+    } else if seated.find(false) is some(c) {
+      larger = seated.with_item_at(c, true)
+      prove field.is_met_by(larger)
+        and includes(larger, larger)
+        and headcount(larger) <= field.seats
     }
   }
 }

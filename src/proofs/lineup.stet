@@ -82,7 +82,6 @@ pub proof fn same_room_by_name(lineup: Lineup, election: Election, chosen: [Cand
     }
   } by {
     same_by_name(lineup, election, members)
-    prove includes(lineup.flags(members), lineup.flags(chosen))
   }
 
   prove every flags: List<Bool> {

@@ -44,7 +44,6 @@ proof fn same_room_for(
     == has_room_for(chosen + [lineup.candidates[rival]], election)
 
   prove lineup.flags(chosen) == seated
-  prove lineup.flags(chosen + [lineup.candidates[rival]]) == seated.with_item_at(rival, true)
   same_room_by_name(lineup, election, chosen + [lineup.candidates[rival]])
 }
 

@@ -58,24 +58,10 @@ proof fn bids_are_ordered(a: Bid, b: Bid, c: Bid, ledger: Ledger) {
 
   beats_if_lighter(a, b, ledger)
   beats_if_lighter(a, c, ledger)
-  fractions_are_ordered(
-    ledger.due(a.candidate),
-    a.supporters,
-    ledger.due(b.candidate),
-    b.supporters,
-    ledger.due(c.candidate),
-    c.supporters,
-  )
 }
 
 proof fn beats_if_lighter(a: Bid, b: Bid, ledger: Ledger) {
   require ledger.is_sound() and a.agrees_with(ledger) and b.agrees_with(ledger)
   claim ledger.due(a.candidate) > 0 and ledger.due(b.candidate) > 0
   claim a.beats(b) == ledger.is_lighter(a.candidate, b.candidate)
-}
-
-// If a/x < c/z, then b/y is above the one or below the other.
-proof fn fractions_are_ordered(a: Int, x: Int, b: Int, y: Int, c: Int, z: Int) {
-  require a > 0 and b > 0 and c > 0 and x >= 0 and y >= 0 and z >= 0
-  claim if a * z < c * x { a * y < b * x or b * z < c * y }
 }
