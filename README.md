@@ -97,39 +97,90 @@ candidates, 8 regions and 12 groups, at two places each, didn't fit. Such a fiel
 
 ## What's proved, and what's only tested
 
-Proved, for every field of candidates and every set of ballots:
+### The count
 
-- A count that finishes gives each seat a different winner, and meets every guarantee.
+Proved for every election and every set of ballots, of the constitution and the candidates as they're
+named. The claims are on `decide` in src/outcome.stet, and are about a count that finishes.
+
+- Each seat has a different winner who was standing, and the council has every place that the
+  constitution guarantees to a region or a group.
 - A candidate is passed over only if no council with them and the earlier winners meets the
-  guarantees. Otherwise the seat goes to the first in line.
-- Unless a field is too tangled, the check before voting finds a problem with it exactly when there
-  are too few candidates for the seats, or no council could meet the guarantees.
+  guarantees.
+- Of all the candidates who could take a seat, it goes to the one whose supporters would carry the
+  lightest load. In a tie, it goes to the one who is earlier in the lots.
+- Those loads are exactly Phragmén's, as src/ledger.stet states them voter by voter. A seat whose
+  winner has supporters adds 1 to the total load, and nobody else pays for it.
+- The result gives the number of ballots that were counted, and how many approved each winner.
 
-Those three are about numbered candidates and guarantees. Turning an election's names into those
-numbers, and the winners back into names, is only tested.
+Only tested:
 
-Proved for every route, and checked again at each change:
+- The explanation's figures, reasons and wording, and the loads as the result writes them. So too that
+  the result lists everyone who was passed over, in order and with their approvals. All of these are
+  compared with a separate recount, on drawn elections. The winners' loads are also compared with
+  Python's exact fractions, and the method with Phragmén's own example.
+- That the count is handed each member's last accepted ballot once, as it was marked. It's proved
+  that the check on a ballot refuses a number that isn't a candidate's, and otherwise keeps just the
+  marked ones, but not that this is what's stored and read back.
+- That the count finishes within its time and memory, even after a crash. It's proved that, on an
+  election that was allowed to open, it never gives up over a shortage, a conflict, a tangled field
+  or a seat that nobody can take. It isn't proved that nothing else can make it panic.
+
+### Opening
+
+Proved: unless it reports that a field is too tangled, the check before voting finds a problem exactly
+when the roll is empty, there are too few candidates for the seats, or no council could meet the
+guarantees.
+
+Only tested:
+
+- Which guarantees the report names, and which fields count as too tangled.
+- That voting doesn't open with an empty roll.
+- That every order of the lots is equally likely, given fair random numbers. One test tries every
+  way that they can fall for four candidates. Another repeats one tied election through the routes,
+  and sees each candidate win.
+
+### What's saved
+
+Proved for every route and job, starting from an empty data folder. These aren't checked again as
+changes are saved, nor in data that an earlier version saved.
+
+- Voting never opens on a field that has too few candidates, can't meet the guarantees or is too
+  tangled to count.
+- Candidates have different numbers, and once voting opens the lots have each of them once. The count
+  also checks these two on every call.
+- A saved council fills the seats from its own election's candidates, and meets its constitution.
+
+Proved for every route and job, and checked again at each change:
 
 - A ballot changes only while voting is open, for a member on the roll, and by that member or their
   current helper. A helper never changes one that the member cast. Only a member names their helper.
 - Only an officer changes an election or its roll. Once voting opens, the only such change is to
   close it. A result is saved only after that, and never changes.
 
-Also proved: only two functions can look inside a ballot. One shows it only to its member, or to
-their current helper if that helper cast it. The other feeds the count, and checks on every call that
-voting has closed.
-
 Only tested:
 
-- That the line is in Phragmén's order, with the right loads and ties. Tests compare it with his own
-  example, with a plain model, and with Python's exact fractions.
-- That the count always finishes once voting has been allowed to open, even after a crash, and
-  counts each member's last accepted ballot once.
-- That voting doesn't open when the check finds a problem, and which guarantees the report names.
+- That valid requests are accepted.
 - That a membership number is on a roll only once, which the store also checks at each change.
 - That whoever can join can be enrolled, be a helper and vote under that name, and that a refused
   sign-up saves nothing. A test tries generated names.
-- That an election is shown only to those who take part, and the wording of the explanation.
+
+### Privacy
+
+Proved: only two functions can read whom a stored ballot approves, and each has one caller.
+
+- One is for `GET …/ballots/:member`. Whom a ballot approves makes no difference to that reply or its
+  refusal, except to its member, or to their current helper if that helper cast it. The proof trusts
+  sign-in, and the handler, to say who is asking.
+- The other feeds the count, and checks on every call that voting has closed.
+
+Only tested:
+
+- That no other reply gives a ballot away. Tests play one scene twice, with different ballots, and
+  compare all that outsiders are sent. They have ballots cast alone, by a helper, and by a helper who
+  was then dismissed or replaced. After closing, the same ballots are cast by different members, and
+  not even the result may differ. How long a reply takes isn't compared.
+- That the log of casting and reading a ballot is the same whomever it approves.
+- That an election is shown only to those who take part.
 
 Ballots are private from other users and from officers, but not from whoever can read the data
 folder. The log shows who made each change, and not whom they approved. The result gives approval
