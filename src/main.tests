@@ -340,6 +340,25 @@ test "a helper loses their access when their member is taken off the roll" {
   })
 }
 
+fn with_key(client: TestClient, key: Int) -> TestClient {
+  client.with_header("idempotency-key", "request-{key}")
+}
+
+test "a helper who casts the same ballot again and again takes up no more room" {
+  with_server(() => {
+    (officer, ann, hal) = (log_in("officer"), sign_up("ann"), sign_up("hal"))
+    path = open_election(officer, ["ann"])
+    _ = appoint(ann, path, "hal")
+    _ = vote(hal, path, "ann", [1])
+    rows = stored_rows().size
+    for key in 0..5 {
+      expect vote(with_key(hal, key), path, "ann", [1]).status() == 204
+    }
+
+    expect stored_rows().size == rows
+  })
+}
+
 fn result_once_counted(client: TestClient, path: Str) -> Reply {
   expect becomes_true(15m, () => client.get("{path}/result").status() == 200)
   client.get("{path}/result")
