@@ -359,6 +359,46 @@ test "a helper who casts the same ballot again and again takes up no more room" 
   })
 }
 
+// Everything that someone who isn't an officer can save, once they have an account.
+type Write = cast | withdraw | appoint | dismiss | change_password | log_in_and_out
+data Turn { write: Write, is_by_helper: Bool }
+type Turns = List<Turn> where it.size <= 12
+
+fn take_turn(edit client: TestClient, write: Write, path: Str, key: Int) {
+  (keyed, password) = (with_key(client, key), "{client.name} password")
+  match write {
+    :cast => _ = vote(keyed, path, "ann", [1])
+    :withdraw => _ = keyed.delete("{path}/ballots/ann")
+    :appoint => _ = appoint(keyed, path, "hal")
+    :dismiss => _ = keyed.delete("{path}/helper")
+    :change_password => {
+      body = json.object().put("old_password", password).put("password", password).finish()
+      client = as_user(client.name).with_login(keyed.post("/password", body))
+    }
+    :log_in_and_out => {
+      body = json.object().put("name", client.name).put("password", password).finish()
+      session = as_user(client.name).with_login(with_key(anonymous(), key).post("/login", body))
+      expect with_key(session, key).post("/logout", "").status() == 204
+    }
+  }
+}
+
+test "whatever a member and their helper send, it adds only a ballot and a helper" (turns: Turns) {
+  with_server(() => {
+    var ann = sign_up("ann"), hal = sign_up("hal")
+    path = open_election(log_in("officer"), ["ann"])
+    at_opening = stored_rows().size
+    _ = appoint(ann, path, "hal")
+    for key, turn in turns {
+      edit client = if turn.is_by_helper { hal } else { ann }
+      take_turn(edit client, turn.write, path, key)
+    }
+
+    added = ["ballots", "helpers"].map(table => stored_rows(table).size)
+    expect added.all(rows => rows <= 1) and stored_rows().size == at_opening + added.sum()
+  })
+}
+
 fn result_once_counted(client: TestClient, path: Str) -> Reply {
   expect becomes_true(15m, () => client.get("{path}/result").status() == 200)
   client.get("{path}/result")
