@@ -41,6 +41,8 @@ None.
 - A member has one helper at a time in each election, and can change them at any stage. A helper
   needs an account but not a place on the roll, isn't asked first, and may help many members.
 - A ballot that a helper cast still counts after they're dismissed. The member can see who cast it.
+- A change to a ballot or a helper is made each time that it's sent, even if it repeats an
+  `idempotency-key` header. Only officers' routes honor that header.
 - A helper who is refused with `cast_alone` learns that the member has voted, but not how.
 - A candidate has at most one region and any number of groups, spelled exactly as in the
   constitution. A region or a group may be named with 0 places.

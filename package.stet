@@ -8,4 +8,5 @@ limits src/main.stet
   may edit ($DATA or data) including $MORE_DATA
   nobody may use saved_state.Tx.skip_proof
   // It keeps each idempotency key in memory for a day, which is safe only in officers' routes.
-  only src/elections, src/opening, src/results, src/roll may use saved_state.Database.write
+  // Others call `access.write`.
+  only src/access, src/elections, src/opening, src/results, src/roll may use saved_state.Database.write

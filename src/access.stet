@@ -1,10 +1,22 @@
 // Who may see and do what, apart from the routes that are only for officers.
 import error
-import server/http { SignedIn }
+import server/http { Request, Response, SignedIn }
 import server/members { Member }
 import server/private_rows
+import server/rules
+import server/saved_state { Edit }
 import ./election { Election }
-import ./state { MemberKey, State, officer_role }
+import ./state { database, MemberKey, State, officer_role }
+
+// Saves a member's or a helper's change without its idempotency key. The library limits the keys of
+// each account, but a member could name one new helper after another until memory was full of them.
+pub inline fn write(
+  request: Request,
+  caller: SignedIn<Text>,
+  change: Edit<State, Response>,
+) -> Response {
+  database.write(request, rules.caller(caller).ignore_idempotency_key(), change)
+}
 
 // An election names its candidates' disabilities, so it's shown only to those who take part in it.
 pub fn may_see(state: State, caller: SignedIn<Text>, election_id: Str) -> Bool {

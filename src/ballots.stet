@@ -39,7 +39,7 @@ data Marks is Json { approved: List<Int> }
 
 // A ballot replaces the member's earlier one. The reply is empty, since the library stores replies.
 fn cast(caller: SignedIn<Text>, request: Request, id: Str, member: Str, marks: Marks) -> Response {
-  database.write(request, caller, (state, tx) => {
+  access.write(request, caller, (state, tx) => {
     election = access.election(state, caller, id)
     key = key_to_change(state, tx.user_id, id, tx.members.by_name(member))
     choices = Choices { approved: checked_numbers(election, marks.approved) }
@@ -49,7 +49,7 @@ fn cast(caller: SignedIn<Text>, request: Request, id: Str, member: Str, marks: M
 }
 
 fn withdraw(caller: SignedIn<Text>, request: Request, id: Str, member: Str) -> Response {
-  database.write(request, caller, (state, tx) => {
+  access.write(request, caller, (state, tx) => {
     _ = access.election(state, caller, id)
     state.ballots.remove(key_to_change(state, tx.user_id, id, tx.members.by_name(member)))
     http.empty(204)

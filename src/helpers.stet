@@ -24,7 +24,7 @@ fn show(caller: SignedIn<Text>, id: Str) -> Account {
 
 // The helper needs an account, but needn't be on the roll. They replace any earlier helper.
 fn appoint(caller: SignedIn<Text>, request: Request, id: Str, named: Account) -> Response {
-  database.write(request, caller, (state, tx) => {
+  access.write(request, caller, (state, tx) => {
     _ = access.election(state, caller, id)
     key = access.own_key(state, tx.user_id, id)
     helper = tx.members.by_name(named.name) else fail no_account(named.name)
@@ -45,7 +45,7 @@ fn no_account(name: Str) -> error.Error {
 }
 
 fn dismiss(caller: SignedIn<Text>, request: Request, id: Str) -> Response {
-  database.write(request, caller, (state, tx) => {
+  access.write(request, caller, (state, tx) => {
     _ = access.election(state, caller, id)
     state.helpers.remove(access.own_key(state, tx.user_id, id))
     http.empty(204)
