@@ -132,6 +132,17 @@ test "nobody is on a roll twice, under one account or two" {
   })
 }
 
+test "a number or a name that was pasted with an unseen character is still a repeat" {
+  with_server(() => {
+    (officer, _, _) = (log_in("officer"), sign_up("ann"), sign_up("ann2"))
+    path = draft_election(officer)
+    expect enroll(officer, path, [("ann", "\u{feff}K1")]).status() == 204
+    expect enroll(officer, path, [("ann2", "K1")]).status() == 409
+    expect officer.post("{path}/candidates", `{"name": "Amina\u200b"}`).status() == 409
+    expect officer.post("{path}/candidates", `{"name": "\u200b"}`).status() == 400
+  })
+}
+
 test "a member sees an election only while they're on its roll" {
   with_server(() => {
     (officer, ann) = (log_in("officer"), sign_up("ann"))
