@@ -1,5 +1,6 @@
 // These tests run the real server on a simulated network, disk and clock.
 import json
+import random
 import shlex
 import tasks
 import server/access_test { Customer }
@@ -140,6 +141,73 @@ test "a number or a name that was pasted with an unseen character is still a rep
     expect enroll(officer, path, [("ann2", "K1")]).status() == 409
     expect officer.post("{path}/candidates", `{"name": "Amina\u200b"}`).status() == 409
     expect officer.post("{path}/candidates", `{"name": "\u200b"}`).status() == 400
+  })
+}
+
+// What a reader can't see, and what they'd take for one space, such as an empty braille cell.
+const unseen =
+  "|\u{ad}|\u{34f}|\u{200b}|\u{200d}|\u{2060}|\u{3164}|\u{fe0f}|\u{feff}|\u{e0041}".split('|')
+    .list()
+
+const gaps = " |  |\u{a0}|\u{2009}|\u{202f}|\u{2800}|\u{3000}| \u{200b} ".split('|').list()
+
+// Each call gives another text that reads as these words.
+fn respell(edit rng: random.Rng, words: [Str]) -> Text {
+  var text = ""
+  for word in words {
+    for letter in word.chars {
+      text += unseen[rng.below(unseen.size)]
+      text.push_char(if rng.below(2) == 0 { letter } else { letter.lower_ascii() })
+    }
+
+    text += gaps[rng.below(gaps.size)]
+  }
+
+  text + unseen[rng.below(unseen.size)]
+}
+
+// The statuses from giving these as names, in each place where names have to differ.
+fn statuses_for(officer: TestClient, names: [Text]) -> List<Int> {
+  path = "/elections/{officer.post("/elections", two_seats).text_at("id")}"
+  guarantees = names.map(name => json.object().put("name", name).put("places", 0).finish())
+  var replies = List<Reply>()
+  for kind in ["regions", "groups"] {
+    body = "\{\"title\": \"Council\", \"seats\": 1, \"{kind}\": [{guarantees.join(", ")}]}"
+    replies += [officer.post("/elections", body), officer.put("{path}/constitution", body)]
+  }
+
+  nominated =
+    names.map(name => officer.post("{path}/candidates", json.object().put("name", name).finish()))
+  replies.push(nominated[names.size - 1])
+  accounts = ["ann", "bo"]
+  replies.push(enroll(officer, path, List.filled_by(names.size, i => (accounts[i], names[i][..]))))
+  replies.map(reply => reply.status())
+}
+
+test "two names or numbers clash exactly when they read the same" (seed: u64) {
+  with_server(() => {
+    (officer, _, _) = (log_in("officer"), sign_up("ann"), sign_up("bo"))
+    var rng = random.new(seed)
+    name = respell(edit rng, ["KDR", "12"])
+    expect statuses_for(officer, [name, respell(edit rng, ["KDR", "12"])])
+      == [400, 400, 400, 400, 409, 409]
+
+    others: List<List<Str>> = [["KDR", "13"], ["KDR1", "2"], ["KDŔ", "12"]]
+    other = respell(edit rng, others[rng.below(others.size)])
+    expect statuses_for(officer, [name, other]) == [201, 200, 201, 200, 201, 204]
+  })
+}
+
+test "a name, a number or a title has something to read" (seed: u64) {
+  with_server(() => {
+    (officer, _) = (log_in("officer"), sign_up("ann"))
+    var rng = random.new(seed)
+    blank = respell(edit rng, List.filled(rng.below(3), ""))
+    expect statuses_for(officer, [blank]).all(status => status == 400)
+
+    untitled = json.object().put("title", blank).put("seats", 1).finish()
+    expect officer.post("/elections", untitled).status() == 400
+    expect officer.put("{draft_election(officer)}/constitution", untitled).status() == 400
   })
 }
 
