@@ -46,7 +46,10 @@ None.
 - A helper who is refused with `cast_alone` learns that the member has voted, but not how.
 - A candidate has at most one region and any number of groups, spelled exactly as in the
   constitution. A region or a group may be named with 0 places.
-- Candidates' names and membership numbers are each unique in an election, ignoring case.
+- Membership numbers, and the names of candidates, regions and groups, are each unique in an election.
+  That ignores case, invisible characters, and the kind and number of spaces between words. Other
+  characters that look alike, such as `O` and `0`, still differ. None of these, nor a title, may be
+  just spaces and invisible characters.
 - Voting doesn't open with an empty roll. An officer opens and closes it by hand, and can't reopen it.
 - Every officer can run every election, and votes only if they're on its roll.
 - An election gets 404 for anyone but officers, its members and their helpers. Turnout isn't shown

@@ -1,8 +1,7 @@
 // One election, as it's stored.
 import error
 import json { Json }
-import unicode
-import ./constitution { Constitution, Name }
+import ./constitution { Constitution, Name, reading }
 
 const max_candidates = 100
 
@@ -44,8 +43,9 @@ pub fn Election.nominate(edit self, nomination: Nomination) -> Candidate {
   )
   error.check(Set.of(groups).size == groups.size, "a group is listed twice", code: "repeated_group")
 
-  key = unicode.name_key(name)
-  if @candidates.any(other => unicode.name_key(other.name) == key) {
+  key = reading(name)
+  error.check(key != "", "the name has nothing to read")
+  if @candidates.any(other => reading(other.name) == key) {
     fail error.conflict("another candidate has that name", code: "name_taken")
   }
 

@@ -45,6 +45,7 @@ fn summary(id: Str, election: Election) -> Summary {
 }
 
 fn create(officer: Staff<Text>, request: Request, constitution: Constitution) -> Response {
+  constitution.check_names()
   database.write(request, officer, (state, tx) => {
     (id, election) = (tx.new_id(), Election { constitution })
     state.elections.insert(id, election)
@@ -57,6 +58,7 @@ fn show(caller: SignedIn<Text>, id: Str) -> ElectionView {
 }
 
 fn amend(officer: Staff<Text>, request: Request, id: Str, constitution: Constitution) -> Response {
+  constitution.check_names()
   database.write(request, officer, (state, _) => {
     var election = state.draft(id)
     election.amend(constitution)

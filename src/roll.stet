@@ -4,7 +4,7 @@ import json { Json }
 import server/http { Request, Response, Staff }
 import server/verbs { Verbs }
 import ./accounts
-import ./constitution { Name }
+import ./constitution { Name, reading }
 import ./state { database, Voter }
 
 pub fn add_routes(edit router: http.Router<Text>) {
@@ -44,7 +44,9 @@ fn enroll(officer: Staff<Text>, request: Request, id: Str, enrollment: Enrollmen
       account = tx.members.by_name(entry.name) else fail no_account(i, entry.name)
       key = (id, account.id)
       voter = Voter { name: account.name, membership_number: entry.membership_number }
-      if state.roll.has(key) or state.roll.has_conflict(key, voter) {
+      number = reading(entry.membership_number)
+      error.check(number != "", "the number of members[{i}] has nothing to read")
+      if state.roll.has(key) or state.roll.count_by(it => it.number_as_read, (id, number)) > 0 {
         fail error.conflict(
           "the account or the number of members[{i}] is already on the roll",
           code: "already_enrolled",

@@ -4,6 +4,7 @@ import unicode
 import server/private_rows { Private }
 import server/saved_state { Tx }
 import server/store
+import ./constitution { reading }
 import ./council { is_council }
 import ./election { Election, Stage }
 import ./outcome { Outcome }
@@ -16,12 +17,19 @@ pub const officer_role = 1
 pub type MemberKey = (Text, Text)
 
 pub data Voter { name: Text, membership_number: Text }
-pub data RollIndexes { number: store.Index<(Text, Text)> }
+
+pub data RollIndexes {
+  number: store.Index<(Text, Text)>,
+  number_as_read: store.Index<(Text, Text)>,
+}
 
 // Anyone can make two accounts, so it's the membership number that keeps a person to one ballot.
 pub RollIndexes is store.Indexes<MemberKey, Voter> {
   fn add_keys(edit self, key: MemberKey, voter: Voter) {
     @number.add_unique((key.0, unicode.name_key(voter.membership_number)))
+
+    // Enrolling checks this one. If it were unique, an older roll could stop the service starting.
+    @number_as_read.add((key.0, reading(voter.membership_number)))
   }
 }
 
