@@ -260,6 +260,21 @@ test "guarantees that the candidates can't meet are reported, and voting doesn't
   })
 }
 
+test "a shortage in one guarantee doesn't hide a conflict between others" {
+  with_server(() => {
+    (officer, _) = (log_in("officer"), sign_up("ann"))
+    path = election_for(officer, ["ann"])
+    _ = officer.delete("{path}/candidates/4")
+    constitution = two_seats
+      .replace("2", "1")
+      .replace(`{"name": "Deaf"`, `{"name": "Blind", "places": 1}, {"name": "Deaf"`)
+    _ = officer.put("{path}/constitution", constitution)
+    report = officer.get("{path}/readiness")
+    expect report.contains("1 place for the Blind group, but no candidate is standing from it.")
+    expect report.contains("places: 1 for the Coast region and 1 for the Deaf group.")
+  })
+}
+
 test "opening draws the lots, and fixes the constitution, the candidates and the roll" {
   with_server(() => {
     (officer, _, _) = (log_in("officer"), sign_up("ann"), sign_up("bo"))
