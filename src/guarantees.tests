@@ -54,6 +54,23 @@ test "a reported conflict is real, and needs every guarantee that it names" (see
   }
 }
 
+test "each shortage is reported, and so is a conflict among the other guarantees" (seed: u64) {
+  var rng = random.new(seed)
+  for _ in 0..10 {
+    field = model.small_field(edit rng)
+    obstacles = field.obstacles()
+    var supplied = List<Size>()
+    for g, places in field.places {
+      is_short = field.counts_toward.count(guarantees => guarantees.has(g)) < places
+      expect obstacles.has(:short(g)) == is_short
+      if not is_short { supplied.push(g) }
+    }
+
+    expect obstacles.any(it => it is :conflict(_, _))
+      == (fewest_meeting(field, supplied) > field.seats)
+  }
+}
+
 fn fewest_meeting(field: Field, guarantees: [Size]) -> Int {
   places =
     List.filled_by(field.places.size, g => if guarantees.has(g) { field.places[g] } else { 0 })
