@@ -193,17 +193,22 @@ pub fn Field.obstacles(self, limit: Int = max_states) -> List<Obstacle> {
 
   claim if result.is_empty() and limit >= 0 { @is_searchable(limit) }
 
-  var found = List<Obstacle>()
+  // A guarantee that's short is left out of `rest`, or it would hide a conflict among the others.
+  var found = List<Obstacle>(), rest = copy self
   if @size() < @seats { found.push(:too_few_candidates) }
   for guarantee, places in @places {
     invariant found.is_empty()
       == (@seats <= @size() and every g in 0..guarantee { @places[g] <= @available(g, 0) })
+    invariant if found.is_empty() { identical(rest, self) }
 
-    if @supply(guarantee) < places { found.push(:short(guarantee)) }
+    if @supply(guarantee) < places {
+      found.push(:short(guarantee))
+      rest.places[guarantee] = 0
+    }
   }
 
-  needed = @seats_needed(limit) catch TooTangled(_) { return found + [:too_tangled] }
-  if needed is some(seats) and seats > @seats { found.push(@narrowed_conflict(seats, limit)) }
+  needed = rest.seats_needed(limit) catch TooTangled(_) { return found + [:too_tangled] }
+  if needed is some(seats) and seats > @seats { found.push(rest.narrowed_conflict(seats, limit)) }
   found
 }
 
