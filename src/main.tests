@@ -397,6 +397,19 @@ test "a helper casts a member's ballot only while they're the one named" {
   })
 }
 
+test "a helper is shown just the members who have named them in that election" {
+  with_server(() => {
+    (officer, ann, bo, hal) = (log_in("officer"), sign_up("ann"), sign_up("bo"), sign_up("hal"))
+    (path, other) = (election_for(officer, ["ann", "bo"]), election_for(officer, ["bo"]))
+    for named in [appoint(ann, path, "hal"), appoint(bo, path, "ann"), appoint(bo, other, "hal")] {
+      expect named.status() == 200
+    }
+
+    expect [hal, ann, bo, officer].map(client => client.get("{path}/helping").json_at("members"))
+      == [`[{"name":"ann"}]`, `[{"name":"bo"}]`, "[]", "[]"]
+  })
+}
+
 test "a helper can't see or overrule a ballot that the member cast alone" {
   with_server(() => {
     (officer, ann, hal) = (log_in("officer"), sign_up("ann"), sign_up("hal"))

@@ -109,6 +109,15 @@ def tangled_draft(group_count, size):
     return draft(group_count + 2, regions, groups, candidates)
 
 
+def most_tangled_twenty():
+    """Each choice among the first 19 is a state of its own, since the last can fill whatever is left."""
+    names = [f"Group {i}" for i in range(19)]
+    candidates = [{"name": name, "groups": [name]} for name in names]
+    candidates.append({"name": "Last", "region": "Coast", "groups": names})
+    groups = [{"name": name, "places": 1} for name in names]
+    call(officer, "POST", draft(1, [{"name": "Coast", "places": 1}], groups, candidates) + "/open")
+
+
 def at_the_limit_of_the_search():
     """The count is long enough to be killed partway, and has to finish after the restart."""
     global server
@@ -132,6 +141,7 @@ try:
     accounts = [{"name": f"member{i}", "password": PASSWORD} for i in range(40)]
     voters = {account["name"]: call(None, "POST", "/join", account)["token"] for account in accounts}
     most_of_everything()
+    most_tangled_twenty()
     at_the_limit_of_the_search()
     server.terminate()
     assert server.wait(30) == 0, "the server didn't stop cleanly"
