@@ -80,6 +80,7 @@ pub fn read_ballot(state: State, caller: SignedIn<Text>, key: MemberKey) -> Open
 // Every ballot of a closed election, without the members' ids.
 pub fn ballots_to_count(state: State, election_id: Str) -> List<List<Int>> {
   claim if succeeds { state.elections.row(election_id)?.stage == :closed }
+  claim if succeeds { result.size == state.ballots.count_under(election_id) }
 
   if state.election(election_id).stage is not :closed { panic("no count begins before closing") }
   var ballots = List<List<Int>>()
