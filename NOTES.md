@@ -2,7 +2,21 @@
 
 ## Open questions
 
-None.
+Each says what the service does until the owner decides otherwise.
+
+1. **Should the result hide the figures of a candidate with very few approvals?** It shows them, and
+   that can break rule 2 in an election of any size. If a candidate's one approval is their own, their
+   load shows which earlier winner they last approved, and that they approved none since. Guaranteed
+   places make such a winner likelier. Hiding those loads would leave part of the count uncheckable,
+   and later loads would have to be rounded too.
+2. **Should an officer be removable?** None is. Starting with a new `OFFICER_NAME` adds an officer,
+   and the earlier ones can still edit any draft and close any vote. The alternative is that only the
+   account that's named in the settings is an officer.
+3. **Should joining need an invitation, or have a cap?** Anyone can make 600 accounts an hour from
+   each address, and none is ever removed. In time that could fill the memory, and then new ballots
+   would be refused. A cap would protect the ballots, but let a stranger use up the accounts.
+4. **Will an election have 50 or more candidates?** It may then be too tangled to open, as README.md's
+   Limits show, even if its guarantees are easy to meet. A better search could accept more fields.
 
 ## Rules that must always hold
 
@@ -26,6 +40,7 @@ None.
   disability group that they belong to. A guarantee is a minimum, never a cap.
 - A candidate whom nobody approved can win, but only when no approved candidate can take the seat.
   So every seat is filled and every guarantee met, even if nobody votes. There's no quorum.
+- A candidate who is passed over is listed once, at that seat, and isn't in line for a later one.
 - Ties are broken by lots, which are drawn and shown when voting opens.
 - A helper can't read, replace or withdraw a ballot that the member cast alone. To get help after
   that, the member withdraws it first.
@@ -50,6 +65,8 @@ None.
   That ignores case, invisible characters, and the kind and number of spaces between words. Other
   characters that look alike, such as `O` and `0`, still differ. None of these, nor a title, may be
   just spaces and invisible characters.
+- The check before voting reports every guarantee that has too few candidates, and one conflict among
+  the rest. Solving that conflict may bring out another.
 - Voting doesn't open with an empty roll. An officer opens and closes it by hand, and can't reopen it.
 - Every officer can run every election, and votes only if they're on its roll.
 - An election gets 404 for anyone but officers, its members and their helpers. Turnout isn't shown

@@ -86,14 +86,18 @@ and that account works like any other. Enrolling any other address, or naming on
 ## Limits
 
 An election has at most 100 seats, 100 candidates, 50 regions and 50 groups. A name, other than an
-account's, has at most 100 characters, and members are enrolled up to 1,000 at a time. Counting
-100,000 ballots for 100 seats takes about 3 seconds.
+account's, has at most 100 characters, and members are enrolled up to 1,000 at a time, in a body of at
+most 256 KiB. Counting 100,000 ballots for 100 seats takes about 3 seconds. Nothing limits how often a
+ballot is changed, and each change is logged, so rotate the log or keep it off the data's disk.
 
 The check on the guarantees is an exact search, which is limited to about a million partial
 councils. Any field of up to 20 candidates fits, and so do most larger ones: a trial with 100
-candidates, 47 regions and 13 groups, at one place each, took milliseconds. A trial with 80
-candidates, 8 regions and 12 groups, at two places each, didn't fit. Such a field is reported as
-`too_tangled` before voting opens. Near the limit, a trial count took 10 seconds and 300 MB.
+candidates, 47 regions and 13 groups, at one place each, took milliseconds. A trial with 50
+candidates, 8 regions at one place and 13 groups at two didn't fit. Even regions that have no places
+can make the difference. Such a field is reported as `too_tangled` before voting opens.
+
+Near the limit, a trial count took 10 seconds and 300 MB. One that runs out of memory is tried again,
+and the result stays at `counting` until the service is restarted with more.
 
 ## What's proved, and what's only tested
 
@@ -120,7 +124,8 @@ Only tested:
   Python's exact fractions, and the method with Phragmén's own example.
 - That the count is handed each member's last accepted ballot once, as it was marked. It's proved
   that the check on a ballot refuses a number that isn't a candidate's, and otherwise keeps just the
-  marked ones, but not that this is what's stored and read back.
+  marked ones. It's also proved that the count is handed as many ballots as the election has stored.
+  It isn't proved that those marks are what's stored and read back.
 - That the count finishes within its time and memory, even after a crash. It's proved that, on an
   election that was allowed to open, it never gives up over a shortage, a conflict, a tangled field
   or a seat that nobody can take. It isn't proved that nothing else can make it panic.
@@ -160,13 +165,16 @@ Proved for every route and job, and checked again at each change:
 Only tested:
 
 - That valid requests are accepted.
-- That a membership number is on a roll only once, which the store also checks at each change.
+- That a membership number is on a roll only once. The store also checks that at each change, but
+  ignores only case and spaces at the ends. A roll that an earlier version saved isn't searched for
+  numbers that differ just in other spacing or invisible characters.
 - That whoever can join can be enrolled, be a helper and vote under that name, and that a refused
   sign-up saves nothing. A test tries generated names.
 
 ### Privacy
 
 Proved: only two functions can read whom a stored ballot approves, and each has one caller.
+That doesn't stop other code from comparing a ballot with a guess, by `==`. None does.
 
 - One is for `GET …/ballots/:member`. Whom a ballot approves makes no difference to that reply or its
   refusal, except to its member, or to their current helper if that helper cast it. The proof trusts
@@ -184,4 +192,5 @@ Only tested:
 
 Ballots are private from other users and from officers, but not from whoever can read the data
 folder. The log shows who made each change, and not whom they approved. The result gives approval
-counts and loads, which in a very small election can show how someone voted.
+counts and loads, which can show how someone voted if few members voted, or few approved one of the
+candidates. NOTES.md puts that to the owner.
