@@ -197,6 +197,7 @@ pub fn Field.obstacles(self, limit: Int = max_states) -> List<Obstacle> {
   var found = List<Obstacle>(), rest = copy self
   if @size() < @seats { found.push(:too_few_candidates) }
   for guarantee, places in @places {
+    // Nothing is found, and nothing left out, until the seats or a guarantee lack candidates.
     invariant found.is_empty()
       == (@seats <= @size() and every g in 0..guarantee { @places[g] <= @available(g, 0) })
     invariant if found.is_empty() { identical(rest, self) }

@@ -156,6 +156,7 @@ pub fn Loads.line_up(self, candidates: [Size]) -> List<Bid> {
   // product of big integers isn't.
   var line = List<Bid>()
   for done, candidate in candidates {
+    // The line has each candidate so far, once.
     invariant is_permutation(line.map(bid => bid.candidate), candidates[..done])
 
     // The line so far is in order.
