@@ -15,7 +15,7 @@ Each says what the service does until the owner decides otherwise.
 3. **Should joining need an invitation, or have a cap?** Anyone can make 600 accounts an hour from
    each address, and none is ever removed. In time that could fill the memory, and then new ballots
    would be refused. A cap would protect the ballots, but let a stranger use up the accounts.
-4. **Will an election have 50 or more candidates?** It may then be too tangled to open, as README.md's
+4. **Will an election have over 20 candidates?** It may then be too tangled to open, as README.md's
    Limits show, even if its guarantees are easy to meet. A better search could accept more fields.
 
 ## Rules that must always hold

@@ -37,7 +37,7 @@ pub fn view(
 
 data Marks is Json { approved: List<Int> }
 
-// A ballot replaces the member's earlier one. The reply is empty, since the library stores replies.
+// A ballot replaces the member's earlier one.
 fn cast(caller: SignedIn<Text>, request: Request, id: Str, member: Str, marks: Marks) -> Response {
   access.write(request, caller, (state, tx) => {
     election = access.election(state, caller, id)
