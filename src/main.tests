@@ -541,6 +541,55 @@ test "closing counts each member's last ballot, in this election alone" {
   })
 }
 
+// Holds an election for these nominations, and returns its result. Each bloc is how many members
+// cast a ballot, and the numbers that it approves. Every member votes.
+fn hold_election(
+  officer: TestClient,
+  voters: [TestClient],
+  constitution: Str,
+  nominations: [Str],
+  blocs: [(Size, List<Int>)],
+) -> Reply {
+  path = "/elections/{officer.post("/elections", constitution).text_at("id")}"
+  for nomination in nominations {
+    expect officer.post("{path}/candidates", nomination).status() == 201
+  }
+
+  for batch in voters.chunks(1_000) {
+    expect enroll(officer, path, batch.map(it => (it.name[..], it.name[..]))).status() == 204
+  }
+
+  expect officer.post("{path}/open", "").status() == 200
+  ballots = blocs.flat_map(((size, approved)) => List.filled(size, approved))
+  for i, voter in voters {
+    expect vote(voter, path, voter.name, ballots[i]).status() == 204
+  }
+
+  expect officer.post("{path}/close", "").status() == 202
+  result_once_counted(officer, path)
+}
+
+test "the result doesn't show whom else a candidate's one supporter approved" {
+  with_server(() => {
+    (officer, voters) = (log_in("officer"), List.filled_by(20, i => sign_up("member{i}")))
+    council = `{"title": "Council", "seats": 3, "groups": [{"name": "Deafblind", "places": 1}]}`
+    field = [
+      `{"name": "Amina"}`,
+      `{"name": "Baraka"}`,
+      `{"name": "Chebet", "groups": ["Deafblind"]}`,
+    ]
+    first = hold_election(officer, voters, council, field, [(11, [1]), (8, [2]), (1, [1, 3])])
+    second = hold_election(officer, voters, council, field, [(12, [1]), (7, [2]), (1, [2, 3])])
+    expect first.body == second.body
+
+    expect first.text_at("seats.0.winner.load") == "1/12"
+    expect first.text_at("seats.1.winner.load") == "1/8"
+    expect first.json_at("seats.2.winner")
+      == `{"candidate":{"number":3,"name":"Chebet","groups":["Deafblind"]},"approvals":1}`
+    expect first.contains("whose load is now 0.125. Chebet came next.")
+  })
+}
+
 // With fair lots, the chance that one of the three never comes first is about one in a billion.
 test "an officer who repeats the same steps can't choose who wins a tie" {
   set_time_limit(5m)
