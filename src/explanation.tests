@@ -21,6 +21,7 @@ type Scrutineer {
   council: List<Size> = [],
   offered: List<Size> = [],
   paragraphs: List<Text> = [],
+  working: List<Standing> = [],  // each who was offered a seat or came next, with their exact load
 }
 
 fn Scrutineer.new(election: Election, ballots: [List<Int>]) -> Scrutineer {
@@ -70,10 +71,12 @@ fn Scrutineer.fill_seat(edit self) -> Seat {
   loop {
     c = @next_in_line() else panic("nobody can take the seat")
     @offered.push(c)
+    @working.push(@standing(c))
     sets = @valid_sets.filter(set => set.has(c) and @council.all(winner => set.has(winner)))
     needed = sets.map(set => set.size).min() else panic("the whole field meets the guarantees")
     if needed <= @seats {
       seat = Seat { winner: @standing(c), passed_over }
+      if @next_in_line() is some(rival) { @working.push(@standing(rival)) }
       @elect(c)
       return seat
     }
@@ -155,22 +158,48 @@ fn in_prose(items: [Text]) -> Text {
   if last is some(item) { "{most} and{item}" } else { joined }
 }
 
-// Draws an election, compares its result with the recount, and returns its explanation.
+// The count's own figures, before a result is made of them.
+fn working_of(election: Election, ballots: [List<Int>]) -> List<Standing> {
+  lineup = Lineup(election.constitution, election.candidates)
+  placed = ballots.map(ballot => lineup.positions(ballot))
+  var bids = List<Bid>()
+  for round in count.count(lineup.field, placed, lineup.positions(election.lots)) {
+    bids += round.passed_over.map(passed => passed.bid) + [round.winner]
+    if round.behind is some(behind) { bids.push(behind) }
+  }
+
+  bids.map(bid => Standing {
+    candidate: lineup.candidates[bid.candidate],
+    approvals: bid.supporters,
+    load: bid.load?.fraction(),
+  })
+}
+
+// Draws an election, and checks it with each ballot cast by one member, by five, and by a drawn
+// number of them. Returns the explanations.
 fn check_an_election(edit rng: random.Rng) -> List<Text> {
   election = model.any_election(edit rng)
   ballots = List.filled_by(rng.below(9), _ => election.lots.filter(_ => rng.below(3) == 0))
+  fivefold = ballots.flat_map(ballot => List.filled(5, ballot))
+  uneven = ballots.flat_map(ballot => List.filled(1 + rng.below(5), ballot))
+  [ballots, fivefold, uneven].flat_map(cast => check_result(election, cast))
+}
+
+// Compares an election's result with the recount, and returns its explanation.
+fn check_result(election: Election, ballots: [List<Int>]) -> List<Text> {
   var recount = Scrutineer(election, ballots)
   may_open = recount.valid_sets.any(set => set.size == recount.seats)
-  expect readiness.assess(election, 9).is_ready == may_open
+  expect readiness.assess(election, 41).is_ready == may_open
   if not may_open { return [] }
 
-  published = outcome.decide(election, 9, ballots)
-  expect published.members == 9 and published.ballots == ballots.size
+  published = outcome.decide(election, 41, ballots)
+  expect published.members == 41 and published.ballots == ballots.size
   expect published.seats == List.filled_by(election.constitution.seats, _ => recount.fill_seat())
+  expect working_of(election, ballots) == recount.working
 
   seats = recount.seats.with_noun("seat", "seats")
   var expected: List<Text> = [
-    "{ballots.size} of 9 members voted, to fill {seats} from 8 candidates.",
+    "{ballots.size} of 41 members voted, to fill {seats} from 8 candidates.",
     method,
   ]
   expected += recount.paragraphs
