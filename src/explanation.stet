@@ -8,7 +8,20 @@ const method = "Each seat has a cost of 1, which is shared by the voters who app
   + "Each seat is offered first to the candidate whose supporters would end up with the lightest "
   + "load, which favors voters who aren't yet represented."
 
+// Whether this has no load that could show how one of a few voters voted. `so_far` ends with the
+// round that it's in.
+spec fn is_discreet(bid: Bid, so_far: [Round]) -> Bool {
+  bid.load is none or (bid.supporters > 4 and not so_far.any(it => 1 <= it.winner.supporters <= 4))
+}
+
 pub fn explain(lineup: Lineup, members: Size, ballots: Size, rounds: [Round]) -> List<Text> {
+  // No sentence can give away a load that this was never told.
+  proved require every i, round in rounds {
+    is_discreet(round.winner, rounds[..=i])
+      and (every passed in round.passed_over { is_discreet(passed.bid, rounds[..=i]) })
+      and if round.behind is some(behind) { is_discreet(behind, rounds[..=i]) }
+  }
+
   var paragraphs: List<Text> = [turnout(lineup, members, ballots), method], council = List<Size>()
   for round in rounds {
     for passed in round.passed_over { paragraphs.push(passing_over(lineup, council, passed)) }

@@ -6,6 +6,9 @@ import ./model { Fraction }
 import ./outcome { Seat, Standing }
 import ./readiness
 
+const why_withheld = "Some loads are left out of this result, to keep ballots private. "
+  + "The count used the exact loads, and broke any tie by the lots."
+
 // A guarantee as the explanation names it. Here a candidate is known by their place in the lots.
 data Promise { label: Text, places: Int, holders: List<Size> }
 
@@ -22,6 +25,8 @@ type Scrutineer {
   offered: List<Size> = [],
   paragraphs: List<Text> = [],
   working: List<Standing> = [],  // each who was offered a seat or came next, with their exact load
+  has_small_winner: Bool = false,
+  has_withheld: Bool = false,
 }
 
 fn Scrutineer.new(election: Election, ballots: [List<Int>]) -> Scrutineer {
@@ -66,24 +71,50 @@ fn Scrutineer.standing(self, c: Size) -> Standing {
   }
 }
 
+fn Scrutineer.is_small(self, c: Size) -> Bool { @standing(c).approvals is 1..=4 }
+
+fn Scrutineer.withholds(self, c: Size) -> Bool {
+  @load(c) is not none and (@is_small(c) or @has_small_winner)
+}
+
+fn Scrutineer.as_published(self, c: Size) -> Standing {
+  if @withholds(c) { Standing { ..@standing(c), load: none } } else { @standing(c) }
+}
+
+fn Scrutineer.note(edit self, c: Size) {
+  @working.push(@standing(c))
+  if @withholds(c) { @has_withheld = true }
+}
+
+// The winner is found first, since that decides which of this seat's loads are given.
 fn Scrutineer.fill_seat(edit self) -> Seat {
-  var passed_over = List<Standing>()
+  var passed_over = List<(Size, Int)>()
   loop {
     c = @next_in_line() else panic("nobody can take the seat")
     @offered.push(c)
-    @working.push(@standing(c))
     sets = @valid_sets.filter(set => set.has(c) and @council.all(winner => set.has(winner)))
     needed = sets.map(set => set.size).min() else panic("the whole field meets the guarantees")
-    if needed <= @seats {
-      seat = Seat { winner: @standing(c), passed_over }
-      if @next_in_line() is some(rival) { @working.push(@standing(rival)) }
-      @elect(c)
-      return seat
-    }
+    if needed <= @seats { return @write_up(passed_over, c) }
+    passed_over.push((c, needed))
+  }
+}
 
-    passed_over.push(@standing(c))
+fn Scrutineer.write_up(edit self, passed_over: [(Size, Int)], winner: Size) -> Seat {
+  if @is_small(winner) { @has_small_winner = true }
+  for (c, needed) in passed_over {
+    @note(c)
     @paragraphs.push(@why_not(c, needed))
   }
+
+  @note(winner)
+  if @next_in_line() is some(rival) { @note(rival) }
+  seat = Seat {
+    winner: @as_published(winner),
+    passed_over: passed_over.map(((c, _)) => @as_published(c)),
+  }
+
+  @elect(winner)
+  seat
 }
 
 fn Scrutineer.elect(edit self, c: Size) {
@@ -97,6 +128,7 @@ fn Scrutineer.elect(edit self, c: Size) {
 
 fn Scrutineer.support(self, c: Size, verb: Str) -> Text? {
   voters = @standing(c).approvals.with_noun("voter", "voters")
+  if @withholds(c) { return "{@candidates[c].name} was approved by {voters}." }
   "{@candidates[c].name} was approved by {voters}, whose load {verb} {rounded(try @load(c))}."
 }
 
@@ -131,6 +163,10 @@ fn Scrutineer.why(self, c: Size) -> Text {
 
 fn Scrutineer.lead(self, c: Size, rival: Size) -> Text {
   name = @candidates[rival].name
+  if @load(rival) is not none and (@withholds(c) or @withholds(rival)) {
+    return "{name} came next."
+  }
+
   if @load(c) == @load(rival) {
     return "{name} was tied, but came later in the drawing of lots."
   }
@@ -202,6 +238,7 @@ fn check_result(election: Election, ballots: [List<Int>]) -> List<Text> {
     "{ballots.size} of 41 members voted, to fill {seats} from 8 candidates.",
     method,
   ]
+  if recount.has_withheld { expected.push(why_withheld) }
   expected += recount.paragraphs
   expected.push("The council is {in_prose(recount.council.map(c => recount.candidates[c].name))}.")
   for promise in recount.promises.filter(it => it.places > 0) {
@@ -235,7 +272,37 @@ test "the drawn elections call for each kind of reason" {
     "Nobody else in line",
     "came next, with a load of about",
     "fills a guaranteed place",
+    "came next.",
+    "voters. Electing",
+    "to keep ballots private",
   ] {
     expect paragraphs.any(paragraph => paragraph.contains(reason))
+  }
+}
+
+// The candidates whom an explanation names, in order.
+fn names_in(explanation: [Text]) -> List<Text> {
+  words = explanation.join(" ").words().map(word => Text(word))
+  List.filled_by(words.size - 1, i => i).filter(i => words[i] == "Candidate").map(i => words[i + 1])
+}
+
+// This doesn't depend on which loads are left out, or how.
+test "beyond the order, a result can't show who a candidate's few supporters are" (seed: u64) {
+  var rng = random.new(seed)
+  for _ in 0..30 {
+    election = model.any_election(edit rng)
+    if not readiness.assess(election, 41).is_ready { continue }
+    (candidate, supporters) = (election.lots[0], 1 + rng.below(4))
+    var others =
+      List.filled_by(4 + rng.below(30), _ => election.lots[1..].filter(_ => rng.below(3) == 0))
+    results = List.filled_by(2, _ => {
+      rng.shuffle(edit others)
+      ballots = others[..supporters].map(ballot => ballot + [candidate]) + others[supporters..]
+      outcome.decide(election, 41, ballots)
+    })
+
+    if names_in(results[0].explanation) == names_in(results[1].explanation) {
+      expect results[0] == results[1]
+    }
   }
 }

@@ -22,6 +22,16 @@ pub data Outcome is Json { members: Int, ballots: Int, seats: List<Seat>, explan
 
 pub spec fn Outcome.council(self) -> [Candidate] { @seats.map(seat => seat.winner.candidate) }
 
+// Whether a candidate who has one to four approvals wins any of these seats.
+spec fn has_small_winner(seats: [Seat]) -> Bool {
+  seats.any(seat => 1 <= seat.winner.approvals <= 4)
+}
+
+// Whether this has a load just when it should. `so_far` ends with the seat that it's listed at.
+spec fn Standing.gives_load_rightly(self, so_far: [Seat]) -> Bool {
+  (@load is not none) == (@approvals > 4 and not has_small_winner(so_far))
+}
+
 pub spec fn ledger_after(ballots: [List<Int>], chosen: [Candidate]) -> Ledger {
   Ledger.after(ballots, chosen.map(winner => winner.number))
 }
@@ -60,6 +70,17 @@ pub fn decide(election: Election, members: Size, ballots: [List<Int>]) -> Outcom
     seat.winner.approvals == supporters_of(seat.winner.candidate.number, ballots).size
   }
 
+  claim every seat in result.seats {
+    every passed in seat.passed_over {
+      passed.approvals == supporters_of(passed.candidate.number, ballots).size
+    }
+  }
+
+  claim every i, seat in result.seats {
+    seat.winner.gives_load_rightly(result.seats[..=i])
+      and every passed in seat.passed_over { passed.gives_load_rightly(result.seats[..=i]) }
+  }
+
   claim if has_fit_field(election) { seating.give_up never called }
 
   lineup = Lineup(election.constitution, election.candidates)
@@ -94,6 +115,16 @@ pub fn decide(election: Election, members: Size, ballots: [List<Int>]) -> Outcom
   } by {
     prove round.offers()[round.passed_over.size] == round.winner
     same_supporters(round.winner.candidate, lineup, votes)
+  }
+
+  prove every round in rounds {
+    every j, passed in round.passed_over {
+      passed.bid.supporters
+        == supporters_of(lineup.candidates[passed.bid.candidate].number, ballots).size
+    }
+  } by {
+    prove round.offers()[j] == passed.bid
+    same_supporters(passed.bid.candidate, lineup, votes)
   }
 
   sentences = explanation.explain(lineup, members, ballots.size, rounds)
