@@ -4,25 +4,21 @@
 
 Each says what the service does until the owner decides otherwise.
 
-1. **Should the result hide the figures of a candidate with very few approvals?** It shows them, and
-   that can break rule 2 in an election of any size. If a candidate's one approval is their own, their
-   load shows which earlier winner they last approved, and that they approved none since. Guaranteed
-   places make such a winner likelier. Hiding those loads would leave part of the count uncheckable,
-   and later loads would have to be rounded too.
-2. **Should an officer be removable?** None is. Starting with a new `OFFICER_NAME` adds an officer,
+1. **Should an officer be removable?** None is. Starting with a new `OFFICER_NAME` adds an officer,
    and the earlier ones can still edit any draft and close any vote. The alternative is that only the
    account that's named in the settings is an officer.
-3. **Should joining need an invitation, or have a cap?** Anyone can make 600 accounts an hour from
+2. **Should joining need an invitation, or have a cap?** Anyone can make 600 accounts an hour from
    each address, and none is ever removed. In time that could fill the memory, and then new ballots
    would be refused. A cap would protect the ballots, but let a stranger use up the accounts.
-4. **Will an election have over 20 candidates?** It may then be too tangled to open, as README.md's
+3. **Will an election have over 20 candidates?** It may then be too tangled to open, as README.md's
    Limits show, even if its guarantees are easy to meet. A better search could accept more fields.
 
 ## Rules that must always hold
 
 1. I have one ballot, whoever helps me cast it. Only I, or the helper I've named, can cast it, and
    only while voting is open.
-2. Nobody sees whom I approved, except me and a helper who cast that ballot for me.
+2. Nobody sees whom I approved, except me and a helper who cast that ballot for me. README.md says
+   what a result can still show.
 3. The council fills every seat, and has every place that the constitution guarantees.
 4. I'm passed over only if electing me would make the guarantees impossible to meet. Otherwise each
    seat goes to the candidate whom Phragmén's method puts first.
@@ -33,6 +29,8 @@ Each says what the service does until the owner decides otherwise.
    and once I'm enrolled I can cast my ballot, all under the name that I joined with. The one
    exception is an account that already has an email address as its name (README.md, Names).
 8. A refused sign-up leaves nothing behind.
+9. The result never gives a load for a candidate whom only one to four of us approved, nor any load
+   once such a candidate has won. A result that was out before this rule stays as it was.
 
 ## Other rules
 
@@ -41,6 +39,8 @@ Each says what the service does until the owner decides otherwise.
 - A candidate whom nobody approved can win, but only when no approved candidate can take the seat.
   So every seat is filled and every guarantee met, even if nobody votes. There's no quorum.
 - A candidate who is passed over is listed once, at that seat, and isn't in line for a later one.
+- The explanation says why loads are missing only if it would otherwise have given one of them. That
+  paragraph comes just before the first seat's.
 - Ties are broken by lots, which are drawn and shown when voting opens.
 - A helper can't read, replace or withdraw a ballot that the member cast alone. To get help after
   that, the member withdraws it first.

@@ -40,9 +40,9 @@ call $ann GET $e/result ''
 
 The result's `explanation` has paragraphs such as this one:
 
-> Amina is next in line for seat 1, but is passed over. Amina was approved by 1 voter, whose load
-> would have been 1. Electing Amina would leave only 1 seat, and it would take 2 to fill the
-> guaranteed places that remain: 1 for the Coast region and 1 for the Deaf group.
+> Amina is next in line for seat 1, but is passed over. Amina was approved by 1 voter. Electing
+> Amina would leave only 1 seat, and it would take 2 to fill the guaranteed places that remain: 1
+> for the Coast region and 1 for the Deaf group.
 
 ## Routes
 
@@ -83,6 +83,31 @@ helper, so its owner has to join again under another name. `OFFICER_NAME` may be
 and that account works like any other. Enrolling any other address, or naming one as a helper, gets
 400 `no_account` with a message that says why, whether or not it has an account.
 
+## What a result shows
+
+The result gives a candidate's approvals, and the load that their supporters carry or would have
+carried. A load can show whom else those supporters approved, so some are withheld, from both `seats`
+and `explanation`:
+
+- There's no load for a candidate with one to four approvals.
+- From the first seat that such a candidate wins, that seat included, there's no load for anyone.
+
+The explanation still says who came next, but not that two candidates were tied or close if either
+load is withheld. It says once why loads are missing. The count always uses the exact loads.
+
+No rule can hide everything:
+
+- **Approvals** show how everyone voted on a candidate whom all or none of the voters approved. If a
+  candidate's one approval is their own, nobody else approved them. Voters who compare their ballots
+  can subtract them from any figure, and so learn about the rest.
+- **The order** of those who win, are passed over or come next follows the exact loads. Say that two
+  candidates have only their own approval, and the one who is later in the lots is ahead. Then the
+  other must have approved an earlier winner.
+- **The remaining loads** can show exactly how many of a candidate's supporters approved an earlier
+  winner. If that's all or none of them, it's known of anyone who's known to be a supporter, such as
+  the candidate.
+- **A result that was already out** before loads were withheld never changes, and keeps all of them.
+
 ## Limits
 
 An election has at most 100 seats, 100 candidates, 50 regions and 50 groups. A name, other than an
@@ -114,14 +139,16 @@ named. The claims are on `decide` in src/outcome.stet, and are about a count tha
   lightest load. In a tie, it goes to the one who is earlier in the lots.
 - Those loads are exactly Phragmén's, as src/ledger.stet states them voter by voter. A seat whose
   winner has supporters adds 1 to the total load, and nobody else pays for it.
-- The result gives the number of ballots that were counted, and how many approved each winner.
+- The result gives the number of ballots that were counted, and how many approved each winner and
+  each candidate whom it lists as passed over.
 
 Only tested:
 
 - The explanation's figures, reasons and wording, and the loads as the result writes them. So too that
   the result lists everyone who was passed over, in order and with their approvals. All of these are
-  compared with a separate recount, on drawn elections. The winners' loads are also compared with
-  Python's exact fractions, and the method with Phragmén's own example.
+  compared with a separate recount, on drawn elections, and so are the loads that are withheld. The
+  winners' loads are also compared with Python's exact fractions, and the method with Phragmén's own
+  example.
 - That the count is handed each member's last accepted ballot once, as it was marked. It's proved
   that the check on a ballot refuses a number that isn't a candidate's, and otherwise keeps just the
   marked ones. It's also proved that the count is handed as many ballots as the election has stored.
@@ -181,8 +208,15 @@ That doesn't stop other code from comparing a ballot with a guess, by `==`. None
   sign-in, and the handler, to say who is asking.
 - The other feeds the count, and checks on every call that voting has closed.
 
+Also proved, of each new result: `seats` has a load exactly where a candidate has five approvals or
+more, and nobody with one to four has won that seat or an earlier one. The code that writes the
+explanation is handed no other load.
+
 Only tested:
 
+- That the explanation mentions no tie with a withheld load, and says once why loads are missing.
+- That moving a candidate's one to four approvals to other ballots changes nothing in the result,
+  unless it changes the order of the candidates.
 - That no other reply gives a ballot away. Tests play one scene twice, with different ballots, and
   compare all that outsiders are sent. They have ballots cast alone, by a helper, and by a helper who
   was then dismissed or replaced. After closing, the same ballots are cast by different members, and
@@ -191,6 +225,5 @@ Only tested:
 - That an election is shown only to those who take part.
 
 Ballots are private from other users and from officers, but not from whoever can read the data
-folder. The log shows who made each change, and not whom they approved. The result gives approval
-counts and loads, which can show how someone voted if few members voted, or few approved one of the
-candidates. NOTES.md puts that to the owner.
+folder. The log shows who made each change, and not whom they approved. "What a result shows", above,
+says what the result can still give away.

@@ -1,5 +1,6 @@
 // The account of a count, in short paragraphs that can be read aloud.
 import ./count { PassedOver, Round }
+import ./disclosure
 import ./lineup { Lineup, listed }
 import ./phragmen { Bid }
 
@@ -7,6 +8,9 @@ const method = "Each seat has a cost of 1, which is shared by the voters who app
   + "What a voter has paid so far is called their load. "
   + "Each seat is offered first to the candidate whose supporters would end up with the lightest "
   + "load, which favors voters who aren't yet represented."
+
+const privacy_note = "Some loads are left out of this result, to keep ballots private. "
+  + "The count used the exact loads, and broke any tie by the lots."
 
 // Whether this has no load that could show how one of a few voters voted. `so_far` ends with the
 // round that it's in.
@@ -23,6 +27,7 @@ pub fn explain(lineup: Lineup, members: Size, ballots: Size, rounds: [Round]) ->
   }
 
   var paragraphs: List<Text> = [turnout(lineup, members, ballots), method], council = List<Size>()
+  if disclosure.has_withheld_load(rounds) { paragraphs.push(privacy_note) }
   for round in rounds {
     for passed in round.passed_over { paragraphs.push(passing_over(lineup, council, passed)) }
     paragraphs.push(winning(lineup, council, round))
@@ -55,11 +60,7 @@ fn passing_over(lineup: Lineup, council: [Size], passed: PassedOver) -> Text {
     else => "only {lineup.field.seats - with_them.size} seats"
   }
 
-  support = match passed.bid.load {
-    some(load) => "{approval(lineup, passed.bid)}, whose load would have been {load.in_words()}."
-    none => "Nobody approved {name}."
-  }
-
+  support = approval(lineup, passed.bid, "would have been") else "Nobody approved {name}."
   "{name} is next in line for seat {with_them.size}, but is passed over. {support} "
     + "Electing {name} would leave {seats_left}, and it would take "
     + "{passed.seats_needed - with_them.size} to fill the guaranteed places that remain: "
@@ -70,10 +71,10 @@ fn winning(lineup: Lineup, council: [Size], round: Round) -> Text {
   winner = round.winner
   name = lineup.name(winner.candidate)
   var sentences: List<Text> = ["Seat {council.size + 1} goes to {name}."]
-  sentences.push(match winner.load {
-    some(load) => "{approval(lineup, winner)}, whose load is now {load.in_words()}."
-    none => "Nobody approved {name}, but no approved candidate can take this seat."
-  })
+  sentences.push(
+    approval(lineup, winner, "is now")
+      else "Nobody approved {name}, but no approved candidate can take this seat."
+  )
 
   if round.behind is some(behind) { sentences.push(margin(lineup, winner, behind)) }
 
@@ -87,23 +88,29 @@ fn winning(lineup: Lineup, council: [Size], round: Round) -> Text {
   sentences.join(" ")
 }
 
-fn approval(lineup: Lineup, bid: Bid) -> Text {
-  "{lineup.name(bid.candidate)} was approved by {bid.supporters.with_noun("voter", "voters")}"
+// A sentence on a candidate's supporters, if they have any. `verb` goes before their load.
+fn approval(lineup: Lineup, bid: Bid, verb: Str) -> Text? {
+  if bid.supporters == 0 { return none }
+  (name, voters) = (lineup.name(bid.candidate), bid.supporters.with_noun("voter", "voters"))
+  load = bid.load else return "{name} was approved by {voters}."
+  "{name} was approved by {voters}, whose load {verb} {load.in_words()}."
 }
 
 // How the winner compares with the candidate who came just after them.
 fn margin(lineup: Lineup, winner: Bid, behind: Bid) -> Text {
   name = lineup.name(behind.candidate)
-  if winner.compare(behind) == 0 {
-    return "{name} was tied, but came later in the drawing of lots."
-  }
+  tied = "{name} was tied, but came later in the drawing of lots."
+  if winner.supporters == 0 { return tied }  // Nobody behind them has any either.
+  if behind.supporters == 0 { return "Nobody else in line had any approvals." }
 
-  load = behind.load?.in_words() else return "Nobody else in line had any approvals."
-  if load == winner.load?.in_words() {
+  // To say that they were tied or close would give a withheld load away.
+  (some(leading), some(load)) = (winner.load, behind.load) else return "{name} came next."
+  if leading.compare(load) == 0 { return tied }
+  if load.in_words() == leading.in_words() {
     return "{name} came next, with a very slightly heavier load."
   }
 
-  "{name} came next, with a load of {load}."
+  "{name} came next, with a load of {load.in_words()}."
 }
 
 fn holders(lineup: Lineup, council: [Size], guarantee: Size) -> Size {

@@ -4,6 +4,7 @@ part proofs/outcome
 import json { Json }
 import ./council { has_room_for, is_council }
 import ./count { Round, elected }
+import ./disclosure
 import ./election { Candidate, Election }
 import ./explanation
 import ./guarantees { nobody }
@@ -13,7 +14,8 @@ import ./phragmen { Bid }
 import ./readiness { has_fit_field }
 import ./seating
 
-// `load` is an exact fraction, so that a tie can be checked. It's left out if nobody approved them.
+// `load` is an exact fraction, so that a tie can be checked. It's left out if nobody approved them,
+// or to keep ballots private.
 pub data Standing is Json { candidate: Candidate, approvals: Int, load: Text? }
 pub data Seat is Json { winner: Standing, passed_over: List<Standing> }
 
@@ -27,9 +29,12 @@ spec fn has_small_winner(seats: [Seat]) -> Bool {
   seats.any(seat => 1 <= seat.winner.approvals <= 4)
 }
 
-// Whether this has a load just when it should. `so_far` ends with the seat that it's listed at.
-spec fn Standing.gives_load_rightly(self, so_far: [Seat]) -> Bool {
-  (@load is not none) == (@approvals > 4 and not has_small_winner(so_far))
+// Whether this seat has a load just where it should. It's the last of the seats `so_far`.
+spec fn Seat.gives_loads_rightly(self, so_far: [Seat]) -> Bool {
+  (@winner.load is not none) == (@winner.approvals > 4 and not has_small_winner(so_far))
+    and every passed in @passed_over {
+      (passed.load is not none) == (passed.approvals > 4 and not has_small_winner(so_far))
+    }
 }
 
 pub spec fn ledger_after(ballots: [List<Int>], chosen: [Candidate]) -> Ledger {
@@ -76,10 +81,7 @@ pub fn decide(election: Election, members: Size, ballots: [List<Int>]) -> Outcom
     }
   }
 
-  claim every i, seat in result.seats {
-    seat.winner.gives_load_rightly(result.seats[..=i])
-      and every passed in seat.passed_over { passed.gives_load_rightly(result.seats[..=i]) }
-  }
+  claim every i, seat in result.seats { seat.gives_loads_rightly(result.seats[..=i]) }
 
   claim if has_fit_field(election) { seating.give_up never called }
 
@@ -93,9 +95,9 @@ pub fn decide(election: Election, members: Size, ballots: [List<Int>]) -> Outcom
   }
 
   rounds = count.count(lineup.field, placed_ballots, placed_lots)
-  seats = rounds.map(round => seat_of(lineup, round))
+  outcome = write_up(lineup, members, ballots.size, rounds)
 
-  spec winners = seats.map(seat => seat.winner.candidate)
+  spec winners = outcome.council()
   proof winners_are_a_council(lineup, election, rounds, winners)
   prove every i, round in rounds {
     every passed in round.passed_over {
@@ -127,15 +129,48 @@ pub fn decide(election: Election, members: Size, ballots: [List<Int>]) -> Outcom
     same_supporters(passed.bid.candidate, lineup, votes)
   }
 
-  sentences = explanation.explain(lineup, members, ballots.size, rounds)
-  Outcome { members, ballots: ballots.size, seats, explanation: sentences }
+  prove every round in rounds { has_all_loads(round) } by {
+    prove round.offers()[round.passed_over.size] == round.winner
+    prove every j, passed in round.passed_over { round.offers()[j] == passed.bid }
+  }
+
+  outcome
+}
+
+fn write_up(lineup: Lineup, members: Size, ballots: Size, rounds: [Round]) -> Outcome {
+  claim result.members == members and result.ballots == ballots and result.seats.size == rounds.size
+  claim every i, seat in result.seats { seat.shows(rounds[i], lineup) }
+  claim every i, seat in result.seats {
+    if has_all_loads(rounds[i]) { seat.gives_loads_rightly(result.seats[..=i]) }
+  }
+
+  shown = disclosure.withhold_loads(rounds)
+  seats = shown.map(round => seat_of(lineup, round))
+  prove every i, round in rounds {
+    shown[i].winner.supporters == round.winner.supporters
+      and seats[i].winner.approvals == round.winner.supporters
+  }
+
+  prove every i in 0..rounds.size {
+    rounds[..=i].any(round => 0 < round.winner.supporters < 5)
+        == shown[..=i].any(it => 1 <= it.winner.supporters <= 4)
+      and rounds[..=i].any(round => 0 < round.winner.supporters < 5)
+        == has_small_winner(seats[..=i])
+  }
+
+  Outcome {
+    members,
+    ballots,
+    seats,
+    explanation: explanation.explain(lineup, members, ballots, shown),
+  }
 }
 
 fn seat_of(lineup: Lineup, round: Round) -> Seat {
-  claim result.winner.shows(round.winner, lineup)
-    and result.passed_over.size == round.passed_over.size
+  claim result.shows(round, lineup)
+  claim (result.winner.load is none) == (round.winner.load is none)
   claim every i, passed in result.passed_over {
-    round.passed_over.get(i) is some(it) and passed.shows(it.bid, lineup)
+    (passed.load is none) == (round.passed_over[i].bid.load is none)
   }
 
   Seat {

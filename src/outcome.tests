@@ -1,5 +1,5 @@
 import random
-import ./constitution { Constitution, Guarantee }
+import ./constitution { Constitution, Guarantee, Name }
 import ./model
 import ./readiness
 
@@ -20,20 +20,24 @@ const three_seats = Election {
   lots: [7, 4, 1, 2],
 }
 
+fn ballots_of(blocs: [(Size, List<Int>)]) -> List<List<Int>> {
+  blocs.flat_map(((voters, approved)) => List.filled(voters, approved))
+}
+
 test "the count is explained seat by seat" {
-  outcome = decide(three_seats, 9, [[1, 2], [1, 2], [1, 2], [1, 2], [1, 2], [1, 4], []])
+  outcome = decide(three_seats, 45, ballots_of([(25, [1, 2]), (5, [1, 4]), (5, [])]))
   expect outcome.seats.map(seat => seat.winner.candidate.number) == [1, 4, 7]
-  expect outcome.seats.map(seat => seat.winner.load) == ["1/6", "7/6", none]
-  expect outcome.seats[1].passed_over.map(passed => passed.load) == ["11/30"]
-  expect outcome.explanation[0] == "7 of 9 members voted, to fill 3 seats from 4 candidates."
+  expect outcome.seats.map(seat => seat.winner.load) == ["1/30", "7/30", none]
+  expect outcome.seats[1].passed_over.map(passed => passed.load) == ["11/150"]
+  expect outcome.explanation[0] == "35 of 45 members voted, to fill 3 seats from 4 candidates."
   expect outcome.explanation[2..] == [
-    "Seat 1 goes to Amina. Amina was approved by 6 voters, whose load is now about 0.1667. "
-      + "Baraka came next, with a load of 0.2.",
+    "Seat 1 goes to Amina. Amina was approved by 30 voters, whose load is now about 0.03333. "
+      + "Baraka came next, with a load of 0.04.",
     "Baraka is next in line for seat 2, but is passed over. "
-      + "Baraka was approved by 5 voters, whose load would have been about 0.3667. "
+      + "Baraka was approved by 25 voters, whose load would have been about 0.07333. "
       + "Electing Baraka would leave only 1 seat, and it would take 2 to fill the guaranteed "
       + "places that remain: 1 for the Coast region and 1 for the Deaf group.",
-    "Seat 2 goes to Chebet. Chebet was approved by 1 voter, whose load is now about 1.167. "
+    "Seat 2 goes to Chebet. Chebet was approved by 5 voters, whose load is now about 0.2333. "
       + "Nobody else in line had any approvals. "
       + "Chebet fills a guaranteed place for the Coast region.",
     "Seat 3 goes to Daudi. Nobody approved Daudi, but no approved candidate can take this seat. "
@@ -45,13 +49,100 @@ test "the count is explained seat by seat" {
 }
 
 test "a tie is told apart from a lead that rounding hides" {
-  expect decide(three_seats, 2, [[1], [2]]).explanation[2]
+  expect decide(three_seats, 10, ballots_of([(5, [1]), (5, [2])])).explanation[2]
     .ends_with("Baraka was tied, but came later in the drawing of lots.")
 
   both: List<Int> = [1, 2]
   close = decide(three_seats, 30_001, List.filled(30_000, both) + [[2]]).explanation[2]
   expect close.starts_with("Seat 1 goes to Baraka.")
     and close.ends_with("Amina came next, with a very slightly heavier load.")
+}
+
+// Amina, Baraka and Chebet are numbered 1 to 3, and the first of the `lots` wins a tie.
+fn open_seats(seats: Int, lots: List<Int>) -> Election {
+  names: List<Name> = ["Amina", "Baraka", "Chebet"]
+  candidates = lots.sorted()
+    .map(number => Candidate { number, name: names[number - 1], region: none, groups: [] })
+  Election { constitution: Constitution { title: "Council", seats }, candidates, lots }
+}
+
+fn result_of(election: Election, blocs: [(Size, List<Int>)]) -> Outcome {
+  ballots = ballots_of(blocs)
+  decide(election, ballots.size, ballots)
+}
+
+fn Standing.figures(self) -> Text { "{@candidate.name} {@approvals} {@load else "-"}" }
+
+fn Outcome.winners(self) -> List<Text> { @seats.map(seat => seat.winner.figures()) }
+
+fn Outcome.privacy_notes(self) -> Size { @explanation.count(it => it.contains("ballots private")) }
+
+test "a load is given for five approvals, and withheld for four" {
+  five = result_of(open_seats(2, [1, 2]), [(12, [1]), (5, [2])])
+  expect five.winners() == ["Amina 12 1/12", "Baraka 5 1/5"]
+  expect five.explanation[2..] == [
+    "Seat 1 goes to Amina. Amina was approved by 12 voters, whose load is now about 0.08333. "
+      + "Baraka came next, with a load of 0.2.",
+    "Seat 2 goes to Baraka. Baraka was approved by 5 voters, whose load is now 0.2.",
+    "The council is Amina and Baraka.",
+  ]
+
+  four = result_of(open_seats(2, [1, 2]), [(12, [1]), (4, [2])])
+  expect four.winners() == ["Amina 12 1/12", "Baraka 4 -"]
+  expect four.explanation[2..] == [
+    "Some loads are left out of this result, to keep ballots private. "
+      + "The count used the exact loads, and broke any tie by the lots.",
+    "Seat 1 goes to Amina. Amina was approved by 12 voters, whose load is now about 0.08333. "
+      + "Baraka came next.",
+    "Seat 2 goes to Baraka. Baraka was approved by 4 voters.",
+    "The council is Amina and Baraka.",
+  ]
+}
+
+test "no load is given from the first seat that a candidate with few approvals wins" {
+  outcome = result_of(open_seats(3, [1, 2, 3]), [(1, [1]), (5, [1, 3]), (4, [2])])
+  expect outcome.winners() == ["Amina 6 1/6", "Baraka 4 -", "Chebet 5 -"]
+  expect outcome.privacy_notes() == 1
+  expect outcome.explanation[3].ends_with("Chebet came next, with a load of 0.2.")
+  expect outcome.explanation[4..6] == [
+    "Seat 2 goes to Baraka. Baraka was approved by 4 voters. Chebet came next.",
+    "Seat 3 goes to Chebet. Chebet was approved by 5 voters.",
+  ]
+}
+
+test "a tie with a withheld load is broken by the lots, and isn't mentioned" {
+  blocs: List<(Size, List<Int>)> = [(5, [1]), (5, [1, 2]), (1, [2]), (4, [3])]
+  baraka_first = result_of(open_seats(2, [1, 2, 3]), blocs)
+  expect baraka_first.winners() == ["Amina 10 1/10", "Baraka 6 1/4"]
+  expect baraka_first.explanation[4].ends_with("whose load is now 0.25. Chebet came next.")
+
+  chebet_first = result_of(open_seats(2, [1, 3, 2]), blocs)
+  expect chebet_first.winners() == ["Amina 10 1/10", "Chebet 4 -"]
+  expect chebet_first.explanation[4].ends_with("approved by 4 voters. Baraka came next.")
+  for outcome in [baraka_first, chebet_first] {
+    expect outcome.privacy_notes() == 1 and not outcome.explanation.any(it => it.contains("tied"))
+  }
+}
+
+test "a candidate with few approvals is passed over with a reason, and no load" {
+  var election = open_seats(2, [1, 2])
+  election.constitution.groups = [Guarantee { name: "Deaf", places: 1 }]
+  election.candidates.push(Candidate { number: 3, name: "Daudi", region: none, groups: ["Deaf"] })
+  election.lots.push(3)
+  outcome = result_of(election, [(12, [1]), (2, [1, 2])])
+  expect outcome.winners() == ["Amina 14 1/14", "Daudi 0 -"]
+  expect outcome.seats[1].passed_over.map(passed => passed.figures()) == ["Baraka 2 -"]
+  expect outcome.explanation[4]
+    == "Baraka is next in line for seat 2, but is passed over. Baraka was approved by 2 voters. "
+      + "Electing Baraka would leave no seats, and it would take 1 to fill the guaranteed places "
+      + "that remain: 1 for the Deaf group."
+}
+
+test "privacy is mentioned only if a load would otherwise have been given" {
+  chair = open_seats(1, [1, 2, 3])
+  expect result_of(chair, [(6, [1]), (1, [3])]).privacy_notes() == 1
+  expect result_of(chair, [(6, [1]), (5, [2]), (1, [3])]).privacy_notes() == 0
+  expect result_of(chair, [(3, [])]).privacy_notes() == 0
 }
 
 test "any election that may open ends in a council that meets its constitution" (seed: u64) {

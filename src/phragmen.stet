@@ -39,7 +39,8 @@ fn divided(dividend: Integer, divisor: Integer) -> Integer {
   dividend.div_rounded(divisor, :half_even) else panic("a load's denominator is positive")
 }
 
-// What electing a candidate would do. One whom nobody approves has no load.
+// What electing a candidate would do. One whom nobody approves has no load. After the count,
+// disclosure.stet takes out the loads that are private, and then bids can't be compared.
 pub data Bid { candidate: Size, supporters: Size, load: Load? }
 
 // Whether this bid has the figures that the method gives its candidate.

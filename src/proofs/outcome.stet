@@ -5,6 +5,20 @@ spec fn Standing.shows(self, bid: Bid, lineup: Lineup) -> Bool {
   lineup.candidates.get(bid.candidate) == @candidate and @approvals == bid.supporters
 }
 
+spec fn Seat.shows(self, round: Round, lineup: Lineup) -> Bool {
+  @winner.shows(round.winner, lineup)
+    and @passed_over.size == round.passed_over.size
+    and every i, passed in @passed_over { passed.shows(round.passed_over[i].bid, lineup) }
+}
+
+// Whether everyone who was offered this seat has a load, unless nobody approved them.
+spec fn has_all_loads(round: Round) -> Bool {
+  (round.winner.load is none) == (round.winner.supporters == 0)
+    and every passed in round.passed_over {
+      (passed.bid.load is none) == (passed.bid.supporters == 0)
+    }
+}
+
 // Whether `chosen` are the winners of these rounds.
 spec fn won(chosen: [Candidate], rounds: [Round], lineup: Lineup) -> Bool {
   chosen.size == rounds.size
