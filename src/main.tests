@@ -832,6 +832,38 @@ test "a name is refused as an email address only if its account would be of no u
   })
 }
 
+// The settings of a start. An empty value is the same as none.
+fn naming(name: Str, password: Str) -> List<Text> {
+  ["OFFICER_NAME={name}", "OFFICER_PASSWORD={password}"]
+}
+
+test "a replaced officer can't close the vote, and still has their ballot" {
+  with_server(() => {
+    (officer, ann) = (log_in("officer"), sign_up("ann"))
+    (path, other) = (open_election(officer, ["officer", "ann"]), open_election(officer, ["ann"]))
+    expect appoint(ann, path, "officer").status() == 200
+    expect vote(officer, path, "officer", [1]).status() == 204
+
+    start(naming("grace", "grace password"))
+    for former in [officer, log_in("officer")] {
+      expect former.post("{path}/close", "").status() == 403
+      expect former.post("/elections", two_seats).status() == 403
+      expect former.get("{path}/roll").status() == 403
+      expect former.get(other).status() == 404
+      expect former.get("{path}/ballots/officer").status() == 200
+      expect vote(former, path, "officer", [4]).status() == 204
+      expect vote(former, path, "ann", [4]).status() == 204
+    }
+
+    start(naming("", ""))
+    expect officer.post("{path}/close", "").status() == 403
+    expect log_in("grace").post("{path}/close", "").status() == 202
+    result = result_once_counted(officer, path)
+    expect result.text_at("seats.0.winner.candidate.name") == "Daudi"
+    expect result.int_at("seats.0.winner.approvals") == 2
+  })
+}
+
 // The next two tests find every route by themselves. A "customer" here is a member and their
 // helper, with an election of their own at each stage.
 fn set_up_customer(name: Str) -> Customer {
