@@ -8,8 +8,8 @@ import server/request_search
 import server/rules
 import server/two_worlds
 import server/scenarios {
-  Reply, TestClient, anonymous, as_user, becomes_true, checkpoint, kill, power_loss, run_command,
-  start, stored_rows, wait,
+  Reply, TestClient, anonymous, as_user, becomes_true, checkpoint, fill_in_path, kill, power_loss,
+  run_command, served_routes, start, start_command, stored_rows, wait,
 }
 
 with scenarios
@@ -791,9 +791,20 @@ fn restart_with_account(name: Str) {
 }
 
 fn main_or_add_account() -> u8 {
-  ["add-account", name] = Env.args().map(arg => arg.utf8_lossy()) else return main()
-  add_account(name) catch _ { return 1 }
+  match Env.args().map(arg => arg.utf8_lossy()) {
+    ["add-account", name] => add_account(name) catch _ { return 1 }
+    ["add-officer"] => add_officer() catch _ { return 1 }
+    else => return main()
+  }
+
   0
+}
+
+// This is how earlier versions started, which kept any other officers.
+fn add_officer() {
+  with saved_state.Store = database.open() {
+    members.add_admin_from_env("OFFICER_NAME", "OFFICER_PASSWORD", database, officer_role)
+  }
 }
 
 fn add_account(name: Str) {
@@ -861,6 +872,78 @@ test "a replaced officer can't close the vote, and still has their ballot" {
     result = result_once_counted(officer, path)
     expect result.text_at("seats.0.winner.candidate.name") == "Daudi"
     expect result.int_at("seats.0.winner.approvals") == 2
+  })
+}
+
+// Checks that the service won't start with these settings, says why, and saves nothing. It's then
+// started with no officer named.
+fn expect_refused_start(settings: [Text], reason: Str) {
+  kill()
+  rows = stored_rows()
+  process = start_command(settings.map(it => it.replace("=", "='") + "'").join(" "))
+  expect process.wait_for_exit(1m) == 2
+  expect process.stderr().contains(reason) and process.stdout() == ""
+  expect stored_rows() == rows
+  start(naming("", ""))
+}
+
+// What this client gets from each route about elections, when it sends no body.
+fn replies_to(client: TestClient, id: Text) -> List<(Int, Text)> {
+  routes = served_routes().filter(((_, pattern)) => pattern.starts_with("/elections"))
+  expect not routes.is_empty()
+  routes.map(((method, pattern)) => {
+    reply = client.call(method, fill_in_path(pattern, [id])[0], "")
+    (Int(reply.status()), reply.body)
+  })
+}
+
+type Nominee = nobody | officer | deputy | grace | hal | ann
+type GivenPassword = good | missing | too_short
+data Restart { nominee: Nominee, password: GivenPassword, is_in_capitals: Bool }
+type Restarts = List<Restart> where it.size <= 6
+
+// Ann joined by herself, and an earlier version left two officers.
+test "after any starts, only the last to be named has an officer's rights" (restarts: Restarts) {
+  scenarios.run(main_or_add_account, settings: officer_settings, () => {
+    kill()
+    _ = run_command("OFFICER_NAME=deputy OFFICER_PASSWORD='deputy password' add-officer")
+    start(naming("", ""))
+    var officers: List<Text> = ["officer", "deputy"], clients = officers.map(name => log_in(name))
+    clients.push(sign_up("ann"))
+    (id, stranger) = (clients[0].post("/elections", two_seats).text_at("id"), sign_up("stranger"))
+
+    for restart in restarts
+        + [Restart { nominee: :nobody, password: :good, is_in_capitals: false }] {
+      name = if restart.nominee is :nobody { "" } else { restart.nominee.name }
+      password = match restart.password {
+        :good => "{name} password"
+        :missing => ""
+        :too_short => "short"
+      }
+
+      settings = naming(if restart.is_in_capitals { name.upper_ascii() } else { name }, password)
+      is_new = not clients.any(client => client.name == name)
+      if name == "" {
+        start(settings)
+      } else if is_new and restart.password is not :good {
+        expect_refused_start(settings, "OFFICER_PASSWORD: ")
+      } else if not is_new and not officers.has(name) {
+        expect_refused_start(settings, "an ordinary account has that name")
+      } else {
+        start(settings)
+        officers = [name]
+        if is_new { clients.push(log_in(name)) }
+      }
+
+      ordinary = replies_to(stranger, id)
+      for client in clients {
+        if officers.has(client.name) {
+          expect client.get("/elections/{id}/roll").status() == 200
+        } else {
+          expect replies_to(client, id) == ordinary
+        }
+      }
+    }
   })
 }
 
