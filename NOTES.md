@@ -4,13 +4,10 @@
 
 Each says what the service does until the owner decides otherwise.
 
-1. **Should an officer be removable?** None is. Starting with a new `OFFICER_NAME` adds an officer,
-   and the earlier ones can still edit any draft and close any vote. The alternative is that only the
-   account that's named in the settings is an officer.
-2. **Should joining need an invitation, or have a cap?** Anyone can make 600 accounts an hour from
+1. **Should joining need an invitation, or have a cap?** Anyone can make 600 accounts an hour from
    each address, and none is ever removed. In time that could fill the memory, and then new ballots
    would be refused. A cap would protect the ballots, but let a stranger use up the accounts.
-3. **Will an election have over 20 candidates?** It may then be too tangled to open, as README.md's
+2. **Will an election have over 20 candidates?** It may then be too tangled to open, as README.md's
    Limits show, even if its guarantees are easy to meet. A better search could accept more fields.
 
 ## Rules that must always hold
@@ -31,6 +28,7 @@ Each says what the service does until the owner decides otherwise.
 8. A refused sign-up leaves nothing behind.
 9. The result never gives a load for a candidate whom only one to four of us approved, nor any load
    once such a candidate has won. A result that was out before this rule stays as it was.
+10. An officer who has been replaced can do nothing that an ordinary account can't.
 
 ## Other rules
 
@@ -68,7 +66,10 @@ Each says what the service does until the owner decides otherwise.
 - The check before voting reports every guarantee that has too few candidates, and one conflict among
   the rest. Solving that conflict may bring out another.
 - Voting doesn't open with an empty roll. An officer opens and closes it by hand, and can't reopen it.
-- Every officer can run every election, and votes only if they're on its roll.
+- An officer votes only if they're on the election's roll.
+- Data from an earlier version may have several officers. They all stay until a start names one of
+  them, or a new one.
+- An officer is replaced before the service listens, so that stands even if its port is then in use.
 - An election gets 404 for anyone but officers, its members and their helpers. Turnout isn't shown
   until the result is.
 - Accounts and elections can't be deleted.

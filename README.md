@@ -6,7 +6,7 @@ named, and the count is explained in plain sentences. SPEC.md is the brief. NOTE
 
 ## Running it
 
-`stet build` writes the program to tmp/main. These settings create the returning officer's account:
+`stet build` writes the program to tmp/main. These settings name the returning officer:
 
     OFFICER_NAME=officer OFFICER_PASSWORD='a long password' tmp/main
 
@@ -43,6 +43,21 @@ The result's `explanation` has paragraphs such as this one:
 > Amina is next in line for seat 1, but is passed over. Amina was approved by 1 voter. Electing
 > Amina would leave only 1 seat, and it would take 2 to fill the guaranteed places that remain: 1
 > for the Coast region and 1 for the Deaf group.
+
+## The officer
+
+Once the service starts with an `OFFICER_NAME`, that account is the only officer, and runs every
+election. A new name gets a new account, with `OFFICER_PASSWORD`, which is otherwise ignored. A start
+without a name, or with an empty one, leaves the officers as they were.
+
+To replace the officer, restart with a new name and password. Every earlier officer becomes an
+ordinary account, in the sessions that they already have too. They keep their password, their places
+on rolls, their ballots and the members whom they help. That can't be undone, so to bring someone
+back, give them a new name.
+
+The service says why and exits with 2, and no account changes, if the name is an ordinary account's
+(a former officer's included), or if it's new and either it or its password is refused, or there's no
+password.
 
 ## Routes
 
@@ -197,6 +212,14 @@ Only tested:
   numbers that differ just in other spacing or invisible characters.
 - That whoever can join can be enrolled, be a helper and vote under that name, and that a refused
   sign-up saves nothing. A test tries generated names.
+
+### The officer
+
+Only tested, on drawn series of restarts: that only the last account to be named is an officer, that
+a former one gets a stranger's reply from every route about an election that they take no part in,
+and that a refused start saves nothing. Another test crashes the service as it replaces an officer,
+and finds either the old one or the new one. The compiler checks that only src/officers.stet sets a
+role.
 
 ### Privacy
 

@@ -7,6 +7,7 @@ limits src/main.stet
   // `including` lets an operator link a subfolder to another disk, which they name in MORE_DATA.
   may edit ($DATA or data) including $MORE_DATA
   nobody may use saved_state.Tx.skip_proof
+  only src/officers may use members.set_role
   // It keeps each idempotency key in memory for a day, which is safe only in officers' routes.
   // Others call `access.write`.
   only src/access, src/elections, src/opening, src/results, src/roll may use saved_state.Database.write

@@ -14,6 +14,7 @@ import ./accounts
 import ./ballots
 import ./elections
 import ./helpers
+import ./officers
 import ./opening
 import ./privacy
 import ./results
@@ -53,7 +54,7 @@ fn main() {
   // Check the settings first, since opening the data may upgrade it, and that can't be undone.
   http_config.validate(host)
   with saved_state.Store = database.open() {
-    members.add_admin_from_env("OFFICER_NAME", "OFFICER_PASSWORD", database, officer_role)
+    officers.appoint_from_settings()
     cores.each(config.core_count(port), _ => {
       http.serve(
         host,

@@ -887,6 +887,59 @@ fn expect_refused_start(settings: [Text], reason: Str) {
   start(naming("", ""))
 }
 
+test "a start that can't appoint its officer is refused, and the officer stays" {
+  scenarios.run(main_or_add_account, settings: officer_settings, () => {
+    (former, ann) = (log_in("officer"), sign_up("ann"))
+    restart_with_account("ann@home")
+    start(naming("grace", "grace password"))
+    for (name, password, reason) in [
+      ("officer", "officer password", "OFFICER_NAME: an ordinary account has that name"),
+      ("ANN", "ann password", "OFFICER_NAME: an ordinary account has that name"),
+      ("ann@home", "a long password", "OFFICER_NAME: an ordinary account has that name"),
+      ("a/b", "a long password", "OFFICER_NAME: an account can't have that name"),
+      ("hal", "", "OFFICER_PASSWORD: it isn't set"),
+      ("hal", "short", "OFFICER_PASSWORD: the password is too short"),
+      ("hal", "password", "OFFICER_PASSWORD: that password is too common"),
+    ] {
+      expect_refused_start(naming(name, password), reason)
+    }
+
+    start(naming("grace", "not her password"))
+    expect [log_in("grace"), former, ann].map(it => it.post("/elections", two_seats).status())
+      == [201, 403, 403]
+  })
+}
+
+test "a replaced officer isn't sent an earlier reply again" {
+  with_server(() => {
+    officer = with_key(log_in("officer"), 1)
+    expect officer.post("/elections", two_seats).status() == 201
+    start(naming("grace", "grace password"))
+    expect officer.post("/elections", two_seats).status() == 403
+  })
+}
+
+test "whatever fails while an officer is replaced, there's one officer" {
+  set_time_limit(5m)
+  with_server(() => {
+    officer = log_in("officer")
+    kill()
+    simulate(() => {
+      process = start_command("OFFICER_NAME=grace OFFICER_PASSWORD='grace password'")
+      if process.wait_for_exit(2s) is none { process.signal(:kill) }
+      _ = process.wait_for_exit(1m)
+    })
+
+    start(naming("", ""))
+    login = anonymous().post("/login", "name=grace&password=grace+password", :form)
+    is_replaced = login.status() == 200
+    expect officer.post("/elections", two_seats).status() == if is_replaced { 403 } else { 201 }
+    if is_replaced {
+      expect log_in("grace").post("/elections", two_seats).status() == 201
+    }
+  })
+}
+
 // What this client gets from each route about elections, when it sends no body.
 fn replies_to(client: TestClient, id: Text) -> List<(Int, Text)> {
   routes = served_routes().filter(((_, pattern)) => pattern.starts_with("/elections"))
