@@ -590,6 +590,29 @@ test "the result doesn't show whom else a candidate's one supporter approved" {
   })
 }
 
+test "every ballot of a large election is counted as it was marked" {
+  set_time_limit(5m)
+  with_server(() => {
+    voters = List.filled_by(2_001, i => {
+      if i % 500 == 0 { wait(1h) }  // One address can make only 600 accounts an hour.
+      sign_up("member{i}")
+    })
+
+    result = hold_election(
+      log_in("officer"),
+      voters,
+      `{"title": "Chair", "seats": 1}`,
+      [`{"name": "Amina"}`, `{"name": "Baraka"}`],
+      [(1_000, [2]), (1_001, [1])],
+    )
+
+    expect result.int_at("ballots") == 2_001
+    expect result.json_at("seats.0.winner")
+      == `{"candidate":{"number":1,"name":"Amina","groups":[]},"approvals":1001,"load":"1/1001"}`
+    expect result.contains("Baraka came next, with a load of 0.001.")
+  })
+}
+
 // With fair lots, the chance that one of the three never comes first is about one in a billion.
 test "an officer who repeats the same steps can't choose who wins a tie" {
   set_time_limit(5m)
