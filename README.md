@@ -164,13 +164,19 @@ Only tested:
   compared with a separate recount, on drawn elections, and so are the loads that are withheld. The
   winners' loads are also compared with Python's exact fractions, and the method with Phragmén's own
   example.
-- That the count is handed each member's last accepted ballot once, as it was marked. It's proved
-  that the check on a ballot refuses a number that isn't a candidate's, and otherwise keeps just the
-  marked ones. It's also proved that the count is handed as many ballots as the election has stored.
-  It isn't proved that those marks are what's stored and read back.
+- That the steps below are joined up: an accepted request always stores its ballot, under the right
+  member, and the job that closing starts publishes its own election's count. One test takes 2,001
+  members from joining to the result.
 - That the count finishes within its time and memory, even after a crash. It's proved that, on an
   election that was allowed to open, it never gives up over a shortage, a conflict, a tangled field
   or a seat that nobody can take. It isn't proved that nothing else can make it panic.
+
+Proved of each step between a ballot and the result, however many members vote:
+
+- Casting a ballot refuses a number that isn't a candidate's, and otherwise stores just the marked
+  ones.
+- The count is handed each of the election's stored ballots once, with its stored marks, and no other.
+- What the count returns is published unchanged.
 
 ### Opening
 

@@ -77,15 +77,29 @@ pub fn read_ballot(state: State, caller: SignedIn<Text>, key: MemberKey) -> Open
   OpenedBallot { cast_by: ballot.cast_by, approved: choices.approved }
 }
 
+// Whom the stored ballot with this key approves, for claims.
+pub spec fn marks_at(state: State, key: MemberKey) -> List<Int>? {
+  ballot = try state.ballots.row(key)
+  ballot.choices.read(private_rows.read_as(key.1))?.approved
+}
+
+// Whether these are the marks on an election's stored ballots, one for one.
+pub spec fn are_stored_marks(ballots: [List<Int>], state: State, election_id: Str) -> Bool {
+  keys = state.ballots.keys_in(:under(election_id))
+  ballots.size == keys.size and every i, key in keys { marks_at(state, key) == ballots[i] }
+}
+
 // Every ballot of a closed election, without the members' ids.
 pub fn ballots_to_count(state: State, election_id: Str) -> List<List<Int>> {
   claim if succeeds { state.elections.row(election_id)?.stage == :closed }
   claim if succeeds { result.size == state.ballots.count_under(election_id) }
+  claim if succeeds { are_stored_marks(result, state, election_id) }
 
   if state.election(election_id).stage is not :closed { panic("no count begins before closing") }
   var ballots = List<List<Int>>()
-  for row in state.ballots.all().under(election_id) {
-    choices = row.value().choices.read(private_rows.read_as(row.key().1))
+  for key in state.ballots.keys_in(:under(election_id)) {
+    ballot = state.ballots.get(key) else panic("the table has just listed this key")
+    choices = ballot.choices.read(private_rows.read_as(key.1))
       else panic("a rule keeps each ballot labeled with its member")
     ballots.push(choices.approved)
   }

@@ -39,13 +39,30 @@ data Marks is Json { approved: List<Int> }
 
 // A ballot replaces the member's earlier one.
 fn cast(caller: SignedIn<Text>, request: Request, id: Str, member: Str, marks: Marks) -> Response {
+  claim before put_ballot(_, _, _, _, approved) { approved == marks.approved }
+
   access.write(request, caller, (state, tx) => {
     election = access.election(state, caller, id)
     key = key_to_change(state, tx.user_id, id, tx.members.by_name(member))
-    choices = Choices { approved: checked_numbers(election, marks.approved) }
-    state.ballots.put(key, Ballot { cast_by: tx.user_id, choices: Private(key.1, choices) })
+    put_ballot(edit state, election, key, tx.user_id, marks.approved)
     http.empty(204)
   })
+}
+
+fn put_ballot(
+  edit state: State,
+  election: Election,
+  key: MemberKey,
+  cast_by: Str,
+  approved: [Int],
+) {
+  claim if succeeds {
+    access.marks_at(state, key) is some(stored)
+      and every number: Int { stored.has(number) == approved.has(number) }
+  }
+
+  choices = Choices { approved: checked_numbers(election, approved) }
+  state.ballots.put(key, Ballot { cast_by, choices: Private(key.1, choices) })
 }
 
 fn withdraw(caller: SignedIn<Text>, request: Request, id: Str, member: Str) -> Response {

@@ -52,11 +52,23 @@ fn count(job: jobs.Job<Text>) -> Counted {
 }
 
 fn count_ballots(state: State, id: Str) -> Counted {
+  // The result is that of one count, of this election's ballots as they're stored.
+  claim before outcome.decide(counted_election, _, counted_ballots) {
+    state.elections.row(id) == counted_election
+      and access.are_stored_marks(counted_ballots, state, id)
+  }
+
+  claim if succeeds {
+    any outcome.decide(_, _, _) returned decided { identical(decided, result.outcome) }
+  }
+
   (election, ballots) = (state.election(id), access.ballots_to_count(state, id))
   Counted { election, outcome: outcome.decide(election, state.roll_size(id), ballots) }
 }
 
 fn publish(edit state: State, edit _tx: Tx, id: Text, counted: Counted) {
+  claim if succeeds { state.outcomes.row(id) == counted.outcome }
+
   election = state.election(id)
   if election.stage is not :closed { panic("only closing an election starts a count") }
   state.outcomes.insert(id, counted.outcome_of(election))
