@@ -2,13 +2,7 @@
 
 ## Open questions
 
-Each says what the service does until the owner decides otherwise.
-
-1. **Should joining need an invitation, or have a cap?** Anyone can make 600 accounts an hour from
-   each address, and none is ever removed. In time that could fill the memory, and then new ballots
-   would be refused. A cap would protect the ballots, but let a stranger use up the accounts.
-2. **Will an election have over 20 candidates?** It may then be too tangled to open, as README.md's
-   Limits show, even if its guarantees are easy to meet. A better search could accept more fields.
+None.
 
 ## Rules that must always hold
 
@@ -29,6 +23,7 @@ Each says what the service does until the owner decides otherwise.
 9. The result never gives a load for a candidate whom only one to four of us approved, nor any load
    once such a candidate has won. A result that was out before this rule stays as it was.
 10. An officer who has been replaced can do nothing that an ordinary account can't.
+11. My ballot is counted as I marked it, however many of us vote.
 
 ## Other rules
 

@@ -130,6 +130,10 @@ account's, has at most 100 characters, and members are enrolled up to 1,000 at a
 most 256 KiB. Counting 100,000 ballots for 100 seats takes about 3 seconds. Nothing limits how often a
 ballot is changed, and each change is logged, so rotate the log or keep it off the data's disk.
 
+Anyone may join, and there's no cap on the number of accounts. Each address can make about 600 an
+hour, and none is ever removed. In time that could fill the memory, and new ballots would be refused.
+
+A field of over 20 candidates may be too tangled to open, even if its guarantees are easy to meet.
 The check on the guarantees is an exact search, which is limited to about a million partial
 councils. Any field of up to 20 candidates fits, and so do most larger ones: a trial with 100
 candidates, 47 regions and 13 groups, at one place each, took milliseconds. A trial with 50
