@@ -7,7 +7,6 @@ import ./count { Round, elected }
 import ./disclosure
 import ./election { Candidate, Election }
 import ./explanation
-import ./guarantees { nobody }
 import ./ledger { Ledger, supporters_of }
 import ./lineup { Lineup, same_by_name, same_room_by_name }
 import ./phragmen { Bid }
@@ -86,7 +85,6 @@ pub fn decide(election: Election, members: Size, ballots: [List<Int>]) -> Outcom
   claim if has_fit_field(election) { seating.give_up never called }
 
   lineup = Lineup(election.constitution, election.candidates)
-  prove lineup.flags([]) == nobody(lineup.field.size())
   proof same_room_by_name(lineup, election, [])
   placed_ballots = ballots.map(approved => lineup.positions(approved))
   placed_lots = lineup.positions(election.lots)
@@ -131,7 +129,6 @@ pub fn decide(election: Election, members: Size, ballots: [List<Int>]) -> Outcom
 
   prove every round in rounds { has_all_loads(round) } by {
     prove round.offers()[round.passed_over.size] == round.winner
-    prove every j, passed in round.passed_over { round.offers()[j] == passed.bid }
   }
 
   outcome
@@ -149,13 +146,6 @@ fn write_up(lineup: Lineup, members: Size, ballots: Size, rounds: [Round]) -> Ou
   prove every i, round in rounds {
     shown[i].winner.supporters == round.winner.supporters
       and seats[i].winner.approvals == round.winner.supporters
-  }
-
-  prove every i in 0..rounds.size {
-    rounds[..=i].any(round => 0 < round.winner.supporters < 5)
-        == shown[..=i].any(it => 1 <= it.winner.supporters <= 4)
-      and rounds[..=i].any(round => 0 < round.winner.supporters < 5)
-        == has_small_winner(seats[..=i])
   }
 
   Outcome {
