@@ -228,8 +228,8 @@ Only tested:
 Only tested, on drawn series of restarts: that only the last account to be named is an officer, that
 a former one gets a stranger's reply from every route about an election that they take no part in,
 and that a refused start saves nothing. Another test crashes the service as it replaces an officer,
-and finds either the old one or the new one. The compiler checks that only src/officers.stet sets a
-role.
+and finds either the old one or the new one. The compiler checks that only src/officers.stet calls
+`members.set_role`.
 
 ### Privacy
 
@@ -243,10 +243,11 @@ That doesn't stop other code from comparing a ballot with a guess, by `==`. None
 
 Also proved, of each new result: `seats` has a load exactly where a candidate has five approvals or
 more, and nobody with one to four has won that seat or an earlier one. The code that writes the
-explanation is handed no other load.
+explanation is handed no other load, going by the approvals that it's handed.
 
 Only tested:
 
+- That the explanation is handed the true approvals of whoever came next.
 - That the explanation mentions no tie with a withheld load, and says once why loads are missing.
 - That moving a candidate's one to four approvals to other ballots changes nothing in the result,
   unless it changes the order of the candidates.
