@@ -14,8 +14,10 @@ None.
 4. I'm passed over only if electing me would make the guarantees impossible to meet. Otherwise each
    seat goes to the candidate whom Phragmén's method puts first.
 5. If the candidates can't meet the guarantees, we're told which, and voting doesn't open.
-6. Once voting opens, nobody can change the constitution, the candidates or the roll. Once the
-   result is out, nobody can change that.
+6. Once voting opens, nobody can change the constitution, the candidates or the roll's membership
+   numbers, and nobody can take or move a place that I hold, not even the officer. Claiming a place
+   and renewing a code are the only changes to a roll while voting is open. Once the result is out,
+   nobody can change that.
 7. If the service let me join, an officer can put me on a roll, a member can name me as their helper,
    and once I'm enrolled I can cast my ballot, all under the name that I joined with. The one
    exception is an account that already has an email address as its name (README.md, Names).
@@ -24,6 +26,9 @@ None.
    once such a candidate has won. A result that was out before this rule stays as it was.
 10. An officer who has been replaced can do nothing that an ordinary account can't.
 11. My ballot is counted as I marked it, however many of us vote.
+12. My code gives one account one place, and no account gets two places on a roll, even if claims
+    arrive together. A refused claim changes no place and uses up no code.
+13. Only the reply that issues my code shows it. It's never in the log or the data folder.
 
 ## Other rules
 
@@ -37,11 +42,19 @@ None.
 - Ties are broken by lots, which are drawn and shown when voting opens.
 - A helper can't read, replace or withdraw a ballot that the member cast alone. To get help after
   that, the member withdraws it first.
-- A member is whoever a returning officer puts on the election's roll, with a membership number. The
-  officer has to check, outside the service, that the account is that person's.
-- Once voting is open, there's no cure for a member who is left off the roll or forgets their
-  password, though a helper they've already named can still cast their ballot. An officer who could
-  add members or reset passwords could also add or take over ballots.
+- A member is whoever a returning officer enrolls by name, or whoever claims an invited number with
+  its code. The officer has to check, outside the service, that the account is that person's, or that
+  the code reaches them.
+- Once voting is open, there's no cure for a member who is left off the roll, whose code someone else
+  has used, or who forgets their password, though a helper they've already named can still cast their
+  ballot. An officer who could add members or reset passwords could also add or take over ballots.
+- The roll lists those who were enrolled by name, and then the invited places by number. A claim
+  doesn't move a place in that list, so it can't make paging skip or repeat one.
+- A batch of numbers is refused for its first bad entry. To renewing and cancelling, a number that was
+  enrolled by name is `already_claimed`.
+- A claim whose body isn't just a `code` in a string counts as a malformed code.
+- An account gets one wrong guess back every six minutes, up to ten.
+- After closing, even the account that claimed a code gets `closed` for it.
 - A field has at most 100 candidates. A large field with many places for groups can be too tangled
   to check exactly, and then voting doesn't open. README.md gives the sizes.
 - A new ballot replaces the member's earlier one. A blank ballot counts toward turnout, a number
@@ -49,8 +62,9 @@ None.
 - A member has one helper at a time in each election, and can change them at any stage. A helper
   needs an account but not a place on the roll, isn't asked first, and may help many members.
 - A ballot that a helper cast still counts after they're dismissed. The member can see who cast it.
-- A change to a ballot or a helper is made each time that it's sent, even if it repeats an
-  `idempotency-key` header. Only officers' routes honor that header.
+- A claim, or a change to a ballot or a helper, is made each time that it's sent, even if it repeats an
+  `idempotency-key` header. Only officers' routes honor that header. Codes aren't kept, so repeating
+  a request that issued some gets 409 `already_done`. If its reply was lost, renew them.
 - A helper who is refused with `cast_alone` learns that the member has voted, but not how.
 - A candidate has at most one region and any number of groups, spelled exactly as in the
   constitution. A region or a group may be named with 0 places.
