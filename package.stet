@@ -10,4 +10,4 @@ limits src/main.stet
   only src/officers may use members.set_role
   // It keeps each idempotency key in memory for a day, which is safe only in officers' routes.
   // Others call `access.write`.
-  only src/access, src/elections, src/opening, src/results, src/roll may use saved_state.Database.write
+  only src/access, src/elections, src/invitations, src/opening, src/results, src/roll may use saved_state.Database.write

@@ -14,6 +14,7 @@ import ./accounts
 import ./ballots
 import ./elections
 import ./helpers
+import ./invitations
 import ./officers
 import ./opening
 import ./privacy
@@ -34,6 +35,7 @@ fn add_routes(edit router: http.Router<Text>) {
   accounts.add_routes(edit router)
   elections.add_routes(edit router)
   roll.add_routes(edit router)
+  invitations.add_routes(edit router)
   opening.add_routes(edit router)
   helpers.add_routes(edit router)
   ballots.add_routes(edit router)

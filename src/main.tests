@@ -1036,6 +1036,7 @@ fn set_up_customer(name: Str) -> Customer {
   for path in paths {
     _ = officer.put("{path}/constitution", constitution)
     _ = officer.post("{path}/candidates", `{"name": "Esther", "groups": ["Blind", "Deaf"]}`)
+    _ = invite(officer, path, ["{name}-1", "{name}-2", "{name}-3"])
     for client in [member, spare] { _ = appoint(client, path, "{name}-helper") }
   }
 
@@ -1058,6 +1059,7 @@ fn set_up_customer(name: Str) -> Customer {
       "/elections/:id/constitution",
       "/elections/:id/candidates/*",
       "/elections/:id/roll/*",
+      "/elections/:id/invitations/*",
       "/elections/:id/readiness",
       "/elections/:id/open",
       "/elections/:id/close",
@@ -1106,6 +1108,7 @@ fn try_refused_writes(outsiders: [TestClient], path: Str) {
     _ = outsider.delete("{path}/candidates/1")
     _ = outsider.delete("{path}/roll/ann")
     _ = outsider.delete("{path}/ballots/ann")
+    _ = send_numbers(outsider, "{path}/invitations", ["ann"])
   }
 }
 
@@ -1191,5 +1194,132 @@ test "the log doesn't show whom a member approved" {
     logged = log_of_voting(ann, path, [1], 7)
     expect not logged.is_empty()
     expect log_of_voting(ann, path, [2, 4], 8) == logged
+  })
+}
+
+// Returns the path of a new election for one seat, with Amina and Baraka standing.
+fn chair_election(officer: TestClient) -> Text {
+  path = "/elections/{officer.post("/elections", `{"title": "Chair", "seats": 1}`).text_at("id")}"
+  for nomination in [`{"name": "Amina"}`, `{"name": "Baraka"}`] {
+    expect officer.post("{path}/candidates", nomination).status() == 201
+  }
+
+  path
+}
+
+fn send_numbers(client: TestClient, route: Str, numbers: [Text]) -> Reply {
+  client.post(route, json.object().put("membership_numbers", numbers).finish())
+}
+
+// One field of each object in a reply's list.
+fn column(reply: Reply, list: Str, field: Str) -> List<Text> {
+  rows =
+    json.try_decode<List<Map<Text, Text>>>(reply.json_at(list)) else panic("every field is text")
+  rows.map(row => Text(row[field]))
+}
+
+// The codes in a reply, which has to list these numbers in this order.
+fn codes_in(reply: Reply, numbers: [Text]) -> List<Text> {
+  expect reply.status() == 200
+  expect column(reply, "invitations", "membership_number") == numbers
+  column(reply, "invitations", "code")
+}
+
+fn invite(officer: TestClient, path: Str, numbers: [Text]) -> List<Text> {
+  codes_in(send_numbers(officer, "{path}/invitations", numbers), numbers)
+}
+
+// A reply's status, followed by its code if it's a refusal.
+fn verdict(reply: Reply) -> Text {
+  if reply.status() < 400 {
+    "{reply.status()}"
+  } else {
+    "{reply.status()} {reply.text_at("error")}"
+  }
+}
+
+test "a number is on a roll once, whether it was enrolled by name or invited" {
+  with_server(() => {
+    (officer, ann, _) = (log_in("officer"), sign_up("ann"), sign_up("ben"))
+    path = chair_election(officer)
+    expect enroll(officer, path, [("ann", "K 001")]).status() == 204
+    refused = send_numbers(officer, "{path}/invitations", ["K 002", "k  001"])
+    expect verdict(refused) == "409 already_enrolled" and refused.contains("membership_numbers[1]")
+    expect officer.get("{path}/roll").body
+      == `{"members":[{"name":"ann","membership_number":"K 001"}],"total":1,"next":null}`
+
+    _ = invite(officer, path, ["K 002"])
+    expect verdict(enroll(officer, path, [("ben", "k 002")])) == "409 already_enrolled"
+    expect officer.get("{path}/roll").int_at("total") == 2
+    expect officer.get("{path}/roll?unclaimed=true").body
+      == `{"members":[{"membership_number":"K 002"}],"total":1,"next":null}`
+    expect send_numbers(ann, "{path}/invitations", ["K 002"]).status() == 403
+  })
+}
+
+test "inviting refuses the numbers that enrolling does" (seed: u64) {
+  with_server(() => {
+    officer = log_in("officer")
+    path = chair_election(officer)
+    var rng = random.new(seed)
+    (number, same) = (respell(edit rng, ["KDR", "12"]), respell(edit rng, ["KDR", "12"]))
+    blank = respell(edit rng, List.filled(rng.below(3), ""))
+    for bad in [blank, "K\n1", "K".repeat(101)] {
+      expect send_numbers(officer, "{path}/invitations", [number, bad]).status() == 400
+    }
+
+    expect verdict(send_numbers(officer, "{path}/invitations", [number, same]))
+      == "409 already_enrolled"
+    _ = invite(officer, path, [number, respell(edit rng, ["KDR1", "2"])])
+    expect verdict(send_numbers(officer, "{path}/invitations", [same])) == "409 already_enrolled"
+  })
+}
+
+// The numbers on each page of a roll. `url` already has a query.
+fn pages_of(officer: TestClient, url: Str, between_pages: fn()) -> List<List<Text>> {
+  var pages = List<List<Text>>(), from = ""
+  loop {
+    page = officer.get("{url}&from={from}")
+    pages.push(column(page, "members", "membership_number"))
+    if page.json_at("next") == "null" { return pages }
+    from = page.text_at("next")
+    between_pages()
+  }
+}
+
+test "pages of any size give each number once" {
+  limit = each(1..=6)
+  with_server(() => {
+    (officer, _, _) = (log_in("officer"), sign_up("ann"), sign_up("bo"))
+    (path, other) = (election_for(officer, ["ann", "bo"]), chair_election(officer))
+    _ = invite(officer, other, ["K4"])
+    _ = invite(officer, path, ["K3", "K1", "K2"])
+    expect pages_of(officer, "{path}/roll?limit={limit}&unclaimed=true", () => {}).join([])
+      == ["K1", "K2", "K3"]
+
+    pages = pages_of(officer, "{path}/roll?limit={limit}", () => {})
+    expect pages.join([]).sorted() == ["K1", "K2", "K3", "ann", "bo"]
+    expect pages.size == 5.ceil_div(limit) and pages.all(page => page.size <= limit)
+  })
+}
+
+fn expect_never_written(since: scenarios.Checkpoint, issued: [Text]) {
+  wait(1m)  // The last requests' lines are written in this time.
+  for code in issued {
+    for spelling in [code, code.replace("-", ""), code.replace("-", " ")] {
+      expect not since.was_logged(spelling) and scenarios.count_writes_containing(spelling) == 0
+    }
+  }
+}
+
+test "a code isn't stored with an idempotency key, or shown again" {
+  with_server(() => {
+    (officer, since) = (log_in("officer"), checkpoint())
+    path = chair_election(officer)
+    issued = invite(with_key(officer, 1), path, ["K-001"])
+    expect verdict(send_numbers(with_key(officer, 1), "{path}/invitations", ["K-001"]))
+      == "409 already_done"
+    expect scenarios.count_writes_containing("K-001") > 0
+    expect_never_written(since, issued)
   })
 }

@@ -2,10 +2,11 @@
 import error
 import json { Json }
 import server/http { Request, Response, Staff }
+import server/store { Page }
 import server/verbs { Verbs }
 import ./accounts
 import ./constitution { Name, reading }
-import ./state { database, Voter }
+import ./state { database, State, Voter }
 
 pub fn add_routes(edit router: http.Router<Text>) {
   router.read("GET /elections/:id/roll", list)
@@ -13,25 +14,71 @@ pub fn add_routes(edit router: http.Router<Text>) {
   router.write("DELETE /elections/:id/roll/:member", strike_off)
 }
 
-// `name` is the name of the member's account.
-data Entry is Json { name: Text, membership_number: Name }
+// `name` is the name of the member's account. An unclaimed place has none.
+data Place is Json { name: Text?, membership_number: Text }
 
-data RollPage { members: List<Entry>, total: Int, next: Text? }
+data RollPage { members: List<Place>, total: Int, next: Text? }
 RollPage is Json { writes_null = true }
 
 type PageSize = Int where 1 <= it <= 1_000
-data Wanted is http.Query { from: Text = "", limit: PageSize = 200 }
+data Wanted is http.Query { from: Text = "", limit: PageSize = 200, unclaimed: Bool = false }
 
 fn list(_: Staff<Text>, request: Request, id: Str, wanted: Wanted) -> RollPage {
   database.read(request, state => {
     _ = state.election(id)
-    page = state.roll.all().under(id).page(wanted.from, wanted.limit, (_, voter) => {
-      Entry { name: voter.name, membership_number: voter.membership_number }
-    })
+    (page, total) = if wanted.unclaimed {
+      (unclaimed_places(state, id, wanted), state.unclaimed_count(id))
+    } else {
+      (all_places(state, id, wanted), state.roll_size(id))
+    }
 
-    RollPage { members: page.items, total: state.roll_size(id), next: page.next }
+    RollPage { members: page.items, total, next: page.next }
   })
 }
+
+fn unclaimed_places(state: State, id: Str, wanted: Wanted) -> Page<Place> {
+  unclaimed = state.invitations.all_with_key(it => it.unclaimed_in, id)
+  unclaimed.page(wanted.from, wanted.limit, ((_, membership_number), _) => {
+    Place { name: none, membership_number }
+  })
+}
+
+// A cursor begins with this once it's past those who were enrolled by name.
+const among_invited = "invited."
+
+// Lists those who were enrolled by name, and then the invited places. A claimed one stays among
+// those, so that a claim between two pages can't skip or repeat it.
+fn all_places(state: State, id: Str, wanted: Wanted) -> Page<Place> {
+  if wanted.from.strip_prefix(among_invited) is some(from) {
+    return invited_places(state, id, from, wanted.limit)
+  }
+
+  named = state.roll.all().under(id).page<Place>(wanted.from, wanted.limit, (_, voter) => {
+    if state.invitations.has((id, voter.membership_number)) { return none }
+    Place { name: voter.name, membership_number: voter.membership_number }
+  })
+
+  if named.next is not none or state.invitations.count_under(id) == 0 { return named }
+  room = wanted.limit - named.items.size
+  if room == 0 { return Page { items: named.items, next: among_invited } }
+  invited = invited_places(state, id, "", room)
+  Page { items: named.items + invited.items, next: invited.next }
+}
+
+fn invited_places(state: State, id: Str, from: Str, limit: Int) -> Page<Place> {
+  page = state.invitations.all().under(id).page(from, limit, ((_, number), invitation) => {
+    voter = invitation.holder.map(holder => {
+      state.roll.get((id, holder)) else panic("a place goes when its holder is struck off")
+    })
+
+    Place { name: voter?.name, membership_number: number }
+  })
+
+  Page { items: page.items, next: page.next.map(cursor => among_invited + cursor) }
+}
+
+// `name` is the name of the member's account.
+data Entry is Json { name: Text, membership_number: Name }
 
 type Batch = List<Entry> where it.size <= 1_000, "must list at most 1,000 at a time"
 data Enrollment is Json { members: Batch }
@@ -44,9 +91,11 @@ fn enroll(officer: Staff<Text>, request: Request, id: Str, enrollment: Enrollmen
       account = tx.members.by_name(entry.name) else fail no_account(i, entry.name)
       key = (id, account.id)
       voter = Voter { name: account.name, membership_number: entry.membership_number }
-      number = reading(entry.membership_number)
-      error.check(number != "", "the number of members[{i}] has nothing to read")
-      if state.roll.has(key) or state.roll.count_by(it => it.number_as_read, (id, number)) > 0 {
+      error.check(
+        reading(entry.membership_number) != "",
+        "the number of members[{i}] has nothing to read",
+      )
+      if state.roll.has(key) or state.has_number(id, entry.membership_number) {
         fail error.conflict(
           "the account or the number of members[{i}] is already on the roll",
           code: "already_enrolled",

@@ -4,6 +4,7 @@ import unicode
 import server/private_rows { Private }
 import server/saved_state { Tx }
 import server/store
+import ./codes { CodeHash }
 import ./constitution { reading }
 import ./council { is_council }
 import ./election { Election, Stage }
@@ -33,6 +34,27 @@ pub RollIndexes is store.Indexes<MemberKey, Voter> {
   }
 }
 
+// An election's id, and a membership number as its roll spells it.
+pub type PlaceKey = (Text, Text)
+
+// A place that's claimed with a code. `holder` is the id of the account that claimed it, which then
+// has a row in `roll` too.
+pub data Invitation { code_hash: CodeHash, holder: Text? }
+
+pub data InvitationIndexes {
+  code_hash: store.Index<CodeHash>,
+  number_as_read: store.Index<(Text, Text)>,
+  unclaimed_in: store.Index<Text>,
+}
+
+pub InvitationIndexes is store.Indexes<PlaceKey, Invitation> {
+  fn add_keys(edit self, place: PlaceKey, invitation: Invitation) {
+    @code_hash.add_unique(invitation.code_hash)
+    @number_as_read.add_unique((place.0, reading(place.1)))
+    if invitation.holder is none { @unclaimed_in.add(place.0) }
+  }
+}
+
 // The account that a member has named to help them.
 pub data Helper { id: Text, name: Text }
 pub data HelperIndexes { helper: store.Index<MemberKey> }
@@ -50,6 +72,8 @@ pub data Ballot { cast_by: Text, choices: Private<Choices> }
 pub type State {
   pub elections: store.Table<Text, Election> = store.Table(),
   pub roll: store.Table<MemberKey, Voter, store.InMemory, RollIndexes> = store.Table(),
+  pub invitations: store.Table<PlaceKey, Invitation, store.InMemory, InvitationIndexes> =
+    store.Table(),
   pub helpers: store.Table<MemberKey, Helper, store.InMemory, HelperIndexes> = store.Table(),
   // The key is the member's, whoever casts the ballot, so there's no room for a second one.
   pub ballots: store.Table<MemberKey, Ballot> = store.Table(),
@@ -62,7 +86,18 @@ pub const database = saved_state.Database<State>.new()
 
 pub fn State.election(self, id: Str) -> Election { error.found(@elections.get(id)) }
 
-pub fn State.roll_size(self, id: Str) -> Size { Size(@roll.count_under(id)) }
+pub fn State.roll_size(self, id: Str) -> Size { Size(@roll.count_under(id) + @unclaimed_count(id)) }
+
+pub fn State.unclaimed_count(self, id: Str) -> Int {
+  @invitations.count_by(it => it.unclaimed_in, id)
+}
+
+// Whether a number that reads like this one is on an election's roll, whichever way it came.
+pub fn State.has_number(self, id: Str, number: Str) -> Bool {
+  key = (id, reading(number))
+  @roll.count_by(it => it.number_as_read, key) > 0
+    or @invitations.count_by(it => it.number_as_read, key) > 0
+}
 
 // An election that can still be edited.
 pub fn State.draft(self, id: Str) -> Election {
@@ -92,11 +127,12 @@ pub State is saved_state.Stored {
   // This runs after every change, whichever route made it. If a rule is broken, nothing is saved.
   fn rules(before: State, after: State, edit tx: Tx) {
     // A new table won't compile until it's listed here.
-    State { elections, roll, helpers, ballots, outcomes } = after
+    State { elections, roll, invitations, helpers, ballots, outcomes } = after
 
     is_officer = tx.role >= officer_role
     by_officer = elections.all_changes(before.elections, (_, _, _) => is_officer)
       and roll.all_changes(before.roll, (_, _, _) => is_officer)
+      and invitations.all_changes(before.invitations, (_, _, _) => is_officer)
     kept_by_officer = tx.keeps_rule("only an officer runs an election", by_officer)
     proved require kept_by_officer
 
@@ -104,8 +140,14 @@ pub State is saved_state.Stored {
     kept_is_fixed = tx.keeps_rule("once voting opens, an election can only close", is_fixed)
     proved require kept_is_fixed
 
-    roll_is_fixed =
-      roll.all_changes(before.roll, ((election, _), _, _) => before.stage(election) == :draft)
+    roll_is_fixed = roll.all_changes(
+      before.roll,
+      ((election, _), _, _) => before.stage(election) == :draft,
+    )
+      and invitations.all_changes(before.invitations, ((election, _), _, _) => {
+        before.stage(election) == :draft
+      })
+
     kept_roll_is_fixed = tx.keeps_rule("a roll changes only before voting opens", roll_is_fixed)
     proved require kept_roll_is_fixed
 

@@ -16,17 +16,27 @@ fn enroll(edit state: State, member: Str) {
   state.roll.put(("e", member), Voter { name: member, membership_number: member })
 }
 
+fn invite(edit state: State, number: Str, code: Str = "a code") {
+  state.invitations.put(("e", number), Invitation {
+    code_hash: codes.hash(code + number),
+    holder: none,
+  })
+}
+
 test "only an officer runs an election" {
   expect is_allowed(State {}, "officer", state => state.elections.put("e", draft))
   expect not is_allowed(State {}, "ann", state => state.elections.put("e", draft))
   expect not is_allowed(State {}, "ann", state => enroll(edit state, "ann"))
+  expect not is_allowed(at_stage(:draft), "ann", state => invite(edit state, "K3"))
+  expect not is_allowed(at_stage(:draft), "ann", state => state.invitations.remove(("e", "K1")))
 }
 
-// An election "e" at this stage, with Ann and Bo on its roll.
+// An election "e" at this stage, with Ann and Bo on its roll, and the unclaimed places K1 and K2.
 fn at_stage(stage: Stage) -> State {
   var state = State {}
   state.elections.put("e", Election { ..draft, stage })
   for member in ["ann", "bo"] { enroll(edit state, member) }
+  for number in ["K1", "K2"] { invite(edit state, number) }
   state
 }
 
@@ -46,6 +56,8 @@ test "an election and its roll are edited only before voting opens" {
   expect is_allowed(before, "officer", state => state.elections.remove("e")) == is_draft
   expect is_allowed(before, "officer", state => enroll(edit state, "cy")) == is_draft
   expect is_allowed(before, "officer", state => state.roll.remove(("e", "ann"))) == is_draft
+  expect is_allowed(before, "officer", state => invite(edit state, "K3")) == is_draft
+  expect is_allowed(before, "officer", state => state.invitations.remove(("e", "K1"))) == is_draft
 }
 
 fn cast(edit state: State, member: Str, cast_by: Str) {
