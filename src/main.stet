@@ -12,6 +12,7 @@ import server/saved_state
 import ./access
 import ./accounts
 import ./ballots
+import ./claims
 import ./elections
 import ./helpers
 import ./invitations
@@ -36,6 +37,7 @@ fn add_routes(edit router: http.Router<Text>) {
   elections.add_routes(edit router)
   roll.add_routes(edit router)
   invitations.add_routes(edit router)
+  claims.add_routes(edit router)
   opening.add_routes(edit router)
   helpers.add_routes(edit router)
   ballots.add_routes(edit router)

@@ -1029,6 +1029,7 @@ fn set_up_customer(name: Str) -> Customer {
   (officer, helper, spare) = (log_in("officer"), sign_up("{name}-helper"), sign_up("{name}-spare"))
   passwords = json.object().put("old_password", "{name} password").put("password", "{name} second")
   member = as_user(name).with_login(sign_up(name).post("/password", passwords.finish()))
+  invited = sign_up("{name}-invited")
   paths = List.filled_by(3, _ => election_for(officer, [name, "{name}-spare"]))
   constitution = two_seats
     .replace("Council", "{name}'s council")
@@ -1036,7 +1037,8 @@ fn set_up_customer(name: Str) -> Customer {
   for path in paths {
     _ = officer.put("{path}/constitution", constitution)
     _ = officer.post("{path}/candidates", `{"name": "Esther", "groups": ["Blind", "Deaf"]}`)
-    _ = invite(officer, path, ["{name}-1", "{name}-2", "{name}-3"])
+    issued = invite(officer, path, ["{name}-1", "{name}-2", "{name}-3"])
+    _ = send_code(invited, issued[0])
     for client in [member, spare] { _ = appoint(client, path, "{name}-helper") }
   }
 
@@ -1070,9 +1072,10 @@ fn set_up_customer(name: Str) -> Customer {
 test "each route keeps one election's people out of another's" {
   set_time_limit(5m)
 
-  // A member may name any account as their helper.
+  // A member may name any account as their helper, and a code is for whoever has it.
   access_test.run(with_server, set_up_customer, [
     :shared_input("PUT /elections/:id/helper", "name"),
+    :shared_input("POST /claim", "code"),
   ])
 }
 
@@ -1109,6 +1112,7 @@ fn try_refused_writes(outsiders: [TestClient], path: Str) {
     _ = outsider.delete("{path}/roll/ann")
     _ = outsider.delete("{path}/ballots/ann")
     _ = send_numbers(outsider, "{path}/invitations", ["ann"])
+    _ = send_code(outsider, "4821-0937-5560-1274")
   }
 }
 
@@ -1321,5 +1325,106 @@ test "a code isn't stored with an idempotency key, or shown again" {
       == "409 already_done"
     expect scenarios.count_writes_containing("K-001") > 0
     expect_never_written(since, issued)
+  })
+}
+
+fn send_code(client: TestClient, code: Str) -> Reply {
+  client.post("/claim", json.object().put("code", code).finish())
+}
+
+test "members who join after voting opens claim their places and vote" {
+  with_server(() => {
+    officer = log_in("officer")
+    path = chair_election(officer)
+    issued = invite(officer, path, ["K-001", "K-002", "K-003"])
+    expect Set.of(issued).size == 3
+    id = officer.post("{path}/open", "").text_at("id")
+
+    ann = sign_up("ann")
+    expect ann.get(path).status() == 404
+    expect send_code(ann, issued[0].replace("-", " ")).body
+      == json.object().put("election", id).put("membership_number", "K-001").finish()
+    expect column(ann.get("/elections"), "elections", "id") == [id]
+    expect vote(ann, path, "ann", [1]).status() == 204
+
+    (ben, hal) = (sign_up("ben"), sign_up("hal"))
+    expect send_code(ben, issued[1].replace("-", "")).text_at("membership_number") == "K-002"
+    expect appoint(ben, path, "hal").status() == 200
+    expect vote(hal, path, "ben", [1]).status() == 204
+
+    expect officer.post("{path}/close", "").status() == 202
+    result = result_once_counted(ann, path)
+    expect result.int_at("members") == 3 and result.int_at("ballots") == 2
+    expect result.text_at("seats.0.winner.candidate.name") == "Amina"
+    expect result.int_at("seats.0.winner.approvals") == 2
+    for code in issued {
+      expect [ann, hal].all(client => verdict(send_code(client, code)) == "409 closed")
+    }
+  })
+}
+
+test "a code gives one account one place, in one election" {
+  with_server(() => {
+    (officer, ann, ben) = (log_in("officer"), sign_up("ann"), sign_up("ben"))
+    path = chair_election(officer)
+    issued = invite(officer, path, ["K-001", "K-002"])
+    expect officer.post("{path}/open", "").status() == 200
+    claimed = send_code(ann, issued[0])
+    expect vote(ann, path, "ann", [2]).status() == 204
+
+    rows = stored_rows()
+    again = send_code(with_key(ann, 1), issued[0])
+    expect again.status() == 200 and again.body == claimed.body
+    expect ann.get("{path}/ballots/ann").body == `{"approved":[2],"cast_by":"ann"}`
+    expect verdict(send_code(ann, issued[1])) == "409 already_enrolled"
+    used = send_code(ben, issued[0])
+    expect verdict(used) == "409 code_used" and not used.contains("ann")
+    expect stored_rows() == rows
+
+    expect send_code(ben, issued[1]).status() == 200
+    expect verdict(send_code(ben, issued[0])) == "409 code_used"
+    other = invite(officer, chair_election(officer), ["K-001"])[0]
+    expect other != issued[0] and send_code(ann, other).status() == 200
+  })
+}
+
+test "of twenty accounts that send one code at once, one gets the place" {
+  set_time_limit(5m)
+  with_server(() => {
+    (officer, clients) = (log_in("officer"), List.filled_by(20, i => sign_up("member{i}")))
+    path = chair_election(officer)
+    code = invite(officer, path, ["K-001"])[0]
+    verdicts =
+      simulate(only: [], () => tasks.map_index(20, i => verdict(send_code(clients[i], code))))
+    expect verdicts.sorted() == ["200"] + List.filled(19, Text("409 code_used"))
+    for i, client in clients {
+      expect client.get(path).status() == if verdicts[i] == "200" { 200 } else { 404 }
+    }
+  })
+}
+
+test "an account that sends two codes at once uses up only one" {
+  with_server(() => {
+    (officer, ann, ben) = (log_in("officer"), sign_up("ann"), sign_up("ben"))
+    issued = invite(officer, chair_election(officer), ["K-001", "K-002"])
+    verdicts = simulate(only: [], () => tasks.map_index(2, i => verdict(send_code(ann, issued[i]))))
+    expect verdicts.sorted() == ["200", "409 already_enrolled"]
+    expect send_code(ben, issued[if verdicts[0] == "200" { 1 } else { 0 }]).status() == 200
+  })
+}
+
+test "a claim between two pages of the roll doesn't skip or repeat a number" {
+  order = each([0, 1, 2], [2, 1, 0])
+  with_server(() => {
+    (officer, clients) = (log_in("officer"), ["ann", "bo", "cy", "di"].map(name => sign_up(name)))
+    path = election_for(officer, ["di"])
+    issued = invite(officer, path, ["K1", "K2", "K3"])
+    var claimed = 0
+    pages = pages_of(officer, "{path}/roll?limit=1", () => {
+      expect send_code(clients[claimed], issued[order[claimed]]).status() == 200
+      claimed += 1
+    })
+
+    expect pages == [["di"], ["K1"], ["K2"], ["K3"]]
   })
 }

@@ -123,7 +123,8 @@ fn strike_off(officer: Staff<Text>, request: Request, id: Str, member: Str) -> R
   database.write(request, officer, (state, tx) => {
     _ = state.draft(id)
     key = (id, error.found(tx.members.by_name(member)).id)
-    if not state.roll.has(key) { fail error.not_found() }
+    voter = error.found(state.roll.get(key))
+    state.invitations.remove((id, voter.membership_number))
     state.roll.remove(key)
     state.helpers.remove(key)
     http.empty(204)

@@ -115,6 +115,10 @@ pub fn State.open_election(self, id: Str) -> Election {
   election
 }
 
+pub fn State.check_not_closed(self, id: Str) {
+  if @election(id).stage is :closed { fail error.conflict("voting has closed", code: "closed") }
+}
+
 // Whether `user` may cast the ballot that has this key.
 pub fn State.acts_for(self, user: Str, key: MemberKey) -> Bool {
   @roll.has(key) and (user == key.1 or @helpers.get(key)?.id == user)
@@ -131,8 +135,6 @@ pub State is saved_state.Stored {
 
     is_officer = tx.role >= officer_role
     by_officer = elections.all_changes(before.elections, (_, _, _) => is_officer)
-      and roll.all_changes(before.roll, (_, _, _) => is_officer)
-      and invitations.all_changes(before.invitations, (_, _, _) => is_officer)
     kept_by_officer = tx.keeps_rule("only an officer runs an election", by_officer)
     proved require kept_by_officer
 
@@ -140,16 +142,23 @@ pub State is saved_state.Stored {
     kept_is_fixed = tx.keeps_rule("once voting opens, an election can only close", is_fixed)
     proved require kept_is_fixed
 
-    roll_is_fixed = roll.all_changes(
-      before.roll,
-      ((election, _), _, _) => before.stage(election) == :draft,
-    )
-      and invitations.all_changes(before.invitations, ((election, _), _, _) => {
-        before.stage(election) == :draft
-      })
+    roll_is_fixed = roll.all_changes(before.roll, ((election, member), _, now) => {
+      if is_officer and before.stage(election) == :draft { return true }
+      voter = now else return false
+      member == tx.user_id and is_claim(before, after, member, (election, voter.membership_number))
+    })
 
-    kept_roll_is_fixed = tx.keeps_rule("a roll changes only before voting opens", roll_is_fixed)
+    kept_roll_is_fixed =
+      tx.keeps_rule("a roll changes only by a claim, or by an officer in a draft", roll_is_fixed)
     proved require kept_roll_is_fixed
+
+    places_are_fixed = invitations.all_changes(before.invitations, (place, _, _) => {
+      (is_officer and before.stage(place.0) == :draft) or is_claim(before, after, tx.user_id, place)
+    })
+
+    kept_places_are_fixed =
+      tx.keeps_rule("only an officer invites or cancels, in a draft", places_are_fixed)
+    proved require kept_places_are_fixed
 
     // A helper also goes when an officer takes their member off the roll.
     named_by_member = helpers.all_changes(before.helpers, (key, _, now) => {
@@ -235,4 +244,15 @@ fn may_become(before: Election?, after: Election?) -> Bool {
     :open => after == was or after == Election { ..was, stage: :closed }
     :closed => after == was
   }
+}
+
+// Whether a change gave this unclaimed place to `user`, before closing, and as their only one.
+fn is_claim(before: State, after: State, user: Str, place: PlaceKey) -> Bool {
+  (election, number) = place
+  was = before.invitations.get(place) else return false
+  before.stage(election) != :closed
+    and was.holder is none
+    and after.invitations.get(place) == Invitation { ..was, holder: user }
+    and not before.roll.has((election, user))
+    and after.roll.get((election, user))?.membership_number == number
 }

@@ -126,3 +126,44 @@ test "a result is published once, after voting closes" {
   expect not is_allowed(before, "officer", state => state.outcomes.put("e", second))
   expect not is_allowed(before, "officer", state => state.outcomes.remove("e"))
 }
+
+fn hold(edit state: State, number: Str, holder: Text?) {
+  expect state.invitations.update(("e", number), invitation => { invitation.holder = holder })
+}
+
+fn give(edit state: State, number: Str, member: Str) {
+  hold(edit state, number, member)
+  state.roll.put(("e", member), Voter { name: member, membership_number: number })
+}
+
+test "a place is claimed before closing, by someone who has none" {
+  (stage, user) = (each(Stage.all), each("ann", "cy"))
+  expect is_allowed(at_stage(stage), user, state => give(edit state, "K1", user))
+    == (stage is not :closed and user == "cy")
+}
+
+test "a claim gives its sender one place, and does nothing else" {
+  (before, user) = (at_stage(:open), each("cy", "officer"))
+  voter = Voter { name: user, membership_number: "K1" }
+  expect not is_allowed(before, user, state => give(edit state, "K1", "di"))
+  expect not is_allowed(before, user, state => hold(edit state, "K1", user))
+  expect not is_allowed(before, user, state => state.roll.put(("e", user), voter))
+  expect not is_allowed(before, user, state => {
+    for number in ["K1", "K2"] { give(edit state, number, user) }
+  })
+
+  expect not is_allowed(before, user, state => {
+    invite(edit state, "K1", "another code")
+    give(edit state, "K1", user)
+  })
+}
+
+test "once voting opens, nobody takes or frees a claimed place" {
+  var before = at_stage(each(Stage.open, Stage.closed))
+  give(edit before, "K1", "cy")
+  user = each("cy", "di", "officer")
+  expect not is_allowed(before, user, state => give(edit state, "K1", "di"))
+  expect not is_allowed(before, user, state => hold(edit state, "K1", none))
+  expect not is_allowed(before, user, state => state.invitations.remove(("e", "K1")))
+  expect not is_allowed(before, user, state => state.roll.remove(("e", "cy")))
+}

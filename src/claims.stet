@@ -1,0 +1,53 @@
+// The route by which a member claims their place on a roll, with its code.
+import error
+import json { Json }
+import server/http { Request, Response, SignedIn }
+import server/verbs { Verbs }
+import ./access
+import ./codes { CodeHash }
+import ./state { Invitation, PlaceKey, State, Voter }
+
+pub fn add_routes(edit router: http.Router<Text>) {
+  router.with(http.Options { sensitive: true }, group => group.write("POST /claim", claim_place))
+}
+
+data Claim is Json { code: Text }
+data Claimed is Json { election: Text, membership_number: Text }
+
+fn claim_place(caller: SignedIn<Text>, request: Request, sent: Claim) -> Response {
+  code_hash = codes.hash(sent.code)
+  access.write(request, caller, (state, tx) => {
+    account = tx.members.get(tx.user_id) else panic("accounts are never removed")
+    (election, membership_number) = give_place(edit state, code_hash, tx.user_id, account.name)
+    http.json_of(200, Claimed { election, membership_number })
+  })
+}
+
+// Gives `user` the place that has this code, unless it's already theirs.
+fn give_place(edit state: State, code_hash: CodeHash, user: Str, name: Str) -> PlaceKey {
+  (place, invitation) = state.invitations.find(it => it.code_hash, code_hash) else fail bad_code()
+  (id, membership_number) = place
+  state.check_not_closed(id)
+  if invitation.holder == user { return place }
+  if invitation.holder is not none {
+    fail error.conflict("another account has used this code", code: "code_used")
+  }
+
+  if state.roll.has((id, user)) {
+    fail error.conflict(
+      "you already have a place on this election's roll",
+      code: "already_enrolled",
+    )
+  }
+
+  state.invitations.put(place, Invitation { ..invitation, holder: user })
+  state.roll.insert((id, user), Voter { name, membership_number })
+  place
+}
+
+fn bad_code() -> error.Error {
+  error.bad_request(
+    "that code doesn't work; check it, or ask the officer for a new one",
+    code: "bad_code",
+  )
+}
