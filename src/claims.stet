@@ -2,10 +2,11 @@
 import error
 import json { Json }
 import server/http { Request, Response, SignedIn }
+import server/rate
 import server/verbs { Verbs }
 import ./access
 import ./codes { CodeHash }
-import ./state { Invitation, PlaceKey, State, Voter }
+import ./state { database, Invitation, PlaceKey, State, Voter }
 
 pub fn add_routes(edit router: http.Router<Text>) {
   router.with(http.Options { sensitive: true }, group => group.write("POST /claim", claim_place))
@@ -14,8 +15,26 @@ pub fn add_routes(edit router: http.Router<Text>) {
 data Claim is Json { code: Text }
 data Claimed is Json { election: Text, membership_number: Text }
 
-fn claim_place(caller: SignedIn<Text>, request: Request, sent: Claim) -> Response {
+const wrong_guesses = rate.Rate { name: "wrong codes", n: 10, per: 1h, burst: 10 }
+
+fn claim_place(caller: SignedIn<Text>, request: Request, body: http.Later<Claim>) -> Response {
+  try_code(caller, request, body) catch error.Error { code: "bad_code", .. } {
+    rate.enforce(wrong_guesses, caller.id)
+    fail bad_code()
+  }
+}
+
+// A right code spends nothing, not even until it's saved, so it never gets another claim refused.
+// Guesses that come together can't all get in, as long as nothing waits between looking a code up
+// and asking the limit. That's why it's looked up before the change, as well as in it.
+fn try_code(caller: SignedIn<Text>, request: Request, body: http.Later<Claim>) -> Response {
+  sent = body.read() catch error.Error { status: 400, .. } { fail bad_code() }
   code_hash = codes.hash(sent.code)
+  _ = place_with(database.state(), code_hash)
+  if rate.remaining(wrong_guesses, caller.id).n == 0 {
+    fail rate.over_limit_error(wrong_guesses, caller.id)
+  }
+
   access.write(request, caller, (state, tx) => {
     account = tx.members.get(tx.user_id) else panic("accounts are never removed")
     (election, membership_number) = give_place(edit state, code_hash, tx.user_id, account.name)
@@ -25,7 +44,7 @@ fn claim_place(caller: SignedIn<Text>, request: Request, sent: Claim) -> Respons
 
 // Gives `user` the place that has this code, unless it's already theirs.
 fn give_place(edit state: State, code_hash: CodeHash, user: Str, name: Str) -> PlaceKey {
-  (place, invitation) = state.invitations.find(it => it.code_hash, code_hash) else fail bad_code()
+  (place, invitation) = place_with(state, code_hash)
   (id, membership_number) = place
   state.check_not_closed(id)
   if invitation.holder == user { return place }
@@ -43,6 +62,10 @@ fn give_place(edit state: State, code_hash: CodeHash, user: Str, name: Str) -> P
   state.invitations.put(place, Invitation { ..invitation, holder: user })
   state.roll.insert((id, user), Voter { name, membership_number })
   place
+}
+
+fn place_with(state: State, code_hash: CodeHash) -> (PlaceKey, Invitation) {
+  state.invitations.find(it => it.code_hash, code_hash) else fail bad_code()
 }
 
 fn bad_code() -> error.Error {

@@ -1428,3 +1428,82 @@ test "a claim between two pages of the roll doesn't skip or repeat a number" {
     expect pages == [["di"], ["K1"], ["K2"], ["K3"]]
   })
 }
+
+fn guess(client: TestClient, i: Int) -> Reply {
+  send_code(client, "4821-0937-5560-{i.zero_pad(4)}")
+}
+
+test "ten wrong guesses stop that account's claims, and nobody else's" {
+  with_server(() => {
+    (officer, ann, eve) = (log_in("officer"), sign_up("ann"), sign_up("eve"))
+    code = invite(officer, chair_election(officer), ["K-001"])[0]
+    malformed = send_code(eve, "hello")
+    expect verdict(malformed) == "400 bad_code"
+    for i in 0..9 {
+      unknown = guess(eve, i)
+      expect unknown.status() == 400 and unknown.body == malformed.body
+    }
+
+    limited = send_code(eve, code)
+    expect limited.status() == 429
+    for reply in [guess(eve, 9), eve.post("/claim", "["), send_code(log_in("eve"), code)] {
+      expect reply.status() == 429 and reply.body == limited.body
+    }
+
+    expect send_code(anonymous(), code).status() == 401
+    expect send_code(ann, code).status() == 200
+  })
+}
+
+test "an account gets ten wrong guesses at once, and then ten an hour" {
+  with_server(() => {
+    eve = sign_up("eve")
+    for (pause, allowed) in [(0m, 10), (5m, 0), (2m, 1), (30m, 5), (1h, 10), (3h, 10)] {
+      wait(pause)
+      statuses = tasks.map_index(12, i => guess(eve, i).status())
+      expect statuses.sorted() == List.filled(allowed, 400) + List.filled(12 - allowed, 429)
+    }
+  })
+}
+
+test "only bad_code counts as a guess, even among claims that come together" {
+  with_server(() => {
+    (officer, ann, ben) = (log_in("officer"), sign_up("ann"), sign_up("ben"))
+    (path, closed) = (chair_election(officer), chair_election(officer))
+    issued = invite(officer, path, ["K1", "K2", "K3"]) + invite(officer, closed, ["K4"])
+    for step in ["open", "close"] { _ = officer.post("{closed}/{step}", "") }
+    expect send_code(ann, issued[0]).status() == 200 and send_code(ben, issued[1]).status() == 200
+    for i in 0..9 { _ = guess(ann, i) }
+
+    expect simulate(only: [], () => tasks.map_index(4, i => verdict(send_code(ann, issued[i]))))
+      == ["200", "409 code_used", "409 already_enrolled", "409 closed"]
+    expect [9, 10].map(i => guess(ann, i).status()) == [400, 429]
+  })
+}
+
+test "a claim that's begun before the limit is reached, and finished after it, is refused" {
+  with_server(() => {
+    (officer, eve) = (log_in("officer"), sign_up("eve"))
+    code = invite(officer, chair_election(officer), ["K-001"])[0]
+    statuses = tasks.map_index(11, i => {
+      if i == 0 { return send_code(eve.with_slow_body(4s), code).status() }
+      guess(eve.with_slow_body(2s), i).status()
+    })
+
+    expect statuses == [429] + List.filled(10, 400)
+  })
+}
+
+test "a code that's sent in the wrong shape is malformed, and isn't logged" {
+  with_server(() => {
+    (officer, ann, since) = (log_in("officer"), sign_up("ann"), checkpoint())
+    code = invite(officer, chair_election(officer), ["K-001"])[0]
+    unknown = guess(ann, 0)
+    for shape in [`{"code": CODE}`, `{"CODE": ""}`, `{"code": "CODE!"}`, `"CODE"`, "CODE", ""] {
+      expect ann.post("/claim", shape.replace("CODE", code.replace("-", ""))).body == unknown.body
+    }
+
+    expect_never_written(since, [code])
+    expect since.was_logged("/claim")
+  })
+}
