@@ -12,6 +12,8 @@ pub fn add_routes(edit router: http.Router<Text>) {
   // The body has room for 1,000 of the longest numbers, even if every character is escaped.
   router.with(http.Options { sensitive: true, max_body: 2 << 20 }, group => {
     group.write("POST /elections/:id/invitations", invite)
+    group.write("POST /elections/:id/invitations/renew", renew)
+    group.write("POST /elections/:id/invitations/cancel", cancel)
   })
 }
 
@@ -39,6 +41,59 @@ fn invite(officer: Staff<Text>, request: Request, id: Str, batch: Batch) -> Resp
 
     http.json_of(200, Issued { invitations })
   })
+}
+
+fn renew(officer: Staff<Text>, request: Request, id: Str, batch: Batch) -> Response {
+  database.write(request, officer, (state, _) => {
+    state.check_not_closed(id)
+    var invitations = List<IssuedCode>()
+    for place in unclaimed_places(state, id, batch.membership_numbers) {
+      invitations.push(issue(edit state, place))
+    }
+
+    http.json_of(200, Issued { invitations })
+  })
+}
+
+fn cancel(officer: Staff<Text>, request: Request, id: Str, batch: Batch) -> Response {
+  database.write(request, officer, (state, _) => {
+    _ = state.draft(id)
+    for place in unclaimed_places(state, id, batch.membership_numbers) {
+      state.invitations.remove(place)
+    }
+
+    http.empty(204)
+  })
+}
+
+// Returns each number's place, or fails unless they're all different and unclaimed.
+fn unclaimed_places(state: State, id: Str, numbers: Numbers) -> List<PlaceKey> {
+  var places = Set<PlaceKey>()
+  for i, number in numbers {
+    place =
+      unclaimed_place(state, id, number) else fail not_unclaimed(i, state.has_number(id, number))
+    error.check(
+      not places.has(place),
+      "membership_numbers[{i}] repeats an earlier number",
+      code: "repeated_number",
+    )
+    places.add(place)
+  }
+
+  places.keys()
+}
+
+fn unclaimed_place(state: State, id: Str, number: Str) -> PlaceKey? {
+  (place, invitation) = try state.invitations.find(it => it.number_as_read, (id, reading(number)))
+  if invitation.holder is none { place } else { none }
+}
+
+fn not_unclaimed(i: Int, is_on_roll: Bool) -> error.Error {
+  if not is_on_roll {
+    return error.not_found("membership_numbers[{i}] isn't on the roll")
+  }
+
+  error.conflict("membership_numbers[{i}] already has an account", code: "already_claimed")
 }
 
 // Makes this an unclaimed place, with a code that no other place has.

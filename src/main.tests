@@ -1037,8 +1037,10 @@ fn set_up_customer(name: Str) -> Customer {
   for path in paths {
     _ = officer.put("{path}/constitution", constitution)
     _ = officer.post("{path}/candidates", `{"name": "Esther", "groups": ["Blind", "Deaf"]}`)
-    issued = invite(officer, path, ["{name}-1", "{name}-2", "{name}-3"])
+    issued = invite(officer, path, List.filled_by(5, i => "{name}-{i}"))
     _ = send_code(invited, issued[0])
+    _ = renew(officer, path, ["{name}-1", "{name}-2"])
+    _ = cancel(officer, path, ["{name}-3", "{name}-4"])
     for client in [member, spare] { _ = appoint(client, path, "{name}-helper") }
   }
 
@@ -1111,7 +1113,7 @@ fn try_refused_writes(outsiders: [TestClient], path: Str) {
     _ = outsider.delete("{path}/candidates/1")
     _ = outsider.delete("{path}/roll/ann")
     _ = outsider.delete("{path}/ballots/ann")
-    _ = send_numbers(outsider, "{path}/invitations", ["ann"])
+    for route in invitation_routes { _ = send_numbers(outsider, "{path}/{route}", ["ann"]) }
     _ = send_code(outsider, "4821-0937-5560-1274")
   }
 }
@@ -1211,6 +1213,8 @@ fn chair_election(officer: TestClient) -> Text {
   path
 }
 
+const invitation_routes = ["invitations", "invitations/renew", "invitations/cancel"]
+
 fn send_numbers(client: TestClient, route: Str, numbers: [Text]) -> Reply {
   client.post(route, json.object().put("membership_numbers", numbers).finish())
 }
@@ -1257,7 +1261,9 @@ test "a number is on a roll once, whether it was enrolled by name or invited" {
     expect officer.get("{path}/roll").int_at("total") == 2
     expect officer.get("{path}/roll?unclaimed=true").body
       == `{"members":[{"membership_number":"K 002"}],"total":1,"next":null}`
-    expect send_numbers(ann, "{path}/invitations", ["K 002"]).status() == 403
+    for route in invitation_routes {
+      expect send_numbers(ann, "{path}/{route}", ["K 002"]).status() == 403
+    }
   })
 }
 
@@ -1323,8 +1329,11 @@ test "a code isn't stored with an idempotency key, or shown again" {
     issued = invite(with_key(officer, 1), path, ["K-001"])
     expect verdict(send_numbers(with_key(officer, 1), "{path}/invitations", ["K-001"]))
       == "409 already_done"
+    renewed = codes_in(renew(with_key(officer, 2), path, ["K-001"]), ["K-001"])
+    expect verdict(renew(with_key(officer, 2), path, ["K-001"])) == "409 already_done"
+    expect send_code(with_key(officer, 3), renewed[0]).status() == 200
     expect scenarios.count_writes_containing("K-001") > 0
-    expect_never_written(since, issued)
+    expect_never_written(since, issued + renewed)
   })
 }
 
@@ -1360,6 +1369,8 @@ test "members who join after voting opens claim their places and vote" {
     for code in issued {
       expect [ann, hal].all(client => verdict(send_code(client, code)) == "409 closed")
     }
+
+    expect verdict(renew(officer, path, ["K-003"])) == "409 closed"
   })
 }
 
@@ -1505,5 +1516,88 @@ test "a code that's sent in the wrong shape is malformed, and isn't logged" {
 
     expect_never_written(since, [code])
     expect since.was_logged("/claim")
+  })
+}
+
+fn renew(officer: TestClient, path: Str, numbers: [Text]) -> Reply {
+  send_numbers(officer, "{path}/invitations/renew", numbers)
+}
+
+fn cancel(officer: TestClient, path: Str, numbers: [Text]) -> Reply {
+  send_numbers(officer, "{path}/invitations/cancel", numbers)
+}
+
+test "renewing replaces an unclaimed place's code, and no code is ever written down" {
+  with_server(() => {
+    (officer, ann, ben, since) = (log_in("officer"), sign_up("ann"), sign_up("ben"), checkpoint())
+    path = chair_election(officer)
+    issued = invite(officer, path, ["K-001", "K-002"])
+    expect officer.post("{path}/open", "").status() == 200
+    expect send_code(ann, issued[0]).status() == 200
+    renewed = codes_in(renew(officer, path, ["k-002"]), ["K-002"])
+    stale = send_code(ben, issued[1])
+    expect verdict(stale) == "400 bad_code" and stale.body == guess(ben, 0).body
+
+    for (other, expected) in [
+      ("K-001", "409 already_claimed"),
+      ("K-009", "404 not_found"),
+      ("k-002", "400 repeated_number"),
+    ] {
+      refused = renew(officer, path, ["K-002", other])
+      expect verdict(refused) == expected and refused.contains("membership_numbers[1]")
+    }
+
+    expect verdict(send_numbers(officer, "{path}/invitations", ["K-003"])) == "409 not_draft"
+    expect verdict(cancel(officer, path, ["K-002"])) == "409 not_draft"
+    expect_never_written(since, issued + renewed)
+    power_loss()
+    start([])
+    expect send_code(ben, renewed[0]).text_at("membership_number") == "K-002"
+    expect_never_written(since, issued + renewed)
+  })
+}
+
+test "a code that was cancelled or struck off stays dead when its number is invited again" {
+  with_server(() => {
+    (officer, ann, ben) = (log_in("officer"), sign_up("ann"), sign_up("ben"))
+    path = chair_election(officer)
+    first = invite(officer, path, ["K-001", "K-002"])
+    expect send_code(ann, first[0]).status() == 200
+    expect verdict(cancel(officer, path, ["K-002", "K-001"])) == "409 already_claimed"
+    expect officer.get("{path}/roll").int_at("total") == 2
+
+    expect cancel(officer, path, ["K-002"]).status() == 204
+    expect officer.delete("{path}/roll/ann").status() == 204
+    expect officer.get("{path}/readiness").text_at("problems.0.code") == "empty_roll"
+
+    second = invite(officer, path, ["K-001", "K-002"])
+    for i, client in [ann, ben] {
+      for code in first {
+        refused = send_code(client, code)
+        expect verdict(refused) == "400 bad_code" and refused.body == guess(client, 0).body
+      }
+
+      expect send_code(client, second[i]).status() == 200
+    }
+  })
+}
+
+test "when a claim races with renewing or cancelling its place, just one of them works" {
+  (route, done) = each(("renew", "200"), ("cancel", "204"))
+  with_server(() => {
+    (officer, ann) = (log_in("officer"), sign_up("ann"))
+    path = chair_election(officer)
+    code = invite(officer, path, ["K1"])[0]
+    calls = [
+      ann.new_request("POST", "/claim", json.object().put("code", code).finish()),
+      officer.new_request("POST", "{path}/invitations/{route}", `{"membership_numbers": ["K1"]}`),
+    ]
+
+    verdicts = simulate(only: [], () => tasks.map_index(2, i => verdict(calls[i].send())))
+    if ann.get(path).status() == 200 {
+      expect verdicts == ["200", "409 already_claimed"]
+    } else {
+      expect verdicts == ["400 bad_code", done]
+    }
   })
 }

@@ -152,12 +152,16 @@ pub State is saved_state.Stored {
       tx.keeps_rule("a roll changes only by a claim, or by an officer in a draft", roll_is_fixed)
     proved require kept_roll_is_fixed
 
-    places_are_fixed = invitations.all_changes(before.invitations, (place, _, _) => {
-      (is_officer and before.stage(place.0) == :draft) or is_claim(before, after, tx.user_id, place)
+    places_are_fixed = invitations.all_changes(before.invitations, (place, was, now) => {
+      stage = before.stage(place.0)
+      is_renewal = is_unclaimed(was) and is_unclaimed(now) and stage != :closed
+      (is_officer and (stage == :draft or is_renewal)) or is_claim(before, after, tx.user_id, place)
     })
 
-    kept_places_are_fixed =
-      tx.keeps_rule("only an officer invites or cancels, in a draft", places_are_fixed)
+    kept_places_are_fixed = tx.keeps_rule(
+      "a place is claimed, or an officer renews it or edits a draft",
+      places_are_fixed,
+    )
     proved require kept_places_are_fixed
 
     // A helper also goes when an officer takes their member off the roll.
@@ -245,6 +249,8 @@ fn may_become(before: Election?, after: Election?) -> Bool {
     :closed => after == was
   }
 }
+
+fn is_unclaimed(row: Invitation?) -> Bool { row is some(invitation) and invitation.holder is none }
 
 // Whether a change gave this unclaimed place to `user`, before closing, and as their only one.
 fn is_claim(before: State, after: State, user: Str, place: PlaceKey) -> Bool {

@@ -167,3 +167,15 @@ test "once voting opens, nobody takes or frees a claimed place" {
   expect not is_allowed(before, user, state => state.invitations.remove(("e", "K1")))
   expect not is_allowed(before, user, state => state.roll.remove(("e", "cy")))
 }
+
+test "only an officer renews a code, before closing, and not on a place that's held" {
+  (stage, user) = (each(Stage.all), each("cy", "officer"))
+  var before = at_stage(stage)
+  expect is_allowed(before, user, state => invite(edit state, "K1", "another code"))
+    == (stage is not :closed and user == "officer")
+
+  give(edit before, "K1", "cy")
+  if stage is not :draft {
+    expect not is_allowed(before, user, state => invite(edit state, "K1", "another code"))
+  }
+}
