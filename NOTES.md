@@ -53,6 +53,8 @@ None.
 - A batch of numbers is refused for its first bad entry. To renewing and cancelling, a number that was
   enrolled by name is `already_claimed`.
 - A claim whose body isn't just a `code` in a string counts as a malformed code.
+- An account that already has an email address as its name can claim a place, and then votes and is
+  struck off under that name.
 - An account gets one wrong guess back every six minutes, up to ten.
 - After closing, even the account that claimed a code gets `closed` for it.
 - A field has at most 100 candidates. A large field with many places for groups can be too tangled

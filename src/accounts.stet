@@ -3,7 +3,7 @@ import error
 import json
 import server/account { Password }
 import server/http { Anyone, NoLimit, Request, Response, SignedIn }
-import server/members
+import server/members { Member, Members }
 import server/verbs { Verbs }
 import ./state { database }
 
@@ -22,6 +22,10 @@ pub fn add_routes(edit router: http.Router<Text>) {
 // joins under one until the address is confirmed, which this service has no way to do. That's more
 // names than `account.is_email` accepts, such as "ann@home", but none that begins with an @.
 pub fn is_address(name: Str) -> Bool { name.has('@') and not name.starts_with("@") }
+
+// The account that a path's `:member` names. One that joined under an email address can claim a
+// place, so it's found too. Use the answer only to look up a place that the account already holds.
+pub fn account_in_path(accounts: Members, member: Str) -> Member? { accounts.any_by_name(member) }
 
 // server/members limits the rate of these two itself.
 fn join(_: Anyone<NoLimit>, request: Request) -> Response {

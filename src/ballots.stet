@@ -6,6 +6,7 @@ import server/members { Member, Members }
 import server/private_rows { Private }
 import server/verbs { Verbs }
 import ./access
+import ./accounts { account_in_path }
 import ./election { Election }
 import ./state { Ballot, Choices, database, MemberKey, State }
 
@@ -29,7 +30,7 @@ pub fn view(
   member: Str,
 ) -> BallotView {
   _ = access.election(state, caller, id)
-  key = access.ballot_key(state, caller.id, id, accounts.by_name(member))
+  key = access.ballot_key(state, caller.id, id, account_in_path(accounts, member))
   ballot = error.found(access.read_ballot(state, caller, key))
   caster = accounts.get(ballot.cast_by) else panic("accounts are never removed")
   BallotView { approved: ballot.approved, cast_by: caster.name }
@@ -43,7 +44,7 @@ fn cast(caller: SignedIn<Text>, request: Request, id: Str, member: Str, marks: M
 
   access.write(request, caller, (state, tx) => {
     election = access.election(state, caller, id)
-    key = key_to_change(state, tx.user_id, id, tx.members.by_name(member))
+    key = key_to_change(state, tx.user_id, id, account_in_path(tx.members, member))
     put_ballot(edit state, election, key, tx.user_id, marks.approved)
     http.empty(204)
   })
@@ -68,7 +69,7 @@ fn put_ballot(
 fn withdraw(caller: SignedIn<Text>, request: Request, id: Str, member: Str) -> Response {
   access.write(request, caller, (state, tx) => {
     _ = access.election(state, caller, id)
-    state.ballots.remove(key_to_change(state, tx.user_id, id, tx.members.by_name(member)))
+    state.ballots.remove(key_to_change(state, tx.user_id, id, account_in_path(tx.members, member)))
     http.empty(204)
   })
 }

@@ -1601,3 +1601,24 @@ test "when a claim races with renewing or cancelling its place, just one of them
     }
   })
 }
+
+test "an account that already has an email address can use a place that it claims" {
+  scenarios.run(main_or_add_account, settings: officer_settings, () => {
+    (officer, name) = (log_in("officer"), "amina@example.org")
+    restart_with_account(name)
+    (amina, path) =
+      (as_user("amina").with_login(send_name("/login", name)), chair_election(officer))
+    for route in ["{path}/roll", "{path}/ballots"] {
+      expect officer.delete("{route}/{name}").body == officer.delete("{route}/no@example.org").body
+    }
+
+    expect send_code(amina, invite(officer, path, ["K1"])[0]).status() == 200
+    expect officer.delete("{path}/roll/{name}").status() == 204
+
+    expect send_code(amina, invite(officer, path, ["K1"])[0]).status() == 200
+    expect officer.post("{path}/open", "").status() == 200
+    expect vote(amina, path, name, [1]).status() == 204
+    expect amina.get("{path}/ballots/{name}").json_at("approved") == "[1]"
+    expect amina.delete("{path}/ballots/{name}").status() == 204
+  })
+}

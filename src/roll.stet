@@ -122,7 +122,7 @@ fn no_account(i: Int, name: Str) -> error.Error {
 fn strike_off(officer: Staff<Text>, request: Request, id: Str, member: Str) -> Response {
   database.write(request, officer, (state, tx) => {
     _ = state.draft(id)
-    key = (id, error.found(tx.members.by_name(member)).id)
+    key = (id, error.found(accounts.account_in_path(tx.members, member)).id)
     voter = error.found(state.roll.get(key))
     state.invitations.remove((id, voter.membership_number))
     state.roll.remove(key)
