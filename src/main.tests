@@ -1092,7 +1092,7 @@ test "while voting is open, nobody else can tell whom a member approved" {
   set_time_limit(5m)
   two_worlds.run(with_server, except: ["POST /elections/:id/close"], worlds => {
     (officer, ann, bo, hal) = (log_in("officer"), sign_up("ann"), sign_up("bo"), sign_up("hal"))
-    path = open_election(officer, ["ann", "bo"])
+    (path, issued) = open_with_claims(officer, ["ann"], [bo])
     _ = appoint(ann, path, "hal")
     outsiders = [officer, bo, hal, anonymous()]
     _ = worlds.secretly_either(
@@ -1102,19 +1102,34 @@ test "while voting is open, nobody else can tell whom a member approved" {
       () => vote(ann, path, "ann", [2, 3]),
     )
 
-    try_refused_writes(outsiders, path)
+    expect send_code(bo, issued[0]).status() == 200
+    try_refused_writes(outsiders, path, issued)
   })
 }
 
+// Opens an election in which some members are enrolled by name, and the others claim their places.
+// Returns its path, and their codes.
+fn open_with_claims(
+  officer: TestClient,
+  named: [Str],
+  invited: [TestClient],
+) -> (Text, List<Text>) {
+  path = election_for(officer, named)
+  issued = invite(officer, path, invited.map(client => Text(client.name)))
+  expect officer.post("{path}/open", "").status() == 200
+  for i, client in invited { expect send_code(client, issued[i]).status() == 200 }
+  (path, issued)
+}
+
 // A two-worlds test can't make these requests up by itself.
-fn try_refused_writes(outsiders: [TestClient], path: Str) {
+fn try_refused_writes(outsiders: [TestClient], path: Str, issued: [Text]) {
   for outsider in outsiders {
     _ = outsider.put("{path}/constitution", two_seats)
     _ = outsider.delete("{path}/candidates/1")
     _ = outsider.delete("{path}/roll/ann")
     _ = outsider.delete("{path}/ballots/ann")
+    for code in issued { _ = send_code(outsider, code) }
     for route in invitation_routes { _ = send_numbers(outsider, "{path}/{route}", ["ann"]) }
-    _ = send_code(outsider, "4821-0937-5560-1274")
   }
 }
 
@@ -1147,7 +1162,12 @@ test "nobody else can tell which ballot is whose, whoever cast it, even after th
     // The helpers are on the roll too, so that being dismissed doesn't hide the election from them.
     names = ["ann", "bo", "cy", "di", "ed", "hal", "ivy", "jo"]
     (officer, people) = (log_in("officer"), Map.of(names, name => (Text(name), sign_up(name))))
-    path = open_election(officer, names)
+    invited = ["ed", "ivy"]
+    (path, issued) = open_with_claims(
+      officer,
+      names.filter(name => not invited.has(name)),
+      invited.map(name => copy people[name]),
+    )
     for (member, caster, _) in histories {
       expect appoint(people[member], path, "hal").status() == 200
       expect vote(people["hal"], path, member, [1]).status() == 204
@@ -1170,13 +1190,14 @@ test "nobody else can tell which ballot is whose, whoever cast it, even after th
     }
 
     expect people["jo"].get("{path}/ballots/bo").status() == 200
+    expect send_code(people["ivy"], issued[1]).status() == 200
     worlds.also_get(histories.map(((member, _, _)) => "{path}/ballots/{member}"))
     if is_counted {
       expect officer.post("{path}/close", "").status() == 202
       expect result_once_counted(officer, path).int_at("ballots") == histories.size
     }
 
-    try_refused_writes(outsiders, path)
+    try_refused_writes(outsiders, path, issued)
   })
 }
 
