@@ -11,6 +11,7 @@ import server/scenarios {
   Reply, TestClient, anonymous, as_user, becomes_true, checkpoint, fill_in_path, kill, power_loss,
   run_command, served_routes, start, start_command, stored_rows, wait,
 }
+import ./election { Stage }
 
 with scenarios
 
@@ -1641,5 +1642,117 @@ test "an account that already has an email address can use a place that it claim
     expect vote(amina, path, name, [1]).status() == 204
     expect amina.get("{path}/ballots/{name}").json_at("approved") == "[1]"
     expect amina.delete("{path}/ballots/{name}").status() == 204
+  })
+}
+
+// A plain model of one election's roll. Each method returns the verdict that the service should
+// give.
+data ModelPlace { name: Text? = none, code: Text? = none }
+data RollModel { stage: Stage = :draft, places: Map<Text, ModelPlace> = Map() }
+
+fn RollModel.has_account(self, name: Str) -> Bool { @places.any((_, place) => place.name == name) }
+
+fn RollModel.enroll(edit self, name: Str, number: Str) -> Text {
+  if @stage is not :draft { return "409 not_draft" }
+  if @has_account(name) or @places.has(number) { return "409 already_enrolled" }
+  @places[number] = ModelPlace { name }
+  "204"
+}
+
+fn RollModel.strike_off(edit self, name: Str) -> Text {
+  if @stage is not :draft { return "409 not_draft" }
+  if not @has_account(name) { return "404 not_found" }
+  @places.retain((_, place) => place.name != name)
+  "204"
+}
+
+// `issued` is the codes that the service replied with, if any.
+fn RollModel.send_numbers(edit self, route: Str, numbers: [Text], issued: [Text]) -> Text {
+  is_renewal = route == "invitations/renew"
+  if is_renewal and @stage is :closed { return "409 closed" }
+  if not is_renewal and @stage is not :draft { return "409 not_draft" }
+  for i, number in numbers {
+    if route == "invitations" {
+      if @places.has(number) or numbers[..i].has(number) { return "409 already_enrolled" }
+    } else {
+      place = @places.get(number) else return "404 not_found"
+      if place.name is not none { return "409 already_claimed" }
+      if numbers[..i].has(number) { return "400 repeated_number" }
+    }
+  }
+
+  @places.retain((number, _) => not numbers.has(number))
+  if route == "invitations/cancel" { return "204" }
+  for i, code in issued { @places[numbers[i]] = ModelPlace { code } }
+  "200"
+}
+
+fn RollModel.send_code(edit self, name: Str, code: Str) -> Text {
+  number = @places.keys().first_where(it => @places[it].code == code) else return "400 bad_code"
+  if @stage is :closed { return "409 closed" }
+  if @places[number].name is some(holder) {
+    return if holder == name { "200" } else { "409 code_used" }
+  }
+
+  if @has_account(name) { return "409 already_enrolled" }
+  @places[number] = ModelPlace { name, code }
+  "200"
+}
+
+data ListedPlace is json.Json { name: Text?, membership_number: Text }
+
+fn expect_listed(page: Reply, places: [ListedPlace]) {
+  listed = json.decode<List<ListedPlace>>(page.json_at("members"))
+  expect page.int_at("total") == places.size
+  expect listed.sorted_by(it => it.membership_number)
+    == places.sorted_by(it => it.membership_number)
+}
+
+test "a roll and its codes follow a plain model, through every stage" (seed: u64) {
+  set_time_limit(5m)
+  with_server(() => {
+    (officer, clients) = (log_in("officer"), ["ann", "bo", "cy", "di"].map(name => sign_up(name)))
+    path = chair_election(officer)
+    _ = invite(officer, chair_election(officer), ["K0", "K1"])
+    var rng = random.new(seed), model = RollModel {}, known: List<Text> = ["hello"]
+    expect verdict(enroll(officer, path, [("officer", "K9")])) == model.enroll("officer", "K9")
+    for (stage, steps) in [(Stage.draft, 25), (Stage.open, 15), (Stage.closed, 5)] {
+      if stage is :open { expect officer.post("{path}/open", "").status() == 200 }
+      if stage is :closed { expect officer.post("{path}/close", "").status() == 202 }
+      model.stage = stage
+      for step in 0..steps {
+        if step % 10 == 0 { start([]) }  // This also forgets the wrong guesses.
+        client = clients[rng.below(clients.size)]
+        numbers = List.filled_by(1 + rng.below(2), _ => "K{rng.below(5)}")
+        match rng.below(8) {
+          0 => expect verdict(enroll(officer, path, [(client.name, numbers[0])]))
+            == model.enroll(client.name, numbers[0])
+          1 => expect verdict(officer.delete("{path}/roll/{client.name}"))
+            == model.strike_off(client.name)
+          2..=4 => {
+            route = invitation_routes[rng.below(3)]
+            reply = send_numbers(officer, "{path}/{route}", numbers)
+            issued = if reply.status() == 200 { codes_in(reply, numbers) } else { [] }
+            expect verdict(reply) == model.send_numbers(route, numbers, issued)
+            known += issued
+          }
+          else => {
+            code = known[rng.below(known.size)]
+            expect verdict(send_code(client, code)) == model.send_code(client.name, code)
+          }
+        }
+
+        places = model.places.map((number, place) => ListedPlace {
+          name: place.name,
+          membership_number: number,
+        })
+
+        expect_listed(officer.get("{path}/roll"), places)
+        expect_listed(
+          officer.get("{path}/roll?unclaimed=true"),
+          places.filter(it => it.name is none),
+        )
+      }
+    }
   })
 }
