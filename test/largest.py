@@ -134,6 +134,44 @@ def at_the_limit_of_the_search():
     assert len({seat["winner"]["candidate"]["groups"][0] for seat in result["seats"]}) == 14
 
 
+def numbers_on_roll(path, query):
+    numbers, cursor = [], ""
+    while cursor is not None:
+        page = call(officer, "GET", f"{path}/roll?from={cursor}{query}")
+        numbers += [place["membership_number"] for place in page["members"]]
+        cursor = page["next"]
+    assert page["total"] == len(numbers)
+    return sorted(numbers)
+
+
+def issue(route, numbers):
+    issued = call(officer, "POST", route, {"membership_numbers": numbers})["invitations"]
+    assert [entry["membership_number"] for entry in issued] == numbers
+    return [entry["code"] for entry in issued]
+
+
+def a_large_register():
+    """Each batch has the most numbers that it may, of the greatest length."""
+    path = "/elections/" + call(officer, "POST", "/elections", {"title": "Chair", "seats": 1}, 201)["id"]
+    for name in ["Amina", "Baraka"]:
+        call(officer, "POST", path + "/candidates", {"name": name}, 201)
+    numbers = [longest(f"K-{i}") for i in range(21_000)]
+    for route in ["/invitations", "/invitations/renew", "/invitations/cancel"]:
+        call(officer, "POST", path + route, {"membership_numbers": numbers[:1001]}, 400)
+    codes = [code for at in range(0, 21_000, 1000) for code in issue(path + "/invitations", numbers[at : at + 1000])]
+    call(officer, "POST", path + "/invitations/cancel", {"membership_numbers": numbers[20_000:]}, 204)
+    call(officer, "POST", path + "/open")
+
+    renewed = issue(path + "/invitations/renew", numbers[2:1002])
+    assert len(set(codes + renewed)) == 22_000
+    for token, code, number in zip(voters.values(), [codes[0], codes[1], renewed[0]], numbers):
+        assert call(token, "POST", "/claim", {"code": code})["membership_number"] == number
+    assert numbers_on_roll(path, "") == sorted(numbers[:20_000])
+    assert numbers_on_roll(path, "&unclaimed=true&limit=1000") == sorted(numbers[3:20_000])
+    vote_and_close(path, [[1], [1], [2]])
+    assert [result_of(path)[figure] for figure in ["members", "ballots"]] == [20_000, 3]
+
+
 rng = random.Random(1)
 server = start()
 try:
@@ -141,6 +179,7 @@ try:
     accounts = [{"name": f"member{i}", "password": PASSWORD} for i in range(40)]
     voters = {account["name"]: call(None, "POST", "/join", account)["token"] for account in accounts}
     most_of_everything()
+    a_large_register()
     most_tangled_twenty()
     at_the_limit_of_the_search()
     server.terminate()

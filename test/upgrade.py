@@ -66,3 +66,8 @@ with serving(OFFICER_NAME="deputy"):
             break
         time.sleep(0.1)
     assert [seat["winner"].get("load") for seat in json.loads(result)["seats"]] == ["1/12", "1/8", None]
+
+    # The earlier data has no table of invitations.
+    draft = json.loads(send(deputy, "POST", "/elections", {"title": "Chair", "seats": 1})[1])["id"]
+    issued = json.loads(send(deputy, "POST", f"/elections/{draft}/invitations", {"membership_numbers": ["K1"]})[1])
+    assert send(officer, "POST", "/claim", {"code": issued["invitations"][0]["code"]})[0] == 200
