@@ -5,7 +5,7 @@ import server/http { Request, Response, Staff }
 import server/verbs { Verbs }
 import ./codes
 import ./constitution { Name, reading }
-import ./state { database, Invitation, PlaceKey, State }
+import ./state { database, Invitation, is_unclaimed, PlaceKey, State }
 
 pub fn add_routes(edit router: http.Router<Text>) {
   // Without `sensitive`, a reply's codes would be stored along with its request's idempotency key.
@@ -68,6 +68,10 @@ fn cancel(officer: Staff<Text>, request: Request, id: Str, batch: Batch) -> Resp
 
 // Returns each number's place, or fails unless they're all different and unclaimed.
 fn unclaimed_places(state: State, id: Str, numbers: Numbers) -> List<PlaceKey> {
+  claim if succeeds {
+    every place in result { place.0 == id and is_unclaimed(state.invitations.row(place)) }
+  }
+
   var places = Set<PlaceKey>()
   for i, number in numbers {
     place =
@@ -84,6 +88,8 @@ fn unclaimed_places(state: State, id: Str, numbers: Numbers) -> List<PlaceKey> {
 }
 
 fn unclaimed_place(state: State, id: Str, number: Str) -> PlaceKey? {
+  claim if result is some(found) { found.0 == id and is_unclaimed(state.invitations.row(found)) }
+
   (place, invitation) = try state.invitations.find(it => it.number_as_read, (id, reading(number)))
   if invitation.holder is none { place } else { none }
 }

@@ -250,7 +250,7 @@ fn may_become(before: Election?, after: Election?) -> Bool {
   }
 }
 
-fn is_unclaimed(row: Invitation?) -> Bool { row is some(invitation) and invitation.holder is none }
+pub fn is_unclaimed(row: Invitation?) -> Bool { row is some(invitation) and invitation.holder is none }
 
 // Whether a change gave this unclaimed place to `user`, before closing, and as their only one.
 fn is_claim(before: State, after: State, user: Str, place: PlaceKey) -> Bool {
