@@ -44,6 +44,21 @@ fn try_code(caller: SignedIn<Text>, request: Request, body: http.Later<Claim>) -
 
 // Gives `user` the place that has this code, unless it's already theirs.
 fn give_place(edit state: State, code_hash: CodeHash, user: Str, name: Str) -> PlaceKey {
+  // The place had this code, and was nobody else's.
+  claim if succeeds {
+    (old state).invitations.row(result) is some(was)
+      and was.code_hash == code_hash
+      and (was.holder is none or was.holder == user)
+  }
+
+  claim if succeeds {
+    state.invitations.row(result) == Invitation { code_hash, holder: user }
+      and state.invitations.differs_only_at(old state.invitations, result)
+      and state.roll.differs_only_at(old state.roll, (result.0, user))
+  }
+
+  claim if fails { identical(state, old state) }
+
   (place, invitation) = place_with(state, code_hash)
   (id, membership_number) = place
   state.check_not_closed(id)

@@ -201,10 +201,12 @@ pub State is saved_state.Stored {
     kept_is_final = tx.keeps_rule("a result is published once, after voting closes", is_final)
     proved require kept_is_final
 
-    // These are only proved, since checking a field takes a search. Only tests skip the proof.
+    // These are only proved, since checking them takes a search. Only tests skip the proof.
     if not tx.skips_proof {
       proved require if before.has_valid_elections() { after.has_valid_elections() }
       proved require if before.has_valid_results() { after.has_valid_results() }
+      proved require if before.has_one_holder_each() { after.has_one_holder_each() }
+      proved require keeps_opened_rolls(before, after)
     }
   }
 }
@@ -230,8 +232,37 @@ spec fn State.has_valid_results(self) -> Bool {
   }
 }
 
+// An account is on a roll under an invited number exactly if it's that place's holder.
+spec fn State.has_one_holder_each(self) -> Bool {
+  every place: PlaceKey {
+    if @invitations.row(place) is some(invitation) {
+      every member: Text { @holds(member, place) == (invitation.holder == member) }
+    }
+  }
+}
+
 pub proof fn new_state_is_valid() {
   claim State {}.has_valid_elections() and State {}.has_valid_results()
+  claim State {}.has_one_holder_each()
+}
+
+// Once voting opens, no number joins or leaves a roll, and every member keeps their place.
+spec fn keeps_opened_rolls(before: State, after: State) -> Bool {
+  every place: PlaceKey {
+    if before.elections.row(place.0)?.stage != :draft {
+      after.is_on_roll(place) == before.is_on_roll(place) and every member: Text {
+        if before.holds(member, place) { after.holds(member, place) }
+      }
+    }
+  }
+}
+
+spec fn State.is_on_roll(self, place: PlaceKey) -> Bool {
+  is_unclaimed(@invitations.row(place)) or any member: Text { @holds(member, place) }
+}
+
+spec fn State.holds(self, member: Text, place: PlaceKey) -> Bool {
+  @roll.row((place.0, member))?.membership_number == place.1
 }
 
 spec fn is_well_numbered(election: Election) -> Bool {
@@ -250,7 +281,9 @@ fn may_become(before: Election?, after: Election?) -> Bool {
   }
 }
 
-pub fn is_unclaimed(row: Invitation?) -> Bool { row is some(invitation) and invitation.holder is none }
+pub fn is_unclaimed(row: Invitation?) -> Bool {
+  row is some(invitation) and invitation.holder is none
+}
 
 // Whether a change gave this unclaimed place to `user`, before closing, and as their only one.
 fn is_claim(before: State, after: State, user: Str, place: PlaceKey) -> Bool {
