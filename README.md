@@ -44,6 +44,51 @@ The result's `explanation` has paragraphs such as this one:
 > Amina would leave only 1 seat, and it would take 2 to fill the guaranteed places that remain: 1
 > for the Coast region and 1 for the Deaf group.
 
+## An election with codes
+
+Members needn't join before voting opens. The officer can invite the register's membership numbers,
+and hand each member the code for their place. This goes on from the session above:
+
+```sh
+e=/elections/$(call $officer POST /elections '{"title": "Chair", "seats": 1}' | field id)
+call $officer POST $e/candidates '{"name": "Amina"}'
+call $officer POST $e/candidates '{"name": "Baraka"}'
+issued=$(call $officer POST $e/invitations '{"membership_numbers": ["K-001", "K-002"]}')
+code=$(echo "$issued" | python3 -c "import json, sys; print(json.load(sys.stdin)['invitations'][0]['code'])")
+call $officer POST $e/open ''
+
+ben=$(curl -s $api/join --json '{"name": "ben", "password": "known only to Ben"}' | field token)
+call $ben POST /claim "{\"code\": \"$code\"}"
+call $ben PUT $e/ballots/ben '{"approved": [1]}'
+
+call $officer GET "$e/roll?unclaimed=true" ''
+call $officer POST $e/invitations/renew '{"membership_numbers": ["K-002"]}'
+
+call $officer POST $e/close ''
+sleep 1
+call $ben GET $e/result ''
+```
+
+A code is 16 digits, as in `4821-0937-5560-1274`, and spaces and hyphens in it are ignored. Only the
+reply that issues it shows it, so renew one that's lost. An unclaimed place counts as a member in the
+roll's `total`, the check before opening and the result.
+
+- **Whoever holds an unused code can claim it, the officer included.** So a new officer should renew
+  them all. Once voting is open, a claim can't be undone.
+- **The officer can tell that an unclaimed place hasn't voted.**
+- The data folder has each code's SHA-256 hash. Sixteen digits are few enough to search for, so keep
+  the folder and its backups private while any code is unused.
+
+`POST /claim` gives the first of these refusals that applies:
+
+| Refusal | Why |
+|-|-|
+| 429 | The account has had too many `bad_code`s. It gets ten at once, and then ten an hour. A restart forgets them |
+| 400 `bad_code` | The code is malformed, unknown, renewed or cancelled, or its member was struck off |
+| 409 `closed` | Voting has closed |
+| 409 `code_used` | Another account claimed it |
+| 409 `already_enrolled` | This account has another place on that roll |
+
 ## The officer
 
 Once the service starts with an `OFFICER_NAME`, that account is the only officer, and runs every
@@ -53,7 +98,7 @@ without a name, or with an empty one, leaves the officers as they were.
 To replace the officer, restart with a new name and password. Every earlier officer becomes an
 ordinary account, in the sessions that they already have too. They keep their password, their places
 on rolls, their ballots and the members whom they help. That can't be undone, so to bring someone
-back, give them a new name.
+back, give them a new name. The codes that they issued still work until they're renewed.
 
 The service says why and exits with 2, and no account changes, if the name is an ordinary account's
 (a former officer's included), or if it's new and either it or its password is refused, or there's no
@@ -70,9 +115,13 @@ An election's `stage` goes from `draft` to `open` to `closed`. Below, `…` stan
 | Anyone | `GET /healthz` | Says that the service is up |
 | Signed in | `POST /password`, `POST /logout` | Changes `old_password` to `password`, or ends the session |
 | Signed in | `GET /elections` | Lists the elections that the caller takes part in |
+| Signed in | `POST /claim` | Takes a `code`, and gives the caller its place on a roll |
 | Officer | `POST /elections`, `PUT …/constitution` | Creates a draft, or amends it |
 | Officer | `POST …/candidates`, `DELETE …/candidates/:number` | Nominates or withdraws a candidate |
-| Officer | `GET`, `POST …/roll`, `DELETE …/roll/:member` | Lists the roll (`?from=` takes a page's `next`), or edits it |
+| Officer | `GET`, `POST …/roll`, `DELETE …/roll/:member` | Lists the roll (`?from=` takes a page's `next`, and `?unclaimed=true` keeps only unclaimed places), or edits it |
+| Officer | `POST …/invitations` | Puts `membership_numbers` on a draft's roll, and returns their codes |
+| Officer | `POST …/invitations/renew` | Gives unclaimed `membership_numbers` new codes, until voting closes |
+| Officer | `POST …/invitations/cancel` | Takes unclaimed `membership_numbers` off a draft's roll |
 | Officer | `GET …/readiness` | Lists the `problems` that would stop voting from opening |
 | Officer | `POST …/open` | Draws the `lots` and opens voting, or replies 409 with those problems |
 | Officer | `POST …/close` | Closes voting and starts the count |
@@ -93,10 +142,10 @@ An account's name has 1 to 64 bytes, in any script, and may have spaces and punc
 - A name with an invisible character, or a space at either end.
 - A name that can't be one part of a path, such as `a/b` or `..`.
 
-An account that already joined under an email address still logs in, but can't be enrolled or be a
-helper, so its owner has to join again under another name. `OFFICER_NAME` may be an email address,
-and that account works like any other. Enrolling any other address, or naming one as a helper, gets
-400 `no_account` with a message that says why, whether or not it has an account.
+An account that already joined under an email address still logs in, and can claim a place with a code.
+To be enrolled by name or be a helper, its owner has to join again under another name. `OFFICER_NAME`
+may be an email address, and that account works like any other. Enrolling any other address, or naming
+one as a helper, gets 400 `no_account` with a message that says why, whether or not it has an account.
 
 ## What a result shows
 
@@ -127,7 +176,8 @@ No rule can hide everything:
 
 An election has at most 100 seats, 100 candidates, 50 regions and 50 groups. A name, other than an
 account's, has at most 100 characters, and members are enrolled up to 1,000 at a time, in a body of at
-most 256 KiB. Counting 100,000 ballots for 100 seats takes about 3 seconds. Nothing limits how often a
+most 256 KiB. Numbers are invited, renewed or cancelled up to 1,000 at a time, all or none, in 2 MiB.
+Counting 100,000 ballots for 100 seats takes about 3 seconds. Nothing limits how often a
 ballot is changed, and each change is logged, so rotate the log or keep it off the data's disk.
 
 Anyone may join, and there's no cap on the number of accounts. Each address can make about 600 an
@@ -206,22 +256,43 @@ changes are saved, nor in data that an earlier version saved.
 - Candidates have different numbers, and once voting opens the lots have each of them once. The count
   also checks these two on every call.
 - A saved council fills the seats from its own election's candidates, and meets its constitution.
+- An invited number is held by at most one account, which is the one that claimed it.
+- Once voting opens, no membership number joins or leaves the roll, and every member keeps theirs.
 
 Proved for every route and job, and checked again at each change:
 
 - A ballot changes only while voting is open, for a member on the roll, and by that member or their
   current helper. A helper never changes one that the member cast. Only a member names their helper.
-- Only an officer changes an election or its roll. Once voting opens, the only such change is to
-  close it. A result is saved only after that, and never changes.
+- Only an officer changes an election. Once voting opens, the only such change is to close it. A
+  result is saved only after that, and never changes.
+- A roll changes in only three ways: an officer edits a draft's, an officer renews an unclaimed place's
+  code, or an account that has no place on it takes one unclaimed place for itself. None of them
+  happens after closing.
 
 Only tested:
 
 - That valid requests are accepted.
-- That a membership number is on a roll only once. The store also checks that at each change, but
-  ignores only case and spaces at the ends. A roll that an earlier version saved isn't searched for
-  numbers that differ just in other spacing or invisible characters.
+- That a membership number is on a roll only once. At each change, the store also checks that among
+  invited numbers, and among those with accounts, where it ignores only case and spaces at the ends.
+  A roll that an earlier version saved isn't searched for numbers that differ just in other spacing
+  or invisible characters.
 - That whoever can join can be enrolled, be a helper and vote under that name, and that a refused
   sign-up saves nothing. A test tries generated names.
+
+### Codes
+
+Proved of `give_place` in src/claims.stet: a claim succeeds only for a place that has the hash that it's
+handed, and that no other account holds. It changes no other place, and a refusal changes nothing.
+
+Only tested:
+
+- That the hash is that of the code that was sent, that a right code is accepted, which refusal is
+  given, and that renewing, cancelling and striking off stop a code working. These and the roll's
+  totals are compared with a plain model, on drawn requests. Other tests send claims at the same time.
+- The limit on wrong guesses, a code's form, and that no code is logged or written to the disk. The
+  digits come from the system's random numbers, which are trusted.
+- That paging gives each number once, even with claims between the pages, and that unclaimed places
+  count in the check before opening and in the result. A script runs an election with 20,000 numbers.
 
 ### The officer
 
