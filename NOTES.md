@@ -2,7 +2,10 @@
 
 ## Open questions
 
-None.
+- Should giving back a place withdraw the ballot that was cast from it? The ticket doesn't say. For now
+  it does, whoever cast it, and the member votes again from the next place that they claim. If the
+  ballot stayed, each holder of one code could leave another in the count, against rule 1. The other
+  safe choice is to refuse until the ballot is withdrawn, but the ticket lists no such refusal.
 
 ## Rules that must always hold
 
@@ -15,9 +18,9 @@ None.
    seat goes to the candidate whom Phragmén's method puts first.
 5. If the candidates can't meet the guarantees, we're told which, and voting doesn't open.
 6. Once voting opens, nobody can change the constitution, the candidates or the roll's membership
-   numbers, and nobody can take or move a place that I hold, not even the officer. Claiming a place
-   and renewing a code are the only changes to a roll while voting is open. Once the result is out,
-   nobody can change that.
+   numbers, and nobody can take or move a place that I hold, not even the officer. Claiming a place,
+   giving one back and renewing a code are the only changes to a roll while voting is open. Once the
+   result is out, nobody can change that.
 7. If the service let me join, an officer can put me on a roll, a member can name me as their helper,
    and once I'm enrolled I can cast my ballot, all under the name that I joined with. The one
    exception is an account that already has an email address as its name (README.md, Names).
@@ -26,9 +29,12 @@ None.
    once such a candidate has won. A result that was out before this rule stays as it was.
 10. An officer who has been replaced can do nothing that an ordinary account can't.
 11. My ballot is counted as I marked it, however many of us vote.
-12. My code gives one account one place, and no account gets two places on a roll, even if claims
-    arrive together. A refused claim changes no place and uses up no code.
+12. My code gives one place to one account at a time, and no account holds two places on a roll, even
+    if claims arrive together. A refused claim changes no place and uses up no code.
 13. Only the reply that issues my code shows it. It's never in the log or the data folder.
+14. Only I can give back my place. My helper can't, and nor can the officer.
+15. Giving back a place never changes which membership numbers are on the roll.
+16. A place has at most one ballot in the count, however often it changes hands.
 
 ## Other rules
 
@@ -45,11 +51,12 @@ None.
 - A member is whoever a returning officer enrolls by name, or whoever claims an invited number with
   its code. The officer has to check, outside the service, that the account is that person's, or that
   the code reaches them.
-- Once voting is open, there's no cure for a member who is left off the roll, whose code someone else
-  has used, or who forgets their password, though a helper they've already named can still cast their
-  ballot. An officer who could add members or reset passwords could also add or take over ballots.
-- The roll lists those who were enrolled by name, and then the invited places by number. A claim
-  doesn't move a place in that list, so it can't make paging skip or repeat one.
+- Once voting is open, there's no cure for a member who is left off the roll, whose place someone else
+  has claimed and won't give back, or who forgets their password, though a helper they've already named
+  can still cast their ballot. An officer who could add members or reset passwords could also add or
+  take over ballots.
+- The roll lists those who were enrolled by name, and then the invited places by number. Claiming a place
+  or giving it back doesn't move it in that list, so neither can make paging skip or repeat one.
 - A batch of numbers is refused for its first bad entry. To renewing and cancelling, a number that was
   enrolled by name is `already_claimed`.
 - A claim whose body isn't just a `code` in a string counts as a malformed code.
@@ -63,10 +70,11 @@ None.
   that's repeated counts once, and a number that isn't a candidate's gets the ballot refused.
 - A member has one helper at a time in each election, and can change them at any stage. A helper
   needs an account but not a place on the roll, isn't asked first, and may help many members.
-- A ballot that a helper cast still counts after they're dismissed. The member can see who cast it.
-- A claim, or a change to a ballot or a helper, is made each time that it's sent, even if it repeats an
-  `idempotency-key` header. Only officers' routes honor that header. Codes aren't kept, so repeating
-  a request that issued some gets 409 `already_done`. If its reply was lost, renew them.
+- A ballot that a helper cast still counts after they're dismissed, or give back a place of their own.
+  The member can see who cast it.
+- Claiming, giving back, or changing a ballot or a helper is done each time that it's sent, even if it
+  repeats an `idempotency-key` header. Only officers' routes honor that header. Codes aren't kept, so
+  repeating a request that issued some gets 409 `already_done`. If its reply was lost, renew them.
 - A helper who is refused with `cast_alone` learns that the member has voted, but not how.
 - A candidate has at most one region and any number of groups, spelled exactly as in the
   constitution. A region or a group may be named with 0 places.
