@@ -6,7 +6,7 @@ import server/private_rows
 import server/rules
 import server/saved_state { Edit }
 import ./election { Election }
-import ./state { database, MemberKey, State, officer_role }
+import ./state { database, MemberKey, PlaceKey, State, officer_role }
 
 // Saves a member's or a helper's change without its idempotency key. The library limits the keys of
 // each account, but a member could name one new helper after another until memory was full of them.
@@ -37,6 +37,11 @@ pub fn own_key(state: State, user: Str, election_id: Str) -> MemberKey {
   }
 
   (election_id, user)
+}
+
+// Whoever has no place on the roll gets 404, even if they may see the election.
+pub fn own_place(state: State, user: Str, election_id: Str) -> PlaceKey {
+  (election_id, error.found(state.roll.get((election_id, user))).membership_number)
 }
 
 // The key of a ballot that `user` may act on. A refusal doesn't say whether the member exists.

@@ -1,4 +1,4 @@
-// The route by which a member claims their place on a roll, with its code.
+// The routes by which a member claims a place on a roll with its code, or gives it back.
 import error
 import json { Json }
 import server/http { Request, Response, SignedIn }
@@ -10,6 +10,7 @@ import ./state { database, Invitation, PlaceKey, State, Voter }
 
 pub fn add_routes(edit router: http.Router<Text>) {
   router.with(http.Options { sensitive: true }, group => group.write("POST /claim", claim_place))
+  router.write("DELETE /elections/:id/claim", give_back)
 }
 
 data Claim is Json { code: Text }
@@ -88,4 +89,28 @@ fn bad_code() -> error.Error {
     "that code doesn't work; check it, or ask the officer for a new one",
     code: "bad_code",
   )
+}
+
+fn give_back(caller: SignedIn<Text>, request: Request, id: Str) -> Response {
+  access.write(request, caller, (state, tx) => {
+    free_place(edit state, tx.user_id, id)
+    http.empty(204)
+  })
+}
+
+// Takes `user` off this election's roll. Their place is then unclaimed, and keeps its code.
+fn free_place(edit state: State, user: Str, id: Str) {
+  place = access.own_place(state, user, id)
+  state.check_not_closed(id)
+  invitation = state.invitations.get(place) else fail error.conflict(
+    "you were enrolled by name, so you can't give your place back",
+    code: "not_claimed",
+  )
+
+  state.invitations.put(place, Invitation { ..invitation, holder: none })
+  state.roll.remove((id, user))
+  state.helpers.remove((id, user))
+
+  // If this stayed, it would be counted as well as the ballot of the place's next holder.
+  state.ballots.remove((id, user))
 }

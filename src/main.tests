@@ -1039,6 +1039,8 @@ fn set_up_customer(name: Str) -> Customer {
     _ = officer.put("{path}/constitution", constitution)
     _ = officer.post("{path}/candidates", `{"name": "Esther", "groups": ["Blind", "Deaf"]}`)
     issued = invite(officer, path, List.filled_by(5, i => "{name}-{i}"))
+    _ = send_code(helper, issued[0])
+    _ = give_back(helper, path)
     _ = send_code(invited, issued[0])
     _ = renew(officer, path, ["{name}-1", "{name}-2"])
     _ = cancel(officer, path, ["{name}-3", "{name}-4"])
@@ -1104,7 +1106,7 @@ test "while voting is open, nobody else can tell whom a member approved" {
     )
 
     expect send_code(bo, issued[0]).status() == 200
-    try_refused_writes(outsiders, path, issued)
+    try_writes(outsiders, path, issued)
   })
 }
 
@@ -1122,8 +1124,9 @@ fn open_with_claims(
   (path, issued)
 }
 
-// A two-worlds test can't make these requests up by itself.
-fn try_refused_writes(outsiders: [TestClient], path: Str, issued: [Text]) {
+// A two-worlds test can't make these requests up by itself. An outsider who gives back a place
+// claims it again, so that they still see the election.
+fn try_writes(outsiders: [TestClient], path: Str, issued: [Text]) {
   for outsider in outsiders {
     _ = outsider.put("{path}/constitution", two_seats)
     _ = outsider.delete("{path}/candidates/1")
@@ -1131,6 +1134,8 @@ fn try_refused_writes(outsiders: [TestClient], path: Str, issued: [Text]) {
     _ = outsider.delete("{path}/ballots/ann")
     for code in issued { _ = send_code(outsider, code) }
     for route in invitation_routes { _ = send_numbers(outsider, "{path}/{route}", ["ann"]) }
+    _ = give_back(outsider, path)
+    for code in issued { _ = send_code(outsider, code) }
   }
 }
 
@@ -1198,7 +1203,7 @@ test "nobody else can tell which ballot is whose, whoever cast it, even after th
       expect result_once_counted(officer, path).int_at("ballots") == histories.size
     }
 
-    try_refused_writes(outsiders, path, issued)
+    try_writes(outsiders, path, issued)
   })
 }
 
@@ -1642,6 +1647,199 @@ test "an account that already has an email address can use a place that it claim
     expect vote(amina, path, name, [1]).status() == 204
     expect amina.get("{path}/ballots/{name}").json_at("approved") == "[1]"
     expect amina.delete("{path}/ballots/{name}").status() == 204
+  })
+}
+
+fn give_back(client: TestClient, path: Str) -> Reply { client.delete("{path}/claim") }
+
+// Opens an election for one seat. Returns its path, and the codes for K-001 and K-002.
+fn open_with_two_places(officer: TestClient) -> (Text, List<Text>) {
+  path = chair_election(officer)
+  issued = invite(officer, path, ["K-001", "K-002"])
+  expect officer.post("{path}/open", "").status() == 200
+  (path, issued)
+}
+
+// Closes an election for one seat. Returns its members, its ballots, its winner and their
+// approvals.
+fn close_and_count(officer: TestClient, path: Str) -> (Int, Int, Text, Int) {
+  expect officer.post("{path}/close", "").status() == 202
+  result = result_once_counted(officer, path)
+  (
+    result.int_at("members"),
+    result.int_at("ballots"),
+    result.text_at("seats.0.winner.candidate.name"),
+    result.int_at("seats.0.winner.approvals"),
+  )
+}
+
+test "a place that was claimed by mistake is given back, and its member claims it" {
+  with_server(() => {
+    (officer, ann, hal) = (log_in("officer"), sign_up("ann"), sign_up("hal"))
+    (path, issued) = open_with_two_places(officer)
+    expect send_code(hal, issued[0]).status() == 200
+    expect verdict(send_code(ann, issued[0])) == "409 code_used"
+
+    expect give_back(hal, path).status() == 204
+    expect hal.get(path).status() == 404
+    expect hal.get("/elections").int_at("elections.size") == 0
+
+    expect send_code(ann, issued[0]).text_at("membership_number") == "K-001"
+    expect send_code(hal, issued[1]).text_at("membership_number") == "K-002"
+    for client in [ann, hal] { expect vote(client, path, client.name, [1]).status() == 204 }
+    expect close_and_count(officer, path) == (2, 2, "Amina", 2)
+  })
+}
+
+test "a place that's given back stays unclaimed after a restart, and can be renewed" {
+  with_server(() => {
+    (officer, ann, hal) = (log_in("officer"), sign_up("ann"), sign_up("hal"))
+    (path, issued) = open_with_two_places(officer)
+    expect send_code(hal, issued[0]).status() == 200
+    expect give_back(hal, path).status() == 204
+    power_loss()
+    start([])
+    for query in ["", "?unclaimed=true"] {
+      page = officer.get("{path}/roll{query}")
+      expect page.int_at("total") == 2
+      expect page.json_at("members")
+        == `[{"membership_number":"K-001"},{"membership_number":"K-002"}]`
+    }
+
+    expect give_back(hal, path).status() == 404
+    expect send_code(hal, issued[0]).status() == 200
+    expect give_back(hal, path).status() == 204
+    renewed = codes_in(renew(officer, path, ["K-001"]), ["K-001"])
+    expect verdict(send_code(ann, issued[0])) == "400 bad_code"
+    expect send_code(ann, renewed[0]).status() == 200
+  })
+}
+
+test "a place that's given back can be cancelled, and one enrolled by name can't be given back" {
+  with_server(() => {
+    (officer, hal) = (log_in("officer"), sign_up("hal"))
+    path = chair_election(officer)
+    expect send_code(hal, invite(officer, path, ["K-001", "K-002"])[0]).status() == 200
+    expect give_back(hal, path).status() == 204
+    expect cancel(officer, path, ["K-001"]).status() == 204
+    expect enroll(officer, path, [("hal", "K-003")]).status() == 204
+
+    expect verdict(give_back(hal, path)) == "409 not_claimed"
+    expect officer.post("{path}/open", "").status() == 200
+    expect verdict(give_back(hal, path)) == "409 not_claimed"
+    expect officer.post("{path}/close", "").status() == 202
+    expect verdict(give_back(hal, path)) == "409 closed"
+    expect column(officer.get("{path}/roll"), "members", "membership_number") == ["K-003", "K-002"]
+  })
+}
+
+test "only its holder gives back a place, and that dismisses their helper" {
+  with_server(() => {
+    (officer, ann, hal) = (log_in("officer"), sign_up("ann"), sign_up("hal"))
+    (path, issued) = open_with_two_places(officer)
+    expect send_code(ann, issued[0]).status() == 200
+    expect appoint(ann, path, "hal").status() == 200
+
+    rows = stored_rows()
+    for client in [hal, officer] {
+      refused = give_back(client, path)
+      expect refused.status() == 404 and refused.body == give_back(client, "/elections/none").body
+    }
+
+    expect give_back(anonymous(), path).status() == 401
+    expect stored_rows() == rows
+    expect officer.get("{path}/roll").text_at("members.0.name") == "ann"
+
+    expect give_back(ann, path).status() == 204
+    expect hal.get(path).status() == 404
+    expect send_code(ann, issued[1]).status() == 200
+    expect ann.get("{path}/helper").status() == 404
+  })
+}
+
+test "whoever gives back a place keeps their other places, and the members whom they help" {
+  with_server(() => {
+    (officer, ann, hal) = (log_in("officer"), sign_up("ann"), sign_up("hal"))
+    (path, issued) = open_with_two_places(officer)
+    (other, other_codes) = open_with_two_places(officer)
+    expect send_code(ann, issued[0]).status() == 200
+    expect appoint(ann, path, "hal").status() == 200
+    for code in [issued[1], other_codes[1]] { expect send_code(hal, code).status() == 200 }
+    expect appoint(hal, other, "ann").status() == 200
+    expect vote(hal, other, "hal", [2]).status() == 204
+    expect vote(hal, path, "ann", [2]).status() == 204
+
+    expect give_back(hal, path).status() == 204
+    expect officer.get("{other}/roll").text_at("members.1.name") == "hal"
+    expect hal.get("{other}/helper").text_at("name") == "ann"
+    for ballot in ["{other}/ballots/hal", "{path}/ballots/ann"] {
+      expect hal.get(ballot).body == `{"approved":[2],"cast_by":"hal"}`
+    }
+
+    expect vote(hal, path, "ann", [1]).status() == 204
+    expect verdict(vote(hal, path, "hal", [1])) == "403 not_your_ballot"
+  })
+}
+
+test "a place can't be given back once voting has closed" {
+  with_server(() => {
+    (officer, ann, ben) = (log_in("officer"), sign_up("ann"), sign_up("ben"))
+    (path, issued) = open_with_two_places(officer)
+    expect send_code(ann, issued[0]).status() == 200
+    expect officer.post("{path}/close", "").status() == 202
+    expect verdict(give_back(ann, path)) == "409 closed"
+    expect officer.get("{path}/roll").text_at("members.0.name") == "ann"
+    expect give_back(ben, path).status() == 404
+  })
+}
+
+test "a place that's passed around has only its last holder's ballot, whoever cast the others" {
+  with_server(() => {
+    (officer, ann, ben, hal) = (log_in("officer"), sign_up("ann"), sign_up("ben"), sign_up("hal"))
+    (path, issued) = open_with_two_places(officer)
+    for member in [ann, ben, hal] {
+      expect send_code(member, issued[0]).status() == 200
+      if member.name != "hal" { expect appoint(member, path, "hal").status() == 200 }
+      expect vote(hal, path, member.name, [2]).status() == 204
+      expect give_back(member, path).status() == 204
+    }
+
+    expect send_code(ann, issued[0]).status() == 200
+    expect ann.get("{path}/ballots/ann").status() == 404
+    expect vote(ann, path, "ann", [1]).status() == 204
+    expect close_and_count(officer, path) == (2, 1, "Amina", 1)
+  })
+}
+
+test "giving back neither counts as a wrong guess nor earns one back" {
+  with_server(() => {
+    (officer, hal) = (log_in("officer"), sign_up("hal"))
+    (named, closed) = (open_election(officer, ["hal"]), open_election(officer, ["hal"]))
+    expect officer.post("{closed}/close", "").status() == 202
+    (path, issued) = open_with_two_places(officer)
+    for i in 0..9 { _ = guess(hal, i) }
+
+    expect send_code(hal, issued[0]).status() == 200
+    expect [path, path, named, closed].map(it => verdict(give_back(hal, it)))
+      == ["204", "404 not_found", "409 not_claimed", "409 closed"]
+    expect send_code(hal, issued[0]).status() == 200
+    expect [9, 10].map(i => guess(hal, i).status()) == [400, 429]
+
+    expect give_back(hal, path).status() == 204
+    expect send_code(hal, issued[1]).status() == 429
+  })
+}
+
+test "claiming and giving back leaves nothing stored, not even an idempotency key" {
+  with_server(() => {
+    (officer, hal) = (log_in("officer"), sign_up("hal"))
+    (path, issued) = open_with_two_places(officer)
+    rows = stored_rows()
+    for key in [1, 1, 2] {
+      expect send_code(hal, issued[0]).status() == 200
+      expect give_back(with_key(hal, key), path).status() == 204
+      expect stored_rows() == rows
+    }
   })
 }
 

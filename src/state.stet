@@ -142,29 +142,35 @@ pub State is saved_state.Stored {
     kept_is_fixed = tx.keeps_rule("once voting opens, an election can only close", is_fixed)
     proved require kept_is_fixed
 
-    roll_is_fixed = roll.all_changes(before.roll, ((election, member), _, now) => {
+    roll_is_fixed = roll.all_changes(before.roll, ((election, member), was, now) => {
       if is_officer and before.stage(election) == :draft { return true }
-      voter = now else return false
-      member == tx.user_id and is_claim(before, after, member, (election, voter.membership_number))
+      voter = now else was else return false
+      place = (election, voter.membership_number)
+      member == tx.user_id
+        and (is_claim(before, after, member, place) or is_given_back(before, after, member, place))
     })
 
-    kept_roll_is_fixed =
-      tx.keeps_rule("a roll changes only by a claim, or by an officer in a draft", roll_is_fixed)
+    kept_roll_is_fixed = tx.keeps_rule(
+      "a roll changes only by claiming or giving back, or by an officer in a draft",
+      roll_is_fixed,
+    )
     proved require kept_roll_is_fixed
 
     places_are_fixed = invitations.all_changes(before.invitations, (place, was, now) => {
       stage = before.stage(place.0)
       is_renewal = is_unclaimed(was) and is_unclaimed(now) and stage != :closed
-      (is_officer and (stage == :draft or is_renewal)) or is_claim(before, after, tx.user_id, place)
+      (is_officer and (stage == :draft or is_renewal))
+        or is_claim(before, after, tx.user_id, place)
+        or is_given_back(before, after, tx.user_id, place)
     })
 
     kept_places_are_fixed = tx.keeps_rule(
-      "a place is claimed, or an officer renews it or edits a draft",
+      "a place is claimed or given back, or an officer renews it or edits a draft",
       places_are_fixed,
     )
     proved require kept_places_are_fixed
 
-    // A helper also goes when an officer takes their member off the roll.
+    // A helper also goes when their member leaves the roll.
     named_by_member = helpers.all_changes(before.helpers, (key, _, now) => {
       if roll.has(key) { tx.user_id == key.1 } else { now is none }
     })
@@ -206,7 +212,7 @@ pub State is saved_state.Stored {
       proved require if before.has_valid_elections() { after.has_valid_elections() }
       proved require if before.has_valid_results() { after.has_valid_results() }
       proved require if before.has_one_holder_each() { after.has_one_holder_each() }
-      proved require keeps_opened_rolls(before, after)
+      proved require keeps_opened_rolls(before, after, tx.user_id)
     }
   }
 }
@@ -246,12 +252,16 @@ pub proof fn new_state_is_valid() {
   claim State {}.has_one_holder_each()
 }
 
-// Once voting opens, no number joins or leaves a roll, and every member keeps their place.
-spec fn keeps_opened_rolls(before: State, after: State) -> Bool {
+// Once voting opens, no number joins or leaves a roll, and every member keeps their place, unless
+// they're the `user` who makes the change and gives it back.
+spec fn keeps_opened_rolls(before: State, after: State, user: Str) -> Bool {
   every place: PlaceKey {
     if before.elections.row(place.0)?.stage != :draft {
       after.is_on_roll(place) == before.is_on_roll(place) and every member: Text {
-        if before.holds(member, place) { after.holds(member, place) }
+        if before.holds(member, place) {
+          after.holds(member, place)
+            or (member == user and is_given_back(before, after, user, place))
+        }
       }
     }
   }
@@ -294,4 +304,16 @@ fn is_claim(before: State, after: State, user: Str, place: PlaceKey) -> Bool {
     and after.invitations.get(place) == Invitation { ..was, holder: user }
     and not before.roll.has((election, user))
     and after.roll.get((election, user))?.membership_number == number
+}
+
+// Whether a change freed this place of `user`'s, before closing, and left nothing of theirs behind.
+fn is_given_back(before: State, after: State, user: Str, place: PlaceKey) -> Bool {
+  election = place.0
+  was = before.invitations.get(place) else return false
+  before.stage(election) != :closed
+    and was.holder == user
+    and after.invitations.get(place) == Invitation { ..was, holder: none }
+    and not after.roll.has((election, user))
+    and not after.helpers.has((election, user))
+    and not after.ballots.has((election, user))
 }

@@ -158,7 +158,7 @@ test "a claim gives its sender one place, and does nothing else" {
   })
 }
 
-test "once voting opens, nobody takes or frees a claimed place" {
+test "once voting opens, nobody takes a claimed place, or removes half of it" {
   var before = at_stage(each(Stage.open, Stage.closed))
   give(edit before, "K1", "cy")
   user = each("cy", "di", "officer")
@@ -177,5 +177,52 @@ test "only an officer renews a code, before closing, and not on a place that's h
   give(edit before, "K1", "cy")
   if stage is not :draft {
     expect not is_allowed(before, user, state => invite(edit state, "K1", "another code"))
+  }
+}
+
+fn give_back(edit state: State, number: Str, member: Str) {
+  hold(edit state, number, none)
+  state.roll.remove(("e", member))
+  state.helpers.remove(("e", member))
+  state.ballots.remove(("e", member))
+}
+
+test "only its holder gives a place back, before closing, unless an officer is editing a draft" {
+  (stage, user) = (each(Stage.all), each("cy", "di", "ann", "officer", ""))
+  var before = at_stage(stage)
+  give(edit before, "K1", "cy")
+  appoint(edit before, "cy", "di")
+  expect is_allowed(before, user, state => give_back(edit state, "K1", "cy"))
+    == ((user == "cy" and stage is not :closed) or (user == "officer" and stage is :draft))
+}
+
+test "a member who was enrolled by name can't leave the roll, or free another's place" {
+  var before = at_stage(each(Stage.all))
+  give(edit before, "K1", "cy")
+  expect not is_allowed(before, "ann", state => state.roll.remove(("e", "ann")))
+  expect not is_allowed(before, "ann", state => give_back(edit state, "K1", "ann"))
+}
+
+test "a place that's given back keeps its number and its code, and nothing of its holder's" {
+  var before = at_stage(:open)
+  give(edit before, "K1", "cy")
+  appoint(edit before, "cy", "di")
+  cast(edit before, "cy", "cy")
+  var freed = copy before
+  give_back(edit freed, "K1", "cy")
+  expect is_allowed(before, "cy", state => state = copy freed)
+
+  var recoded = copy freed, removed = copy freed
+  invite(edit recoded, "K1", "another code")
+  removed.invitations.remove(("e", "K1"))
+  for after in [
+    recoded,
+    removed,
+    State { ..copy freed, invitations: copy before.invitations },
+    State { ..copy freed, roll: copy before.roll },
+    State { ..copy freed, helpers: copy before.helpers },
+    State { ..copy freed, ballots: copy before.ballots },
+  ] {
+    expect not is_allowed(before, "cy", state => state = copy after)
   }
 }
