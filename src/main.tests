@@ -1843,6 +1843,79 @@ test "claiming and giving back leaves nothing stored, not even an idempotency ke
   })
 }
 
+test "a ballot or a helper that races with giving back doesn't outlast the place" {
+  with_server(() => {
+    (officer, ann, hal) = (log_in("officer"), sign_up("ann"), sign_up("hal"))
+    (path, issued) = open_with_two_places(officer)
+    expect send_code(ann, issued[0]).status() == 200 and appoint(ann, path, "hal").status() == 200
+    calls = [
+      ann.new_request("DELETE", "{path}/claim", ""),
+      hal.new_request("PUT", "{path}/ballots/ann", `{"approved": [1]}`),
+      ann.new_request("PUT", "{path}/helper", `{"name": "hal"}`),
+    ]
+
+    statuses = simulate(only: [], () => tasks.map_index(3, i => calls[i].send().status()))
+    expect statuses is [204, 204 | 404, 200 | 404]
+    expect stored_rows("ballots").is_empty() and stored_rows("helpers").is_empty()
+  })
+}
+
+test "when giving back races with another's claim and with closing, the result follows the replies" {
+  with_server(() => {
+    (officer, ann, hal) = (log_in("officer"), sign_up("ann"), sign_up("hal"))
+    (path, issued) = open_with_two_places(officer)
+    expect send_code(hal, issued[0]).status() == 200 and vote(hal, path, "hal", [1]).status() == 204
+    calls = [
+      hal.new_request("DELETE", "{path}/claim", ""),
+      ann.new_request("POST", "/claim", json.object().put("code", issued[0]).finish()),
+      officer.new_request("POST", "{path}/close", ""),
+    ]
+
+    verdicts = simulate(only: [], () => tasks.map_index(3, i => verdict(calls[i].send())))
+    is_kept = verdicts[0] == "409 closed"
+    is_moved = verdicts[..2] == ["204", "200"]
+    expect is_kept or verdicts[0] == "204"
+    expect is_moved or verdicts[1] is "409 code_used" | "409 closed"
+    expect [hal, ann].map(client => client.get(path).status() == 200) == [is_kept, is_moved]
+    result = result_once_counted(officer, path)
+    expect result.int_at("members") == 2 and result.int_at("ballots") == if is_kept { 1 } else { 0 }
+  })
+}
+
+test "whatever fails, a place is given back along with its ballot and its helper, or not at all" {
+  set_time_limit(5m)
+  with_server(() => {
+    (officer, ann, hal) = (log_in("officer"), sign_up("ann"), sign_up("hal"))
+    (path, issued) = open_with_two_places(officer)
+    expect send_code(ann, issued[0]).status() == 200 and appoint(ann, path, "hal").status() == 200
+    expect vote(hal, path, "ann", [1]).status() == 204
+
+    reply = simulate(() => give_back(ann, path))
+    held = 2 - officer.get("{path}/roll?unclaimed=true").int_at("total")
+    if reply.end is :status(204) { expect held == 0 }
+    expect ["roll", "helpers", "ballots"].all(table => stored_rows(table).size == held)
+  })
+}
+
+test "giving back between two pages of the roll doesn't skip or repeat a number" {
+  after_page = each(1..=4)
+  with_server(() => {
+    (officer, names) = (log_in("officer"), ["ann", "bo", "cy", "di", "ed"])
+    people = Map.of(names, name => (Text(name), sign_up(name)))
+    invited = ["ann", "cy", "ed"].map(name => copy people[name])
+    (path, _) = open_with_claims(officer, ["bo", "di"], invited)
+    var pages_read = 0
+    pages = pages_of(officer, "{path}/roll?limit=1", () => {
+      pages_read += 1
+      if pages_read == after_page {
+        for client in invited { expect give_back(client, path).status() == 204 }
+      }
+    })
+
+    expect pages.join([]).sorted() == ["ann", "bo", "cy", "di", "ed"]
+  })
+}
+
 // A plain model of one election's roll. Each method returns the verdict that the service should
 // give.
 data ModelPlace { name: Text? = none, code: Text? = none }
