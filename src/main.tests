@@ -1917,8 +1917,14 @@ test "giving back between two pages of the roll doesn't skip or repeat a number"
 }
 
 // A plain model of one election's roll. Each method returns the verdict that the service should
-// give.
-data ModelPlace { name: Text? = none, code: Text? = none }
+// give. A ballot is kept in its place here, so no place can have two.
+data ModelPlace {
+  name: Text? = none,
+  code: Text? = none,
+  helper: Text? = none,
+  ballot_cast_by: Text? = none,
+}
+
 data RollModel { stage: Stage = :draft, places: Map<Text, ModelPlace> = Map() }
 
 fn RollModel.has_account(self, name: Str) -> Bool { @places.any((_, place) => place.name == name) }
@@ -1970,6 +1976,57 @@ fn RollModel.send_code(edit self, name: Str, code: Str) -> Text {
   "200"
 }
 
+fn RollModel.number_of(self, name: Str) -> Text? {
+  @places.keys().first_where(number => @places[number].name == name)
+}
+
+fn RollModel.give_back(edit self, name: Str) -> Text {
+  number = @number_of(name) else return "404 not_found"
+  if @stage is :closed { return "409 closed" }
+  code = @places[number].code else return "409 not_claimed"
+  @places[number] = ModelPlace { code }
+  "204"
+}
+
+fn RollModel.takes_part(self, name: Str) -> Bool {
+  @places.any((_, place) => place.name == name or place.helper == name)
+}
+
+fn RollModel.appoint(edit self, name: Str, helper: Str) -> Text {
+  if not @takes_part(name) { return "404 not_found" }
+  number = @number_of(name) else return "403 not_on_roll"
+  if helper == name { return "400 own_helper" }
+  @places[number].helper = helper
+  "200"
+}
+
+fn RollModel.vote(edit self, name: Str, member: Str) -> Text {
+  if not @takes_part(name) { return "404 not_found" }
+  number = @number_of(member) else return "403 not_your_ballot"
+  if name != member and @places[number].helper != name { return "403 not_your_ballot" }
+  if @stage is not :open { return "409 not_open" }
+  if name != member and @places[number].ballot_cast_by == member { return "409 cast_alone" }
+  @places[number].ballot_cast_by = name
+  "204"
+}
+
+// One of these clients sends a live code, names a helper, votes or gives a place back.
+fn use_a_place(edit rng: random.Rng, edit model: RollModel, clients: [TestClient], path: Str) {
+  (client, other) = (clients[rng.below(clients.size)], clients[rng.below(clients.size)].name)
+  name = client.name
+  match rng.below(7) {
+    0 | 1 => {
+      live_codes = model.places.filter_map((_, place) => place.code)
+      code = rng.choice(live_codes) else return
+      expect verdict(send_code(client, code)) == model.send_code(name, code)
+    }
+    2 => expect verdict(appoint(client, path, other)) == model.appoint(name, other)
+    3 => expect verdict(vote(client, path, other, [1])) == model.vote(name, other)
+    4 | 5 => expect verdict(vote(client, path, name, [1])) == model.vote(name, name)
+    else => expect verdict(give_back(client, path)) == model.give_back(name)
+  }
+}
+
 data ListedPlace is json.Json { name: Text?, membership_number: Text }
 
 fn expect_listed(page: Reply, places: [ListedPlace]) {
@@ -2013,6 +2070,7 @@ test "a roll and its codes follow a plain model, through every stage" (seed: u64
           }
         }
 
+        for _ in 0..rng.below(6) { use_a_place(edit rng, edit model, clients, path) }
         places = model.places.map((number, place) => ListedPlace {
           name: place.name,
           membership_number: number,
@@ -2025,5 +2083,9 @@ test "a roll and its codes follow a plain model, through every stage" (seed: u64
         )
       }
     }
+
+    result = result_once_counted(officer, path)
+    expect result.int_at("members") == model.places.size
+    expect result.int_at("ballots") == model.places.count((_, it) => it.ballot_cast_by is not none)
   })
 }
