@@ -100,17 +100,35 @@ fn give_back(caller: SignedIn<Text>, request: Request, id: Str) -> Response {
 
 // Takes `user` off this election's roll. Their place is then unclaimed, and keeps its code.
 fn free_place(edit state: State, user: Str, id: Str) {
+  // Every roll has the numbers that it had.
+  claim if (old state).has_one_holder_each() {
+    every other: PlaceKey { state.is_on_roll(other) == (old state).is_on_roll(other) }
+  }
+
+  // No other member is touched, and nor is this one in another election.
+  claim state.roll.differs_only_at(old state.roll, (id, user))
+    and state.helpers.differs_only_at(old state.helpers, (id, user))
+    and state.ballots.differs_only_at(old state.ballots, (id, user))
+
+  claim if fails { identical(state, old state) }
+
   place = access.own_place(state, user, id)
   state.check_not_closed(id)
   invitation = state.invitations.get(place) else fail error.conflict(
     "you were enrolled by name, so you can't give your place back",
     code: "not_claimed",
   )
+  if invitation.holder != user {
+    panic("only its holder is on the roll under an invited number")
+  }
 
   state.invitations.put(place, Invitation { ..invitation, holder: none })
   state.roll.remove((id, user))
   state.helpers.remove((id, user))
 
-  // If this stayed, it would be counted as well as the ballot of the place's next holder.
-  state.ballots.remove((id, user))
+  // A ballot that stayed would be counted as well as the next holder's.
+  if state.ballots.has((id, user)) {
+    if state.election(id).stage is :draft { panic("no ballot is cast before voting opens") }
+    state.ballots.remove((id, user))
+  }
 }

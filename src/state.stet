@@ -212,6 +212,7 @@ pub State is saved_state.Stored {
       proved require if before.has_valid_elections() { after.has_valid_elections() }
       proved require if before.has_valid_results() { after.has_valid_results() }
       proved require if before.has_one_holder_each() { after.has_one_holder_each() }
+      proved require if before.has_no_stray_ballot() { after.has_no_stray_ballot() }
       proved require keeps_opened_rolls(before, after, tx.user_id)
     }
   }
@@ -239,7 +240,7 @@ spec fn State.has_valid_results(self) -> Bool {
 }
 
 // An account is on a roll under an invited number exactly if it's that place's holder.
-spec fn State.has_one_holder_each(self) -> Bool {
+pub spec fn State.has_one_holder_each(self) -> Bool {
   every place: PlaceKey {
     if @invitations.row(place) is some(invitation) {
       every member: Text { @holds(member, place) == (invitation.holder == member) }
@@ -247,9 +248,18 @@ spec fn State.has_one_holder_each(self) -> Bool {
   }
 }
 
+// Every ballot is that of an account that's still on the roll, in an election that has opened.
+spec fn State.has_no_stray_ballot(self) -> Bool {
+  every key: MemberKey {
+    if @ballots.row(key) is not none {
+      @roll.row(key) is not none and @elections.row(key.0)?.stage is some(:open | :closed)
+    }
+  }
+}
+
 pub proof fn new_state_is_valid() {
   claim State {}.has_valid_elections() and State {}.has_valid_results()
-  claim State {}.has_one_holder_each()
+  claim State {}.has_one_holder_each() and State {}.has_no_stray_ballot()
 }
 
 // Once voting opens, no number joins or leaves a roll, and every member keeps their place, unless
@@ -267,7 +277,7 @@ spec fn keeps_opened_rolls(before: State, after: State, user: Str) -> Bool {
   }
 }
 
-spec fn State.is_on_roll(self, place: PlaceKey) -> Bool {
+pub spec fn State.is_on_roll(self, place: PlaceKey) -> Bool {
   is_unclaimed(@invitations.row(place)) or any member: Text { @holds(member, place) }
 }
 
