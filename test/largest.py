@@ -166,6 +166,12 @@ def a_large_register():
     assert len(set(codes + renewed)) == 22_000
     for token, code, number in zip(voters.values(), [codes[0], codes[1], renewed[0]], numbers):
         assert call(token, "POST", "/claim", {"code": code})["membership_number"] == number
+
+    mistaken = voters["member3"]
+    call(mistaken, "POST", "/claim", {"code": codes[19_999]})
+    call(mistaken, "PUT", path + "/ballots/member3", {"approved": [2]}, 204)
+    call(mistaken, "DELETE", path + "/claim", expect=204)
+
     assert numbers_on_roll(path, "") == sorted(numbers[:20_000])
     assert numbers_on_roll(path, "&unclaimed=true&limit=1000") == sorted(numbers[3:20_000])
     vote_and_close(path, [[1], [1], [2]])

@@ -71,3 +71,4 @@ with serving(OFFICER_NAME="deputy"):
     draft = json.loads(send(deputy, "POST", "/elections", {"title": "Chair", "seats": 1})[1])["id"]
     issued = json.loads(send(deputy, "POST", f"/elections/{draft}/invitations", {"membership_numbers": ["K1"]})[1])
     assert send(officer, "POST", "/claim", {"code": issued["invitations"][0]["code"]})[0] == 200
+    assert send(officer, "DELETE", f"/elections/{draft}/claim")[0] == 204
