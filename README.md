@@ -58,6 +58,8 @@ code=$(echo "$issued" | python3 -c "import json, sys; print(json.load(sys.stdin)
 call $officer POST $e/open ''
 
 ben=$(curl -s $api/join --json '{"name": "ben", "password": "known only to Ben"}' | field token)
+call $hal POST /claim "{\"code\": \"$code\"}"  # Ben's code goes into Hal's account by mistake,
+call $hal DELETE $e/claim ''                   # so Hal gives the place back.
 call $ben POST /claim "{\"code\": \"$code\"}"
 call $ben PUT $e/ballots/ben '{"approved": [1]}'
 
@@ -74,10 +76,12 @@ reply that issues it shows it, so renew one that's lost. An unclaimed place coun
 roll's `total`, the check before opening and the result.
 
 - **Whoever holds an unused code can claim it, the officer included.** So a new officer should renew
-  them all. Once voting is open, a claim can't be undone.
+  them all.
+- **While voting is open, there's still no cure if the wrong holder won't give a place back.** Nobody
+  can do it for them, not even their helper or the officer.
 - **The officer can tell that an unclaimed place hasn't voted.**
 - The data folder has each code's SHA-256 hash. Sixteen digits are few enough to search for, so keep
-  the folder and its backups private while any code is unused.
+  the folder and its backups private until voting closes. Even a used code can come to work again.
 
 `POST /claim` gives the first of these refusals that applies:
 
@@ -88,6 +92,26 @@ roll's `total`, the check before opening and the result.
 | 409 `closed` | Voting has closed |
 | 409 `code_used` | Another account claimed it |
 | 409 `already_enrolled` | This account has another place on that roll |
+
+### Giving a place back
+
+`DELETE /elections/:id/claim` gives back the place that the caller claimed, in a draft or while voting
+is open, and replies 204. The account is then off that roll, and the helper that it named there is
+dismissed. It may claim another place, or the same one again. It keeps its places in other elections,
+and the members whom it helps.
+
+- **Any ballot that was cast from the place is withdrawn,** so vote again after the next claim.
+- **The place is unclaimed, and its code works again** for anyone who knows it. That includes the
+  account that gave it back, and a former officer who issued it. If that's a worry, renew it.
+
+A refusal changes nothing, and is the first of these that applies. No reply counts as a wrong guess, or
+earns one back.
+
+| Refusal | Why |
+|-|-|
+| 404 | The caller has no place on that roll, even if they're an officer or a helper |
+| 409 `closed` | Voting has closed |
+| 409 `not_claimed` | The caller was enrolled by name |
 
 ## The officer
 
@@ -125,6 +149,7 @@ An election's `stage` goes from `draft` to `open` to `closed`. Below, `…` stan
 | Officer | `GET …/readiness` | Lists the `problems` that would stop voting from opening |
 | Officer | `POST …/open` | Draws the `lots` and opens voting, or replies 409 with those problems |
 | Officer | `POST …/close` | Closes voting and starts the count |
+| Member | `DELETE …/claim` | Gives back the place that they claimed, until voting closes |
 | Member | `GET`, `PUT`, `DELETE …/helper` | Shows, names or dismisses their helper |
 | Helper | `GET …/helping` | Lists the members who have named them |
 | Member or helper | `GET`, `PUT`, `DELETE …/ballots/:member` | Shows, casts or withdraws that member's ballot |
@@ -257,7 +282,10 @@ changes are saved, nor in data that an earlier version saved.
   also checks these two on every call.
 - A saved council fills the seats from its own election's candidates, and meets its constitution.
 - An invited number is held by at most one account, which is the one that claimed it.
-- Once voting opens, no membership number joins or leaves the roll, and every member keeps theirs.
+- Every ballot is that of an account that's still on the roll. So an invited number has at most one,
+  however often it changes hands.
+- Once voting opens, no membership number joins or leaves the roll, and every member keeps theirs,
+  unless they claimed it and give it back themselves before closing.
 
 Proved for every route and job, and checked again at each change:
 
@@ -265,9 +293,10 @@ Proved for every route and job, and checked again at each change:
   current helper. A helper never changes one that the member cast. Only a member names their helper.
 - Only an officer changes an election. Once voting opens, the only such change is to close it. A
   result is saved only after that, and never changes.
-- A roll changes in only three ways: an officer edits a draft's, an officer renews an unclaimed place's
-  code, or an account that has no place on it takes one unclaimed place for itself. None of them
-  happens after closing.
+- A roll changes in only four ways: an officer edits a draft's, an officer renews an unclaimed place's
+  code, an account that has no place on it takes one unclaimed place for itself, or an account gives
+  back the place that it claimed. That last keeps the place's code, and leaves the account no ballot or
+  helper there. None of them happens after closing.
 
 Only tested:
 
@@ -284,15 +313,22 @@ Only tested:
 Proved of `give_place` in src/claims.stet: a claim succeeds only for a place that has the hash that it's
 handed, and that no other account holds. It changes no other place, and a refusal changes nothing.
 
+Proved of `free_place` there: giving back changes no roll's membership numbers, even in a draft. It
+touches no other account's place on a roll, helper or ballot, nor the caller's in another election, and
+a refusal changes nothing.
+
 Only tested:
 
 - That the hash is that of the code that was sent, that a right code is accepted, which refusal is
   given, and that renewing, cancelling and striking off stop a code working. These and the roll's
   totals are compared with a plain model, on drawn requests. Other tests send claims at the same time.
+- That a holder can give a place back, and which refusal others get. The same model checks those, and
+  how many ballots are counted. Other tests race it with voting, claiming and closing, and crash it.
 - The limit on wrong guesses, a code's form, and that no code is logged or written to the disk. The
   digits come from the system's random numbers, which are trusted.
-- That paging gives each number once, even with claims between the pages, and that unclaimed places
-  count in the check before opening and in the result. A script runs an election with 20,000 numbers.
+- That paging gives each number once, even if places are claimed or given back between the pages, and
+  that unclaimed places count in the check before opening and in the result. A script runs an election
+  with 20,000 numbers.
 
 ### The officer
 
