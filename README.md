@@ -220,10 +220,14 @@ and the result stays at `counting` until the service is restarted with more.
 
 ## What's proved, and what's only tested
 
+The proofs trust sign-in to say who is calling, and the store to keep what's saved. Unless it says
+otherwise below, it's only tested that valid requests are accepted, that they save what was sent, and
+that replies show what's saved. That includes the reply that gives the result.
+
 ### The count
 
-Proved for every election and every set of ballots, of the constitution and the candidates as they're
-named. The claims are on `decide` in src/outcome.stet, and are about a count that finishes.
+Proved of every count that finishes, whatever the election and its ballots. The claims are on `decide`
+in src/outcome.stet.
 
 - Each seat has a different winner who was standing, and the council has every place that the
   constitution guarantees to a region or a group.
@@ -236,26 +240,25 @@ named. The claims are on `decide` in src/outcome.stet, and are about a count tha
 - The result gives the number of ballots that were counted, and how many approved each winner and
   each candidate whom it lists as passed over.
 
+Proved of each separate step between a ballot and the result, however many members vote:
+
+- The check on a ballot refuses it exactly when one of its numbers isn't a candidate's.
+- Storing a ballot keeps exactly the numbers that were marked.
+- The count is handed each of the election's stored ballots once, with its stored marks, and no other.
+- What the count returns is saved unchanged.
+
 Only tested:
 
-- The explanation's figures, reasons and wording, and the loads as the result writes them. So too that
-  the result lists everyone who was passed over, in order and with their approvals. All of these are
-  compared with a separate recount, on drawn elections, and so are the loads that are withheld. The
-  winners' loads are also compared with Python's exact fractions, and the method with Phragmén's own
-  example.
-- That the steps below are joined up: an accepted request always stores its ballot, under the right
-  member, and the job that closing starts publishes its own election's count. One test takes 2,001
-  members from joining to the result.
+- That the explanation is right, that the result writes each load correctly, and that it lists everyone
+  who was passed over, in order. Tests compare these, and the withheld loads, with a separate recount
+  of random elections. They also compare the winners' loads with Python's exact fractions, and the
+  method with Phragmén's own example.
+- That the steps above are joined up: every accepted ballot is checked, and stored under the right
+  member, and closing an election leads to its own count being saved. One test takes 2,001 members from
+  joining to the result.
 - That the count finishes within its time and memory, even after a crash. It's proved that, on an
   election that was allowed to open, it never gives up over a shortage, a conflict, a tangled field
-  or a seat that nobody can take. It isn't proved that nothing else can make it panic.
-
-Proved of each step between a ballot and the result, however many members vote:
-
-- Casting a ballot refuses a number that isn't a candidate's, and otherwise stores just the marked
-  ones.
-- The count is handed each of the election's stored ballots once, with its stored marks, and no other.
-- What the count returns is published unchanged.
+  or a seat that nobody can take. Other ways to fail aren't ruled out.
 
 ### Opening
 
@@ -273,8 +276,8 @@ Only tested:
 
 ### What's saved
 
-Proved for every route and job, starting from an empty data folder. These aren't checked again as
-changes are saved, nor in data that an earlier version saved.
+Proved for every route and job, if the data folder began empty under this version. Data that an earlier
+version saved isn't checked against these.
 
 - Voting never opens on a field that has too few candidates, can't meet the guarantees or is too
   tangled to count.
@@ -291,48 +294,52 @@ Proved for every route and job, and checked again at each change:
 
 - A ballot changes only while voting is open, for a member on the roll, and by that member or their
   current helper. A helper never changes one that the member cast. Only a member names their helper.
-- Only an officer changes an election. Once voting opens, the only such change is to close it. A
-  result is saved only after that, and never changes.
-- A roll changes in only four ways: an officer edits a draft's, an officer renews an unclaimed place's
-  code, an account that has no place on it takes one unclaimed place for itself, or an account gives
-  back the place that it claimed. That last keeps the place's code, and leaves the account no ballot or
-  helper there. None of them happens after closing.
+- Only an officer changes an election's constitution, candidates or stage. Once voting opens, the only
+  such change is to close it. A result is saved only after that, and never changes.
+- A roll never changes after closing, and before that it changes in only four ways:
+  - An officer edits it in a draft. The proof allows any such edit, so it doesn't rule out an officer
+    giving back a member's place before voting opens. No route does that.
+  - An officer renews an unclaimed place's code.
+  - An account that has no place on it takes one unclaimed place for itself.
+  - An account gives back the place that it claimed. The place keeps its code, and the account is left
+    with no ballot or helper there.
 
 Only tested:
 
-- That valid requests are accepted.
-- That a membership number is on a roll only once. At each change, the store also checks that among
-  invited numbers, and among those with accounts, where it ignores only case and spaces at the ends.
-  A roll that an earlier version saved isn't searched for numbers that differ just in other spacing
-  or invisible characters.
+- That a membership number is on a roll only once. A roll that an earlier version saved may still have
+  numbers that differ just in spacing or invisible characters.
 - That whoever can join can be enrolled, be a helper and vote under that name, and that a refused
   sign-up saves nothing. A test tries generated names.
 
 ### Codes
 
-Proved of `give_place` in src/claims.stet: a claim succeeds only for a place that has the hash that it's
-handed, and that no other account holds. It changes no other place, and a refusal changes nothing.
+Proved of `give_place` and `free_place` in src/claims.stet:
 
-Proved of `free_place` there: giving back changes no roll's membership numbers, even in a draft. It
-touches no other account's place on a roll, helper or ballot, nor the caller's in another election, and
-a refusal changes nothing.
+- Claiming gives only the place that matches a code's hash, and never one that another account holds.
+  It changes no other place.
+- Giving back changes no roll's membership numbers, even in a draft. Everyone else keeps their place,
+  helper and ballot, and so does the caller in other elections.
+- If either is refused, nothing changes.
 
 Only tested:
 
-- That the hash is that of the code that was sent, that a right code is accepted, which refusal is
-  given, and that renewing, cancelling and striking off stop a code working. These and the roll's
-  totals are compared with a plain model, on drawn requests. Other tests send claims at the same time.
+- That nobody can take an unclaimed place without sending its code. The proof doesn't say where the hash
+  comes from, or that no other route gives out places.
+- That a right code is accepted, which refusal is given, and that renewing, cancelling and striking off
+  stop a code working. These and the roll's totals are compared with a simple model of a roll, on random
+  requests. Other tests send claims at the same time.
 - That a holder can give a place back, and which refusal others get. The same model checks those, and
   how many ballots are counted. Other tests race it with voting, claiming and closing, and crash it.
 - The limit on wrong guesses, a code's form, and that no code is logged or written to the disk. The
-  digits come from the system's random numbers, which are trusted.
+  digits come from the system's random numbers, which are trusted. REVIEWS.md has one case in which a
+  code is logged.
 - That paging gives each number once, even if places are claimed or given back between the pages, and
   that unclaimed places count in the check before opening and in the result. A script runs an election
   with 20,000 numbers.
 
 ### The officer
 
-Only tested, on drawn series of restarts: that only the last account to be named is an officer, that
+Only tested, on random series of restarts: that only the last account to be named is an officer, that
 a former one gets a stranger's reply from every route about an election that they take no part in,
 and that a refused start saves nothing. Another test crashes the service as it replaces an officer,
 and finds either the old one or the new one. The compiler checks that only src/officers.stet calls
@@ -345,16 +352,17 @@ That doesn't stop other code from comparing a ballot with a guess, by `==`. None
 
 - One is for `GET …/ballots/:member`. Whom a ballot approves makes no difference to that reply or its
   refusal, except to its member, or to their current helper if that helper cast it. The proof trusts
-  sign-in, and the handler, to say who is asking.
+  the route to pass on who is asking.
 - The other feeds the count, and checks on every call that voting has closed.
 
 Also proved, of each new result: `seats` has a load exactly where a candidate has five approvals or
 more, and nobody with one to four has won that seat or an earlier one. The code that writes the
-explanation is handed no other load, going by the approvals that it's handed.
+explanation is never given a withheld load of a winner, or of anyone who is passed over.
 
 Only tested:
 
-- That the explanation is handed the true approvals of whoever came next.
+- That the explanation withholds the load of whoever came next by the same rule. The proof takes their
+  number of approvals on trust.
 - That the explanation mentions no tie with a withheld load, and says once why loads are missing.
 - That moving a candidate's one to four approvals to other ballots changes nothing in the result,
   unless it changes the order of the candidates.
