@@ -65,3 +65,58 @@ Two more that neither file names:
   two sessions.
 - Each data file cut short or removed, the folder linked or replaced while in use, and a second server on
   it. Each time, it kept the ballot or refused to go on.
+
+## 2027-01-08, of 33a3d22, a second review
+
+No new bug. The code hasn't changed since the review above, so its bug and its gaps still stand.
+
+### More known gaps, for the owner to decide
+
+Each follows from a rule in README.md or NOTES.md. I reproduced each. The worst are first.
+
+1. **Whoever knows a member's password can take their vote for good,** such as a helper who signed them
+   up. Ann voted alone for Amina. Someone else logged in as her, read the ballot, changed the password and
+   approved Baraka, which was counted. Ann got 401 from then on, and the officer had no cure.
+2. **A helper can change a ballot after the member has checked it.** Hal cast Ben's for Amina, and Ben read
+   it back. Hal then changed it to Baraka, who won. Ben is safe only if he dismisses Hal or votes alone.
+3. **Full memory also stops logins and closing.** README.md warns only of ballots. With `STET_MEMORY=128M`,
+   filled by invitations, a new ballot, a login and the officer's `POST …/close` each got 507.
+4. **One mistyped start removes the officer for good.** With a password set, `OFFICER_NAME=oficer` replaced
+   `officer`, though that start failed on a busy port. The next start, with the right name, was refused.
+5. **A new `OFFICER_PASSWORD` doesn't replace one that has leaked.** After a restart with the same name and
+   a new password, the old one logged in, and the new one got 401. It takes `POST /password`.
+6. **Closing by mistake is final.** I closed an election just after opening it, with no ballots. The seat
+   went by the lots, and voting couldn't be reopened.
+
+Four more that neither file names, and that I don't count as bugs:
+
+- **The explanation can blame the lots where a guarantee decided.** One seat is guaranteed to the Deaf
+  group. Amina (Deaf) and Baraka have five approvals each, and she's first in the lots. It says "Baraka was
+  tied, but came later in the drawing of lots." That's true, but when he's first he is passed over.
+- **Account names that look alike are different accounts.** `ng'ang'a` and `ng’ang’a` both joined, as did
+  `Wanjiku Mwangi` with two spaces, or with a Cyrillic `а`. A member named the curly one as their helper,
+  and only that account could cast their ballot. A phone may curl an apostrophe by itself.
+- **A different batch under a used `idempotency-key` gets `already_done`, though it wasn't done.** I invited
+  K-001, and then K-002 with the same key, and K-002 wasn't on the roll. Renewing and cancelling do the same.
+  Enrolling says `key_reused`, which is clearer.
+- **A read that has begun outlasts its session by two seconds.** I held back the body of a
+  `GET …/ballots/:member` while the member changed her password and voted, and then got her new ballot.
+  Held for three seconds or more, it got 503. Held writes got 401.
+
+### What I tried, on the built server
+
+- 1,500 drawn elections, each amended and many with candidates withdrawn, against my own model. It checked
+  the wording's figures: 916 shortages, 218 conflicts (each with no needless guarantee), and the loads, ties
+  and places in 686 explanations.
+- 13,478 account names, from Unicode's cased letters, accents, punctuation and spaces. All 10,832 that
+  joined were enrolled, named as a helper and counted.
+- 30 stops during 199,500 ballots, by SIGKILL, by SIGTERM, and after disk writes had begun to fail. No
+  accepted ballot was lost.
+- 400 openings that raced with an edit that spoils the draft, and 60 new passwords that raced with logins
+  under the old one.
+- Whether an account that's out of guesses can tell a right code by its 429's body, headers or time. It can't.
+- Data from the build of f1604c8, in each stage and in the middle of a count, and going back to that build.
+  Also replacing the officer through `STET_TAKE_OVER`.
+- Misspelled, repeated and null fields in constitutions and nominations, and sign-ups sent as forms.
+- Nine large or tangled fields, while members voted in another election. No ballot waited over 25 ms. The
+  slowest count took 25 seconds, and a small election's result waited behind it.
