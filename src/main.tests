@@ -2089,3 +2089,49 @@ test "a roll and its codes follow a plain model, through every stage" (seed: u64
     expect result.int_at("ballots") == model.places.count((_, it) => it.ballot_cast_by is not none)
   })
 }
+
+test "a number gets one place, whichever dash it's typed with" {
+  with_server(() => {
+    (officer, _) = (log_in("officer"), sign_up("ann"))
+    path = chair_election(officer)
+    _ = invite(officer, path, ["K-001", "K-002"])
+    for refused in [
+      send_numbers(officer, "{path}/invitations", ["K\u{2011}001"]),
+      enroll(officer, path, [("ann", "K\u{2212}002")]),
+      send_numbers(officer, "{path}/invitations", ["K-003", "K\u{2013}003"]),
+    ] {
+      expect verdict(refused) == "409 already_enrolled"
+    }
+
+    expect officer.get("{path}/roll").int_at("total") == 2
+    _ = codes_in(renew(officer, path, ["K\u{2013}002"]), ["K-002"])
+    _ = invite(officer, path, ["K001"])
+    expect officer.get("{path}/roll").int_at("total") == 3
+  })
+}
+
+test "a curly apostrophe is shown as typed, but doesn't make another name, except an account's" {
+  with_server(() => {
+    officer = log_in("officer")
+    path = chair_election(officer)
+    expect officer.post("{path}/candidates", `{"name": "Ng’ang’a"}`).status() == 201
+    expect officer.get(path).text_at("candidates.2.name") == "Ng’ang’a"
+    expect verdict(officer.post("{path}/candidates", `{"name": "Ng'ang'a"}`)) == "409 name_taken"
+
+    constitution = two_seats.replace("Coast", "Murang'a")
+    expect officer.post("/elections", constitution.replace("Nairobi", "Murang’a")).status() == 400
+    expect officer.put("{path}/constitution", constitution).status() == 200
+    expect verdict(officer.post("{path}/candidates", `{"name": "Esther", "region": "Murang’a"}`))
+      == "400 not_in_constitution"
+    for name in ["ng'ang'a", "ng’ang’a"] { expect send_name("/join", name).status() == 200 }
+  })
+}
+
+test "a code works with en dashes" {
+  with_server(() => {
+    (officer, ann) = (log_in("officer"), sign_up("ann"))
+    code = invite(officer, chair_election(officer), ["K-001", "K-002"])[0]
+    claimed = send_code(ann, code.replace("-", "\u{2013}"))
+    expect claimed.status() == 200 and claimed.text_at("membership_number") == "K-001"
+  })
+}
