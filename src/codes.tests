@@ -1,4 +1,5 @@
 import codec
+import ./model
 
 test "a code has four groups of four digits, and any digit can come anywhere" {
   drawn = List.filled_by(1_000, _ => draw())
@@ -11,7 +12,8 @@ test "a code has four groups of four digits, and any digit can come anywhere" {
 
 // Saved places depend on this value, which is from Python's hashlib.
 test "a code's hash ignores spaces and hyphens" {
-  gap = each("", "-", " ", " - ", "\u{a0}", "\u{2010}", "\u{2011}")
+  dash = "{each(model.dashes)}"
+  gap = each("", dash, " ", " - ", "\u{a0}")
   expect codec.hex(hash(["", "4821", "0937", "55", "601274", ""].join(gap)))
     == "7cd2f3dd69cf0de71a6b67a2e83d060917385b6ca47e83ab88753e5f4a1a5e23"
 }

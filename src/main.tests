@@ -12,6 +12,7 @@ import server/scenarios {
   run_command, served_routes, start, start_command, stored_rows, wait,
 }
 import ./election { Stage }
+import ./model { apostrophes, dashes }
 
 with scenarios
 
@@ -152,13 +153,24 @@ const unseen =
 
 const gaps = " |  |\u{a0}|\u{2009}|\u{202f}|\u{2800}|\u{3000}| \u{200b} ".split('|').list()
 
+// One of the ways to type this character.
+fn retype(edit rng: random.Rng, c: Char) -> Char {
+  ways: List<Char> = match c {
+    '-' => dashes
+    '\'' => apostrophes
+    else => [c, c.lower_ascii()]
+  }
+
+  ways[rng.below(ways.size)]
+}
+
 // Each call gives another text that reads as these words.
 fn respell(edit rng: random.Rng, words: [Str]) -> Text {
   var text = ""
   for word in words {
     for letter in word.chars {
       text += unseen[rng.below(unseen.size)]
-      text.push_char(if rng.below(2) == 0 { letter } else { letter.lower_ascii() })
+      text.push_char(retype(edit rng, letter))
     }
 
     text += gaps[rng.below(gaps.size)]
@@ -189,11 +201,19 @@ test "two names or numbers clash exactly when they read the same" (seed: u64) {
   with_server(() => {
     (officer, _, _) = (log_in("officer"), sign_up("ann"), sign_up("bo"))
     var rng = random.new(seed)
-    name = respell(edit rng, ["KDR", "12"])
-    expect statuses_for(officer, [name, respell(edit rng, ["KDR", "12"])])
+    name = respell(edit rng, ["K'D-R", "12"])
+    expect statuses_for(officer, [name, respell(edit rng, ["K'D-R", "12"])])
       == [400, 400, 400, 400, 409, 409]
 
-    others: List<List<Str>> = [["KDR", "13"], ["KDR1", "2"], ["KDŔ", "12"]]
+    others: List<List<Str>> = [
+      ["K'D-R", "13"],
+      ["K'D-R1", "2"],
+      ["K'D-Ŕ", "12"],
+      ["K'DR", "12"],
+      ["KD-R", "12"],
+      ["K-D'R", "12"],
+      ["K'D", "R", "12"],
+    ]
     other = respell(edit rng, others[rng.below(others.size)])
     expect statuses_for(officer, [name, other]) == [201, 200, 201, 200, 201, 204]
   })
@@ -1299,7 +1319,7 @@ test "inviting refuses the numbers that enrolling does" (seed: u64) {
     officer = log_in("officer")
     path = chair_election(officer)
     var rng = random.new(seed)
-    (number, same) = (respell(edit rng, ["KDR", "12"]), respell(edit rng, ["KDR", "12"]))
+    (number, same) = (respell(edit rng, ["K'D-R", "12"]), respell(edit rng, ["K'D-R", "12"]))
     blank = respell(edit rng, List.filled(rng.below(3), ""))
     for bad in [blank, "K\n1", "K".repeat(101)] {
       expect send_numbers(officer, "{path}/invitations", [number, bad]).status() == 400
@@ -1307,8 +1327,9 @@ test "inviting refuses the numbers that enrolling does" (seed: u64) {
 
     expect verdict(send_numbers(officer, "{path}/invitations", [number, same]))
       == "409 already_enrolled"
-    _ = invite(officer, path, [number, respell(edit rng, ["KDR1", "2"])])
+    _ = invite(officer, path, [number, respell(edit rng, ["K'D-R1", "2"])])
     expect verdict(send_numbers(officer, "{path}/invitations", [same])) == "409 already_enrolled"
+    _ = codes_in(renew(officer, path, [same]), [number])
   })
 }
 

@@ -5,6 +5,10 @@ import ./constitution { Constitution, Guarantee, Name }
 import ./election { Candidate, Election }
 import ./guarantees { Field }
 
+// The characters that count as a hyphen, and those that count as an apostrophe.
+pub const dashes = "-\u{2010}\u{2011}\u{2012}\u{2013}\u{2014}\u{2015}\u{2212}\u{ff0d}".char_list()
+pub const apostrophes = "'\u{2018}\u{2019}\u{2bc}".char_list()
+
 // Up to 7 candidates, each in any of up to 4 guarantees.
 pub fn small_field(edit rng: random.Rng) -> Field {
   (size, guarantees) = (1 + rng.below(7), rng.below(5))
