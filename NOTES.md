@@ -35,6 +35,8 @@
 14. Only I can give back my place. My helper can't, and nor can the officer.
 15. Giving back a place never changes which membership numbers are on the roll.
 16. A place has at most one ballot in the count, however often it changes hands.
+17. My membership number gets one place on a new roll, whichever dash or apostrophe it's typed with
+    (README.md, Names).
 
 ## Other rules
 
@@ -79,9 +81,11 @@
 - A candidate has at most one region and any number of groups, spelled exactly as in the
   constitution. A region or a group may be named with 0 places.
 - Membership numbers, and the names of candidates, regions and groups, are each unique in an election.
-  That ignores case, invisible characters, and the kind and number of spaces between words. Other
-  characters that look alike, such as `O` and `0`, still differ. None of these, nor a title, may be
-  just spaces and invisible characters.
+  README.md says how they're compared. None of these, nor a title, may be just spaces and invisible
+  characters.
+- If a saved roll has a pair of numbers that read alike, renewing or cancelling under a third spelling
+  gets 404, since either could be meant. Once one of the pair is gone, any spelling means the other.
+- An amendment may keep a saved pair of regions or groups that read alike, but can't add to it.
 - The check before voting reports every guarantee that has too few candidates, and one conflict among
   the rest. Solving that conflict may bring out another.
 - Voting doesn't open with an empty roll. An officer opens and closes it by hand, and can't reopen it.

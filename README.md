@@ -71,7 +71,7 @@ sleep 1
 call $ben GET $e/result ''
 ```
 
-A code is 16 digits, as in `4821-0937-5560-1274`, and spaces and hyphens in it are ignored. Only the
+A code is 16 digits, as in `4821-0937-5560-1274`, and spaces and dashes in it are ignored. Only the
 reply that issues it shows it, so renew one that's lost. An unclaimed place counts as a member in the
 roll's `total`, the check before opening and the result.
 
@@ -171,6 +171,17 @@ An account that already joined under an email address still logs in, and can cla
 To be enrolled by name or be a helper, its owner has to join again under another name. `OFFICER_NAME`
 may be an email address, and that account works like any other. Enrolling any other address, or naming
 one as a helper, gets 400 `no_account` with a message that says why, whether or not it has an account.
+
+Membership numbers, and the names of candidates, regions and groups, are shown as they were typed. In
+comparing them, case, invisible characters and the kind and number of spaces between words are ignored.
+The dashes U+2010 to U+2015, U+2212 and U+FF0D count as `-`, as they do in a code, and U+2018, U+2019 and
+U+02BC count as `'`.
+
+- **`K001` and `K-001` still differ,** and so do other look-alikes, such as `O` and `0`. Each would get
+  its own place on a roll.
+- A candidate's region and groups have to be spelled exactly as in the constitution.
+- A saved election that already has two spellings of one number or name keeps both. Renew or cancel
+  either number under its own spelling.
 
 ## What a result shows
 

@@ -1,6 +1,7 @@
 // The codes with which members claim their places. Only a code's hash is ever stored.
 import clock
 import sha256
+import ./constitution { is_dash }
 
 pub type CodeHash = [u8; 32]
 
@@ -20,4 +21,4 @@ pub fn hash(code: Str) -> CodeHash {
 }
 
 // A code that's pasted from a letter may have a word processor's spaces and hyphens.
-fn is_separator(c: Char) -> Bool { c.is_space() or c is '-' | '\u{2010}' | '\u{2011}' }
+fn is_separator(c: Char) -> Bool { c.is_space() or is_dash(c) }

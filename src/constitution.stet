@@ -16,9 +16,22 @@ fn is_name(text: Str) -> Bool {
     and not text.char_list().any(c => c.is_unsafe_to_print())
 }
 
-// What a reader makes of a name, to whom case, spacing and invisible characters are all the same.
-// Two names with one reading can't be told apart.
+// What a reader makes of a name. Two names with one reading can't be told apart.
 pub fn reading(name: Str) -> Text {
+  var seen = ""
+  for c in close_reading(name).chars {
+    seen.push_char(if is_dash(c) { '-' } else if is_apostrophe(c) { '\'' } else { c })
+  }
+
+  seen
+}
+
+pub fn is_dash(c: Char) -> Bool { c is '-' | '\u{2010}'..='\u{2015}' | '\u{2212}' | '\u{ff0d}' }
+
+fn is_apostrophe(c: Char) -> Bool { c is '\'' | '\u{2018}' | '\u{2019}' | '\u{2bc}' }
+
+// This ignores case, spacing and invisible characters, but keeps each dash and apostrophe as typed.
+pub fn close_reading(name: Str) -> Text {
   var seen = ""
   for c in name.chars {
     if unicode.is_default_ignorable(c) { continue }
@@ -51,11 +64,21 @@ pub data Constitution is Json {
   groups: Guarantees = [],
 }
 
-pub fn Constitution.check_names(self) {
+// `saved` is the constitution that this one amends, if any.
+pub fn Constitution.check_names(self, saved: Constitution? = none) {
   error.check(reading(@title) != "", "the title has nothing to read")
-  for guarantees in [@regions, @groups] {
-    readings = Set.of(guarantees.map(guarantee => reading(guarantee.name)))
-    error.check(not readings.has(""), "a region's or a group's name has nothing to read")
-    error.check(readings.size == guarantees.size, "two regions or two groups have the same name")
+  check_readings(@regions, saved?.regions else [])
+  check_readings(@groups, saved?.groups else [])
+}
+
+// Two names may read the same only if they're both already saved.
+fn check_readings(guarantees: [Guarantee], saved: [Guarantee]) {
+  readings = guarantees.map(guarantee => reading(guarantee.name))
+  error.check(not readings.has(""), "a region's or a group's name has nothing to read")
+  for i, guarantee in guarantees {
+    error.check(
+      readings.count(it => it == readings[i]) == 1 or saved.any(it => it.name == guarantee.name),
+      "two regions or two groups have the same name",
+    )
   }
 }

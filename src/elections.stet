@@ -58,8 +58,8 @@ fn show(caller: SignedIn<Text>, id: Str) -> ElectionView {
 }
 
 fn amend(officer: Staff<Text>, request: Request, id: Str, constitution: Constitution) -> Response {
-  constitution.check_names()
   database.write(request, officer, (state, _) => {
+    constitution.check_names(state.elections.get(id)?.constitution)
     var election = state.draft(id)
     election.amend(constitution)
     state.elections.put(id, election)

@@ -4,7 +4,7 @@ import json { Json }
 import server/http { Request, Response, Staff }
 import server/verbs { Verbs }
 import ./codes
-import ./constitution { Name, reading }
+import ./constitution { Name, close_reading, reading }
 import ./state { database, Invitation, is_unclaimed, PlaceKey, State }
 
 pub fn add_routes(edit router: http.Router<Text>) {
@@ -74,8 +74,11 @@ fn unclaimed_places(state: State, id: Str, numbers: Numbers) -> List<PlaceKey> {
 
   var places = Set<PlaceKey>()
   for i, number in numbers {
-    place =
-      unclaimed_place(state, id, number) else fail not_unclaimed(i, state.has_number(id, number))
+    place: PlaceKey = (id, spelling_on_roll(state, id, number, i))
+    if not is_unclaimed(state.invitations.get(place)) {
+      fail error.conflict("membership_numbers[{i}] already has an account", code: "already_claimed")
+    }
+
     error.check(
       not places.has(place),
       "membership_numbers[{i}] repeats an earlier number",
@@ -87,19 +90,18 @@ fn unclaimed_places(state: State, id: Str, numbers: Numbers) -> List<PlaceKey> {
   places.keys()
 }
 
-fn unclaimed_place(state: State, id: Str, number: Str) -> PlaceKey? {
-  claim if result is some(found) { found.0 == id and is_unclaimed(state.invitations.row(found)) }
-
-  (place, invitation) = try state.invitations.find(it => it.number_as_read, (id, reading(number)))
-  if invitation.holder is none { place } else { none }
-}
-
-fn not_unclaimed(i: Int, is_on_roll: Bool) -> error.Error {
-  if not is_on_roll {
-    return error.not_found("membership_numbers[{i}] isn't on the roll")
+// How the roll spells a batch's number `i`. If it has several that read like it, the dashes and
+// apostrophes have to say which is meant.
+fn spelling_on_roll(state: State, id: Str, number: Str, i: Int) -> Text {
+  spellings = state.spellings_of(id, number)
+  match spellings {
+    [] => fail error.not_found("membership_numbers[{i}] isn't on the roll")
+    [only] => only
+    else => spellings.first_where(it => close_reading(it) == close_reading(number))
+      else fail error.not_found(
+        "membership_numbers[{i}] reads like several numbers, so spell it as the roll does"
+      )
   }
-
-  error.conflict("membership_numbers[{i}] already has an account", code: "already_claimed")
 }
 
 // Makes this an unclaimed place, with a code that no other place has.

@@ -50,7 +50,7 @@ pub data InvitationIndexes {
 pub InvitationIndexes is store.Indexes<PlaceKey, Invitation> {
   fn add_keys(edit self, place: PlaceKey, invitation: Invitation) {
     @code_hash.add_unique(invitation.code_hash)
-    @number_as_read.add_unique((place.0, reading(place.1)))
+    @number_as_read.add((place.0, reading(place.1)))  // An older roll may have two that read alike.
     if invitation.holder is none { @unclaimed_in.add(place.0) }
   }
 }
@@ -97,6 +97,18 @@ pub fn State.has_number(self, id: Str, number: Str) -> Bool {
   key = (id, reading(number))
   @roll.count_by(it => it.number_as_read, key) > 0
     or @invitations.count_by(it => it.number_as_read, key) > 0
+}
+
+// The numbers on an election's roll that read like this one. Only a roll that an earlier version
+// saved can have several.
+pub fn State.spellings_of(self, id: Str, number: Str) -> List<Text> {
+  key = (id, reading(number))
+  var spellings = @invitations.all_with_key(it => it.number_as_read, key).keys().map(it => it.1)
+  for voter in @roll.all_with_key(it => it.number_as_read, key).values() {
+    spellings.push_unique(voter.membership_number)
+  }
+
+  spellings
 }
 
 // An election that can still be edited.
@@ -169,6 +181,13 @@ pub State is saved_state.Stored {
       places_are_fixed,
     )
     proved require kept_places_are_fixed
+
+    // A unique index can't keep this rule, since older rolls would break it.
+    is_distinct = invitations.all_changes(before.invitations, ((election, number), was, _) => {
+      was is not none or after.spellings_of(election, number).size <= 1
+    })
+
+    tx.guard_rule("a number that's invited reads like no other on its roll", is_distinct)
 
     // A helper also goes when their member leaves the roll.
     named_by_member = helpers.all_changes(before.helpers, (key, _, now) => {

@@ -226,3 +226,17 @@ test "a place that's given back keeps its number and its code, and nothing of it
     expect not is_allowed(before, "cy", state => state = copy after)
   }
 }
+
+test "a number that's invited reads like no other, but a saved pair can still be used" {
+  var before = at_stage(:draft)
+  enroll(edit before, "K-3")
+  invite(edit before, "K-4")
+  for twin in ["K\u{2011}3", "K\u{2011}4", "k-4"] {
+    expect not is_allowed(before, "officer", state => invite(edit state, twin))
+  }
+
+  invite(edit before, "K\u{2011}4")
+  expect is_allowed(before, "officer", state => invite(edit state, "K-4", "another code"))
+  expect is_allowed(before, "officer", state => state.invitations.remove(("e", "K-4")))
+  expect is_allowed(before, "cy", state => give(edit state, "K-4", "cy"))
+}
