@@ -1814,6 +1814,47 @@ test "a place can't be given back once voting has closed" {
   })
 }
 
+test "a late repeat of giving back doesn't throw a ballot away" {
+  with_server(() => {
+    (officer, hal) = (log_in("officer"), sign_up("hal"))
+    (path, issued) = open_with_two_places(officer)
+    expect send_code(hal, issued[0]).status() == 200
+    expect give_back(with_key(hal, 1), path).status() == 204
+    expect send_code(hal, issued[1]).status() == 200 and vote(hal, path, "hal", [1]).status() == 204
+
+    rows = stored_rows()
+    for client in [with_key(hal, 1), hal] {
+      refused = give_back(client, path)
+      expect verdict(refused) == "409 has_ballot" and refused.contains("withdraw the ballot first")
+    }
+
+    expect stored_rows() == rows
+    expect close_and_count(officer, path) == (2, 1, "Amina", 1)
+    expect verdict(give_back(with_key(hal, 1), path)) == "409 closed"
+  })
+}
+
+test "even a helper's blank ballot has to be withdrawn before its place is given back" {
+  with_server(() => {
+    (officer, ann, ben, hal) = (log_in("officer"), sign_up("ann"), sign_up("ben"), sign_up("hal"))
+    path = chair_election(officer)
+    issued = invite(officer, path, ["K-001", "K-002"])
+    expect enroll(officer, path, [("ben", "K-003")]).status() == 204
+    expect officer.post("{path}/open", "").status() == 200
+    expect vote(ben, path, "ben", [1]).status() == 204
+    expect verdict(give_back(ben, path)) == "409 not_claimed"
+
+    expect send_code(ann, issued[0]).status() == 200 and appoint(ann, path, "hal").status() == 200
+    expect vote(hal, path, "ann", []).status() == 204
+    expect verdict(give_back(ann, path)) == "409 has_ballot"
+    expect ann.get("{path}/helper").text_at("name") == "hal"
+
+    expect ann.delete("{path}/ballots/ann").status() == 204
+    expect give_back(ann, path).status() == 204
+    expect close_and_count(officer, path) == (3, 1, "Amina", 1)
+  })
+}
+
 test "a place that's passed around has only its last holder's ballot, whoever cast the others" {
   with_server(() => {
     (officer, ann, ben, hal) = (log_in("officer"), sign_up("ann"), sign_up("ben"), sign_up("hal"))
