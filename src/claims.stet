@@ -108,8 +108,8 @@ fn free_place(edit state: State, user: Str, id: Str) {
   // No other member is touched, and nor is this one in another election.
   claim state.roll.differs_only_at(old state.roll, (id, user))
     and state.helpers.differs_only_at(old state.helpers, (id, user))
-    and state.ballots.differs_only_at(old state.ballots, (id, user))
 
+  claim identical(state.ballots, old state.ballots)
   claim if fails { identical(state, old state) }
 
   place = access.own_place(state, user, id)

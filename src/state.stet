@@ -211,6 +211,12 @@ pub State is saved_state.Stored {
     kept_by_member = tx.keeps_rule("only a member or their helper changes their ballot", by_member)
     proved require kept_by_member
 
+    // Giving back a place takes its holder off the roll, so it can't remove their ballot.
+    is_still_enrolled = ballots.all_changes(before.ballots, (key, _, _) => roll.has(key))
+    kept_is_still_enrolled =
+      tx.keeps_rule("leaving a roll never removes a ballot", is_still_enrolled)
+    proved require kept_is_still_enrolled
+
     is_labeled = ballots.all_changes(before.ballots, (key, _, now) => {
       ballot = now else return true
       ballot.cast_by == tx.user_id and ballot.choices.owner == key.1

@@ -184,7 +184,6 @@ fn give_back(edit state: State, number: Str, member: Str) {
   hold(edit state, number, none)
   state.roll.remove(("e", member))
   state.helpers.remove(("e", member))
-  state.ballots.remove(("e", member))
 }
 
 test "only its holder gives a place back, before closing, unless an officer is editing a draft" {
@@ -207,7 +206,6 @@ test "a place that's given back keeps its number and its code, and nothing of it
   var before = at_stage(:open)
   give(edit before, "K1", "cy")
   appoint(edit before, "cy", "di")
-  cast(edit before, "cy", "cy")
   var freed = copy before
   give_back(edit freed, "K1", "cy")
   expect is_allowed(before, "cy", state => state = copy freed)
@@ -221,10 +219,20 @@ test "a place that's given back keeps its number and its code, and nothing of it
     State { ..copy freed, invitations: copy before.invitations },
     State { ..copy freed, roll: copy before.roll },
     State { ..copy freed, helpers: copy before.helpers },
-    State { ..copy freed, ballots: copy before.ballots },
   ] {
     expect not is_allowed(before, "cy", state => state = copy after)
   }
+}
+
+test "a place that has a ballot isn't given back, whether the ballot would go or stay" {
+  var before = at_stage(:open)
+  give(edit before, "K1", "cy")
+  cast(edit before, "cy", each("cy", "di"))
+  expect not is_allowed(before, "cy", state => give_back(edit state, "K1", "cy"))
+  expect not is_allowed(before, "cy", state => {
+    give_back(edit state, "K1", "cy")
+    state.ballots.remove(("e", "cy"))
+  })
 }
 
 test "a number that's invited reads like no other, but a saved pair can still be used" {
