@@ -1,12 +1,5 @@
 # Notes
 
-## Open questions
-
-- Should giving back a place withdraw the ballot that was cast from it? The ticket doesn't say. For now
-  it does, whoever cast it, and the member votes again from the next place that they claim. If the
-  ballot stayed, each holder of one code could leave another in the count, against rule 1. The other
-  safe choice is to refuse until the ballot is withdrawn, but the ticket lists no such refusal.
-
 ## Rules that must always hold
 
 1. I have one ballot, whoever helps me cast it. Only I, or the helper I've named, can cast it, and
@@ -37,6 +30,7 @@
 16. A place has at most one ballot in the count, however often it changes hands.
 17. My membership number gets one place on a new roll, whichever dash or apostrophe it's typed with
     (README.md, Names).
+18. Giving back a place never removes a ballot.
 
 ## Other rules
 

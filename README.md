@@ -100,7 +100,9 @@ is open, and replies 204. The account is then off that roll, and the helper that
 dismissed. It may claim another place, or the same one again. It keeps its places in other elections,
 and the members whom it helps.
 
-- **Any ballot that was cast from the place is withdrawn,** so vote again after the next claim.
+- **Giving back never withdraws a ballot.** If the place has one, withdraw that first.
+- **A late repeat of the request can still give back a place that hasn't voted,** even if it's another
+  one that the account has claimed since.
 - **The place is unclaimed, and its code works again** for anyone who knows it. That includes the
   account that gave it back, and a former officer who issued it. If that's a worry, renew it.
 
@@ -112,6 +114,7 @@ earns one back.
 | 404 | The caller has no place on that roll, even if they're an officer or a helper |
 | 409 `closed` | Voting has closed |
 | 409 `not_claimed` | The caller was enrolled by name |
+| 409 `has_ballot` | The place has a ballot, even a blank one, whoever cast it |
 
 ## The officer
 
@@ -305,6 +308,7 @@ Proved for every route and job, and checked again at each change:
 
 - A ballot changes only while voting is open, for a member on the roll, and by that member or their
   current helper. A helper never changes one that the member cast. Only a member names their helper.
+- Leaving a roll, as by giving back a place, never removes a ballot.
 - Only an officer changes an election's constitution, candidates or stage. Once voting opens, the only
   such change is to close it. A result is saved only after that, and never changes.
 - A roll never changes after closing, and before that it changes in only four ways:
@@ -328,8 +332,8 @@ Proved of `give_place` and `free_place` in src/claims.stet:
 
 - Claiming gives only the place that matches a code's hash, and never one that another account holds.
   It changes no other place.
-- Giving back changes no roll's membership numbers, even in a draft. Everyone else keeps their place,
-  helper and ballot, and so does the caller in other elections.
+- Giving back changes no ballot, and no roll's membership numbers, even in a draft. Everyone else keeps
+  their place and helper, and so does the caller in other elections.
 - If either is refused, nothing changes.
 
 Only tested:

@@ -122,13 +122,12 @@ fn free_place(edit state: State, user: Str, id: Str) {
     panic("only its holder is on the roll under an invited number")
   }
 
+  // This may be a late repeat of a request that was meant for another place.
+  if state.ballots.has((id, user)) {
+    fail error.conflict("this place has a ballot, so withdraw the ballot first", code: "has_ballot")
+  }
+
   state.invitations.put(place, Invitation { ..invitation, holder: none })
   state.roll.remove((id, user))
   state.helpers.remove((id, user))
-
-  // A ballot that stayed would be counted as well as the next holder's.
-  if state.ballots.has((id, user)) {
-    if state.election(id).stage is :draft { panic("no ballot is cast before voting opens") }
-    state.ballots.remove((id, user))
-  }
 }

@@ -1863,6 +1863,8 @@ test "a place that's passed around has only its last holder's ballot, whoever ca
       expect send_code(member, issued[0]).status() == 200
       if member.name != "hal" { expect appoint(member, path, "hal").status() == 200 }
       expect vote(hal, path, member.name, [2]).status() == 204
+      expect verdict(give_back(member, path)) == "409 has_ballot"
+      expect member.delete("{path}/ballots/{member.name}").status() == 204
       expect give_back(member, path).status() == 204
     }
 
@@ -1905,7 +1907,7 @@ test "claiming and giving back leaves nothing stored, not even an idempotency ke
   })
 }
 
-test "a ballot or a helper that races with giving back doesn't outlast the place" {
+test "when giving back races with a ballot, just one works, and no helper outlasts the place" {
   with_server(() => {
     (officer, ann, hal) = (log_in("officer"), sign_up("ann"), sign_up("hal"))
     (path, issued) = open_with_two_places(officer)
@@ -1917,8 +1919,12 @@ test "a ballot or a helper that races with giving back doesn't outlast the place
     ]
 
     statuses = simulate(only: [], () => tasks.map_index(3, i => calls[i].send().status()))
-    expect statuses is [204, 204 | 404, 200 | 404]
-    expect stored_rows("ballots").is_empty() and stored_rows("helpers").is_empty()
+    rows = ["roll", "helpers", "ballots"].map(table => stored_rows(table).size)
+    if statuses[1] == 204 {
+      expect statuses == [409, 204, 200] and rows == [1, 1, 1]
+    } else {
+      expect statuses is [204, 404, 200 | 404] and rows == [0, 0, 0]
+    }
   })
 }
 
@@ -1928,34 +1934,45 @@ test "when giving back races with another's claim and with closing, the result f
     (path, issued) = open_with_two_places(officer)
     expect send_code(hal, issued[0]).status() == 200 and vote(hal, path, "hal", [1]).status() == 204
     calls = [
+      hal.new_request("DELETE", "{path}/ballots/hal", ""),
       hal.new_request("DELETE", "{path}/claim", ""),
       ann.new_request("POST", "/claim", json.object().put("code", issued[0]).finish()),
       officer.new_request("POST", "{path}/close", ""),
     ]
 
-    verdicts = simulate(only: [], () => tasks.map_index(3, i => verdict(calls[i].send())))
-    is_kept = verdicts[0] == "409 closed"
-    is_moved = verdicts[..2] == ["204", "200"]
-    expect is_kept or verdicts[0] == "204"
-    expect is_moved or verdicts[1] is "409 code_used" | "409 closed"
+    verdicts = simulate(only: [], () => tasks.map_index(4, i => verdict(calls[i].send())))
+    is_withdrawn = verdicts[0] == "204"
+    is_kept = verdicts[1] is "409 closed" | "409 has_ballot"
+    is_moved = verdicts[1..3] == ["204", "200"]
+    expect is_withdrawn or verdicts[0] == "409 not_open"
+    expect is_kept or verdicts[..2] == ["204", "204"]
+    expect is_moved or verdicts[2] is "409 code_used" | "409 closed"
     expect [hal, ann].map(client => client.get(path).status() == 200) == [is_kept, is_moved]
     result = result_once_counted(officer, path)
-    expect result.int_at("members") == 2 and result.int_at("ballots") == if is_kept { 1 } else { 0 }
+    expect result.int_at("members") == 2
+    expect result.int_at("ballots") == if is_withdrawn { 0 } else { 1 }
   })
 }
 
-test "whatever fails, a place is given back along with its ballot and its helper, or not at all" {
+test "whatever fails, a place is given back with its helper and no ballot, or not at all" {
   set_time_limit(5m)
+  withdraws = each(true, false)
   with_server(() => {
     (officer, ann, hal) = (log_in("officer"), sign_up("ann"), sign_up("hal"))
     (path, issued) = open_with_two_places(officer)
     expect send_code(ann, issued[0]).status() == 200 and appoint(ann, path, "hal").status() == 200
     expect vote(hal, path, "ann", [1]).status() == 204
 
-    reply = simulate(() => give_back(ann, path))
+    reply = simulate(() => {
+      if withdraws { _ = ann.delete("{path}/ballots/ann") }
+      give_back(ann, path)
+    })
+
     held = 2 - officer.get("{path}/roll?unclaimed=true").int_at("total")
     if reply.end is :status(204) { expect held == 0 }
-    expect ["roll", "helpers", "ballots"].all(table => stored_rows(table).size == held)
+    expect ["roll", "helpers"].all(table => stored_rows(table).size == held)
+    expect stored_rows("ballots").size <= held
+    if not withdraws { expect stored_rows("ballots").size == 1 }
   })
 }
 
@@ -2046,6 +2063,7 @@ fn RollModel.give_back(edit self, name: Str) -> Text {
   number = @number_of(name) else return "404 not_found"
   if @stage is :closed { return "409 closed" }
   code = @places[number].code else return "409 not_claimed"
+  if @places[number].ballot_cast_by is not none { return "409 has_ballot" }
   @places[number] = ModelPlace { code }
   "204"
 }
@@ -2072,11 +2090,18 @@ fn RollModel.vote(edit self, name: Str, member: Str) -> Text {
   "204"
 }
 
-// One of these clients sends a live code, names a helper, votes or gives a place back.
+// Whoever could cast a ballot can withdraw it.
+fn RollModel.withdraw(edit self, name: Str) -> Text {
+  answer = @vote(name, name)
+  if answer == "204" and @number_of(name) is some(number) { @places[number].ballot_cast_by = none }
+  answer
+}
+
+// One of these clients sends a live code, names a helper, votes, withdraws or gives a place back.
 fn use_a_place(edit rng: random.Rng, edit model: RollModel, clients: [TestClient], path: Str) {
   (client, other) = (clients[rng.below(clients.size)], clients[rng.below(clients.size)].name)
   name = client.name
-  match rng.below(7) {
+  match rng.below(8) {
     0 | 1 => {
       live_codes = model.places.filter_map((_, place) => place.code)
       code = rng.choice(live_codes) else return
@@ -2085,6 +2110,7 @@ fn use_a_place(edit rng: random.Rng, edit model: RollModel, clients: [TestClient
     2 => expect verdict(appoint(client, path, other)) == model.appoint(name, other)
     3 => expect verdict(vote(client, path, other, [1])) == model.vote(name, other)
     4 | 5 => expect verdict(vote(client, path, name, [1])) == model.vote(name, name)
+    6 => expect verdict(client.delete("{path}/ballots/{name}")) == model.withdraw(name)
     else => expect verdict(give_back(client, path)) == model.give_back(name)
   }
 }

@@ -170,6 +170,8 @@ def a_large_register():
     mistaken = voters["member3"]
     call(mistaken, "POST", "/claim", {"code": codes[19_999]})
     call(mistaken, "PUT", path + "/ballots/member3", {"approved": [2]}, 204)
+    assert call(mistaken, "DELETE", path + "/claim", expect=409)["error"] == "has_ballot"
+    call(mistaken, "DELETE", path + "/ballots/member3", expect=204)
     call(mistaken, "DELETE", path + "/claim", expect=204)
 
     assert numbers_on_roll(path, "") == sorted(numbers[:20_000])
