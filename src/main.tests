@@ -2223,3 +2223,38 @@ test "a code works with en dashes" {
     expect claimed.status() == 200 and claimed.text_at("membership_number") == "K-001"
   })
 }
+
+fn account_id(name: Str) -> Text {
+  anonymous().post("/login", "name={name}&password={name}+password", :form).text_at("id")
+}
+
+// Whether one line that's logged for this request has all of these texts.
+fn logs_together(texts: [Text], send: fn() -> Reply) -> Bool {
+  wait(1m)  // Earlier requests' lines are written in this time.
+  since = checkpoint()
+  _ = send()
+  wait(1m)
+  since.log_lines().any(line => texts.all(text => line.contains(text)))
+}
+
+test "a code that's sent in place of an election's id isn't logged" {
+  with_server(() => {
+    (officer, hal, since) = (log_in("officer"), sign_up("hal"), checkpoint())
+    (path, issued) = open_with_two_places(officer)
+    expect send_code(hal, issued[0]).status() == 200
+    for code in [issued[0], issued[0].replace("-", "")] {
+      wrong = "/elections/{code}"
+      replies = [
+        give_back(hal, wrong),
+        vote(hal, wrong, "hal", [1]),
+        appoint(hal, wrong, "officer"),
+      ]
+      expect replies.all(reply => verdict(reply) == "404 not_found")
+    }
+
+    id = Text(path.trim_prefix("/elections/"))
+    expect logs_together([account_id("hal"), id], () => give_back(hal, path))
+    expect hal.get(path).status() == 404
+    expect_never_written(since, issued)
+  })
+}
