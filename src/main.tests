@@ -2258,3 +2258,82 @@ test "a code that's sent in place of an election's id isn't logged" {
     expect_never_written(since, issued)
   })
 }
+
+const bodies_with_code = [
+  "CODE",
+  `{"CODE": 1}`,
+  `{"code": "CODE"}`,
+  `{"name": "CODE"}`,
+  `{"name": "CODE", "password": "CODE"}`,
+  `{"name": "Esther", "region": "CODE", "groups": ["CODE"]}`,
+  `{"old_password": "CODE", "password": "CODE"}`,
+  `{"title": "CODE", "seats": 1}`,
+  `{"title": "Chair", "seats": CODE}`,
+  `{"approved": [CODE]}`,
+  `{"membership_numbers": ["CODE"]}`,
+  `{"members": [{"name": "CODE", "membership_number": "CODE"}]}`,
+  `{"members": [{"CODE": 1}]}`,
+]
+
+const headers_to_try = [
+  "authorization", "content-type", "cookie", "idempotency-key", "origin", "referer", "user-agent",
+  "x-forwarded-for", "x-request-id",
+]
+
+// Calls one route many times, with the code in each part of the request in turn.
+fn misplace(code: Text, client: TestClient, method: Str, pattern: Str, id: Text) {
+  for path in fill_in_path(pattern, [code, id, id + code]) { _ = client.call(method, path, "") }
+  path = pattern.replace(":id", id).replace(":member", "hal").replace(":number", "9")
+  for rest in ["/{code}", "?{code}=1", "?from={code}", "?limit={code}"] {
+    _ = client.call(method, path + rest, "")
+  }
+
+  for body in bodies_with_code { _ = client.call(method, path, body.replace("CODE", code)) }
+  for header in headers_to_try { _ = client.with_header(header, code).call(method, path, "") }
+  _ = client.with_header(code, "1").call(method, path, "")
+  _ = client.with_host("{code}.example").call(method, path, "")
+  _ = client.call(code, path, "")
+}
+
+test "no code is logged, whoever sends it, to whichever route, in whichever part" {
+  set_time_limit(5m)
+  (sender, spelling) = (each(0..3), each(0..3))
+  with_server(() => {
+    (officer, hal, since) = (log_in("officer"), sign_up("hal"), checkpoint())
+    path = election_for(officer, ["hal"])
+    issued = invite(officer, path, ["K-001"])
+    client = [officer, hal, anonymous()][sender]
+    if client.name != "officer" { expect officer.post("{path}/open", "").status() == 200 }
+
+    // A code that's pasted twice has the shape of an election's id.
+    digits = issued[0].replace("-", "")
+    code = [issued[0], digits, digits + digits][spelling]
+    for (method, pattern) in served_routes() {
+      if pattern == "/logout" { continue }
+      misplace(code, client, method, pattern, path.trim_prefix("/elections/"))
+    }
+
+    misplace(code, client, "POST", "/logout", "")
+    wait(1m)
+    expect since.log_lines().filter(line => line.replace("-", "").contains(digits)) == []
+  })
+}
+
+test "every route that changes an election logs who called it, and which election" {
+  with_server(() => {
+    (officer, caller) = (log_in("officer"), account_id("officer"))
+    id = Text(election_for(officer, ["officer"]).trim_prefix("/elections/"))
+    routes =
+      served_routes().filter(((method, pattern)) => method != "GET" and pattern.contains(":id"))
+    expect not routes.is_empty()
+    for (method, pattern) in routes {
+      for spelling in [id, "%{Int(id[0]).hex(2)}{id[1..]}"] {
+        path = fill_in_path(pattern.replace(":id", spelling), ["1"])[0]
+        expect logs_together(
+          ["{method} {pattern}", caller, id],
+          () => officer.call(method, path, ""),
+        )
+      }
+    }
+  })
+}
