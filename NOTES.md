@@ -24,7 +24,8 @@
 11. My ballot is counted as I marked it, however many of us vote.
 12. My code gives one place to one account at a time, and no account holds two places on a roll, even
     if claims arrive together. A refused claim changes no place and uses up no code.
-13. Only the reply that issues my code shows it. It's never in the log or the data folder.
+13. Only the reply that issues my code shows it. It's never in the data folder, and never in the log,
+    wherever I send it.
 14. Only I can give back my place. My helper can't, and nor can the officer.
 15. Giving back a place never changes which membership numbers are on the roll.
 16. A place has at most one ballot in the count, however often it changes hands.

@@ -44,6 +44,10 @@ The result's `explanation` has paragraphs such as this one:
 > Amina would leave only 1 seat, and it would take 2 to fill the guaranteed places that remain: 1
 > for the Coast region and 1 for the Deaf group.
 
+The log goes to standard error. Each signed-in request for a change gets an `audit: attempt` line, with
+the caller's id, and `election="…"` if its path names an election that exists. Any other id is left out,
+since it may be a code, and so is a refused host name that has 16 digits or more.
+
 ## An election with codes
 
 Members needn't join before voting opens. The officer can invite the register's membership numbers,
@@ -346,8 +350,8 @@ Only tested:
 - That a holder can give a place back, and which refusal others get. The same model checks those, and
   how many ballots are counted. Other tests race it with voting, claiming and closing, and crash it.
 - The limit on wrong guesses, a code's form, and that no code is logged or written to the disk. The
-  digits come from the system's random numbers, which are trusted. REVIEWS.md has one case in which a
-  code is logged.
+  digits come from the system's random numbers, which are trusted. One test sends a code to every route,
+  in the path, the query, the body, the method and several headers, and then searches the log.
 - That paging gives each number once, even if places are claimed or given back between the pages, and
   that unclaimed places count in the check before opening and in the result. A script runs an election
   with 20,000 numbers.

@@ -22,3 +22,5 @@ pub fn hash(code: Str) -> CodeHash {
 
 // A code that's pasted from a letter may have a word processor's spaces and hyphens.
 fn is_separator(c: Char) -> Bool { c.is_space() or is_dash(c) }
+
+pub fn could_be_in(text: Str) -> Bool { text.bytes.count(byte => byte.is_digit()) >= 16 }

@@ -1,6 +1,7 @@
 // A service that elects a council from approval ballots, with guaranteed places for regions and
 // disability groups. NOTES.md lists the rules that must always hold.
 import cores
+import logging
 import settings
 import system
 import server/auth
@@ -11,6 +12,7 @@ import server/private_rows
 import server/saved_state
 import ./access
 import ./accounts
+import ./audit
 import ./ballots
 import ./claims
 import ./elections
@@ -53,11 +55,13 @@ fn main() {
   system.private_file_modes()  // so that this machine's other users can't read the ballots
   host = settings.host("HOST") else "127.0.0.1"
   port = settings.port("PORT") else 8080
-  http_config = http.Config { max_body: 256 << 10, staff_role: officer_role, logged_params: ["id"] }
+  http_config = http.Config { max_body: 256 << 10, staff_role: officer_role }
 
   // Check the settings first, since opening the data may upgrade it, and that can't be undone.
   http_config.validate(host)
-  with saved_state.Store = database.open() {
+  with Log = audit.WithoutCodes {},
+      Log = logging.RequestFields {},
+      saved_state.Store = database.open() {
     officers.appoint_from_settings()
     cores.each(config.core_count(port), _ => {
       http.serve(
@@ -68,6 +72,7 @@ fn main() {
         http.coded_errors,
         add_routes,
         store: database.upkeep(),
+        order: audit.NamingElections {},
       )
     })
   }

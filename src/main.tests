@@ -2298,7 +2298,8 @@ fn misplace(code: Text, client: TestClient, method: Str, pattern: Str, id: Text)
 test "no code is logged, whoever sends it, to whichever route, in whichever part" {
   set_time_limit(5m)
   (sender, spelling) = (each(0..3), each(0..3))
-  with_server(() => {
+  settings = naming("officer", "officer password") + ["HOSTS=127.0.0.1,vote.example"]
+  scenarios.run(main, settings: settings, () => {
     (officer, hal, since) = (log_in("officer"), sign_up("hal"), checkpoint())
     path = election_for(officer, ["hal"])
     issued = invite(officer, path, ["K-001"])
