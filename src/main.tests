@@ -11,8 +11,10 @@ import server/scenarios {
   Reply, TestClient, anonymous, as_user, becomes_true, checkpoint, fill_in_path, kill, power_loss,
   run_command, served_routes, start, start_command, stored_rows, wait,
 }
-import ./election { Stage }
+import ./constitution { Constitution, Guarantee }
+import ./election { Nomination, Stage }
 import ./model { apostrophes, dashes }
+import ./outcome { Seat }
 
 with scenarios
 
@@ -2336,5 +2338,35 @@ test "every route that changes an election logs who called it, and which electio
         )
       }
     }
+  })
+}
+
+// A constitution's regions or groups, such as R0, R1 and R2.
+fn numbered(letter: Str, size: Size, places: Int) -> List<Guarantee> {
+  List.filled_by(size, i => Guarantee { name: "{letter}{i}", places })
+}
+
+test "regions that guarantee nothing don't stop an election" {
+  set_time_limit(5m)
+  with_server(() => {
+    officer = log_in("officer")
+    (regions, groups) = (numbered("R", 8, 0), numbered("G", 13, 2))
+    too_small = Constitution { title: "Council", seats: 25, regions, groups }
+    path = "/elections/{officer.post("/elections", json.encode(too_small)).text_at("id")}"
+    for i in 0..52 {
+      nomination = Nomination { name: "C{i}", region: "R{i % 8}", groups: ["G{i % 13}"] }
+      expect officer.post("{path}/candidates", json.encode(nomination)).status() == 201
+    }
+
+    _ = invite(officer, path, ["K-001", "K-002"])
+    expect column(officer.get("{path}/readiness"), "problems", "code") == ["conflict"]
+
+    _ = officer.put("{path}/constitution", json.encode(Constitution { ..too_small, seats: 26 }))
+    expect officer.post("{path}/open", "").text_at("candidates.20.region") == "R4"
+    expect officer.post("{path}/close", "").status() == 202
+    seats = json.decode<List<Seat>>(result_once_counted(officer, path).json_at("seats"))
+    council = seats.map(seat => seat.winner.candidate)
+    expect groups.all(group => council.count(it => it.groups.has(group.name)) == 2)
+    expect council.all(it => it.region == "R{(it.number - 1) % 8}")
   })
 }
