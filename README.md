@@ -230,8 +230,9 @@ A field of over 20 candidates may be too tangled to open, even if its guarantees
 The check on the guarantees is an exact search, which is limited to about a million partial
 councils. Any field of up to 20 candidates fits, and so do most larger ones: a trial with 100
 candidates, 47 regions and 13 groups, at one place each, took milliseconds. A trial with 50
-candidates, 8 regions at one place and 13 groups at two didn't fit. Even regions that have no places
-can make the difference. Such a field is reported as `too_tangled` before voting opens.
+candidates, 8 regions at one place and 13 groups at two didn't fit. Such a field is reported as
+`too_tangled` before voting opens. A field that can open without its regions of 0 places also opens
+with them, and the same goes for its groups of 0 places.
 
 Near the limit, a trial count took 10 seconds and 300 MB. One that runs out of memory is tried again,
 and the result stays at `counting` until the service is restarted with more.
@@ -286,7 +287,8 @@ guarantees.
 
 Only tested:
 
-- Which guarantees the report names, and which fields count as too tangled.
+- Which guarantees the report names, and which fields count as too tangled. That includes the rule that
+  regions and groups of 0 places don't make one so, which is tried on random large fields.
 - That voting doesn't open with an empty roll.
 - That every order of the lots is equally likely, given fair random numbers. One test tries every
   way that they can fall for four candidates. Another repeats one tied election through the routes,

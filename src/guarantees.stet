@@ -213,6 +213,13 @@ pub fn Field.obstacles(self, limit: Int = max_states) -> List<Obstacle> {
   found
 }
 
+// Whether `obstacles` would report this field as too tangled. It takes only one search.
+pub fn Field.is_tangled(self, limit: Int) -> Bool {
+  places = List.filled_by(@places.size, g => if @supply(g) < @places[g] { 0 } else { @places[g] })
+  _ = Field { ..self, places }.seats_needed(limit) catch TooTangled(_) { return true }
+  false
+}
+
 fn Field.seats_needed(self, limit: Int) -> Int? {
   @smallest_council(List.filled(@size(), false), limit)
 }

@@ -83,5 +83,6 @@ test "seating candidates never makes the search larger" (seed: u64) {
   field = model.small_field(edit rng)
   var limit = 0
   while field.obstacles(limit).has(:too_tangled) { limit += 1 }
+  expect field.is_tangled(limit - 1) and not field.is_tangled(limit)
   _ = field.smallest_council(List.filled_by(field.size(), _ => rng.below(2) == 0), limit)
 }

@@ -1,10 +1,10 @@
 // Turns an election's names and numbers into the positions that the search and the count work with.
 part proofs/lineup
 
-import ./constitution { Constitution, Guarantee }
+import ./constitution { Constitution, Guarantee, Name }
 import ./council { are_among, has_room_for, meets }
 import ./election { Candidate, Election }
-import ./guarantees { Field, headcount, includes }
+import ./guarantees { Field, headcount, includes, max_states }
 
 pub type Lineup {
   pub readonly field: Field,
@@ -38,14 +38,57 @@ pub spec fn Lineup.flags(self, members: [Candidate]) -> [Bool] {
   range_list(0, @candidates.size).map(c => @candidates.get(c) is some(it) and members.has(it))
 }
 
+// The order of the candidates makes no difference to who wins, but it decides how large the search
+// is. A region or a group of 0 places may scatter those who fill the same places, or bring them
+// together, so this tries sorting both with and without those.
 pub fn Lineup.new(constitution: Constitution, standing: List<Candidate>) -> Lineup {
   spec election = Election { constitution, candidates: standing }
   claim if election.has_distinct_numbers() { result.is_for(election) }
 
-  (regions, groups) = (constitution.regions, constitution.groups)
+  var lineups = List<Lineup>()
+  for regions in [[], names_without_places(constitution.regions)] {
+    for groups in [[], names_without_places(constitution.groups)] {
+      lineups.push_unique(sorted_lineup(constitution, standing, Ignored { regions, groups }))
+    }
+  }
 
-  // The search is far smaller when candidates who fill the same places are next to each other.
-  candidates = standing.sorted_by(candidate => (candidate.region else "", candidate.groups))
+  if lineups.size == 1 { return lineups[0] }
+
+  // The limit grows, so that a good order is found before much time goes on a bad one.
+  for limit in [max_states >> 8, max_states >> 4, max_states] {
+    if lineups.first_where(it => not it.field.is_tangled(limit)) is some(lineup) { return lineup }
+  }
+
+  lineups[0]
+}
+
+fn names_without_places(guarantees: [Guarantee]) -> List<Name> {
+  guarantees.filter(guarantee => guarantee.places == 0).map(guarantee => guarantee.name)
+}
+
+// The regions and groups that candidates aren't sorted by.
+data Ignored { regions: List<Name>, groups: List<Name> }
+
+// The search is far smaller when candidates who fill the same places are next to each other.
+fn sort_key(candidate: Candidate, ignored: Ignored) -> (Text, List<Name>) {
+  groups = candidate.groups.filter(group => not ignored.groups.has(group))
+  if candidate.region is some(region) and not ignored.regions.has(region) {
+    return (region, groups)
+  }
+
+  ("", groups)
+}
+
+fn sorted_lineup(
+  constitution: Constitution,
+  standing: List<Candidate>,
+  ignored: Ignored,
+) -> Lineup {
+  spec election = Election { constitution, candidates: standing }
+  claim if election.has_distinct_numbers() { result.is_for(election) }
+
+  (regions, groups) = (constitution.regions, constitution.groups)
+  candidates = standing.sorted_by(candidate => sort_key(candidate, ignored))
   counts_toward = candidates.map(candidate => guarantees_of(candidate, regions, groups))
   places = (regions + groups).map(guarantee => u8(guarantee.places))
   Lineup {

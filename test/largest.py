@@ -98,9 +98,9 @@ def most_of_everything():
     assert [(w["candidate"]["number"], Fraction(w["load"])) for w in winners] == list(phragmen(ballots, lots))
 
 
-def tangled_draft(group_count, size):
+def tangled_draft(group_count, size, region_places=1):
     """Every way of filling some of the groups' single places is a state of the search."""
-    regions = [{"name": f"Region {i}", "places": 0} for i in range(50)]
+    regions = [{"name": f"Region {i}", "places": region_places if i * group_count < size else 0} for i in range(50)]
     groups = [{"name": f"Group {i}", "places": int(i < group_count)} for i in range(50)]
     candidates = [
         {"name": f"Candidate {i}", "region": f"Region {i // group_count}", "groups": [f"Group {i % group_count}"]}
@@ -122,8 +122,9 @@ def at_the_limit_of_the_search():
     """The count is long enough to be killed partway, and has to finish after the restart."""
     global server
     assert call(officer, "POST", tangled_draft(50, 100) + "/open", expect=409)["problems"][0]["code"] == "too_tangled"
+    call(officer, "POST", tangled_draft(50, 100, region_places=0) + "/open")
 
-    path = tangled_draft(14, 88)
+    path = tangled_draft(14, 66)
     lots = call(officer, "POST", path + "/open")["lots"]
     vote_and_close(path, [rng.sample(lots, 20) for _ in voters])
     server.kill()

@@ -149,3 +149,7 @@ with serving():
     a_draft_keeps_its_pairs(**saved["draft pairs"])
     neither_of_a_pair_is_taken_for_the_other(**saved["open pairs"])
     an_amendment_keeps_a_pair_but_adds_none(**saved["paired regions"])
+
+    # This one is open, and is too tangled unless its candidates are sorted by their regions of 0 places.
+    untangled = saved["untangled by regions"]
+    assert close_and_count(officer, untangled["path"])["seats"] == untangled["result"]["seats"]
