@@ -124,6 +124,27 @@ test "a tie with a withheld load is broken by the lots, and isn't mentioned" {
   }
 }
 
+// The paragraph about a seat that's guaranteed to the Deaf group. Amina is first in the lots.
+fn deaf_seat(deaf_candidates: Size, approvals_each: Size) -> Text {
+  var election = open_seats(1, [1, 2])
+  election.constitution.groups = [Guarantee { name: "Deaf", places: 1 }]
+  for c in 0..deaf_candidates { election.candidates[c].groups = ["Deaf"] }
+  outcome = result_of(election, [(approvals_each, [1]), (approvals_each, [2])])
+  expect outcome.seats[0].passed_over == []
+  outcome.explanation.filter(it => it.starts_with("Seat 1")).join("")
+}
+
+test "the lots aren't blamed for a tie that a guarantee would have decided" {
+  tied = "Seat 1 goes to Amina. Amina was approved by 5 voters, whose load is now 0.2. "
+    + "Baraka was tied, but came later in the drawing of lots. "
+  barred = "But electing Baraka instead would have made the guarantees impossible to meet. "
+  fills = "Amina fills a guaranteed place for the Deaf group."
+  expect deaf_seat(1, 5) == tied + barred + fills
+  expect deaf_seat(2, 5) == tied + fills
+  expect deaf_seat(1, 4).ends_with("approved by 4 voters. Baraka came next. {fills}")
+  expect deaf_seat(1, 0).ends_with("drawing of lots. {barred}{fills}")
+}
+
 test "a candidate with few approvals is passed over with a reason, and no load" {
   var election = open_seats(2, [1, 2])
   election.constitution.groups = [Guarantee { name: "Deaf", places: 1 }]
