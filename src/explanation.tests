@@ -86,14 +86,18 @@ fn Scrutineer.note(edit self, c: Size) {
   if @withholds(c) { @has_withheld = true }
 }
 
+fn Scrutineer.seats_needed(self, c: Size) -> Int {
+  sets = @valid_sets.filter(set => set.has(c) and @council.all(winner => set.has(winner)))
+  sets.map(set => set.size).min() else panic("the whole field meets the guarantees")
+}
+
 // The winner is found first, since that decides which of this seat's loads are given.
 fn Scrutineer.fill_seat(edit self) -> Seat {
   var passed_over = List<(Size, Int)>()
   loop {
     c = @next_in_line() else panic("nobody can take the seat")
     @offered.push(c)
-    sets = @valid_sets.filter(set => set.has(c) and @council.all(winner => set.has(winner)))
-    needed = sets.map(set => set.size).min() else panic("the whole field meets the guarantees")
+    needed = @seats_needed(c)
     if needed <= @seats { return @write_up(passed_over, c) }
     passed_over.push((c, needed))
   }
@@ -168,7 +172,9 @@ fn Scrutineer.lead(self, c: Size, rival: Size) -> Text {
   }
 
   if @load(c) == @load(rival) {
-    return "{name} was tied, but came later in the drawing of lots."
+    tied = "{name} was tied, but came later in the drawing of lots."
+    if @seats_needed(rival) <= @seats { return tied }
+    return "{tied} But electing {name} instead would have made the guarantees impossible to meet."
   }
 
   theirs = rounded(@load(rival) else return "Nobody else in line had any approvals.")
@@ -269,6 +275,7 @@ test "the drawn elections call for each kind of reason" {
     "would leave only 2 seats",
     "no approved candidate can take this seat",
     "was tied",
+    "lots. But electing",
     "Nobody else in line",
     "came next, with a load of about",
     "fills a guaranteed place",
@@ -303,6 +310,24 @@ test "beyond the order, a result can't show who a candidate's few supporters are
 
     if names_in(results[0].explanation) == names_in(results[1].explanation) {
       expect results[0] == results[1]
+    }
+  }
+}
+
+// This doesn't depend on how the service, or the recount, decides who could take a seat.
+test "whoever is said to have lost only by the lots would win with a better lot" (seed: u64) {
+  var rng = random.new(seed)
+  for _ in 0..30 {
+    election = model.any_election(edit rng)
+    if not readiness.assess(election, 41).is_ready { continue }
+    ballots = List.filled(5, election.lots.filter(_ => rng.below(2) == 0))
+    explanation = outcome.decide(election, 41, ballots).explanation
+    first = explanation.filter(it => it.starts_with("Seat 1 ")).join("")
+    for rival in election.candidates.filter(it => first.contains("{it.name} was tied")) {
+      lots = election.lots.sorted_by(lot => lot != rival.number)
+      redrawn = outcome.decide(Election { ..election, lots }, 41, ballots)
+      expect (redrawn.seats[0].winner.candidate != rival)
+        == first.contains("But electing {rival.name}")
     }
   }
 }
