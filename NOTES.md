@@ -43,6 +43,8 @@
 - The explanation says why loads are missing only if it would otherwise have given one of them. That
   paragraph comes just before the first seat's.
 - Ties are broken by lots, which are drawn and shown when voting opens.
+- Where the explanation says that someone was tied but came later in the lots, and they couldn't have
+  taken that seat anyway, its next sentence says so. They aren't listed as passed over at that seat.
 - A helper can't read, replace or withdraw a ballot that the member cast alone. To get help after
   that, the member withdraws it first.
 - A member is whoever a returning officer enrolls by name, or whoever claims an invited number with

@@ -3,6 +3,7 @@ import ./count { PassedOver, Round }
 import ./disclosure
 import ./lineup { Lineup, listed }
 import ./phragmen { Bid }
+import ./seating { could_sit_together }
 
 const method = "Each seat has a cost of 1, which is shared by the voters who approved its winner. "
   + "What a voter has paid so far is called their load. "
@@ -76,7 +77,7 @@ fn winning(lineup: Lineup, council: [Size], round: Round) -> Text {
       else "Nobody approved {name}, but no approved candidate can take this seat."
   )
 
-  if round.behind is some(behind) { sentences.push(margin(lineup, winner, behind)) }
+  if round.behind is some(behind) { sentences.push(margin(lineup, council, winner, behind)) }
 
   filled = unfilled(lineup, council)
     .filter(((guarantee, _)) => lineup.field.counts_toward[winner.candidate].has(guarantee))
@@ -97,20 +98,29 @@ fn approval(lineup: Lineup, bid: Bid, verb: Str) -> Text? {
 }
 
 // How the winner compares with the candidate who came just after them.
-fn margin(lineup: Lineup, winner: Bid, behind: Bid) -> Text {
+fn margin(lineup: Lineup, council: [Size], winner: Bid, behind: Bid) -> Text {
   name = lineup.name(behind.candidate)
-  tied = "{name} was tied, but came later in the drawing of lots."
-  if winner.supporters == 0 { return tied }  // Nobody behind them has any either.
+
+  // If the winner has no supporters, nobody behind them has any either.
+  if winner.supporters == 0 { return lost_tie(lineup, council, behind.candidate) }
   if behind.supporters == 0 { return "Nobody else in line had any approvals." }
 
   // To say that they were tied or close would give a withheld load away.
   (some(leading), some(load)) = (winner.load, behind.load) else return "{name} came next."
-  if leading.compare(load) == 0 { return tied }
+  if leading.compare(load) == 0 { return lost_tie(lineup, council, behind.candidate) }
   if load.in_words() == leading.in_words() {
     return "{name} came next, with a very slightly heavier load."
   }
 
   "{name} came next, with a load of {load.in_words()}."
+}
+
+// The count never offered this candidate the seat, so it takes one more search to say if they fit.
+fn lost_tie(lineup: Lineup, council: [Size], candidate: Size) -> Text {
+  name = lineup.name(candidate)
+  tied = "{name} was tied, but came later in the drawing of lots."
+  if could_sit_together(lineup.field, council + [candidate]) { return tied }
+  "{tied} But electing {name} instead would have made the guarantees impossible to meet."
 }
 
 fn holders(lineup: Lineup, council: [Size], guarantee: Size) -> Size {

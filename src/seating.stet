@@ -63,6 +63,14 @@ pub fn Seating.offer(edit self, candidate: Size) -> Answer {
   :seated
 }
 
+// Whether these candidates could all be seated, and the guarantees still be met.
+pub fn could_sit_together(field: Field, candidates: [Size]) -> Bool {
+  claim result == field.has_room_for(range_list(0, field.size()).map(c => candidates.has(c)))
+  claim if field.is_fit_to_count() { give_up never called }
+
+  seats_needed(field, List.filled_by(field.size(), c => candidates.has(c))) <= field.seats
+}
+
 fn seats_needed(field: Field, seated: [Bool]) -> Int {
   require seated.size == field.size()
   claim (result <= field.seats) == field.has_room_for(seated)

@@ -153,3 +153,6 @@ with serving():
     # This one is open, and is too tangled unless its candidates are sorted by their regions of 0 places.
     untangled = saved["untangled by regions"]
     assert close_and_count(officer, untangled["path"])["seats"] == untangled["result"]["seats"]
+
+    # This result was already out, so it still blames the lots alone.
+    assert call(officer, "GET", saved["tie"]["path"] + "/result") == saved["tie"]["result"]
