@@ -224,7 +224,15 @@ Counting 100,000 ballots for 100 seats takes about 3 seconds. Nothing limits how
 ballot is changed, and each change is logged, so rotate the log or keep it off the data's disk.
 
 Anyone may join, and there's no cap on the number of accounts. Each address can make about 600 an
-hour, and none is ever removed. In time that could fill the memory, and new ballots would be refused.
+hour, and none is ever removed. In time that could fill the memory.
+
+- **Full memory refuses logins and closing,** as well as new ballots, with 507. Restart with more.
+- **Behind a proxy, everyone shares one address's 600 sign-ups an hour,** unless `STET_BEHIND_PROXY` is set
+  to `https` or `http`.
+- **Account names that look alike are different accounts,** such as `ng'ang'a` and `ng’ang’a`. So take care
+  to enroll, or name as a helper, the right one.
+- **A different batch under a used `idempotency-key` gets 409 `already_done`, though it wasn't done.** That
+  goes for inviting, renewing and cancelling, so give each batch a new key.
 
 A field of over 20 candidates may be too tangled to open, even if its guarantees are easy to meet.
 The check on the guarantees is an exact search, which is limited to about a million partial
@@ -328,7 +336,8 @@ Proved for every route and job, and checked again at each change:
 Only tested:
 
 - That a membership number is on a roll only once. A roll that an earlier version saved may still have
-  numbers that differ just in spacing or invisible characters.
+  numbers that differ just in spacing, invisible characters, dashes or apostrophes. A script tries such
+  pairs of dashes and apostrophes, on data from that version.
 - That whoever can join can be enrolled, be a helper and vote under that name, and that a refused
   sign-up saves nothing. A test tries generated names.
 
