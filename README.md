@@ -243,7 +243,8 @@ candidates, 8 regions at one place and 13 groups at two didn't fit. Such a field
 with them, and the same goes for its groups of 0 places.
 
 Near the limit, a trial count took 10 seconds and 300 MB. One that runs out of memory is tried again,
-and the result stays at `counting` until the service is restarted with more.
+and the result stays at `counting` until the service is restarted with more. Each tie that the
+explanation mentions takes one more search, so a count that has many can take twice as long.
 
 ## What's proved, and what's only tested
 
