@@ -117,13 +117,16 @@ pub fn decide(election: Election, members: Size, ballots: [List<Int>]) -> Outcom
     same_supporters(round.winner.candidate, lineup, votes)
   }
 
-  prove every round in rounds {
+  prove every i, round in rounds {
     every j, passed in round.passed_over {
       passed.bid.supporters
         == supporters_of(lineup.candidates[passed.bid.candidate].number, ballots).size
     }
   } by {
     prove round.offers()[j] == passed.bid
+
+    // Without this step, the proof takes a long search.
+    prove passed.bid.agrees_with(count.ledger_after(placed_ballots, rounds[..i]))
     same_supporters(passed.bid.candidate, lineup, votes)
   }
 
