@@ -233,6 +233,11 @@ hour, and none is ever removed. In time that could fill the memory.
   to enroll, or name as a helper, the right one.
 - **A different batch under a used `idempotency-key` gets 409 `already_done`, though it wasn't done.** That
   goes for inviting, renewing and cancelling, so give each batch a new key.
+- **Any account can grow the log with refused requests,** even if it's on no roll. In a trial, 20,000 of
+  them added 5.5 MB in 2 seconds.
+- **A read that has begun can outlast its session by two seconds.** Someone who holds a request back while
+  the member changes their password can be shown a ballot that's cast in that time. A change that's held
+  back gets 401.
 
 A field of over 20 candidates may be too tangled to open, even if its guarantees are easy to meet.
 The check on the guarantees is an exact search, which is limited to about a million partial
