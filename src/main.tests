@@ -62,18 +62,34 @@ test "a malformed constitution is refused" {
   })
 }
 
-// Returns the path of a new election for `two_seats`. Its candidates are Amina, Baraka, Chebet and
-// Daudi, numbered 1 to 4. Only Baraka and Daudi are Deaf, and only Chebet and Daudi are from the
-// Coast.
-fn draft_election(officer: TestClient) -> Text {
-  path = "/elections/{officer.post("/elections", two_seats).text_at("id")}"
-  for nomination in [
+// The JSON that an officer sends to set an election up. Its candidates are numbered from 1.
+data Plan { constitution: Text, nominations: List<Text> = [] }
+
+const for_council = Plan {
+  constitution: two_seats,
+  nominations: [
     `{"name": "Amina", "region": "Nairobi"}`,
     `{"name": "Baraka", "region": "Nairobi", "groups": ["Deaf"]}`,
     `{"name": "Chebet", "region": "Coast"}`,
     `{"name": "Daudi", "region": "Coast", "groups": ["Deaf"]}`,
-  ] {
+  ],
+}
+
+const for_chair = Plan {
+  constitution: `{"title": "Chair", "seats": 1}`,
+  nominations: [`{"name": "Amina"}`, `{"name": "Baraka"}`],
+}
+
+// Returns the path of a new draft. The `named` accounts are on its roll, with their names as their
+// membership numbers.
+fn draft_election(officer: TestClient, plan: Plan, named: [Str] = []) -> Text {
+  path = "/elections/{officer.post("/elections", plan.constitution).text_at("id")}"
+  for nomination in plan.nominations {
     expect officer.post("{path}/candidates", nomination).status() == 201
+  }
+
+  for batch in named.chunks(1_000) {
+    expect enroll(officer, path, batch.map(name => (name, name))).status() == 204
   }
 
   path
@@ -82,7 +98,7 @@ fn draft_election(officer: TestClient) -> Text {
 test "a withdrawn candidate's number isn't used again" {
   with_server(() => {
     officer = log_in("officer")
-    path = draft_election(officer)
+    path = draft_election(officer, for_council)
     expect officer.delete("{path}/candidates/4").status() == 204
     expect officer.delete("{path}/candidates/4").status() == 404
     expect officer.post("{path}/candidates", `{"name": "Esther"}`).int_at("number") == 5
@@ -93,7 +109,7 @@ test "a withdrawn candidate's number isn't used again" {
 test "a candidate has their own name, and only the constitution's regions and groups" {
   with_server(() => {
     officer = log_in("officer")
-    path = draft_election(officer)
+    path = draft_election(officer, for_council)
     for (nomination, code) in [
       (`{"name": "AMINA "}`, "name_taken"),
       (`{"name": "Esther", "region": "Cost"}`, "not_in_constitution"),
@@ -121,7 +137,7 @@ fn enroll(officer: TestClient, path: Str, entries: [(Str, Str)]) -> Reply {
 test "nobody is on a roll twice, under one account or two" {
   with_server(() => {
     officer = log_in("officer")
-    path = draft_election(officer)
+    path = draft_election(officer, for_council)
     for name in ["ann", "ann2", "bo"] { _ = sign_up(name) }
     expect enroll(officer, path, [("ann", "K1")]).status() == 204
     expect enroll(officer, path, [("ANN", "K2")]).status() == 409
@@ -140,7 +156,7 @@ test "nobody is on a roll twice, under one account or two" {
 test "a number or a name that was pasted with an unseen character is still a repeat" {
   with_server(() => {
     (officer, _, _) = (log_in("officer"), sign_up("ann"), sign_up("ann2"))
-    path = draft_election(officer)
+    path = draft_election(officer, for_council)
     expect enroll(officer, path, [("ann", "\u{feff}K1")]).status() == 204
     expect enroll(officer, path, [("ann2", "K1")]).status() == 409
     expect officer.post("{path}/candidates", `{"name": "Amina\u200b"}`).status() == 409
@@ -183,7 +199,7 @@ fn respell(edit rng: random.Rng, words: [Str]) -> Text {
 
 // The statuses from giving these as names, in each place where names have to differ.
 fn statuses_for(officer: TestClient, names: [Text]) -> List<Int> {
-  path = "/elections/{officer.post("/elections", two_seats).text_at("id")}"
+  path = draft_election(officer, Plan { constitution: two_seats })
   guarantees = names.map(name => json.object().put("name", name).put("places", 0).finish())
   var replies = List<Reply>()
   for kind in ["regions", "groups"] {
@@ -230,15 +246,16 @@ test "a name, a number or a title has something to read" (seed: u64) {
 
     untitled = json.object().put("title", blank).put("seats", 1).finish()
     expect officer.post("/elections", untitled).status() == 400
-    expect officer.put("{draft_election(officer)}/constitution", untitled).status() == 400
+    expect officer.put("{draft_election(officer, for_council)}/constitution", untitled).status()
+      == 400
   })
 }
 
 test "a member sees an election only while they're on its roll" {
   with_server(() => {
     (officer, ann) = (log_in("officer"), sign_up("ann"))
-    path = draft_election(officer)
-    _ = draft_election(officer)
+    path = draft_election(officer, for_council)
+    _ = draft_election(officer, for_council)
     expect enroll(officer, path, [("ann", "K1")]).status() == 204
     expect ann.get(path).text_at("candidates.0.name") == "Amina"
     expect ann.get("/elections").int_at("elections.size") == 1
@@ -250,17 +267,10 @@ test "a member sees an election only while they're on its roll" {
   })
 }
 
-// Puts these accounts on the roll of a new draft, with their names as their membership numbers.
-fn election_for(officer: TestClient, members: [Str]) -> Text {
-  path = draft_election(officer)
-  expect enroll(officer, path, members.map(name => (name, name))).status() == 204
-  path
-}
-
 test "guarantees that the candidates can't meet are reported, and voting doesn't open" {
   with_server(() => {
     (officer, _) = (log_in("officer"), sign_up("ann"))
-    path = election_for(officer, ["ann"])
+    path = draft_election(officer, for_council, named: ["ann"])
     expect officer.get("{path}/readiness").json_at("is_ready") == "true"
 
     _ = officer.delete("{path}/candidates/4")
@@ -286,7 +296,7 @@ test "guarantees that the candidates can't meet are reported, and voting doesn't
 test "a shortage in one guarantee doesn't hide a conflict between others" {
   with_server(() => {
     (officer, _) = (log_in("officer"), sign_up("ann"))
-    path = election_for(officer, ["ann"])
+    path = draft_election(officer, for_council, named: ["ann"])
     _ = officer.delete("{path}/candidates/4")
     constitution = two_seats
       .replace("2", "1")
@@ -301,11 +311,11 @@ test "a shortage in one guarantee doesn't hide a conflict between others" {
 test "opening draws the lots, and fixes the constitution, the candidates and the roll" {
   with_server(() => {
     (officer, _, _) = (log_in("officer"), sign_up("ann"), sign_up("bo"))
-    unenrolled = draft_election(officer)
+    unenrolled = draft_election(officer, for_council)
     expect officer.get("{unenrolled}/readiness").text_at("problems.0.code") == "empty_roll"
     expect officer.post("{unenrolled}/open", "").text_at("problems.0.code") == "empty_roll"
 
-    path = election_for(officer, ["ann"])
+    path = draft_election(officer, for_council, named: ["ann"])
     opened = officer.post("{path}/open", "")
     expect json.decode<List<Int>>(opened.json_at("lots")).sorted() == [1, 2, 3, 4]
     for refused in [
@@ -326,7 +336,7 @@ test "opening draws the lots, and fixes the constitution, the candidates and the
 test "voting doesn't open on a field that a withdrawal has just spoiled" {
   with_server(() => {
     (officer, _) = (log_in("officer"), sign_up("ann"))
-    path = election_for(officer, ["ann"])
+    path = draft_election(officer, for_council, named: ["ann"])
     _ = officer.delete("{path}/candidates/3")
     calls = [
       officer.new_request("POST", "{path}/open", ""),
@@ -339,7 +349,7 @@ test "voting doesn't open on a field that a withdrawal has just spoiled" {
 }
 
 fn open_election(officer: TestClient, members: [Str]) -> Text {
-  path = election_for(officer, members)
+  path = draft_election(officer, for_council, named: members)
   expect officer.post("{path}/open", "").status() == 200
   path
 }
@@ -351,7 +361,7 @@ fn vote(client: TestClient, path: Str, member: Str, approved: List<Int>) -> Repl
 test "a member can cast, replace and withdraw their ballot once voting is open" {
   with_server(() => {
     (officer, ann) = (log_in("officer"), sign_up("ann"))
-    path = election_for(officer, ["ann"])
+    path = draft_election(officer, for_council, named: ["ann"])
     expect vote(ann, path, "ann", [1]).text_at("error") == "not_open"
     _ = officer.post("{path}/open", "")
 
@@ -423,7 +433,10 @@ test "a helper casts a member's ballot only while they're the one named" {
 test "a helper is shown just the members who have named them in that election" {
   with_server(() => {
     (officer, ann, bo, hal) = (log_in("officer"), sign_up("ann"), sign_up("bo"), sign_up("hal"))
-    (path, other) = (election_for(officer, ["ann", "bo"]), election_for(officer, ["bo"]))
+    (path, other) = (
+      draft_election(officer, for_council, named: ["ann", "bo"]),
+      draft_election(officer, for_council, named: ["bo"]),
+    )
     for named in [appoint(ann, path, "hal"), appoint(bo, path, "ann"), appoint(bo, other, "hal")] {
       expect named.status() == 200
     }
@@ -462,7 +475,7 @@ test "when a member and their helper vote at once, the one ballot is the member'
 test "a helper loses their access when their member is taken off the roll" {
   with_server(() => {
     (officer, ann, hal) = (log_in("officer"), sign_up("ann"), sign_up("hal"))
-    path = election_for(officer, ["ann"])
+    path = draft_election(officer, for_council, named: ["ann"])
     _ = appoint(ann, path, "hal")
     expect hal.get(path).status() == 200
     _ = officer.delete("{path}/roll/ann")
@@ -564,24 +577,15 @@ test "closing counts each member's last ballot, in this election alone" {
   })
 }
 
-// Holds an election for these nominations, and returns its result. Each bloc is how many members
-// cast a ballot, and the numbers that it approves. Every member votes.
+// Holds an election, and returns its result. Each bloc is how many members cast a ballot, and the
+// numbers that it approves. Every member votes.
 fn hold_election(
   officer: TestClient,
+  plan: Plan,
   voters: [TestClient],
-  constitution: Str,
-  nominations: [Str],
   blocs: [(Size, List<Int>)],
 ) -> Reply {
-  path = "/elections/{officer.post("/elections", constitution).text_at("id")}"
-  for nomination in nominations {
-    expect officer.post("{path}/candidates", nomination).status() == 201
-  }
-
-  for batch in voters.chunks(1_000) {
-    expect enroll(officer, path, batch.map(it => (it.name[..], it.name[..]))).status() == 204
-  }
-
+  path = draft_election(officer, plan, named: voters.map(voter => voter.name[..]))
   expect officer.post("{path}/open", "").status() == 200
   ballots = blocs.flat_map(((size, approved)) => List.filled(size, approved))
   for i, voter in voters {
@@ -595,14 +599,17 @@ fn hold_election(
 test "the result doesn't show whom else a candidate's one supporter approved" {
   with_server(() => {
     (officer, voters) = (log_in("officer"), List.filled_by(20, i => sign_up("member{i}")))
-    council = `{"title": "Council", "seats": 3, "groups": [{"name": "Deafblind", "places": 1}]}`
-    field = [
-      `{"name": "Amina"}`,
-      `{"name": "Baraka"}`,
-      `{"name": "Chebet", "groups": ["Deafblind"]}`,
-    ]
-    first = hold_election(officer, voters, council, field, [(11, [1]), (8, [2]), (1, [1, 3])])
-    second = hold_election(officer, voters, council, field, [(12, [1]), (7, [2]), (1, [2, 3])])
+    plan = Plan {
+      constitution: `{"title": "Council", "seats": 3, "groups": [{"name": "Deafblind", "places": 1}]}`,
+      nominations: [
+        `{"name": "Amina"}`,
+        `{"name": "Baraka"}`,
+        `{"name": "Chebet", "groups": ["Deafblind"]}`,
+      ],
+    }
+
+    first = hold_election(officer, plan, voters, [(11, [1]), (8, [2]), (1, [1, 3])])
+    second = hold_election(officer, plan, voters, [(12, [1]), (7, [2]), (1, [2, 3])])
     expect first.body == second.body
 
     expect first.text_at("seats.0.winner.load") == "1/12"
@@ -621,14 +628,7 @@ test "every ballot of a large election is counted as it was marked" {
       sign_up("member{i}")
     })
 
-    result = hold_election(
-      log_in("officer"),
-      voters,
-      `{"title": "Chair", "seats": 1}`,
-      [`{"name": "Amina"}`, `{"name": "Baraka"}`],
-      [(1_000, [2]), (1_001, [1])],
-    )
-
+    result = hold_election(log_in("officer"), for_chair, voters, [(1_000, [2]), (1_001, [1])])
     expect result.int_at("ballots") == 2_001
     expect result.json_at("seats.0.winner")
       == `{"candidate":{"number":1,"name":"Amina","groups":[]},"approvals":1001,"load":"1/1001"}`
@@ -641,15 +641,10 @@ test "an officer who repeats the same steps can't choose who wins a tie" {
   set_time_limit(5m)
   with_server(() => {
     (officer, ann) = (log_in("officer"), sign_up("ann"))
+    plan = Plan { ..for_chair, nominations: for_chair.nominations + [`{"name": "Chebet"}`] }
     var winners = Set<Int>()
     for _ in 0..54 {
-      id = officer.post("/elections", `{"title": "Chair", "seats": 1}`).text_at("id")
-      path = "/elections/{id}"
-      for name in ["Amina", "Baraka", "Chebet"] {
-        _ = officer.post("{path}/candidates", json.object().put("name", name).finish())
-      }
-
-      _ = enroll(officer, path, [("ann", "K1")])
+      path = draft_election(officer, plan, named: ["ann"])
       expect officer.get(path).json_at("lots") == "[]"
       first = officer.post("{path}/open", "").int_at("lots.0")
       expect vote(ann, path, "ann", [1, 2, 3]).status() == 204
@@ -762,7 +757,7 @@ fn join_and_take_part(name: Str) -> Bool {
   }
 
   member = as_user("member").with_login(joined)
-  path = election_for(officer, ["officer"])
+  path = draft_election(officer, for_council, named: ["officer"])
   expect enroll(officer, path, [(name, "K1")]).status() == 204
   expect appoint(officer, path, name).status() == 200
   expect officer.post("{path}/open", "").status() == 200
@@ -799,7 +794,7 @@ test "a name needn't be a plain word" {
 test "an officer or a member who gives an email address is told that it can't be used" {
   with_server(() => {
     (officer, ann, _) = (log_in("officer"), sign_up("ann"), sign_up("hal"))
-    path = draft_election(officer)
+    path = draft_election(officer, for_council)
     refused = enroll(officer, path, [("ann", "K1"), ("amina@example.org", "K2")])
     expect refuses_address(refused, "no_account") and refused.contains("members[1]")
     expect officer.get("{path}/roll").int_at("total") == 0
@@ -866,7 +861,7 @@ test "an account that already has an email address logs in, and no refusal shows
   name = each("amina@example.org", "ann@home", "ann@")
   scenarios.run(main_or_add_account, settings: officer_settings, () => {
     (officer, ann) = (log_in("officer"), sign_up("ann"))
-    path = election_for(officer, ["ann"])
+    path = draft_election(officer, for_council, named: ["ann"])
     unenrolled = enroll(officer, path, [(name, "K2")])
     unappointed = appoint(ann, path, name)
     expect [unenrolled, unappointed].all(reply => refuses_address(reply, "no_account"))
@@ -885,7 +880,8 @@ test "a name is refused as an email address only if its account would be of no u
     if send_name("/join", name).status() == 200 { return }
     restart_with_account(name)
     officer = log_in("officer")
-    expect enroll(officer, draft_election(officer), [(name, "K1")]).text_at("error") == "no_account"
+    expect enroll(officer, draft_election(officer, for_council), [(name, "K1")]).text_at("error")
+      == "no_account"
   })
 }
 
@@ -1053,7 +1049,8 @@ fn set_up_customer(name: Str) -> Customer {
   passwords = json.object().put("old_password", "{name} password").put("password", "{name} second")
   member = as_user(name).with_login(sign_up(name).post("/password", passwords.finish()))
   invited = sign_up("{name}-invited")
-  paths = List.filled_by(3, _ => election_for(officer, [name, "{name}-spare"]))
+  paths =
+    List.filled_by(3, _ => draft_election(officer, for_council, named: [name, "{name}-spare"]))
   constitution = two_seats
     .replace("Council", "{name}'s council")
     .replace(`{"name": "Deaf"`, `{"name": "Blind", "places": 0}, {"name": "Deaf"`)
@@ -1139,7 +1136,7 @@ fn open_with_claims(
   named: [Str],
   invited: [TestClient],
 ) -> (Text, List<Text>) {
-  path = election_for(officer, named)
+  path = draft_election(officer, for_council, named: named)
   issued = invite(officer, path, invited.map(client => Text(client.name)))
   expect officer.post("{path}/open", "").status() == 200
   for i, client in invited { expect send_code(client, issued[i]).status() == 200 }
@@ -1252,16 +1249,6 @@ test "the log doesn't show whom a member approved" {
   })
 }
 
-// Returns the path of a new election for one seat, with Amina and Baraka standing.
-fn chair_election(officer: TestClient) -> Text {
-  path = "/elections/{officer.post("/elections", `{"title": "Chair", "seats": 1}`).text_at("id")}"
-  for nomination in [`{"name": "Amina"}`, `{"name": "Baraka"}`] {
-    expect officer.post("{path}/candidates", nomination).status() == 201
-  }
-
-  path
-}
-
 const invitation_routes = ["invitations", "invitations/renew", "invitations/cancel"]
 
 fn send_numbers(client: TestClient, route: Str, numbers: [Text]) -> Reply {
@@ -1298,7 +1285,7 @@ fn verdict(reply: Reply) -> Text {
 test "a number is on a roll once, whether it was enrolled by name or invited" {
   with_server(() => {
     (officer, ann, _) = (log_in("officer"), sign_up("ann"), sign_up("ben"))
-    path = chair_election(officer)
+    path = draft_election(officer, for_chair)
     expect enroll(officer, path, [("ann", "K 001")]).status() == 204
     refused = send_numbers(officer, "{path}/invitations", ["K 002", "k  001"])
     expect verdict(refused) == "409 already_enrolled" and refused.contains("membership_numbers[1]")
@@ -1319,7 +1306,7 @@ test "a number is on a roll once, whether it was enrolled by name or invited" {
 test "inviting refuses the numbers that enrolling does" (seed: u64) {
   with_server(() => {
     officer = log_in("officer")
-    path = chair_election(officer)
+    path = draft_election(officer, for_chair)
     var rng = random.new(seed)
     (number, same) = (respell(edit rng, ["K'D-R", "12"]), respell(edit rng, ["K'D-R", "12"]))
     blank = respell(edit rng, List.filled(rng.below(3), ""))
@@ -1351,7 +1338,10 @@ test "pages of any size give each number once" {
   limit = each(1..=6)
   with_server(() => {
     (officer, _, _) = (log_in("officer"), sign_up("ann"), sign_up("bo"))
-    (path, other) = (election_for(officer, ["ann", "bo"]), chair_election(officer))
+    (path, other) = (
+      draft_election(officer, for_council, named: ["ann", "bo"]),
+      draft_election(officer, for_chair),
+    )
     _ = invite(officer, other, ["K4"])
     _ = invite(officer, path, ["K3", "K1", "K2"])
     expect pages_of(officer, "{path}/roll?limit={limit}&unclaimed=true", () => {}).join([])
@@ -1375,7 +1365,7 @@ fn expect_never_written(since: scenarios.Checkpoint, issued: [Text]) {
 test "a code isn't stored with an idempotency key, or shown again" {
   with_server(() => {
     (officer, since) = (log_in("officer"), checkpoint())
-    path = chair_election(officer)
+    path = draft_election(officer, for_chair)
     issued = invite(with_key(officer, 1), path, ["K-001"])
     expect verdict(send_numbers(with_key(officer, 1), "{path}/invitations", ["K-001"]))
       == "409 already_done"
@@ -1394,7 +1384,7 @@ fn send_code(client: TestClient, code: Str) -> Reply {
 test "members who join after voting opens claim their places and vote" {
   with_server(() => {
     officer = log_in("officer")
-    path = chair_election(officer)
+    path = draft_election(officer, for_chair)
     issued = invite(officer, path, ["K-001", "K-002", "K-003"])
     expect Set.of(issued).size == 3
     id = officer.post("{path}/open", "").text_at("id")
@@ -1427,7 +1417,7 @@ test "members who join after voting opens claim their places and vote" {
 test "a code gives one account one place, in one election" {
   with_server(() => {
     (officer, ann, ben) = (log_in("officer"), sign_up("ann"), sign_up("ben"))
-    path = chair_election(officer)
+    path = draft_election(officer, for_chair)
     issued = invite(officer, path, ["K-001", "K-002"])
     expect officer.post("{path}/open", "").status() == 200
     claimed = send_code(ann, issued[0])
@@ -1444,7 +1434,7 @@ test "a code gives one account one place, in one election" {
 
     expect send_code(ben, issued[1]).status() == 200
     expect verdict(send_code(ben, issued[0])) == "409 code_used"
-    other = invite(officer, chair_election(officer), ["K-001"])[0]
+    other = invite(officer, draft_election(officer, for_chair), ["K-001"])[0]
     expect other != issued[0] and send_code(ann, other).status() == 200
   })
 }
@@ -1453,7 +1443,7 @@ test "of twenty accounts that send one code at once, one gets the place" {
   set_time_limit(5m)
   with_server(() => {
     (officer, clients) = (log_in("officer"), List.filled_by(20, i => sign_up("member{i}")))
-    path = chair_election(officer)
+    path = draft_election(officer, for_chair)
     code = invite(officer, path, ["K-001"])[0]
     verdicts =
       simulate(only: [], () => tasks.map_index(20, i => verdict(send_code(clients[i], code))))
@@ -1467,7 +1457,7 @@ test "of twenty accounts that send one code at once, one gets the place" {
 test "an account that sends two codes at once uses up only one" {
   with_server(() => {
     (officer, ann, ben) = (log_in("officer"), sign_up("ann"), sign_up("ben"))
-    issued = invite(officer, chair_election(officer), ["K-001", "K-002"])
+    issued = invite(officer, draft_election(officer, for_chair), ["K-001", "K-002"])
     verdicts = simulate(only: [], () => tasks.map_index(2, i => verdict(send_code(ann, issued[i]))))
     expect verdicts.sorted() == ["200", "409 already_enrolled"]
     expect send_code(ben, issued[if verdicts[0] == "200" { 1 } else { 0 }]).status() == 200
@@ -1478,7 +1468,7 @@ test "a claim between two pages of the roll doesn't skip or repeat a number" {
   order = each([0, 1, 2], [2, 1, 0])
   with_server(() => {
     (officer, clients) = (log_in("officer"), ["ann", "bo", "cy", "di"].map(name => sign_up(name)))
-    path = election_for(officer, ["di"])
+    path = draft_election(officer, for_council, named: ["di"])
     issued = invite(officer, path, ["K1", "K2", "K3"])
     var claimed = 0
     pages = pages_of(officer, "{path}/roll?limit=1", () => {
@@ -1497,7 +1487,7 @@ fn guess(client: TestClient, i: Int) -> Reply {
 test "ten wrong guesses stop that account's claims, and nobody else's" {
   with_server(() => {
     (officer, ann, eve) = (log_in("officer"), sign_up("ann"), sign_up("eve"))
-    code = invite(officer, chair_election(officer), ["K-001"])[0]
+    code = invite(officer, draft_election(officer, for_chair), ["K-001"])[0]
     malformed = send_code(eve, "hello")
     expect verdict(malformed) == "400 bad_code"
     for i in 0..9 {
@@ -1530,7 +1520,7 @@ test "an account gets ten wrong guesses at once, and then ten an hour" {
 test "only bad_code counts as a guess, even among claims that come together" {
   with_server(() => {
     (officer, ann, ben) = (log_in("officer"), sign_up("ann"), sign_up("ben"))
-    (path, closed) = (chair_election(officer), chair_election(officer))
+    (path, closed) = (draft_election(officer, for_chair), draft_election(officer, for_chair))
     issued = invite(officer, path, ["K1", "K2", "K3"]) + invite(officer, closed, ["K4"])
     for step in ["open", "close"] { _ = officer.post("{closed}/{step}", "") }
     expect send_code(ann, issued[0]).status() == 200 and send_code(ben, issued[1]).status() == 200
@@ -1545,7 +1535,7 @@ test "only bad_code counts as a guess, even among claims that come together" {
 test "a claim that's begun before the limit is reached, and finished after it, is refused" {
   with_server(() => {
     (officer, eve) = (log_in("officer"), sign_up("eve"))
-    code = invite(officer, chair_election(officer), ["K-001"])[0]
+    code = invite(officer, draft_election(officer, for_chair), ["K-001"])[0]
     statuses = tasks.map_index(11, i => {
       if i == 0 { return send_code(eve.with_slow_body(4s), code).status() }
       guess(eve.with_slow_body(2s), i).status()
@@ -1558,7 +1548,7 @@ test "a claim that's begun before the limit is reached, and finished after it, i
 test "a code that's sent in the wrong shape is malformed, and isn't logged" {
   with_server(() => {
     (officer, ann, since) = (log_in("officer"), sign_up("ann"), checkpoint())
-    code = invite(officer, chair_election(officer), ["K-001"])[0]
+    code = invite(officer, draft_election(officer, for_chair), ["K-001"])[0]
     unknown = guess(ann, 0)
     for shape in [`{"code": CODE}`, `{"CODE": ""}`, `{"code": "CODE!"}`, `"CODE"`, "CODE", ""] {
       expect ann.post("/claim", shape.replace("CODE", code.replace("-", ""))).body == unknown.body
@@ -1580,7 +1570,7 @@ fn cancel(officer: TestClient, path: Str, numbers: [Text]) -> Reply {
 test "renewing replaces an unclaimed place's code, and no code is ever written down" {
   with_server(() => {
     (officer, ann, ben, since) = (log_in("officer"), sign_up("ann"), sign_up("ben"), checkpoint())
-    path = chair_election(officer)
+    path = draft_election(officer, for_chair)
     issued = invite(officer, path, ["K-001", "K-002"])
     expect officer.post("{path}/open", "").status() == 200
     expect send_code(ann, issued[0]).status() == 200
@@ -1610,7 +1600,7 @@ test "renewing replaces an unclaimed place's code, and no code is ever written d
 test "a code that was cancelled or struck off stays dead when its number is invited again" {
   with_server(() => {
     (officer, ann, ben) = (log_in("officer"), sign_up("ann"), sign_up("ben"))
-    path = chair_election(officer)
+    path = draft_election(officer, for_chair)
     first = invite(officer, path, ["K-001", "K-002"])
     expect send_code(ann, first[0]).status() == 200
     expect verdict(cancel(officer, path, ["K-002", "K-001"])) == "409 already_claimed"
@@ -1636,7 +1626,7 @@ test "when a claim races with renewing or cancelling its place, just one of them
   (route, done) = each(("renew", "200"), ("cancel", "204"))
   with_server(() => {
     (officer, ann) = (log_in("officer"), sign_up("ann"))
-    path = chair_election(officer)
+    path = draft_election(officer, for_chair)
     code = invite(officer, path, ["K1"])[0]
     calls = [
       ann.new_request("POST", "/claim", json.object().put("code", code).finish()),
@@ -1657,7 +1647,7 @@ test "an account that already has an email address can use a place that it claim
     (officer, name) = (log_in("officer"), "amina@example.org")
     restart_with_account(name)
     (amina, path) =
-      (as_user("amina").with_login(send_name("/login", name)), chair_election(officer))
+      (as_user("amina").with_login(send_name("/login", name)), draft_election(officer, for_chair))
     for route in ["{path}/roll", "{path}/ballots"] {
       expect officer.delete("{route}/{name}").body == officer.delete("{route}/no@example.org").body
     }
@@ -1677,7 +1667,7 @@ fn give_back(client: TestClient, path: Str) -> Reply { client.delete("{path}/cla
 
 // Opens an election for one seat. Returns its path, and the codes for K-001 and K-002.
 fn open_with_two_places(officer: TestClient) -> (Text, List<Text>) {
-  path = chair_election(officer)
+  path = draft_election(officer, for_chair)
   issued = invite(officer, path, ["K-001", "K-002"])
   expect officer.post("{path}/open", "").status() == 200
   (path, issued)
@@ -1741,7 +1731,7 @@ test "a place that's given back stays unclaimed after a restart, and can be rene
 test "a place that's given back can be cancelled, and one enrolled by name can't be given back" {
   with_server(() => {
     (officer, hal) = (log_in("officer"), sign_up("hal"))
-    path = chair_election(officer)
+    path = draft_election(officer, for_chair)
     expect send_code(hal, invite(officer, path, ["K-001", "K-002"])[0]).status() == 200
     expect give_back(hal, path).status() == 204
     expect cancel(officer, path, ["K-001"]).status() == 204
@@ -1839,7 +1829,7 @@ test "a late repeat of giving back doesn't throw a ballot away" {
 test "even a helper's blank ballot has to be withdrawn before its place is given back" {
   with_server(() => {
     (officer, ann, ben, hal) = (log_in("officer"), sign_up("ann"), sign_up("ben"), sign_up("hal"))
-    path = chair_election(officer)
+    path = draft_election(officer, for_chair)
     issued = invite(officer, path, ["K-001", "K-002"])
     expect enroll(officer, path, [("ben", "K-003")]).status() == 204
     expect officer.post("{path}/open", "").status() == 200
@@ -2130,8 +2120,8 @@ test "a roll and its codes follow a plain model, through every stage" (seed: u64
   set_time_limit(5m)
   with_server(() => {
     (officer, clients) = (log_in("officer"), ["ann", "bo", "cy", "di"].map(name => sign_up(name)))
-    path = chair_election(officer)
-    _ = invite(officer, chair_election(officer), ["K0", "K1"])
+    path = draft_election(officer, for_chair)
+    _ = invite(officer, draft_election(officer, for_chair), ["K0", "K1"])
     var rng = random.new(seed), model = RollModel {}, known: List<Text> = ["hello"]
     expect verdict(enroll(officer, path, [("officer", "K9")])) == model.enroll("officer", "K9")
     for (stage, steps) in [(Stage.draft, 25), (Stage.open, 15), (Stage.closed, 5)] {
@@ -2183,7 +2173,7 @@ test "a roll and its codes follow a plain model, through every stage" (seed: u64
 test "a number gets one place, whichever dash it's typed with" {
   with_server(() => {
     (officer, _) = (log_in("officer"), sign_up("ann"))
-    path = chair_election(officer)
+    path = draft_election(officer, for_chair)
     _ = invite(officer, path, ["K-001", "K-002"])
     for refused in [
       send_numbers(officer, "{path}/invitations", ["K\u{2011}001"]),
@@ -2203,7 +2193,7 @@ test "a number gets one place, whichever dash it's typed with" {
 test "a curly apostrophe is shown as typed, but doesn't make another name, except an account's" {
   with_server(() => {
     officer = log_in("officer")
-    path = chair_election(officer)
+    path = draft_election(officer, for_chair)
     expect officer.post("{path}/candidates", `{"name": "Ng’ang’a"}`).status() == 201
     expect officer.get(path).text_at("candidates.2.name") == "Ng’ang’a"
     expect verdict(officer.post("{path}/candidates", `{"name": "Ng'ang'a"}`)) == "409 name_taken"
@@ -2220,7 +2210,7 @@ test "a curly apostrophe is shown as typed, but doesn't make another name, excep
 test "a code works with en dashes" {
   with_server(() => {
     (officer, ann) = (log_in("officer"), sign_up("ann"))
-    code = invite(officer, chair_election(officer), ["K-001", "K-002"])[0]
+    code = invite(officer, draft_election(officer, for_chair), ["K-001", "K-002"])[0]
     claimed = send_code(ann, code.replace("-", "\u{2013}"))
     expect claimed.status() == 200 and claimed.text_at("membership_number") == "K-001"
   })
@@ -2303,7 +2293,7 @@ test "no code is logged, whoever sends it, to whichever route, in whichever part
   settings = naming("officer", "officer password") + ["HOSTS=127.0.0.1,vote.example"]
   scenarios.run(main, settings: settings, () => {
     (officer, hal, since) = (log_in("officer"), sign_up("hal"), checkpoint())
-    path = election_for(officer, ["hal"])
+    path = draft_election(officer, for_council, named: ["hal"])
     issued = invite(officer, path, ["K-001"])
     client = [officer, hal, anonymous()][sender]
     if client.name != "officer" { expect officer.post("{path}/open", "").status() == 200 }
@@ -2325,7 +2315,7 @@ test "no code is logged, whoever sends it, to whichever route, in whichever part
 test "every route that changes an election logs who called it, and which election" {
   with_server(() => {
     (officer, caller) = (log_in("officer"), account_id("officer"))
-    id = Text(election_for(officer, ["officer"]).trim_prefix("/elections/"))
+    id = Text(draft_election(officer, for_council, named: ["officer"]).trim_prefix("/elections/"))
     routes =
       served_routes().filter(((method, pattern)) => method != "GET" and pattern.contains(":id"))
     expect not routes.is_empty()
@@ -2352,12 +2342,11 @@ test "regions that guarantee nothing don't stop an election" {
     officer = log_in("officer")
     (regions, groups) = (numbered("R", 8, 0), numbered("G", 13, 2))
     too_small = Constitution { title: "Council", seats: 25, regions, groups }
-    path = "/elections/{officer.post("/elections", json.encode(too_small)).text_at("id")}"
-    for i in 0..52 {
-      nomination = Nomination { name: "C{i}", region: "R{i % 8}", groups: ["G{i % 13}"] }
-      expect officer.post("{path}/candidates", json.encode(nomination)).status() == 201
-    }
+    nominations = List.filled_by(52, i => {
+      json.encode(Nomination { name: "C{i}", region: "R{i % 8}", groups: ["G{i % 13}"] })
+    })
 
+    path = draft_election(officer, Plan { constitution: json.encode(too_small), nominations })
     _ = invite(officer, path, ["K-001", "K-002"])
     expect column(officer.get("{path}/readiness"), "problems", "code") == ["conflict"]
 
