@@ -348,10 +348,17 @@ test "voting doesn't open on a field that a withdrawal has just spoiled" {
   })
 }
 
-fn open_election(officer: TestClient, members: [Str]) -> Text {
-  path = draft_election(officer, for_council, named: members)
+// Opens voting on a new election. Returns its path, and the codes for the `invited` numbers.
+fn open_election(
+  officer: TestClient,
+  plan: Plan,
+  named: [Str] = [],
+  invited: [Text] = [],
+) -> (Text, List<Text>) {
+  path = draft_election(officer, plan, named)
+  issued = invite(officer, path, invited)
   expect officer.post("{path}/open", "").status() == 200
-  path
+  (path, issued)
 }
 
 fn vote(client: TestClient, path: Str, member: Str, approved: List<Int>) -> Reply {
@@ -380,7 +387,7 @@ test "a member can cast, replace and withdraw their ballot once voting is open" 
 test "nobody else can read or change a member's ballot, not even an officer" {
   with_server(() => {
     (officer, ann, bo, cy) = (log_in("officer"), sign_up("ann"), sign_up("bo"), sign_up("cy"))
-    path = open_election(officer, ["ann", "bo"])
+    (path, _) = open_election(officer, for_council, named: ["ann", "bo"])
     _ = vote(ann, path, "ann", [1])
     for (client, status) in [(officer, 403), (bo, 403), (cy, 404), (anonymous(), 401)] {
       for member in ["ann", "cy", "officer", "nobody"] {
@@ -401,7 +408,8 @@ fn appoint(member: TestClient, path: Str, helper: Str) -> Reply {
 test "a helper casts a member's ballot only while they're the one named" {
   with_server(() => {
     (officer, ann, hal, ivy) = (log_in("officer"), sign_up("ann"), sign_up("hal"), sign_up("ivy"))
-    (path, other) = (open_election(officer, ["ann"]), open_election(officer, ["ann", "hal"]))
+    (path, _) = open_election(officer, for_council, named: ["ann"])
+    (other, _) = open_election(officer, for_council, named: ["ann", "hal"])
     expect appoint(ann, path, "nobody").text_at("error") == "no_account"
     expect appoint(ann, path, "ann").text_at("error") == "own_helper"
     expect appoint(ann, path, "hal").status() == 200
@@ -449,7 +457,7 @@ test "a helper is shown just the members who have named them in that election" {
 test "a helper can't see or overrule a ballot that the member cast alone" {
   with_server(() => {
     (officer, ann, hal) = (log_in("officer"), sign_up("ann"), sign_up("hal"))
-    path = open_election(officer, ["ann"])
+    (path, _) = open_election(officer, for_council, named: ["ann"])
     _ = appoint(ann, path, "hal")
     _ = vote(ann, path, "ann", [1])
     expect hal.get("{path}/ballots/ann").status() == 404
@@ -464,7 +472,7 @@ test "a helper can't see or overrule a ballot that the member cast alone" {
 test "when a member and their helper vote at once, the one ballot is the member's" {
   with_server(() => {
     (officer, ann, hal) = (log_in("officer"), sign_up("ann"), sign_up("hal"))
-    path = open_election(officer, ["ann"])
+    (path, _) = open_election(officer, for_council, named: ["ann"])
     _ = appoint(ann, path, "hal")
     _ = simulate(only: [], () => tasks.map_index(2, i => vote([ann, hal][i], path, "ann", [i + 1])))
     expect ann.get("{path}/ballots/ann").body == `{"approved":[1],"cast_by":"ann"}`
@@ -490,7 +498,7 @@ fn with_key(client: TestClient, key: Int) -> TestClient {
 test "a helper who casts the same ballot again and again takes up no more room" {
   with_server(() => {
     (officer, ann, hal) = (log_in("officer"), sign_up("ann"), sign_up("hal"))
-    path = open_election(officer, ["ann"])
+    (path, _) = open_election(officer, for_council, named: ["ann"])
     _ = appoint(ann, path, "hal")
     _ = vote(hal, path, "ann", [1])
     rows = stored_rows().size
@@ -529,7 +537,7 @@ fn take_turn(edit client: TestClient, write: Write, path: Str, key: Int) {
 test "whatever a member and their helper send, it adds only a ballot and a helper" (turns: Turns) {
   with_server(() => {
     var ann = sign_up("ann"), hal = sign_up("hal")
-    path = open_election(log_in("officer"), ["ann"])
+    (path, _) = open_election(log_in("officer"), for_council, named: ["ann"])
     at_opening = stored_rows().size
     _ = appoint(ann, path, "hal")
     for key, turn in turns {
@@ -550,7 +558,8 @@ fn result_once_counted(client: TestClient, path: Str) -> Reply {
 test "closing counts each member's last ballot, in this election alone" {
   with_server(() => {
     (officer, ann, bo, cy) = (log_in("officer"), sign_up("ann"), sign_up("bo"), sign_up("cy"))
-    (path, other) = (open_election(officer, ["ann", "bo", "cy"]), open_election(officer, ["cy"]))
+    (path, _) = open_election(officer, for_council, named: ["ann", "bo", "cy"])
+    (other, _) = open_election(officer, for_council, named: ["cy"])
     _ = appoint(bo, path, "ann")
     _ = vote(ann, path, "ann", [1, 3])
     _ = vote(ann, path, "bo", [2])
@@ -585,8 +594,7 @@ fn hold_election(
   voters: [TestClient],
   blocs: [(Size, List<Int>)],
 ) -> Reply {
-  path = draft_election(officer, plan, named: voters.map(voter => voter.name[..]))
-  expect officer.post("{path}/open", "").status() == 200
+  (path, _) = open_election(officer, plan, named: voters.map(voter => voter.name[..]))
   ballots = blocs.flat_map(((size, approved)) => List.filled(size, approved))
   for i, voter in voters {
     expect vote(voter, path, voter.name, ballots[i]).status() == 204
@@ -660,7 +668,7 @@ test "an officer who repeats the same steps can't choose who wins a tie" {
 test "a ballot that races with the closing is counted if and only if it's accepted" {
   with_server(() => {
     (officer, ann, bo) = (log_in("officer"), sign_up("ann"), sign_up("bo"))
-    path = open_election(officer, ["ann", "bo"])
+    (path, _) = open_election(officer, for_council, named: ["ann", "bo"])
     calls = [
       ann.new_request("PUT", "{path}/ballots/ann", `{"approved": [1]}`),
       officer.new_request("POST", "{path}/close", ""),
@@ -676,7 +684,7 @@ test "whatever fails, an accepted ballot is counted, and a closed election gets 
   set_time_limit(5m)
   with_server(() => {
     (officer, ann) = (log_in("officer"), sign_up("ann"))
-    path = open_election(officer, ["ann"])
+    (path, _) = open_election(officer, for_council, named: ["ann"])
     voted = simulate(() => {
       reply = vote(ann, path, "ann", [2])
       _ = officer.post("{path}/close", "")
@@ -817,7 +825,7 @@ test "an officer from the settings may be named by an email address" {
   settings = ["OFFICER_NAME=ro@example.org", "OFFICER_PASSWORD=ro@example.org password"]
   scenarios.run(main, settings: settings, () => {
     (officer, ann) = (log_in("ro@example.org"), sign_up("ann"))
-    path = open_election(officer, ["ro@example.org", "ann"])
+    (path, _) = open_election(officer, for_council, named: ["ro@example.org", "ann"])
     expect appoint(ann, path, "ro@example.org").status() == 200
     expect vote(officer, path, "ro@example.org", [1]).status() == 204
     expect refuses_address(send_name("/join", "ro@example.org"), "bad_name")
@@ -893,7 +901,8 @@ fn naming(name: Str, password: Str) -> List<Text> {
 test "a replaced officer can't close the vote, and still has their ballot" {
   with_server(() => {
     (officer, ann) = (log_in("officer"), sign_up("ann"))
-    (path, other) = (open_election(officer, ["officer", "ann"]), open_election(officer, ["ann"]))
+    (path, _) = open_election(officer, for_council, named: ["officer", "ann"])
+    (other, _) = open_election(officer, for_council, named: ["ann"])
     expect appoint(ann, path, "officer").status() == 200
     expect vote(officer, path, "officer", [1]).status() == 204
 
@@ -1114,7 +1123,8 @@ test "while voting is open, nobody else can tell whom a member approved" {
   set_time_limit(5m)
   two_worlds.run(with_server, except: ["POST /elections/:id/close"], worlds => {
     (officer, ann, bo, hal) = (log_in("officer"), sign_up("ann"), sign_up("bo"), sign_up("hal"))
-    (path, issued) = open_with_claims(officer, ["ann"], [bo])
+    (path, issued) = open_election(officer, for_council, named: ["ann"], invited: ["bo"])
+    expect send_code(bo, issued[0]).status() == 200
     _ = appoint(ann, path, "hal")
     outsiders = [officer, bo, hal, anonymous()]
     _ = worlds.secretly_either(
@@ -1127,20 +1137,6 @@ test "while voting is open, nobody else can tell whom a member approved" {
     expect send_code(bo, issued[0]).status() == 200
     try_writes(outsiders, path, issued)
   })
-}
-
-// Opens an election in which some members are enrolled by name, and the others claim their places.
-// Returns its path, and their codes.
-fn open_with_claims(
-  officer: TestClient,
-  named: [Str],
-  invited: [TestClient],
-) -> (Text, List<Text>) {
-  path = draft_election(officer, for_council, named: named)
-  issued = invite(officer, path, invited.map(client => Text(client.name)))
-  expect officer.post("{path}/open", "").status() == 200
-  for i, client in invited { expect send_code(client, issued[i]).status() == 200 }
-  (path, issued)
 }
 
 // A two-worlds test can't make these requests up by itself. An outsider who gives back a place
@@ -1187,12 +1183,10 @@ test "nobody else can tell which ballot is whose, whoever cast it, even after th
     // The helpers are on the roll too, so that being dismissed doesn't hide the election from them.
     names = ["ann", "bo", "cy", "di", "ed", "hal", "ivy", "jo"]
     (officer, people) = (log_in("officer"), Map.of(names, name => (Text(name), sign_up(name))))
-    invited = ["ed", "ivy"]
-    (path, issued) = open_with_claims(
-      officer,
-      names.filter(name => not invited.has(name)),
-      invited.map(name => copy people[name]),
-    )
+    invited: List<Text> = ["ed", "ivy"]
+    named = names.filter(name => not invited.has(name))
+    (path, issued) = open_election(officer, for_council, named, invited)
+    for i, name in invited { expect send_code(people[name], issued[i]).status() == 200 }
     for (member, caster, _) in histories {
       expect appoint(people[member], path, "hal").status() == 200
       expect vote(people["hal"], path, member, [1]).status() == 204
@@ -1226,15 +1220,23 @@ test "nobody else can tell which ballot is whose, whoever cast it, even after th
   })
 }
 
-// What's logged as Ann casts and reads a ballot, and has one refused, apart from the requests' ids.
-fn log_of_voting(ann: TestClient, path: Str, approved: List<Int>, unknown: Int) -> List<Text> {
+fn lines_logged_by(requests: fn()) -> List<Text> {
   wait(1m)  // Earlier requests' lines are written in this time.
   since = checkpoint()
-  expect vote(ann, path, "ann", approved).status() == 204
-  expect ann.get("{path}/ballots/ann").status() == 200
-  expect vote(ann, path, "ann", approved + [unknown]).status() == 400
+  requests()
   wait(1m)
-  since.log_lines().map(line => line.words().filter(word => not is_request_id(word)).join(" "))
+  since.log_lines()
+}
+
+// What's logged as Ann casts and reads a ballot, and has one refused, apart from the requests' ids.
+fn log_of_voting(ann: TestClient, path: Str, approved: List<Int>, unknown: Int) -> List<Text> {
+  lines = lines_logged_by(() => {
+    expect vote(ann, path, "ann", approved).status() == 204
+    expect ann.get("{path}/ballots/ann").status() == 200
+    expect vote(ann, path, "ann", approved + [unknown]).status() == 400
+  })
+
+  lines.map(line => line.words().filter(word => not is_request_id(word)).join(" "))
 }
 
 fn is_request_id(word: Str) -> Bool { word.size > 18 and word.to_float() is not none }
@@ -1242,7 +1244,7 @@ fn is_request_id(word: Str) -> Bool { word.size > 18 and word.to_float() is not 
 test "the log doesn't show whom a member approved" {
   with_server(() => {
     (officer, ann) = (log_in("officer"), sign_up("ann"))
-    path = open_election(officer, ["ann"])
+    (path, _) = open_election(officer, for_council, named: ["ann"])
     logged = log_of_voting(ann, path, [1], 7)
     expect not logged.is_empty()
     expect log_of_voting(ann, path, [2, 4], 8) == logged
@@ -1417,9 +1419,7 @@ test "members who join after voting opens claim their places and vote" {
 test "a code gives one account one place, in one election" {
   with_server(() => {
     (officer, ann, ben) = (log_in("officer"), sign_up("ann"), sign_up("ben"))
-    path = draft_election(officer, for_chair)
-    issued = invite(officer, path, ["K-001", "K-002"])
-    expect officer.post("{path}/open", "").status() == 200
+    (path, issued) = open_election(officer, for_chair, invited: ["K-001", "K-002"])
     claimed = send_code(ann, issued[0])
     expect vote(ann, path, "ann", [2]).status() == 204
 
@@ -1570,9 +1570,7 @@ fn cancel(officer: TestClient, path: Str, numbers: [Text]) -> Reply {
 test "renewing replaces an unclaimed place's code, and no code is ever written down" {
   with_server(() => {
     (officer, ann, ben, since) = (log_in("officer"), sign_up("ann"), sign_up("ben"), checkpoint())
-    path = draft_election(officer, for_chair)
-    issued = invite(officer, path, ["K-001", "K-002"])
-    expect officer.post("{path}/open", "").status() == 200
+    (path, issued) = open_election(officer, for_chair, invited: ["K-001", "K-002"])
     expect send_code(ann, issued[0]).status() == 200
     renewed = codes_in(renew(officer, path, ["k-002"]), ["K-002"])
     stale = send_code(ben, issued[1])
@@ -1665,14 +1663,6 @@ test "an account that already has an email address can use a place that it claim
 
 fn give_back(client: TestClient, path: Str) -> Reply { client.delete("{path}/claim") }
 
-// Opens an election for one seat. Returns its path, and the codes for K-001 and K-002.
-fn open_with_two_places(officer: TestClient) -> (Text, List<Text>) {
-  path = draft_election(officer, for_chair)
-  issued = invite(officer, path, ["K-001", "K-002"])
-  expect officer.post("{path}/open", "").status() == 200
-  (path, issued)
-}
-
 // Closes an election for one seat. Returns its members, its ballots, its winner and their
 // approvals.
 fn close_and_count(officer: TestClient, path: Str) -> (Int, Int, Text, Int) {
@@ -1689,7 +1679,7 @@ fn close_and_count(officer: TestClient, path: Str) -> (Int, Int, Text, Int) {
 test "a place that was claimed by mistake is given back, and its member claims it" {
   with_server(() => {
     (officer, ann, hal) = (log_in("officer"), sign_up("ann"), sign_up("hal"))
-    (path, issued) = open_with_two_places(officer)
+    (path, issued) = open_election(officer, for_chair, invited: ["K-001", "K-002"])
     expect send_code(hal, issued[0]).status() == 200
     expect verdict(send_code(ann, issued[0])) == "409 code_used"
 
@@ -1707,7 +1697,7 @@ test "a place that was claimed by mistake is given back, and its member claims i
 test "a place that's given back stays unclaimed after a restart, and can be renewed" {
   with_server(() => {
     (officer, ann, hal) = (log_in("officer"), sign_up("ann"), sign_up("hal"))
-    (path, issued) = open_with_two_places(officer)
+    (path, issued) = open_election(officer, for_chair, invited: ["K-001", "K-002"])
     expect send_code(hal, issued[0]).status() == 200
     expect give_back(hal, path).status() == 204
     power_loss()
@@ -1749,7 +1739,7 @@ test "a place that's given back can be cancelled, and one enrolled by name can't
 test "only its holder gives back a place, and that dismisses their helper" {
   with_server(() => {
     (officer, ann, hal) = (log_in("officer"), sign_up("ann"), sign_up("hal"))
-    (path, issued) = open_with_two_places(officer)
+    (path, issued) = open_election(officer, for_chair, invited: ["K-001", "K-002"])
     expect send_code(ann, issued[0]).status() == 200
     expect appoint(ann, path, "hal").status() == 200
 
@@ -1773,8 +1763,8 @@ test "only its holder gives back a place, and that dismisses their helper" {
 test "whoever gives back a place keeps their other places, and the members whom they help" {
   with_server(() => {
     (officer, ann, hal) = (log_in("officer"), sign_up("ann"), sign_up("hal"))
-    (path, issued) = open_with_two_places(officer)
-    (other, other_codes) = open_with_two_places(officer)
+    (path, issued) = open_election(officer, for_chair, invited: ["K-001", "K-002"])
+    (other, other_codes) = open_election(officer, for_chair, invited: ["K-001", "K-002"])
     expect send_code(ann, issued[0]).status() == 200
     expect appoint(ann, path, "hal").status() == 200
     for code in [issued[1], other_codes[1]] { expect send_code(hal, code).status() == 200 }
@@ -1797,7 +1787,7 @@ test "whoever gives back a place keeps their other places, and the members whom 
 test "a place can't be given back once voting has closed" {
   with_server(() => {
     (officer, ann, ben) = (log_in("officer"), sign_up("ann"), sign_up("ben"))
-    (path, issued) = open_with_two_places(officer)
+    (path, issued) = open_election(officer, for_chair, invited: ["K-001", "K-002"])
     expect send_code(ann, issued[0]).status() == 200
     expect officer.post("{path}/close", "").status() == 202
     expect verdict(give_back(ann, path)) == "409 closed"
@@ -1809,7 +1799,7 @@ test "a place can't be given back once voting has closed" {
 test "a late repeat of giving back doesn't throw a ballot away" {
   with_server(() => {
     (officer, hal) = (log_in("officer"), sign_up("hal"))
-    (path, issued) = open_with_two_places(officer)
+    (path, issued) = open_election(officer, for_chair, invited: ["K-001", "K-002"])
     expect send_code(hal, issued[0]).status() == 200
     expect give_back(with_key(hal, 1), path).status() == 204
     expect send_code(hal, issued[1]).status() == 200 and vote(hal, path, "hal", [1]).status() == 204
@@ -1850,7 +1840,7 @@ test "even a helper's blank ballot has to be withdrawn before its place is given
 test "a place that's passed around has only its last holder's ballot, whoever cast the others" {
   with_server(() => {
     (officer, ann, ben, hal) = (log_in("officer"), sign_up("ann"), sign_up("ben"), sign_up("hal"))
-    (path, issued) = open_with_two_places(officer)
+    (path, issued) = open_election(officer, for_chair, invited: ["K-001", "K-002"])
     for member in [ann, ben, hal] {
       expect send_code(member, issued[0]).status() == 200
       if member.name != "hal" { expect appoint(member, path, "hal").status() == 200 }
@@ -1870,9 +1860,10 @@ test "a place that's passed around has only its last holder's ballot, whoever ca
 test "giving back neither counts as a wrong guess nor earns one back" {
   with_server(() => {
     (officer, hal) = (log_in("officer"), sign_up("hal"))
-    (named, closed) = (open_election(officer, ["hal"]), open_election(officer, ["hal"]))
+    (named, _) = open_election(officer, for_council, named: ["hal"])
+    (closed, _) = open_election(officer, for_council, named: ["hal"])
     expect officer.post("{closed}/close", "").status() == 202
-    (path, issued) = open_with_two_places(officer)
+    (path, issued) = open_election(officer, for_chair, invited: ["K-001", "K-002"])
     for i in 0..9 { _ = guess(hal, i) }
 
     expect send_code(hal, issued[0]).status() == 200
@@ -1889,7 +1880,7 @@ test "giving back neither counts as a wrong guess nor earns one back" {
 test "claiming and giving back leaves nothing stored, not even an idempotency key" {
   with_server(() => {
     (officer, hal) = (log_in("officer"), sign_up("hal"))
-    (path, issued) = open_with_two_places(officer)
+    (path, issued) = open_election(officer, for_chair, invited: ["K-001", "K-002"])
     rows = stored_rows()
     for key in [1, 1, 2] {
       expect send_code(hal, issued[0]).status() == 200
@@ -1902,7 +1893,7 @@ test "claiming and giving back leaves nothing stored, not even an idempotency ke
 test "when giving back races with a ballot, just one works, and no helper outlasts the place" {
   with_server(() => {
     (officer, ann, hal) = (log_in("officer"), sign_up("ann"), sign_up("hal"))
-    (path, issued) = open_with_two_places(officer)
+    (path, issued) = open_election(officer, for_chair, invited: ["K-001", "K-002"])
     expect send_code(ann, issued[0]).status() == 200 and appoint(ann, path, "hal").status() == 200
     calls = [
       ann.new_request("DELETE", "{path}/claim", ""),
@@ -1923,7 +1914,7 @@ test "when giving back races with a ballot, just one works, and no helper outlas
 test "when giving back races with another's claim and with closing, the result follows the replies" {
   with_server(() => {
     (officer, ann, hal) = (log_in("officer"), sign_up("ann"), sign_up("hal"))
-    (path, issued) = open_with_two_places(officer)
+    (path, issued) = open_election(officer, for_chair, invited: ["K-001", "K-002"])
     expect send_code(hal, issued[0]).status() == 200 and vote(hal, path, "hal", [1]).status() == 204
     calls = [
       hal.new_request("DELETE", "{path}/ballots/hal", ""),
@@ -1951,7 +1942,7 @@ test "whatever fails, a place is given back with its helper and no ballot, or no
   withdraws = each(true, false)
   with_server(() => {
     (officer, ann, hal) = (log_in("officer"), sign_up("ann"), sign_up("hal"))
-    (path, issued) = open_with_two_places(officer)
+    (path, issued) = open_election(officer, for_chair, invited: ["K-001", "K-002"])
     expect send_code(ann, issued[0]).status() == 200 and appoint(ann, path, "hal").status() == 200
     expect vote(hal, path, "ann", [1]).status() == 204
 
@@ -1973,13 +1964,14 @@ test "giving back between two pages of the roll doesn't skip or repeat a number"
   with_server(() => {
     (officer, names) = (log_in("officer"), ["ann", "bo", "cy", "di", "ed"])
     people = Map.of(names, name => (Text(name), sign_up(name)))
-    invited = ["ann", "cy", "ed"].map(name => copy people[name])
-    (path, _) = open_with_claims(officer, ["bo", "di"], invited)
+    invited: List<Text> = ["ann", "cy", "ed"]
+    (path, issued) = open_election(officer, for_council, named: ["bo", "di"], invited: invited)
+    for i, name in invited { expect send_code(people[name], issued[i]).status() == 200 }
     var pages_read = 0
     pages = pages_of(officer, "{path}/roll?limit=1", () => {
       pages_read += 1
       if pages_read == after_page {
-        for client in invited { expect give_back(client, path).status() == 204 }
+        for name in invited { expect give_back(people[name], path).status() == 204 }
       }
     })
 
@@ -2222,17 +2214,13 @@ fn account_id(name: Str) -> Text {
 
 // Whether one line that's logged for this request has all of these texts.
 fn logs_together(texts: [Text], send: fn() -> Reply) -> Bool {
-  wait(1m)  // Earlier requests' lines are written in this time.
-  since = checkpoint()
-  _ = send()
-  wait(1m)
-  since.log_lines().any(line => texts.all(text => line.contains(text)))
+  lines_logged_by(() => { _ = send() }).any(line => texts.all(text => line.contains(text)))
 }
 
 test "a code that's sent in place of an election's id isn't logged" {
   with_server(() => {
     (officer, hal, since) = (log_in("officer"), sign_up("hal"), checkpoint())
-    (path, issued) = open_with_two_places(officer)
+    (path, issued) = open_election(officer, for_chair, invited: ["K-001", "K-002"])
     expect send_code(hal, issued[0]).status() == 200
     for code in [issued[0], issued[0].replace("-", "")] {
       wrong = "/elections/{code}"
