@@ -51,7 +51,7 @@ fn sign_in(request: http.SignInRequest) -> auth.SignIn<Text> {
   members.identify_caller(request, database.members())
 }
 
-fn main() {
+pub fn main() {
   system.private_file_modes()  // so that this machine's other users can't read the ballots
   host = settings.host("HOST") else "127.0.0.1"
   port = settings.port("PORT") else 8080

@@ -1,41 +1,27 @@
 // These tests run the real server on a simulated network, disk and clock.
 import json
 import random
-import shlex
 import tasks
 import server/access_test { Customer }
 import server/request_search
-import server/rules
-import server/two_worlds
 import server/scenarios {
-  Reply, TestClient, anonymous, as_user, becomes_true, checkpoint, fill_in_path, kill, power_loss,
-  run_command, served_routes, start, start_command, stored_rows, wait,
+  Reply, TestClient, anonymous, as_user, checkpoint, fill_in_path, kill, power_loss, run_command,
+  served_routes, start, start_command, stored_rows, wait,
 }
+import server/two_worlds
 import ./constitution { Constitution, Guarantee }
 import ./election { Nomination, Stage }
 import ./model { apostrophes, dashes }
 import ./outcome { Seat }
+import ./scenes/earlier_accounts { main_or_add_account, restart_with_account }
+import ./scenes/steps {
+  Plan, appoint, cancel, codes_in, column, draft_election, enroll, expect_never_written, for_chair,
+  for_council, give_back, guess, hold_election, invitation_routes, invite, log_in, naming,
+  officer_settings, open_election, renew, result_once_counted, send_code, send_name, send_numbers,
+  sign_up, two_seats, verdict, vote, with_key, with_server,
+}
 
 with scenarios
-
-const officer_settings = ["OFFICER_NAME=officer", "OFFICER_PASSWORD=officer password"]
-
-fn with_server(scene: fn()) { scenarios.run(main, settings: officer_settings, scene) }
-
-fn sign_up(name: Str) -> TestClient {
-  as_user(name).with_login(anonymous().post("/join", "name={name}&password={name}+password", :form))
-}
-
-fn log_in(name: Str) -> TestClient {
-  as_user(name)
-    .with_login(anonymous().post("/login", "name={name}&password={name}+password", :form))
-}
-
-const two_seats = """
-  \{"title": "Council", "seats": 2,
-   "regions": [\{"name": "Coast", "places": 1}, \{"name": "Nairobi", "places": 0}],
-   "groups": [\{"name": "Deaf", "places": 1}]}
-  """
 
 test "only an officer creates an election" {
   with_server(() => {
@@ -60,39 +46,6 @@ test "a malformed constitution is refused" {
       expect officer.post("/elections", two_seats.replace(good, bad)).status() == 400
     }
   })
-}
-
-// The JSON that an officer sends to set an election up. Its candidates are numbered from 1.
-data Plan { constitution: Text, nominations: List<Text> = [] }
-
-const for_council = Plan {
-  constitution: two_seats,
-  nominations: [
-    `{"name": "Amina", "region": "Nairobi"}`,
-    `{"name": "Baraka", "region": "Nairobi", "groups": ["Deaf"]}`,
-    `{"name": "Chebet", "region": "Coast"}`,
-    `{"name": "Daudi", "region": "Coast", "groups": ["Deaf"]}`,
-  ],
-}
-
-const for_chair = Plan {
-  constitution: `{"title": "Chair", "seats": 1}`,
-  nominations: [`{"name": "Amina"}`, `{"name": "Baraka"}`],
-}
-
-// Returns the path of a new draft. The `named` accounts are on its roll, with their names as their
-// membership numbers.
-fn draft_election(officer: TestClient, plan: Plan, named: [Str] = []) -> Text {
-  path = "/elections/{officer.post("/elections", plan.constitution).text_at("id")}"
-  for nomination in plan.nominations {
-    expect officer.post("{path}/candidates", nomination).status() == 201
-  }
-
-  for batch in named.chunks(1_000) {
-    expect enroll(officer, path, batch.map(name => (name, name))).status() == 204
-  }
-
-  path
 }
 
 test "a withdrawn candidate's number isn't used again" {
@@ -124,14 +77,6 @@ test "a candidate has their own name, and only the constitution's regions and gr
     expect officer.put("{path}/constitution", two_seats.replace("2", "3")).status() == 200
     expect officer.get(path).int_at("constitution.seats") == 3
   })
-}
-
-fn enroll(officer: TestClient, path: Str, entries: [(Str, Str)]) -> Reply {
-  members = entries.map(((name, number)) => {
-    json.object().put("name", name).put("membership_number", number).finish()
-  })
-
-  officer.post("{path}/roll", "\{\"members\": [{members.join(", ")}]}")
 }
 
 test "nobody is on a roll twice, under one account or two" {
@@ -348,23 +293,6 @@ test "voting doesn't open on a field that a withdrawal has just spoiled" {
   })
 }
 
-// Opens voting on a new election. Returns its path, and the codes for the `invited` numbers.
-fn open_election(
-  officer: TestClient,
-  plan: Plan,
-  named: [Str] = [],
-  invited: [Text] = [],
-) -> (Text, List<Text>) {
-  path = draft_election(officer, plan, named)
-  issued = invite(officer, path, invited)
-  expect officer.post("{path}/open", "").status() == 200
-  (path, issued)
-}
-
-fn vote(client: TestClient, path: Str, member: Str, approved: List<Int>) -> Reply {
-  client.put("{path}/ballots/{member}", json.object().put("approved", approved).finish())
-}
-
 test "a member can cast, replace and withdraw their ballot once voting is open" {
   with_server(() => {
     (officer, ann) = (log_in("officer"), sign_up("ann"))
@@ -399,10 +327,6 @@ test "nobody else can read or change a member's ballot, not even an officer" {
 
     expect ann.get("{path}/ballots/ann").json_at("approved") == "[1]"
   })
-}
-
-fn appoint(member: TestClient, path: Str, helper: Str) -> Reply {
-  member.put("{path}/helper", json.object().put("name", helper).finish())
 }
 
 test "a helper casts a member's ballot only while they're the one named" {
@@ -491,10 +415,6 @@ test "a helper loses their access when their member is taken off the roll" {
   })
 }
 
-fn with_key(client: TestClient, key: Int) -> TestClient {
-  client.with_header("idempotency-key", "request-{key}")
-}
-
 test "a helper who casts the same ballot again and again takes up no more room" {
   with_server(() => {
     (officer, ann, hal) = (log_in("officer"), sign_up("ann"), sign_up("hal"))
@@ -550,11 +470,6 @@ test "whatever a member and their helper send, it adds only a ballot and a helpe
   })
 }
 
-fn result_once_counted(client: TestClient, path: Str) -> Reply {
-  expect becomes_true(15m, () => client.get("{path}/result").status() == 200)
-  client.get("{path}/result")
-}
-
 test "closing counts each member's last ballot, in this election alone" {
   with_server(() => {
     (officer, ann, bo, cy) = (log_in("officer"), sign_up("ann"), sign_up("bo"), sign_up("cy"))
@@ -584,24 +499,6 @@ test "closing counts each member's last ballot, in this election alone" {
     start([])
     expect ann.get("{path}/result").body == result.body
   })
-}
-
-// Holds an election, and returns its result. Each bloc is how many members cast a ballot, and the
-// numbers that it approves. Every member votes.
-fn hold_election(
-  officer: TestClient,
-  plan: Plan,
-  voters: [TestClient],
-  blocs: [(Size, List<Int>)],
-) -> Reply {
-  (path, _) = open_election(officer, plan, named: voters.map(voter => voter.name[..]))
-  ballots = blocs.flat_map(((size, approved)) => List.filled(size, approved))
-  for i, voter in voters {
-    expect vote(voter, path, voter.name, ballots[i]).status() == 204
-  }
-
-  expect officer.post("{path}/close", "").status() == 202
-  result_once_counted(officer, path)
 }
 
 test "the result doesn't show whom else a candidate's one supporter approved" {
@@ -709,11 +606,6 @@ test "a new password shuts out whoever knew the old one" {
     expect as_user("ann").with_login(changed).get("/elections").status() == 200
     expect shared_phone.get("/elections").status() == 401
   })
-}
-
-fn send_name(route: Str, name: Str) -> Reply {
-  body = json.object().put("name", name).put("password", "a long password")
-  anonymous().post(route, body.finish())
 }
 
 fn refuses_address(reply: Reply, code: Str) -> Bool {
@@ -832,39 +724,6 @@ test "an officer from the settings may be named by an email address" {
   })
 }
 
-// Restarts the server with an account that the library made without the check in POST /join.
-fn restart_with_account(name: Str) {
-  kill()
-  expect run_command(shlex.join(["add-account", name])).exit_code == 0
-  start([])
-}
-
-fn main_or_add_account() -> u8 {
-  match Env.args().map(arg => arg.utf8_lossy()) {
-    ["add-account", name] => add_account(name) catch _ { return 1 }
-    ["add-officer"] => add_officer() catch _ { return 1 }
-    else => return main()
-  }
-
-  0
-}
-
-// This is how earlier versions started, which kept any other officers.
-fn add_officer() {
-  with saved_state.Store = database.open() {
-    members.add_admin_from_env("OFFICER_NAME", "OFFICER_PASSWORD", database, officer_role)
-  }
-}
-
-fn add_account(name: Str) {
-  with saved_state.Store = database.open() {
-    password = members.hash_password("a long password", database)
-    database.change(rules.no_caller(), (_, tx) => {
-      _ = members.add_account(edit tx, name, password, database)
-    })
-  }
-}
-
 test "an account that already has an email address logs in, and no refusal shows that it exists" {
   name = each("amina@example.org", "ann@home", "ann@")
   scenarios.run(main_or_add_account, settings: officer_settings, () => {
@@ -891,11 +750,6 @@ test "a name is refused as an email address only if its account would be of no u
     expect enroll(officer, draft_election(officer, for_council), [(name, "K1")]).text_at("error")
       == "no_account"
   })
-}
-
-// The settings of a start. An empty value is the same as none.
-fn naming(name: Str, password: Str) -> List<Text> {
-  ["OFFICER_NAME={name}", "OFFICER_PASSWORD={password}"]
 }
 
 test "a replaced officer can't close the vote, and still has their ballot" {
@@ -1251,39 +1105,6 @@ test "the log doesn't show whom a member approved" {
   })
 }
 
-const invitation_routes = ["invitations", "invitations/renew", "invitations/cancel"]
-
-fn send_numbers(client: TestClient, route: Str, numbers: [Text]) -> Reply {
-  client.post(route, json.object().put("membership_numbers", numbers).finish())
-}
-
-// One field of each object in a reply's list.
-fn column(reply: Reply, list: Str, field: Str) -> List<Text> {
-  rows =
-    json.try_decode<List<Map<Text, Text>>>(reply.json_at(list)) else panic("every field is text")
-  rows.map(row => Text(row[field]))
-}
-
-// The codes in a reply, which has to list these numbers in this order.
-fn codes_in(reply: Reply, numbers: [Text]) -> List<Text> {
-  expect reply.status() == 200
-  expect column(reply, "invitations", "membership_number") == numbers
-  column(reply, "invitations", "code")
-}
-
-fn invite(officer: TestClient, path: Str, numbers: [Text]) -> List<Text> {
-  codes_in(send_numbers(officer, "{path}/invitations", numbers), numbers)
-}
-
-// A reply's status, followed by its code if it's a refusal.
-fn verdict(reply: Reply) -> Text {
-  if reply.status() < 400 {
-    "{reply.status()}"
-  } else {
-    "{reply.status()} {reply.text_at("error")}"
-  }
-}
-
 test "a number is on a roll once, whether it was enrolled by name or invited" {
   with_server(() => {
     (officer, ann, _) = (log_in("officer"), sign_up("ann"), sign_up("ben"))
@@ -1355,15 +1176,6 @@ test "pages of any size give each number once" {
   })
 }
 
-fn expect_never_written(since: scenarios.Checkpoint, issued: [Text]) {
-  wait(1m)  // The last requests' lines are written in this time.
-  for code in issued {
-    for spelling in [code, code.replace("-", ""), code.replace("-", " ")] {
-      expect not since.was_logged(spelling) and scenarios.count_writes_containing(spelling) == 0
-    }
-  }
-}
-
 test "a code isn't stored with an idempotency key, or shown again" {
   with_server(() => {
     (officer, since) = (log_in("officer"), checkpoint())
@@ -1377,10 +1189,6 @@ test "a code isn't stored with an idempotency key, or shown again" {
     expect scenarios.count_writes_containing("K-001") > 0
     expect_never_written(since, issued + renewed)
   })
-}
-
-fn send_code(client: TestClient, code: Str) -> Reply {
-  client.post("/claim", json.object().put("code", code).finish())
 }
 
 test "members who join after voting opens claim their places and vote" {
@@ -1480,10 +1288,6 @@ test "a claim between two pages of the roll doesn't skip or repeat a number" {
   })
 }
 
-fn guess(client: TestClient, i: Int) -> Reply {
-  send_code(client, "4821-0937-5560-{i.zero_pad(4)}")
-}
-
 test "ten wrong guesses stop that account's claims, and nobody else's" {
   with_server(() => {
     (officer, ann, eve) = (log_in("officer"), sign_up("ann"), sign_up("eve"))
@@ -1557,14 +1361,6 @@ test "a code that's sent in the wrong shape is malformed, and isn't logged" {
     expect_never_written(since, [code])
     expect since.was_logged("/claim")
   })
-}
-
-fn renew(officer: TestClient, path: Str, numbers: [Text]) -> Reply {
-  send_numbers(officer, "{path}/invitations/renew", numbers)
-}
-
-fn cancel(officer: TestClient, path: Str, numbers: [Text]) -> Reply {
-  send_numbers(officer, "{path}/invitations/cancel", numbers)
 }
 
 test "renewing replaces an unclaimed place's code, and no code is ever written down" {
@@ -1660,8 +1456,6 @@ test "an account that already has an email address can use a place that it claim
     expect amina.delete("{path}/ballots/{name}").status() == 204
   })
 }
-
-fn give_back(client: TestClient, path: Str) -> Reply { client.delete("{path}/claim") }
 
 // Closes an election for one seat. Returns its members, its ballots, its winner and their
 // approvals.
@@ -2278,7 +2072,7 @@ fn misplace(code: Text, client: TestClient, method: Str, pattern: Str, id: Text)
 test "no code is logged, whoever sends it, to whichever route, in whichever part" {
   set_time_limit(5m)
   (sender, spelling) = (each(0..3), each(0..3))
-  settings = naming("officer", "officer password") + ["HOSTS=127.0.0.1,vote.example"]
+  settings = officer_settings + ["HOSTS=127.0.0.1,vote.example"]
   scenarios.run(main, settings: settings, () => {
     (officer, hal, since) = (log_in("officer"), sign_up("hal"), checkpoint())
     path = draft_election(officer, for_council, named: ["hal"])
