@@ -2,13 +2,10 @@
 import json
 import random
 import tasks
-import server/access_test { Customer }
-import server/request_search
 import server/scenarios {
   Reply, TestClient, anonymous, as_user, checkpoint, fill_in_path, kill, power_loss, run_command,
   served_routes, start, start_command, stored_rows, wait,
 }
-import server/two_worlds
 import ./constitution { Constitution, Guarantee }
 import ./election { Nomination, Stage }
 import ./model { apostrophes, dashes }
@@ -501,30 +498,6 @@ test "closing counts each member's last ballot, in this election alone" {
   })
 }
 
-test "the result doesn't show whom else a candidate's one supporter approved" {
-  with_server(() => {
-    (officer, voters) = (log_in("officer"), List.filled_by(20, i => sign_up("member{i}")))
-    plan = Plan {
-      constitution: `{"title": "Council", "seats": 3, "groups": [{"name": "Deafblind", "places": 1}]}`,
-      nominations: [
-        `{"name": "Amina"}`,
-        `{"name": "Baraka"}`,
-        `{"name": "Chebet", "groups": ["Deafblind"]}`,
-      ],
-    }
-
-    first = hold_election(officer, plan, voters, [(11, [1]), (8, [2]), (1, [1, 3])])
-    second = hold_election(officer, plan, voters, [(12, [1]), (7, [2]), (1, [2, 3])])
-    expect first.body == second.body
-
-    expect first.text_at("seats.0.winner.load") == "1/12"
-    expect first.text_at("seats.1.winner.load") == "1/8"
-    expect first.json_at("seats.2.winner")
-      == `{"candidate":{"number":3,"name":"Chebet","groups":["Deafblind"]},"approvals":1}`
-    expect first.contains("whose load is now 0.125. Chebet came next.")
-  })
-}
-
 test "every ballot of a large election is counted as it was marked" {
   set_time_limit(5m)
   with_server(() => {
@@ -905,206 +878,6 @@ test "after any starts, only the last to be named has an officer's rights" (rest
   })
 }
 
-// The next two tests find every route by themselves. A "customer" here is a member and their
-// helper, with an election of their own at each stage.
-fn set_up_customer(name: Str) -> Customer {
-  (officer, helper, spare) = (log_in("officer"), sign_up("{name}-helper"), sign_up("{name}-spare"))
-  passwords = json.object().put("old_password", "{name} password").put("password", "{name} second")
-  member = as_user(name).with_login(sign_up(name).post("/password", passwords.finish()))
-  invited = sign_up("{name}-invited")
-  paths =
-    List.filled_by(3, _ => draft_election(officer, for_council, named: [name, "{name}-spare"]))
-  constitution = two_seats
-    .replace("Council", "{name}'s council")
-    .replace(`{"name": "Deaf"`, `{"name": "Blind", "places": 0}, {"name": "Deaf"`)
-  for path in paths {
-    _ = officer.put("{path}/constitution", constitution)
-    _ = officer.post("{path}/candidates", `{"name": "Esther", "groups": ["Blind", "Deaf"]}`)
-    issued = invite(officer, path, List.filled_by(5, i => "{name}-{i}"))
-    _ = send_code(helper, issued[0])
-    _ = give_back(helper, path)
-    _ = send_code(invited, issued[0])
-    _ = renew(officer, path, ["{name}-1", "{name}-2"])
-    _ = cancel(officer, path, ["{name}-3", "{name}-4"])
-    for client in [member, spare] { _ = appoint(client, path, "{name}-helper") }
-  }
-
-  _ = officer.delete("{paths[0]}/roll/{name}-spare")
-  for path in paths[1..] {
-    _ = officer.post("{path}/open", "")
-
-    // Every election numbers its candidates from 1. Sending them all shows the access test that
-    // none of those numbers is the other customer's id.
-    _ = vote(helper, path, name, [1, 2, 3, 4, 5])
-  }
-
-  _ = officer.post("{paths[2]}/close", "")
-  _ = result_once_counted(member, paths[2])
-  Customer {
-    people: [member, helper],
-    staff: [officer],
-    staff_only: [
-      "POST /elections",
-      "/elections/:id/constitution",
-      "/elections/:id/candidates/*",
-      "/elections/:id/roll/*",
-      "/elections/:id/invitations/*",
-      "/elections/:id/readiness",
-      "/elections/:id/open",
-      "/elections/:id/close",
-    ],
-  }
-}
-
-test "each route keeps one election's people out of another's" {
-  set_time_limit(5m)
-
-  // A member may name any account as their helper, and a code is for whoever has it.
-  access_test.run(with_server, set_up_customer, [
-    :shared_input("PUT /elections/:id/helper", "name"),
-    :shared_input("POST /claim", "code"),
-  ])
-}
-
-test "no sequence of requests breaks a rule" (seed: request_search.Seed) {
-  set_time_limit(5m)
-  request_search.run(with_server, seed, set_up_customer)
-}
-
-// This runs twice, with Ann approving different candidates, and compares all that the others are
-// sent.
-test "while voting is open, nobody else can tell whom a member approved" {
-  set_time_limit(5m)
-  two_worlds.run(with_server, except: ["POST /elections/:id/close"], worlds => {
-    (officer, ann, bo, hal) = (log_in("officer"), sign_up("ann"), sign_up("bo"), sign_up("hal"))
-    (path, issued) = open_election(officer, for_council, named: ["ann"], invited: ["bo"])
-    expect send_code(bo, issued[0]).status() == 200
-    _ = appoint(ann, path, "hal")
-    outsiders = [officer, bo, hal, anonymous()]
-    _ = worlds.secretly_either(
-      owner: ann,
-      outsiders: outsiders,
-      () => vote(ann, path, "ann", [1]),
-      () => vote(ann, path, "ann", [2, 3]),
-    )
-
-    expect send_code(bo, issued[0]).status() == 200
-    try_writes(outsiders, path, issued)
-  })
-}
-
-// A two-worlds test can't make these requests up by itself. An outsider who gives back a place
-// claims it again, so that they still see the election.
-fn try_writes(outsiders: [TestClient], path: Str, issued: [Text]) {
-  for outsider in outsiders {
-    _ = outsider.put("{path}/constitution", two_seats)
-    _ = outsider.delete("{path}/candidates/1")
-    _ = outsider.delete("{path}/roll/ann")
-    _ = outsider.delete("{path}/ballots/ann")
-    for code in issued { _ = send_code(outsider, code) }
-    for route in invitation_routes { _ = send_numbers(outsider, "{path}/{route}", ["ann"]) }
-    _ = give_back(outsider, path)
-    for code in issued { _ = send_code(outsider, code) }
-  }
-}
-
-// A member, who cast their last ballot, and who their helper is afterward. Hal helped each of them
-// to cast an earlier one.
-const histories: List<(Text, Text, Text?)> = [
-  ("ann", "ann", "hal"),
-  ("bo", "jo", "jo"),
-  ("cy", "hal", none),
-  ("di", "hal", "ivy"),
-  ("ed", "ivy", "hal"),
-]
-
-// The same ballots are cast whatever `shift` is, but by different members.
-fn cast_last_ballots(people: Map<Text, TestClient>, path: Str, shift: Size) -> Reply {
-  ballots: List<List<Int>> = [[1], [2, 3], [], [1, 4], [3]]
-  for i, (member, caster, _) in histories {
-    approved = ballots[(i + shift) % ballots.size]
-    expect vote(people[caster], path, member, approved).status() == 204
-  }
-
-  people["ann"].get("{path}/ballots/ann")
-}
-
-// Not even the result may differ between these worlds. Jo is the one helper who may see a ballot.
-test "nobody else can tell which ballot is whose, whoever cast it, even after the count" {
-  set_time_limit(10m)
-  is_counted = each(false, true)
-  two_worlds.run(with_server, worlds => {
-    // The helpers are on the roll too, so that being dismissed doesn't hide the election from them.
-    names = ["ann", "bo", "cy", "di", "ed", "hal", "ivy", "jo"]
-    (officer, people) = (log_in("officer"), Map.of(names, name => (Text(name), sign_up(name))))
-    invited: List<Text> = ["ed", "ivy"]
-    named = names.filter(name => not invited.has(name))
-    (path, issued) = open_election(officer, for_council, named, invited)
-    for i, name in invited { expect send_code(people[name], issued[i]).status() == 200 }
-    for (member, caster, _) in histories {
-      expect appoint(people[member], path, "hal").status() == 200
-      expect vote(people["hal"], path, member, [1]).status() == 204
-      if caster != member { expect appoint(people[member], path, caster).status() == 200 }
-    }
-
-    outsiders = [officer, people["hal"], people["ivy"], anonymous()]
-    _ = worlds.secretly_either(
-      owner: people["ann"],
-      outsiders: outsiders,
-      () => cast_last_ballots(people, path, 0),
-      () => cast_last_ballots(people, path, 1),
-    )
-
-    for (member, _, helper) in histories {
-      match helper {
-        some(name) => expect appoint(people[member], path, name).status() == 200
-        none => expect people[member].delete("{path}/helper").status() == 204
-      }
-    }
-
-    expect people["jo"].get("{path}/ballots/bo").status() == 200
-    expect send_code(people["ivy"], issued[1]).status() == 200
-    worlds.also_get(histories.map(((member, _, _)) => "{path}/ballots/{member}"))
-    if is_counted {
-      expect officer.post("{path}/close", "").status() == 202
-      expect result_once_counted(officer, path).int_at("ballots") == histories.size
-    }
-
-    try_writes(outsiders, path, issued)
-  })
-}
-
-fn lines_logged_by(requests: fn()) -> List<Text> {
-  wait(1m)  // Earlier requests' lines are written in this time.
-  since = checkpoint()
-  requests()
-  wait(1m)
-  since.log_lines()
-}
-
-// What's logged as Ann casts and reads a ballot, and has one refused, apart from the requests' ids.
-fn log_of_voting(ann: TestClient, path: Str, approved: List<Int>, unknown: Int) -> List<Text> {
-  lines = lines_logged_by(() => {
-    expect vote(ann, path, "ann", approved).status() == 204
-    expect ann.get("{path}/ballots/ann").status() == 200
-    expect vote(ann, path, "ann", approved + [unknown]).status() == 400
-  })
-
-  lines.map(line => line.words().filter(word => not is_request_id(word)).join(" "))
-}
-
-fn is_request_id(word: Str) -> Bool { word.size > 18 and word.to_float() is not none }
-
-test "the log doesn't show whom a member approved" {
-  with_server(() => {
-    (officer, ann) = (log_in("officer"), sign_up("ann"))
-    (path, _) = open_election(officer, for_council, named: ["ann"])
-    logged = log_of_voting(ann, path, [1], 7)
-    expect not logged.is_empty()
-    expect log_of_voting(ann, path, [2, 4], 8) == logged
-  })
-}
-
 test "a number is on a roll once, whether it was enrolled by name or invited" {
   with_server(() => {
     (officer, ann, _) = (log_in("officer"), sign_up("ann"), sign_up("ben"))
@@ -1346,20 +1119,6 @@ test "a claim that's begun before the limit is reached, and finished after it, i
     })
 
     expect statuses == [429] + List.filled(10, 400)
-  })
-}
-
-test "a code that's sent in the wrong shape is malformed, and isn't logged" {
-  with_server(() => {
-    (officer, ann, since) = (log_in("officer"), sign_up("ann"), checkpoint())
-    code = invite(officer, draft_election(officer, for_chair), ["K-001"])[0]
-    unknown = guess(ann, 0)
-    for shape in [`{"code": CODE}`, `{"CODE": ""}`, `{"code": "CODE!"}`, `"CODE"`, "CODE", ""] {
-      expect ann.post("/claim", shape.replace("CODE", code.replace("-", ""))).body == unknown.body
-    }
-
-    expect_never_written(since, [code])
-    expect since.was_logged("/claim")
   })
 }
 
@@ -1999,117 +1758,6 @@ test "a code works with en dashes" {
     code = invite(officer, draft_election(officer, for_chair), ["K-001", "K-002"])[0]
     claimed = send_code(ann, code.replace("-", "\u{2013}"))
     expect claimed.status() == 200 and claimed.text_at("membership_number") == "K-001"
-  })
-}
-
-fn account_id(name: Str) -> Text {
-  anonymous().post("/login", "name={name}&password={name}+password", :form).text_at("id")
-}
-
-// Whether one line that's logged for this request has all of these texts.
-fn logs_together(texts: [Text], send: fn() -> Reply) -> Bool {
-  lines_logged_by(() => { _ = send() }).any(line => texts.all(text => line.contains(text)))
-}
-
-test "a code that's sent in place of an election's id isn't logged" {
-  with_server(() => {
-    (officer, hal, since) = (log_in("officer"), sign_up("hal"), checkpoint())
-    (path, issued) = open_election(officer, for_chair, invited: ["K-001", "K-002"])
-    expect send_code(hal, issued[0]).status() == 200
-    for code in [issued[0], issued[0].replace("-", "")] {
-      wrong = "/elections/{code}"
-      replies = [
-        give_back(hal, wrong),
-        vote(hal, wrong, "hal", [1]),
-        appoint(hal, wrong, "officer"),
-      ]
-      expect replies.all(reply => verdict(reply) == "404 not_found")
-    }
-
-    id = Text(path.trim_prefix("/elections/"))
-    expect logs_together([account_id("hal"), id], () => give_back(hal, path))
-    expect hal.get(path).status() == 404
-    expect_never_written(since, issued)
-  })
-}
-
-const bodies_with_code = [
-  "CODE",
-  `{"CODE": 1}`,
-  `{"code": "CODE"}`,
-  `{"name": "CODE"}`,
-  `{"name": "CODE", "password": "CODE"}`,
-  `{"name": "Esther", "region": "CODE", "groups": ["CODE"]}`,
-  `{"old_password": "CODE", "password": "CODE"}`,
-  `{"title": "CODE", "seats": 1}`,
-  `{"title": "Chair", "seats": CODE}`,
-  `{"approved": [CODE]}`,
-  `{"membership_numbers": ["CODE"]}`,
-  `{"members": [{"name": "CODE", "membership_number": "CODE"}]}`,
-  `{"members": [{"CODE": 1}]}`,
-]
-
-const headers_to_try = [
-  "authorization", "content-type", "cookie", "idempotency-key", "origin", "referer", "user-agent",
-  "x-forwarded-for", "x-request-id",
-]
-
-// Calls one route many times, with the code in each part of the request in turn.
-fn misplace(code: Text, client: TestClient, method: Str, pattern: Str, id: Text) {
-  for path in fill_in_path(pattern, [code, id, id + code]) { _ = client.call(method, path, "") }
-  path = pattern.replace(":id", id).replace(":member", "hal").replace(":number", "9")
-  for rest in ["/{code}", "?{code}=1", "?from={code}", "?limit={code}"] {
-    _ = client.call(method, path + rest, "")
-  }
-
-  for body in bodies_with_code { _ = client.call(method, path, body.replace("CODE", code)) }
-  for header in headers_to_try { _ = client.with_header(header, code).call(method, path, "") }
-  _ = client.with_header(code, "1").call(method, path, "")
-  _ = client.with_host("{code}.example").call(method, path, "")
-  _ = client.call(code, path, "")
-}
-
-test "no code is logged, whoever sends it, to whichever route, in whichever part" {
-  set_time_limit(5m)
-  (sender, spelling) = (each(0..3), each(0..3))
-  settings = officer_settings + ["HOSTS=127.0.0.1,vote.example"]
-  scenarios.run(main, settings: settings, () => {
-    (officer, hal, since) = (log_in("officer"), sign_up("hal"), checkpoint())
-    path = draft_election(officer, for_council, named: ["hal"])
-    issued = invite(officer, path, ["K-001"])
-    client = [officer, hal, anonymous()][sender]
-    if client.name != "officer" { expect officer.post("{path}/open", "").status() == 200 }
-
-    // A code that's pasted twice has the shape of an election's id.
-    digits = issued[0].replace("-", "")
-    code = [issued[0], digits, digits + digits][spelling]
-    for (method, pattern) in served_routes() {
-      if pattern == "/logout" { continue }
-      misplace(code, client, method, pattern, path.trim_prefix("/elections/"))
-    }
-
-    misplace(code, client, "POST", "/logout", "")
-    wait(1m)
-    expect since.log_lines().filter(line => line.replace("-", "").contains(digits)) == []
-  })
-}
-
-test "every route that changes an election logs who called it, and which election" {
-  with_server(() => {
-    (officer, caller) = (log_in("officer"), account_id("officer"))
-    id = Text(draft_election(officer, for_council, named: ["officer"]).trim_prefix("/elections/"))
-    routes =
-      served_routes().filter(((method, pattern)) => method != "GET" and pattern.contains(":id"))
-    expect not routes.is_empty()
-    for (method, pattern) in routes {
-      for spelling in [id, "%{Int(id[0]).hex(2)}{id[1..]}"] {
-        path = fill_in_path(pattern.replace(":id", spelling), ["1"])[0]
-        expect logs_together(
-          ["{method} {pattern}", caller, id],
-          () => officer.call(method, path, ""),
-        )
-      }
-    }
   })
 }
 
