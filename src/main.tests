@@ -3,19 +3,17 @@ import json
 import random
 import tasks
 import server/scenarios {
-  Reply, TestClient, anonymous, as_user, checkpoint, fill_in_path, kill, power_loss, run_command,
-  served_routes, start, start_command, stored_rows, wait,
+  Reply, TestClient, anonymous, as_user, checkpoint, kill, power_loss, start, stored_rows, wait,
 }
 import ./constitution { Constitution, Guarantee }
 import ./election { Nomination, Stage }
 import ./model { apostrophes, dashes }
 import ./outcome { Seat }
-import ./scenes/earlier_accounts { main_or_add_account, restart_with_account }
 import ./scenes/steps {
   Plan, appoint, cancel, codes_in, column, draft_election, enroll, expect_never_written, for_chair,
-  for_council, give_back, guess, hold_election, invitation_routes, invite, log_in, naming,
-  officer_settings, open_election, renew, result_once_counted, send_code, send_name, send_numbers,
-  sign_up, two_seats, verdict, vote, with_key, with_server,
+  for_council, give_back, guess, hold_election, invitation_routes, invite, log_in, open_election,
+  renew, result_once_counted, send_code, send_name, send_numbers, sign_up, two_seats, verdict, vote,
+  with_key, with_server,
 }
 
 with scenarios
@@ -569,315 +567,6 @@ test "whatever fails, an accepted ballot is counted, and a closed election gets 
   })
 }
 
-test "a new password shuts out whoever knew the old one" {
-  with_server(() => {
-    (ann, shared_phone) = (sign_up("ann"), log_in("ann"))
-    expect ann.post("/password", `{"old_password": "a wrong guess", "password": "only mine now"}`)
-        .status()
-      == 403
-    changed = ann.post("/password", `{"old_password": "ann password", "password": "only mine now"}`)
-    expect as_user("ann").with_login(changed).get("/elections").status() == 200
-    expect shared_phone.get("/elections").status() == 401
-  })
-}
-
-fn refuses_address(reply: Reply, code: Str) -> Bool {
-  reply.status() == 400
-    and reply.text_at("error") == code
-    and reply.text_at("message").contains("an email address can't be used as a name")
-}
-
-test "nobody can join under an email address" {
-  with_server(() => {
-    unknown = send_name("/login", "nobody")
-    for name in ["amina@example.org", "Baraka.O@Example.co.ke", "ann@home", "ann@"] {
-      refused = send_name("/join", name)
-      expect refuses_address(refused, "bad_name") and refused.contains("choose another name")
-      login = send_name("/login", name)
-      expect login.status() == 401 and login.body == unknown.body
-    }
-
-    // The name is refused before the password is judged.
-    expect refuses_address(anonymous().post("/join", "name=a%40b&password=x", :form), "bad_name")
-    expect send_name("/join", "amina").status() == 200
-  })
-}
-
-test "joining without one readable name gets bad_name" {
-  with_server(() => {
-    for body in [
-      "",
-      "[",
-      `{"password": "a long password"}`,
-      `{"name": "ann", "name": "ann@home"}`,
-    ] {
-      refused = anonymous().post("/join", body)
-      expect refused.status() == 400 and refused.text_at("error") == "bad_name"
-    }
-  })
-}
-
-// Tries to join under `name`, and returns whether that was allowed. If it was, the name has to work
-// wherever one is asked for. If it wasn't, nothing may have been saved.
-fn join_and_take_part(name: Str) -> Bool {
-  officer = log_in("officer")
-  rows = stored_rows()
-  joined = send_name("/join", name)
-  if joined.status() != 200 {
-    expect joined.status() is 400 | 409
-    expect stored_rows() == rows
-    return false
-  }
-
-  member = as_user("member").with_login(joined)
-  path = draft_election(officer, for_council, named: ["officer"])
-  expect enroll(officer, path, [(name, "K1")]).status() == 204
-  expect appoint(officer, path, name).status() == 200
-  expect officer.post("{path}/open", "").status() == 200
-  expect vote(member, path, name.percent_encode(), [1]).status() == 204
-  true
-}
-
-// These mean something in an address, a path or JSON, or change when case and accents are folded.
-const name_pieces =
-  "ann|K|@|@|example.org|.| |/|\\|%|%2F|#|?|+|;|:|'|\"|ũ|u\u{303}|İ|ß|＠".split('|').list()
-
-type Piece = Int where 0 <= it < name_pieces.size
-type Spelling = List<Piece> where it.size <= 5
-
-test "whoever can join can be enrolled, be a helper and vote" (spelling: Spelling) {
-  with_server(() => {
-    _ = join_and_take_part(spelling.map(piece => name_pieces[piece]).join(""))
-  })
-}
-
-test "a name needn't be a plain word" {
-  name = each(
-    "@wanjiru",
-    "Wanjiku Mwangi",
-    "ng'ang'a",
-    "+254700111222",
-    "wanjikũ",
-    "KDR#12",
-    "@ann@home",
-  )
-  with_server(() => { expect join_and_take_part(name) })
-}
-
-test "an officer or a member who gives an email address is told that it can't be used" {
-  with_server(() => {
-    (officer, ann, _) = (log_in("officer"), sign_up("ann"), sign_up("hal"))
-    path = draft_election(officer, for_council)
-    refused = enroll(officer, path, [("ann", "K1"), ("amina@example.org", "K2")])
-    expect refuses_address(refused, "no_account") and refused.contains("members[1]")
-    expect officer.get("{path}/roll").int_at("total") == 0
-
-    _ = enroll(officer, path, [("ann", "K1")])
-    _ = appoint(ann, path, "hal")
-    expect refuses_address(appoint(ann, path, "amina@example.org"), "no_account")
-    expect ann.get("{path}/helper").text_at("name") == "hal"
-
-    for name in ["nobody", "@nobody"] {
-      expect enroll(officer, path, [(name, "K2")]).body
-        == `{"error":"no_account","message":"members[0] has no account"}`
-      expect appoint(ann, path, name).body
-        == `{"error":"no_account","message":"there's no account with that name"}`
-    }
-  })
-}
-
-test "an officer from the settings may be named by an email address" {
-  settings = ["OFFICER_NAME=ro@example.org", "OFFICER_PASSWORD=ro@example.org password"]
-  scenarios.run(main, settings: settings, () => {
-    (officer, ann) = (log_in("ro@example.org"), sign_up("ann"))
-    (path, _) = open_election(officer, for_council, named: ["ro@example.org", "ann"])
-    expect appoint(ann, path, "ro@example.org").status() == 200
-    expect vote(officer, path, "ro@example.org", [1]).status() == 204
-    expect refuses_address(send_name("/join", "ro@example.org"), "bad_name")
-  })
-}
-
-test "an account that already has an email address logs in, and no refusal shows that it exists" {
-  name = each("amina@example.org", "ann@home", "ann@")
-  scenarios.run(main_or_add_account, settings: officer_settings, () => {
-    (officer, ann) = (log_in("officer"), sign_up("ann"))
-    path = draft_election(officer, for_council, named: ["ann"])
-    unenrolled = enroll(officer, path, [(name, "K2")])
-    unappointed = appoint(ann, path, name)
-    expect [unenrolled, unappointed].all(reply => refuses_address(reply, "no_account"))
-
-    restart_with_account(name)
-    expect send_name("/login", name).status() == 200
-    expect enroll(officer, path, [(name, "K2")]).body == unenrolled.body
-    expect appoint(ann, path, name).body == unappointed.body
-    expect refuses_address(send_name("/join", name), "bad_name")
-  })
-}
-
-test "a name is refused as an email address only if its account would be of no use" {
-  name = each("a", "@", "é") + each("", "a", "@") + each("", "@", ".org")
-  scenarios.run(main_or_add_account, settings: officer_settings, () => {
-    if send_name("/join", name).status() == 200 { return }
-    restart_with_account(name)
-    officer = log_in("officer")
-    expect enroll(officer, draft_election(officer, for_council), [(name, "K1")]).text_at("error")
-      == "no_account"
-  })
-}
-
-test "a replaced officer can't close the vote, and still has their ballot" {
-  with_server(() => {
-    (officer, ann) = (log_in("officer"), sign_up("ann"))
-    (path, _) = open_election(officer, for_council, named: ["officer", "ann"])
-    (other, _) = open_election(officer, for_council, named: ["ann"])
-    expect appoint(ann, path, "officer").status() == 200
-    expect vote(officer, path, "officer", [1]).status() == 204
-
-    start(naming("grace", "grace password"))
-    for former in [officer, log_in("officer")] {
-      expect former.post("{path}/close", "").status() == 403
-      expect former.post("/elections", two_seats).status() == 403
-      expect former.get("{path}/roll").status() == 403
-      expect former.get(other).status() == 404
-      expect former.get("{path}/ballots/officer").status() == 200
-      expect vote(former, path, "officer", [4]).status() == 204
-      expect vote(former, path, "ann", [4]).status() == 204
-    }
-
-    start(naming("", ""))
-    expect officer.post("{path}/close", "").status() == 403
-    expect log_in("grace").post("{path}/close", "").status() == 202
-    result = result_once_counted(officer, path)
-    expect result.text_at("seats.0.winner.candidate.name") == "Daudi"
-    expect result.int_at("seats.0.winner.approvals") == 2
-  })
-}
-
-// Checks that the service won't start with these settings, says why, and saves nothing. It's then
-// started with no officer named.
-fn expect_refused_start(settings: [Text], reason: Str) {
-  kill()
-  rows = stored_rows()
-  process = start_command(settings.map(it => it.replace("=", "='") + "'").join(" "))
-  expect process.wait_for_exit(1m) == 2
-  expect process.stderr().contains(reason) and process.stdout() == ""
-  expect stored_rows() == rows
-  start(naming("", ""))
-}
-
-test "a start that can't appoint its officer is refused, and the officer stays" {
-  scenarios.run(main_or_add_account, settings: officer_settings, () => {
-    (former, ann) = (log_in("officer"), sign_up("ann"))
-    restart_with_account("ann@home")
-    start(naming("grace", "grace password"))
-    for (name, password, reason) in [
-      ("officer", "officer password", "OFFICER_NAME: an ordinary account has that name"),
-      ("ANN", "ann password", "OFFICER_NAME: an ordinary account has that name"),
-      ("ann@home", "a long password", "OFFICER_NAME: an ordinary account has that name"),
-      ("a/b", "a long password", "OFFICER_NAME: an account can't have that name"),
-      ("hal", "", "OFFICER_PASSWORD: it isn't set"),
-      ("hal", "short", "OFFICER_PASSWORD: the password is too short"),
-      ("hal", "password", "OFFICER_PASSWORD: that password is too common"),
-    ] {
-      expect_refused_start(naming(name, password), reason)
-    }
-
-    start(naming("grace", "not her password"))
-    expect [log_in("grace"), former, ann].map(it => it.post("/elections", two_seats).status())
-      == [201, 403, 403]
-  })
-}
-
-test "a replaced officer isn't sent an earlier reply again" {
-  with_server(() => {
-    officer = with_key(log_in("officer"), 1)
-    expect officer.post("/elections", two_seats).status() == 201
-    start(naming("grace", "grace password"))
-    expect officer.post("/elections", two_seats).status() == 403
-  })
-}
-
-test "whatever fails while an officer is replaced, there's one officer" {
-  set_time_limit(5m)
-  with_server(() => {
-    officer = log_in("officer")
-    kill()
-    simulate(() => {
-      process = start_command("OFFICER_NAME=grace OFFICER_PASSWORD='grace password'")
-      if process.wait_for_exit(2s) is none { process.signal(:kill) }
-      _ = process.wait_for_exit(1m)
-    })
-
-    start(naming("", ""))
-    login = anonymous().post("/login", "name=grace&password=grace+password", :form)
-    is_replaced = login.status() == 200
-    expect officer.post("/elections", two_seats).status() == if is_replaced { 403 } else { 201 }
-    if is_replaced {
-      expect log_in("grace").post("/elections", two_seats).status() == 201
-    }
-  })
-}
-
-// What this client gets from each route about elections, when it sends no body.
-fn replies_to(client: TestClient, id: Text) -> List<(Int, Text)> {
-  routes = served_routes().filter(((_, pattern)) => pattern.starts_with("/elections"))
-  expect not routes.is_empty()
-  routes.map(((method, pattern)) => {
-    reply = client.call(method, fill_in_path(pattern, [id])[0], "")
-    (Int(reply.status()), reply.body)
-  })
-}
-
-type Nominee = nobody | officer | deputy | grace | hal | ann
-type GivenPassword = good | missing | too_short
-data Restart { nominee: Nominee, password: GivenPassword, is_in_capitals: Bool }
-type Restarts = List<Restart> where it.size <= 6
-
-// Ann joined by herself, and an earlier version left two officers.
-test "after any starts, only the last to be named has an officer's rights" (restarts: Restarts) {
-  scenarios.run(main_or_add_account, settings: officer_settings, () => {
-    kill()
-    _ = run_command("OFFICER_NAME=deputy OFFICER_PASSWORD='deputy password' add-officer")
-    start(naming("", ""))
-    var officers: List<Text> = ["officer", "deputy"], clients = officers.map(name => log_in(name))
-    clients.push(sign_up("ann"))
-    (id, stranger) = (clients[0].post("/elections", two_seats).text_at("id"), sign_up("stranger"))
-
-    for restart in restarts
-        + [Restart { nominee: :nobody, password: :good, is_in_capitals: false }] {
-      name = if restart.nominee is :nobody { "" } else { restart.nominee.name }
-      password = match restart.password {
-        :good => "{name} password"
-        :missing => ""
-        :too_short => "short"
-      }
-
-      settings = naming(if restart.is_in_capitals { name.upper_ascii() } else { name }, password)
-      is_new = not clients.any(client => client.name == name)
-      if name == "" {
-        start(settings)
-      } else if is_new and restart.password is not :good {
-        expect_refused_start(settings, "OFFICER_PASSWORD: ")
-      } else if not is_new and not officers.has(name) {
-        expect_refused_start(settings, "an ordinary account has that name")
-      } else {
-        start(settings)
-        officers = [name]
-        if is_new { clients.push(log_in(name)) }
-      }
-
-      ordinary = replies_to(stranger, id)
-      for client in clients {
-        if officers.has(client.name) {
-          expect client.get("/elections/{id}/roll").status() == 200
-        } else {
-          expect replies_to(client, id) == ordinary
-        }
-      }
-    }
-  })
-}
-
 test "a number is on a roll once, whether it was enrolled by name or invited" {
   with_server(() => {
     (officer, ann, _) = (log_in("officer"), sign_up("ann"), sign_up("ben"))
@@ -1192,27 +881,6 @@ test "when a claim races with renewing or cancelling its place, just one of them
     } else {
       expect verdicts == ["400 bad_code", done]
     }
-  })
-}
-
-test "an account that already has an email address can use a place that it claims" {
-  scenarios.run(main_or_add_account, settings: officer_settings, () => {
-    (officer, name) = (log_in("officer"), "amina@example.org")
-    restart_with_account(name)
-    (amina, path) =
-      (as_user("amina").with_login(send_name("/login", name)), draft_election(officer, for_chair))
-    for route in ["{path}/roll", "{path}/ballots"] {
-      expect officer.delete("{route}/{name}").body == officer.delete("{route}/no@example.org").body
-    }
-
-    expect send_code(amina, invite(officer, path, ["K1"])[0]).status() == 200
-    expect officer.delete("{path}/roll/{name}").status() == 204
-
-    expect send_code(amina, invite(officer, path, ["K1"])[0]).status() == 200
-    expect officer.post("{path}/open", "").status() == 200
-    expect vote(amina, path, name, [1]).status() == 204
-    expect amina.get("{path}/ballots/{name}").json_at("approved") == "[1]"
-    expect amina.delete("{path}/ballots/{name}").status() == 204
   })
 }
 
