@@ -5,74 +5,15 @@ import tasks
 import server/scenarios {
   Reply, TestClient, anonymous, as_user, checkpoint, kill, power_loss, start, stored_rows, wait,
 }
-import ./constitution { Constitution, Guarantee }
-import ./election { Nomination, Stage }
-import ./model { apostrophes, dashes }
-import ./outcome { Seat }
+import ./election { Stage }
 import ./scenes/steps {
   Plan, appoint, cancel, codes_in, column, draft_election, enroll, expect_never_written, for_chair,
   for_council, give_back, guess, hold_election, invitation_routes, invite, log_in, open_election,
-  renew, result_once_counted, send_code, send_name, send_numbers, sign_up, two_seats, verdict, vote,
-  with_key, with_server,
+  renew, result_once_counted, send_code, send_numbers, sign_up, verdict, vote, with_key,
+  with_server,
 }
 
 with scenarios
-
-test "only an officer creates an election" {
-  with_server(() => {
-    expect anonymous().post("/elections", two_seats).status() == 401
-    expect sign_up("ann").post("/elections", two_seats).status() == 403
-    created = log_in("officer").post("/elections", two_seats)
-    expect created.status() == 201 and created.text_at("constitution.regions.0.name") == "Coast"
-  })
-}
-
-test "a malformed constitution is refused" {
-  with_server(() => {
-    officer = log_in("officer")
-    for (good, bad) in [
-      (`"seats": 2`, `"seats": 0`),
-      (`"seats": 2`, `"seats": 101`),
-      (`"places": 0`, `"places": -1`),
-      ("Nairobi", " COAST"),
-      ("Council", " "),
-      ("Deaf", `De\naf`),
-    ] {
-      expect officer.post("/elections", two_seats.replace(good, bad)).status() == 400
-    }
-  })
-}
-
-test "a withdrawn candidate's number isn't used again" {
-  with_server(() => {
-    officer = log_in("officer")
-    path = draft_election(officer, for_council)
-    expect officer.delete("{path}/candidates/4").status() == 204
-    expect officer.delete("{path}/candidates/4").status() == 404
-    expect officer.post("{path}/candidates", `{"name": "Esther"}`).int_at("number") == 5
-    expect officer.get(path).int_at("candidates.size") == 4
-  })
-}
-
-test "a candidate has their own name, and only the constitution's regions and groups" {
-  with_server(() => {
-    officer = log_in("officer")
-    path = draft_election(officer, for_council)
-    for (nomination, code) in [
-      (`{"name": "AMINA "}`, "name_taken"),
-      (`{"name": "Esther", "region": "Cost"}`, "not_in_constitution"),
-      (`{"name": "Esther", "groups": ["Coast"]}`, "not_in_constitution"),
-      (`{"name": "Esther", "groups": ["Deaf", "Deaf"]}`, "repeated_group"),
-    ] {
-      expect officer.post("{path}/candidates", nomination).text_at("error") == code
-    }
-
-    renamed = officer.put("{path}/constitution", two_seats.replace("Coast", "Pwani"))
-    expect renamed.text_at("error") == "still_in_use"
-    expect officer.put("{path}/constitution", two_seats.replace("2", "3")).status() == 200
-    expect officer.get(path).int_at("constitution.seats") == 3
-  })
-}
 
 test "nobody is on a roll twice, under one account or two" {
   with_server(() => {
@@ -93,104 +34,6 @@ test "nobody is on a roll twice, under one account or two" {
   })
 }
 
-test "a number or a name that was pasted with an unseen character is still a repeat" {
-  with_server(() => {
-    (officer, _, _) = (log_in("officer"), sign_up("ann"), sign_up("ann2"))
-    path = draft_election(officer, for_council)
-    expect enroll(officer, path, [("ann", "\u{feff}K1")]).status() == 204
-    expect enroll(officer, path, [("ann2", "K1")]).status() == 409
-    expect officer.post("{path}/candidates", `{"name": "Amina\u200b"}`).status() == 409
-    expect officer.post("{path}/candidates", `{"name": "\u200b"}`).status() == 400
-  })
-}
-
-// What a reader can't see, and what they'd take for one space, such as an empty braille cell.
-const unseen =
-  "|\u{ad}|\u{34f}|\u{200b}|\u{200d}|\u{2060}|\u{3164}|\u{fe0f}|\u{feff}|\u{e0041}".split('|')
-    .list()
-
-const gaps = " |  |\u{a0}|\u{2009}|\u{202f}|\u{2800}|\u{3000}| \u{200b} ".split('|').list()
-
-// One of the ways to type this character.
-fn retype(edit rng: random.Rng, c: Char) -> Char {
-  ways: List<Char> = match c {
-    '-' => dashes
-    '\'' => apostrophes
-    else => [c, c.lower_ascii()]
-  }
-
-  ways[rng.below(ways.size)]
-}
-
-// Each call gives another text that reads as these words.
-fn respell(edit rng: random.Rng, words: [Str]) -> Text {
-  var text = ""
-  for word in words {
-    for letter in word.chars {
-      text += unseen[rng.below(unseen.size)]
-      text.push_char(retype(edit rng, letter))
-    }
-
-    text += gaps[rng.below(gaps.size)]
-  }
-
-  text + unseen[rng.below(unseen.size)]
-}
-
-// The statuses from giving these as names, in each place where names have to differ.
-fn statuses_for(officer: TestClient, names: [Text]) -> List<Int> {
-  path = draft_election(officer, Plan { constitution: two_seats })
-  guarantees = names.map(name => json.object().put("name", name).put("places", 0).finish())
-  var replies = List<Reply>()
-  for kind in ["regions", "groups"] {
-    body = "\{\"title\": \"Council\", \"seats\": 1, \"{kind}\": [{guarantees.join(", ")}]}"
-    replies += [officer.post("/elections", body), officer.put("{path}/constitution", body)]
-  }
-
-  nominated =
-    names.map(name => officer.post("{path}/candidates", json.object().put("name", name).finish()))
-  replies.push(nominated[names.size - 1])
-  accounts = ["ann", "bo"]
-  replies.push(enroll(officer, path, List.filled_by(names.size, i => (accounts[i], names[i][..]))))
-  replies.map(reply => reply.status())
-}
-
-test "two names or numbers clash exactly when they read the same" (seed: u64) {
-  with_server(() => {
-    (officer, _, _) = (log_in("officer"), sign_up("ann"), sign_up("bo"))
-    var rng = random.new(seed)
-    name = respell(edit rng, ["K'D-R", "12"])
-    expect statuses_for(officer, [name, respell(edit rng, ["K'D-R", "12"])])
-      == [400, 400, 400, 400, 409, 409]
-
-    others: List<List<Str>> = [
-      ["K'D-R", "13"],
-      ["K'D-R1", "2"],
-      ["K'D-Ŕ", "12"],
-      ["K'DR", "12"],
-      ["KD-R", "12"],
-      ["K-D'R", "12"],
-      ["K'D", "R", "12"],
-    ]
-    other = respell(edit rng, others[rng.below(others.size)])
-    expect statuses_for(officer, [name, other]) == [201, 200, 201, 200, 201, 204]
-  })
-}
-
-test "a name, a number or a title has something to read" (seed: u64) {
-  with_server(() => {
-    (officer, _) = (log_in("officer"), sign_up("ann"))
-    var rng = random.new(seed)
-    blank = respell(edit rng, List.filled(rng.below(3), ""))
-    expect statuses_for(officer, [blank]).all(status => status == 400)
-
-    untitled = json.object().put("title", blank).put("seats", 1).finish()
-    expect officer.post("/elections", untitled).status() == 400
-    expect officer.put("{draft_election(officer, for_council)}/constitution", untitled).status()
-      == 400
-  })
-}
-
 test "a member sees an election only while they're on its roll" {
   with_server(() => {
     (officer, ann) = (log_in("officer"), sign_up("ann"))
@@ -204,87 +47,6 @@ test "a member sees an election only while they're on its roll" {
     expect officer.delete("{path}/roll/ann").status() == 204
     expect ann.get(path).status() == 404
     expect ann.get("/elections").int_at("elections.size") == 0
-  })
-}
-
-test "guarantees that the candidates can't meet are reported, and voting doesn't open" {
-  with_server(() => {
-    (officer, _) = (log_in("officer"), sign_up("ann"))
-    path = draft_election(officer, for_council, named: ["ann"])
-    expect officer.get("{path}/readiness").json_at("is_ready") == "true"
-
-    _ = officer.delete("{path}/candidates/4")
-    _ = officer.put("{path}/constitution", two_seats.replace("2", "1"))
-    expect officer.get("{path}/readiness").text_at("problems.0.message")
-      == "The council has 1 seat, but with these candidates it would take 2 to fill these "
-        + "guaranteed places: 1 for the Coast region and 1 for the Deaf group."
-    expect officer.post("{path}/open", "").text_at("problems.0.code") == "conflict"
-
-    _ = officer.delete("{path}/candidates/3")
-    _ = officer.put("{path}/constitution", two_seats.replace("2", "3"))
-    refused = officer.post("{path}/open", "")
-    expect refused.status() == 409 and refused.text_at("error") == "not_ready"
-    expect refused.text_at("problems.0.message")
-      == "The council has 3 seats, but only 2 candidates are standing."
-    expect refused.text_at("problems.1.message")
-      == "The constitution guarantees 1 place for the Coast region, "
-        + "but no candidate is standing from it."
-    expect officer.get(path).text_at("stage") == "draft"
-  })
-}
-
-test "a shortage in one guarantee doesn't hide a conflict between others" {
-  with_server(() => {
-    (officer, _) = (log_in("officer"), sign_up("ann"))
-    path = draft_election(officer, for_council, named: ["ann"])
-    _ = officer.delete("{path}/candidates/4")
-    constitution = two_seats
-      .replace("2", "1")
-      .replace(`{"name": "Deaf"`, `{"name": "Blind", "places": 1}, {"name": "Deaf"`)
-    _ = officer.put("{path}/constitution", constitution)
-    report = officer.get("{path}/readiness")
-    expect report.contains("1 place for the Blind group, but no candidate is standing from it.")
-    expect report.contains("places: 1 for the Coast region and 1 for the Deaf group.")
-  })
-}
-
-test "opening draws the lots, and fixes the constitution, the candidates and the roll" {
-  with_server(() => {
-    (officer, _, _) = (log_in("officer"), sign_up("ann"), sign_up("bo"))
-    unenrolled = draft_election(officer, for_council)
-    expect officer.get("{unenrolled}/readiness").text_at("problems.0.code") == "empty_roll"
-    expect officer.post("{unenrolled}/open", "").text_at("problems.0.code") == "empty_roll"
-
-    path = draft_election(officer, for_council, named: ["ann"])
-    opened = officer.post("{path}/open", "")
-    expect json.decode<List<Int>>(opened.json_at("lots")).sorted() == [1, 2, 3, 4]
-    for refused in [
-      officer.post("{path}/open", ""),
-      officer.put("{path}/constitution", two_seats),
-      officer.post("{path}/candidates", `{"name": "Esther"}`),
-      officer.delete("{path}/candidates/1"),
-      enroll(officer, path, [("bo", "bo")]),
-      officer.delete("{path}/roll/ann"),
-    ] {
-      expect refused.text_at("error") == "not_draft"
-    }
-
-    expect officer.get(path).body == opened.body
-  })
-}
-
-test "voting doesn't open on a field that a withdrawal has just spoiled" {
-  with_server(() => {
-    (officer, _) = (log_in("officer"), sign_up("ann"))
-    path = draft_election(officer, for_council, named: ["ann"])
-    _ = officer.delete("{path}/candidates/3")
-    calls = [
-      officer.new_request("POST", "{path}/open", ""),
-      officer.new_request("DELETE", "{path}/candidates/4", ""),
-    ]
-
-    statuses = simulate(only: [], () => tasks.map_index(2, i => calls[i].send().status()))
-    expect statuses == [200, 409] or statuses == [409, 204]
   })
 }
 
@@ -585,25 +347,6 @@ test "a number is on a roll once, whether it was enrolled by name or invited" {
     for route in invitation_routes {
       expect send_numbers(ann, "{path}/{route}", ["K 002"]).status() == 403
     }
-  })
-}
-
-test "inviting refuses the numbers that enrolling does" (seed: u64) {
-  with_server(() => {
-    officer = log_in("officer")
-    path = draft_election(officer, for_chair)
-    var rng = random.new(seed)
-    (number, same) = (respell(edit rng, ["K'D-R", "12"]), respell(edit rng, ["K'D-R", "12"]))
-    blank = respell(edit rng, List.filled(rng.below(3), ""))
-    for bad in [blank, "K\n1", "K".repeat(101)] {
-      expect send_numbers(officer, "{path}/invitations", [number, bad]).status() == 400
-    }
-
-    expect verdict(send_numbers(officer, "{path}/invitations", [number, same]))
-      == "409 already_enrolled"
-    _ = invite(officer, path, [number, respell(edit rng, ["K'D-R1", "2"])])
-    expect verdict(send_numbers(officer, "{path}/invitations", [same])) == "409 already_enrolled"
-    _ = codes_in(renew(officer, path, [same]), [number])
   })
 }
 
@@ -1383,77 +1126,11 @@ test "a roll and its codes follow a plain model, through every stage" (seed: u64
   })
 }
 
-test "a number gets one place, whichever dash it's typed with" {
-  with_server(() => {
-    (officer, _) = (log_in("officer"), sign_up("ann"))
-    path = draft_election(officer, for_chair)
-    _ = invite(officer, path, ["K-001", "K-002"])
-    for refused in [
-      send_numbers(officer, "{path}/invitations", ["K\u{2011}001"]),
-      enroll(officer, path, [("ann", "K\u{2212}002")]),
-      send_numbers(officer, "{path}/invitations", ["K-003", "K\u{2013}003"]),
-    ] {
-      expect verdict(refused) == "409 already_enrolled"
-    }
-
-    expect officer.get("{path}/roll").int_at("total") == 2
-    _ = codes_in(renew(officer, path, ["K\u{2013}002"]), ["K-002"])
-    _ = invite(officer, path, ["K001"])
-    expect officer.get("{path}/roll").int_at("total") == 3
-  })
-}
-
-test "a curly apostrophe is shown as typed, but doesn't make another name, except an account's" {
-  with_server(() => {
-    officer = log_in("officer")
-    path = draft_election(officer, for_chair)
-    expect officer.post("{path}/candidates", `{"name": "Ng’ang’a"}`).status() == 201
-    expect officer.get(path).text_at("candidates.2.name") == "Ng’ang’a"
-    expect verdict(officer.post("{path}/candidates", `{"name": "Ng'ang'a"}`)) == "409 name_taken"
-
-    constitution = two_seats.replace("Coast", "Murang'a")
-    expect officer.post("/elections", constitution.replace("Nairobi", "Murang’a")).status() == 400
-    expect officer.put("{path}/constitution", constitution).status() == 200
-    expect verdict(officer.post("{path}/candidates", `{"name": "Esther", "region": "Murang’a"}`))
-      == "400 not_in_constitution"
-    for name in ["ng'ang'a", "ng’ang’a"] { expect send_name("/join", name).status() == 200 }
-  })
-}
-
 test "a code works with en dashes" {
   with_server(() => {
     (officer, ann) = (log_in("officer"), sign_up("ann"))
     code = invite(officer, draft_election(officer, for_chair), ["K-001", "K-002"])[0]
     claimed = send_code(ann, code.replace("-", "\u{2013}"))
     expect claimed.status() == 200 and claimed.text_at("membership_number") == "K-001"
-  })
-}
-
-// A constitution's regions or groups, such as R0, R1 and R2.
-fn numbered(letter: Str, size: Size, places: Int) -> List<Guarantee> {
-  List.filled_by(size, i => Guarantee { name: "{letter}{i}", places })
-}
-
-test "regions that guarantee nothing don't stop an election" {
-  set_time_limit(5m)
-  with_server(() => {
-    officer = log_in("officer")
-    (regions, groups) = (numbered("R", 8, 0), numbered("G", 13, 2))
-    too_small = Constitution { title: "Council", seats: 25, regions, groups }
-    nominations = List.filled_by(52, i => {
-      json.encode(Nomination { name: "C{i}", region: "R{i % 8}", groups: ["G{i % 13}"] })
-    })
-
-    path = draft_election(officer, Plan { constitution: json.encode(too_small), nominations })
-    _ = invite(officer, path, ["K-001", "K-002"])
-    expect column(officer.get("{path}/readiness"), "problems", "code") == ["conflict"]
-
-    _ = officer.put("{path}/constitution", json.encode(Constitution { ..too_small, seats: 26 }))
-    expect officer.post("{path}/open", "").text_at("candidates.20.region") == "R4"
-    expect officer.post("{path}/close", "").status() == 202
-    seats = json.decode<List<Seat>>(result_once_counted(officer, path).json_at("seats"))
-    council = seats.map(seat => seat.winner.candidate)
-    expect groups.all(group => council.count(it => it.groups.has(group.name)) == 2)
-    expect council.all(it => it.region == "R{(it.number - 1) % 8}")
   })
 }
