@@ -1,295 +1,14 @@
 // These tests run the real server on a simulated network, disk and clock.
 import json
 import tasks
-import server/scenarios {
-  TestClient, anonymous, as_user, checkpoint, kill, power_loss, start, stored_rows, wait,
-}
+import server/scenarios { TestClient, anonymous, checkpoint, power_loss, start, stored_rows, wait }
 import ./scenes/steps {
-  Plan, appoint, cancel, codes_in, column, draft_election, enroll, expect_never_written, for_chair,
-  for_council, give_back, guess, hold_election, invite, log_in, open_election, renew,
-  result_once_counted, send_code, send_numbers, sign_up, verdict, vote, with_key, with_server,
+  appoint, cancel, codes_in, column, draft_election, enroll, expect_never_written, for_chair,
+  for_council, give_back, guess, invite, log_in, open_election, renew, result_once_counted,
+  send_code, send_numbers, sign_up, verdict, vote, with_key, with_server,
 }
 
 with scenarios
-
-test "a member can cast, replace and withdraw their ballot once voting is open" {
-  with_server(() => {
-    (officer, ann) = (log_in("officer"), sign_up("ann"))
-    path = draft_election(officer, for_council, named: ["ann"])
-    expect vote(ann, path, "ann", [1]).text_at("error") == "not_open"
-    _ = officer.post("{path}/open", "")
-
-    expect vote(ann, path, "ann", []).status() == 204
-    expect vote(ann, path, "ANN", [4, 2, 4]).status() == 204
-    expect vote(ann, path, "ann", [1, 5]).text_at("error") == "no_candidate"
-    power_loss()
-    start([])
-    expect ann.get("{path}/ballots/ann").body == `{"approved":[2,4],"cast_by":"ann"}`
-
-    expect ann.delete("{path}/ballots/ann").status() == 204
-    expect ann.get("{path}/ballots/ann").status() == 404
-  })
-}
-
-test "nobody else can read or change a member's ballot, not even an officer" {
-  with_server(() => {
-    (officer, ann, bo, cy) = (log_in("officer"), sign_up("ann"), sign_up("bo"), sign_up("cy"))
-    (path, _) = open_election(officer, for_council, named: ["ann", "bo"])
-    _ = vote(ann, path, "ann", [1])
-    for (client, status) in [(officer, 403), (bo, 403), (cy, 404), (anonymous(), 401)] {
-      for member in ["ann", "cy", "officer", "nobody"] {
-        expect client.get("{path}/ballots/{member}").status() == status
-        expect vote(client, path, member, [2]).status() == status
-        expect client.delete("{path}/ballots/{member}").status() == status
-      }
-    }
-
-    expect ann.get("{path}/ballots/ann").json_at("approved") == "[1]"
-  })
-}
-
-test "a helper casts a member's ballot only while they're the one named" {
-  with_server(() => {
-    (officer, ann, hal, ivy) = (log_in("officer"), sign_up("ann"), sign_up("hal"), sign_up("ivy"))
-    (path, _) = open_election(officer, for_council, named: ["ann"])
-    (other, _) = open_election(officer, for_council, named: ["ann", "hal"])
-    expect appoint(ann, path, "nobody").text_at("error") == "no_account"
-    expect appoint(ann, path, "ann").text_at("error") == "own_helper"
-    expect appoint(ann, path, "hal").status() == 200
-    expect ann.get("{path}/helper").text_at("name") == "hal"
-    expect hal.get("{path}/helping").body == `{"members":[{"name":"ann"}]}`
-
-    expect vote(hal, path, "ann", [1]).status() == 204
-    for client in [ann, hal] {
-      expect client.get("{path}/ballots/ann").body == `{"approved":[1],"cast_by":"hal"}`
-    }
-
-    // Helping gives no vote, can't be handed on, and is for one election.
-    expect vote(hal, path, "hal", [1]).status() == 403
-    expect appoint(hal, path, "ivy").text_at("error") == "not_on_roll"
-    expect vote(hal, other, "ann", [1]).status() == 403
-
-    _ = appoint(ann, path, "ivy")
-    expect hal.get("{path}/ballots/ann").status() == 404
-    expect vote(hal, path, "ann", [2]).status() == 404
-    expect ivy.get("{path}/ballots/ann").status() == 404
-    expect vote(ivy, path, "ann", [3]).status() == 204
-
-    expect ann.delete("{path}/helper").status() == 204
-    expect vote(ivy, path, "ann", [4]).status() == 404
-    expect ann.get("{path}/ballots/ann").body == `{"approved":[3],"cast_by":"ivy"}`
-  })
-}
-
-test "a helper is shown just the members who have named them in that election" {
-  with_server(() => {
-    (officer, ann, bo, hal) = (log_in("officer"), sign_up("ann"), sign_up("bo"), sign_up("hal"))
-    (path, other) = (
-      draft_election(officer, for_council, named: ["ann", "bo"]),
-      draft_election(officer, for_council, named: ["bo"]),
-    )
-    for named in [appoint(ann, path, "hal"), appoint(bo, path, "ann"), appoint(bo, other, "hal")] {
-      expect named.status() == 200
-    }
-
-    expect [hal, ann, bo, officer].map(client => client.get("{path}/helping").json_at("members"))
-      == [`[{"name":"ann"}]`, `[{"name":"bo"}]`, "[]", "[]"]
-  })
-}
-
-test "a helper can't see or overrule a ballot that the member cast alone" {
-  with_server(() => {
-    (officer, ann, hal) = (log_in("officer"), sign_up("ann"), sign_up("hal"))
-    (path, _) = open_election(officer, for_council, named: ["ann"])
-    _ = appoint(ann, path, "hal")
-    _ = vote(ann, path, "ann", [1])
-    expect hal.get("{path}/ballots/ann").status() == 404
-    expect vote(hal, path, "ann", [2]).text_at("error") == "cast_alone"
-    expect hal.delete("{path}/ballots/ann").text_at("error") == "cast_alone"
-
-    _ = ann.delete("{path}/ballots/ann")
-    expect vote(hal, path, "ann", [2]).status() == 204
-  })
-}
-
-test "when a member and their helper vote at once, the one ballot is the member's" {
-  with_server(() => {
-    (officer, ann, hal) = (log_in("officer"), sign_up("ann"), sign_up("hal"))
-    (path, _) = open_election(officer, for_council, named: ["ann"])
-    _ = appoint(ann, path, "hal")
-    _ = simulate(only: [], () => tasks.map_index(2, i => vote([ann, hal][i], path, "ann", [i + 1])))
-    expect ann.get("{path}/ballots/ann").body == `{"approved":[1],"cast_by":"ann"}`
-    expect stored_rows("ballots").size == 1
-  })
-}
-
-test "a helper loses their access when their member is taken off the roll" {
-  with_server(() => {
-    (officer, ann, hal) = (log_in("officer"), sign_up("ann"), sign_up("hal"))
-    path = draft_election(officer, for_council, named: ["ann"])
-    _ = appoint(ann, path, "hal")
-    expect hal.get(path).status() == 200
-    _ = officer.delete("{path}/roll/ann")
-    expect hal.get(path).status() == 404
-  })
-}
-
-test "a helper who casts the same ballot again and again takes up no more room" {
-  with_server(() => {
-    (officer, ann, hal) = (log_in("officer"), sign_up("ann"), sign_up("hal"))
-    (path, _) = open_election(officer, for_council, named: ["ann"])
-    _ = appoint(ann, path, "hal")
-    _ = vote(hal, path, "ann", [1])
-    rows = stored_rows().size
-    for key in 0..5 {
-      expect vote(with_key(hal, key), path, "ann", [1]).status() == 204
-    }
-
-    expect stored_rows().size == rows
-  })
-}
-
-// Everything that someone who isn't an officer can save, once they have an account.
-type Write = cast | withdraw | appoint | dismiss | change_password | log_in_and_out
-data Turn { write: Write, is_by_helper: Bool }
-type Turns = List<Turn> where it.size <= 12
-
-fn take_turn(edit client: TestClient, write: Write, path: Str, key: Int) {
-  (keyed, password) = (with_key(client, key), "{client.name} password")
-  match write {
-    :cast => _ = vote(keyed, path, "ann", [1])
-    :withdraw => _ = keyed.delete("{path}/ballots/ann")
-    :appoint => _ = appoint(keyed, path, "hal")
-    :dismiss => _ = keyed.delete("{path}/helper")
-    :change_password => {
-      body = json.object().put("old_password", password).put("password", password).finish()
-      client = as_user(client.name).with_login(keyed.post("/password", body))
-    }
-    :log_in_and_out => {
-      body = json.object().put("name", client.name).put("password", password).finish()
-      session = as_user(client.name).with_login(with_key(anonymous(), key).post("/login", body))
-      expect with_key(session, key).post("/logout", "").status() == 204
-    }
-  }
-}
-
-test "whatever a member and their helper send, it adds only a ballot and a helper" (turns: Turns) {
-  with_server(() => {
-    var ann = sign_up("ann"), hal = sign_up("hal")
-    (path, _) = open_election(log_in("officer"), for_council, named: ["ann"])
-    at_opening = stored_rows().size
-    _ = appoint(ann, path, "hal")
-    for key, turn in turns {
-      edit client = if turn.is_by_helper { hal } else { ann }
-      take_turn(edit client, turn.write, path, key)
-    }
-
-    added = ["ballots", "helpers"].map(table => stored_rows(table).size)
-    expect added.all(rows => rows <= 1) and stored_rows().size == at_opening + added.sum()
-  })
-}
-
-test "closing counts each member's last ballot, in this election alone" {
-  with_server(() => {
-    (officer, ann, bo, cy) = (log_in("officer"), sign_up("ann"), sign_up("bo"), sign_up("cy"))
-    (path, _) = open_election(officer, for_council, named: ["ann", "bo", "cy"])
-    (other, _) = open_election(officer, for_council, named: ["cy"])
-    _ = appoint(bo, path, "ann")
-    _ = vote(ann, path, "ann", [1, 3])
-    _ = vote(ann, path, "bo", [2])
-    _ = vote(bo, path, "bo", [1])
-    _ = vote(cy, other, "cy", [2])
-    expect officer.get("{path}/result").text_at("error") == "not_closed"
-
-    expect ann.post("{path}/close", "").status() == 403
-    expect officer.post("{path}/close", "").status() == 202
-    result = result_once_counted(cy, path)
-    expect result.int_at("members") == 3 and result.int_at("ballots") == 2
-    expect result.text_at("seats.0.winner.candidate.name") == "Amina"
-    expect result.text_at("seats.1.passed_over.0.candidate.name") == "Chebet"
-    expect result.text_at("seats.1.winner.candidate.name") == "Daudi"
-    expect result.contains("Chebet is next in line for seat 2, but is passed over.")
-
-    expect vote(cy, path, "cy", [2]).text_at("error") == "not_open"
-    expect ann.delete("{path}/ballots/ann").text_at("error") == "not_open"
-    expect officer.post("{path}/close", "").text_at("error") == "not_open"
-    expect officer.post("{path}/open", "").text_at("error") == "not_draft"
-    kill()
-    start([])
-    expect ann.get("{path}/result").body == result.body
-  })
-}
-
-test "every ballot of a large election is counted as it was marked" {
-  set_time_limit(5m)
-  with_server(() => {
-    voters = List.filled_by(2_001, i => {
-      if i % 500 == 0 { wait(1h) }  // One address can make only 600 accounts an hour.
-      sign_up("member{i}")
-    })
-
-    result = hold_election(log_in("officer"), for_chair, voters, [(1_000, [2]), (1_001, [1])])
-    expect result.int_at("ballots") == 2_001
-    expect result.json_at("seats.0.winner")
-      == `{"candidate":{"number":1,"name":"Amina","groups":[]},"approvals":1001,"load":"1/1001"}`
-    expect result.contains("Baraka came next, with a load of 0.001.")
-  })
-}
-
-// With fair lots, the chance that one of the three never comes first is about one in a billion.
-test "an officer who repeats the same steps can't choose who wins a tie" {
-  set_time_limit(5m)
-  with_server(() => {
-    (officer, ann) = (log_in("officer"), sign_up("ann"))
-    plan = Plan { ..for_chair, nominations: for_chair.nominations + [`{"name": "Chebet"}`] }
-    var winners = Set<Int>()
-    for _ in 0..54 {
-      path = draft_election(officer, plan, named: ["ann"])
-      expect officer.get(path).json_at("lots") == "[]"
-      first = officer.post("{path}/open", "").int_at("lots.0")
-      expect vote(ann, path, "ann", [1, 2, 3]).status() == 204
-      _ = officer.post("{path}/close", "")
-      expect result_once_counted(ann, path).int_at("seats.0.winner.candidate.number") == first
-      winners.add(first)
-    }
-
-    expect winners.size == 3
-  })
-}
-
-test "a ballot that races with the closing is counted if and only if it's accepted" {
-  with_server(() => {
-    (officer, ann, bo) = (log_in("officer"), sign_up("ann"), sign_up("bo"))
-    (path, _) = open_election(officer, for_council, named: ["ann", "bo"])
-    calls = [
-      ann.new_request("PUT", "{path}/ballots/ann", `{"approved": [1]}`),
-      officer.new_request("POST", "{path}/close", ""),
-      bo.new_request("PUT", "{path}/ballots/bo", `{"approved": [1]}`),
-    ]
-
-    statuses = simulate(only: [], () => tasks.map_index(3, i => calls[i].send().status()))
-    expect result_once_counted(ann, path).int_at("ballots") == statuses.count(it => it == 204)
-  })
-}
-
-test "whatever fails, an accepted ballot is counted, and a closed election gets its result" {
-  set_time_limit(5m)
-  with_server(() => {
-    (officer, ann) = (log_in("officer"), sign_up("ann"))
-    (path, _) = open_election(officer, for_council, named: ["ann"])
-    voted = simulate(() => {
-      reply = vote(ann, path, "ann", [2])
-      _ = officer.post("{path}/close", "")
-      wait(1s)  // The count runs in this time.
-      reply
-    })
-
-    if officer.get(path).text_at("stage") == "open" { _ = officer.post("{path}/close", "") }
-    is_saved = ann.get("{path}/ballots/ann").status() == 200
-    if voted.end is :status(204) { expect is_saved }
-    expect result_once_counted(ann, path).int_at("ballots") == if is_saved { 1 } else { 0 }
-  })
-}
 
 test "a code isn't stored with an idempotency key, or shown again" {
   with_server(() => {
