@@ -1,244 +1,14 @@
-// These tests run the real server on a simulated network, disk and clock.
+// Giving back a place that was claimed.
 import json
 import tasks
-import server/scenarios { TestClient, anonymous, checkpoint, power_loss, start, stored_rows, wait }
-import ./scenes/steps {
-  appoint, cancel, codes_in, column, draft_election, enroll, expect_never_written, for_chair,
-  for_council, give_back, guess, invite, log_in, open_election, renew, result_once_counted,
-  send_code, send_numbers, sign_up, verdict, vote, with_key, with_server,
+import server/scenarios { TestClient, anonymous, power_loss, start, stored_rows }
+import ./steps {
+  appoint, cancel, codes_in, column, draft_election, enroll, for_chair, for_council, give_back,
+  guess, invite, log_in, open_election, renew, result_once_counted, send_code, sign_up, verdict,
+  vote, with_key, with_server,
 }
 
 with scenarios
-
-test "a code isn't stored with an idempotency key, or shown again" {
-  with_server(() => {
-    (officer, since) = (log_in("officer"), checkpoint())
-    path = draft_election(officer, for_chair)
-    issued = invite(with_key(officer, 1), path, ["K-001"])
-    expect verdict(send_numbers(with_key(officer, 1), "{path}/invitations", ["K-001"]))
-      == "409 already_done"
-    renewed = codes_in(renew(with_key(officer, 2), path, ["K-001"]), ["K-001"])
-    expect verdict(renew(with_key(officer, 2), path, ["K-001"])) == "409 already_done"
-    expect send_code(with_key(officer, 3), renewed[0]).status() == 200
-    expect scenarios.count_writes_containing("K-001") > 0
-    expect_never_written(since, issued + renewed)
-  })
-}
-
-test "members who join after voting opens claim their places and vote" {
-  with_server(() => {
-    officer = log_in("officer")
-    path = draft_election(officer, for_chair)
-    issued = invite(officer, path, ["K-001", "K-002", "K-003"])
-    expect Set.of(issued).size == 3
-    id = officer.post("{path}/open", "").text_at("id")
-
-    ann = sign_up("ann")
-    expect ann.get(path).status() == 404
-    expect send_code(ann, issued[0].replace("-", " ")).body
-      == json.object().put("election", id).put("membership_number", "K-001").finish()
-    expect column(ann.get("/elections"), "elections", "id") == [id]
-    expect vote(ann, path, "ann", [1]).status() == 204
-
-    (ben, hal) = (sign_up("ben"), sign_up("hal"))
-    expect send_code(ben, issued[1].replace("-", "")).text_at("membership_number") == "K-002"
-    expect appoint(ben, path, "hal").status() == 200
-    expect vote(hal, path, "ben", [1]).status() == 204
-
-    expect officer.post("{path}/close", "").status() == 202
-    result = result_once_counted(ann, path)
-    expect result.int_at("members") == 3 and result.int_at("ballots") == 2
-    expect result.text_at("seats.0.winner.candidate.name") == "Amina"
-    expect result.int_at("seats.0.winner.approvals") == 2
-    for code in issued {
-      expect [ann, hal].all(client => verdict(send_code(client, code)) == "409 closed")
-    }
-
-    expect verdict(renew(officer, path, ["K-003"])) == "409 closed"
-  })
-}
-
-test "a code gives one account one place, in one election" {
-  with_server(() => {
-    (officer, ann, ben) = (log_in("officer"), sign_up("ann"), sign_up("ben"))
-    (path, issued) = open_election(officer, for_chair, invited: ["K-001", "K-002"])
-    claimed = send_code(ann, issued[0])
-    expect vote(ann, path, "ann", [2]).status() == 204
-
-    rows = stored_rows()
-    again = send_code(with_key(ann, 1), issued[0])
-    expect again.status() == 200 and again.body == claimed.body
-    expect ann.get("{path}/ballots/ann").body == `{"approved":[2],"cast_by":"ann"}`
-    expect verdict(send_code(ann, issued[1])) == "409 already_enrolled"
-    used = send_code(ben, issued[0])
-    expect verdict(used) == "409 code_used" and not used.contains("ann")
-    expect stored_rows() == rows
-
-    expect send_code(ben, issued[1]).status() == 200
-    expect verdict(send_code(ben, issued[0])) == "409 code_used"
-    other = invite(officer, draft_election(officer, for_chair), ["K-001"])[0]
-    expect other != issued[0] and send_code(ann, other).status() == 200
-  })
-}
-
-test "of twenty accounts that send one code at once, one gets the place" {
-  set_time_limit(5m)
-  with_server(() => {
-    (officer, clients) = (log_in("officer"), List.filled_by(20, i => sign_up("member{i}")))
-    path = draft_election(officer, for_chair)
-    code = invite(officer, path, ["K-001"])[0]
-    verdicts =
-      simulate(only: [], () => tasks.map_index(20, i => verdict(send_code(clients[i], code))))
-    expect verdicts.sorted() == ["200"] + List.filled(19, Text("409 code_used"))
-    for i, client in clients {
-      expect client.get(path).status() == if verdicts[i] == "200" { 200 } else { 404 }
-    }
-  })
-}
-
-test "an account that sends two codes at once uses up only one" {
-  with_server(() => {
-    (officer, ann, ben) = (log_in("officer"), sign_up("ann"), sign_up("ben"))
-    issued = invite(officer, draft_election(officer, for_chair), ["K-001", "K-002"])
-    verdicts = simulate(only: [], () => tasks.map_index(2, i => verdict(send_code(ann, issued[i]))))
-    expect verdicts.sorted() == ["200", "409 already_enrolled"]
-    expect send_code(ben, issued[if verdicts[0] == "200" { 1 } else { 0 }]).status() == 200
-  })
-}
-
-test "ten wrong guesses stop that account's claims, and nobody else's" {
-  with_server(() => {
-    (officer, ann, eve) = (log_in("officer"), sign_up("ann"), sign_up("eve"))
-    code = invite(officer, draft_election(officer, for_chair), ["K-001"])[0]
-    malformed = send_code(eve, "hello")
-    expect verdict(malformed) == "400 bad_code"
-    for i in 0..9 {
-      unknown = guess(eve, i)
-      expect unknown.status() == 400 and unknown.body == malformed.body
-    }
-
-    limited = send_code(eve, code)
-    expect limited.status() == 429
-    for reply in [guess(eve, 9), eve.post("/claim", "["), send_code(log_in("eve"), code)] {
-      expect reply.status() == 429 and reply.body == limited.body
-    }
-
-    expect send_code(anonymous(), code).status() == 401
-    expect send_code(ann, code).status() == 200
-  })
-}
-
-test "an account gets ten wrong guesses at once, and then ten an hour" {
-  with_server(() => {
-    eve = sign_up("eve")
-    for (pause, allowed) in [(0m, 10), (5m, 0), (2m, 1), (30m, 5), (1h, 10), (3h, 10)] {
-      wait(pause)
-      statuses = tasks.map_index(12, i => guess(eve, i).status())
-      expect statuses.sorted() == List.filled(allowed, 400) + List.filled(12 - allowed, 429)
-    }
-  })
-}
-
-test "only bad_code counts as a guess, even among claims that come together" {
-  with_server(() => {
-    (officer, ann, ben) = (log_in("officer"), sign_up("ann"), sign_up("ben"))
-    (path, closed) = (draft_election(officer, for_chair), draft_election(officer, for_chair))
-    issued = invite(officer, path, ["K1", "K2", "K3"]) + invite(officer, closed, ["K4"])
-    for step in ["open", "close"] { _ = officer.post("{closed}/{step}", "") }
-    expect send_code(ann, issued[0]).status() == 200 and send_code(ben, issued[1]).status() == 200
-    for i in 0..9 { _ = guess(ann, i) }
-
-    expect simulate(only: [], () => tasks.map_index(4, i => verdict(send_code(ann, issued[i]))))
-      == ["200", "409 code_used", "409 already_enrolled", "409 closed"]
-    expect [9, 10].map(i => guess(ann, i).status()) == [400, 429]
-  })
-}
-
-test "a claim that's begun before the limit is reached, and finished after it, is refused" {
-  with_server(() => {
-    (officer, eve) = (log_in("officer"), sign_up("eve"))
-    code = invite(officer, draft_election(officer, for_chair), ["K-001"])[0]
-    statuses = tasks.map_index(11, i => {
-      if i == 0 { return send_code(eve.with_slow_body(4s), code).status() }
-      guess(eve.with_slow_body(2s), i).status()
-    })
-
-    expect statuses == [429] + List.filled(10, 400)
-  })
-}
-
-test "renewing replaces an unclaimed place's code, and no code is ever written down" {
-  with_server(() => {
-    (officer, ann, ben, since) = (log_in("officer"), sign_up("ann"), sign_up("ben"), checkpoint())
-    (path, issued) = open_election(officer, for_chair, invited: ["K-001", "K-002"])
-    expect send_code(ann, issued[0]).status() == 200
-    renewed = codes_in(renew(officer, path, ["k-002"]), ["K-002"])
-    stale = send_code(ben, issued[1])
-    expect verdict(stale) == "400 bad_code" and stale.body == guess(ben, 0).body
-
-    for (other, expected) in [
-      ("K-001", "409 already_claimed"),
-      ("K-009", "404 not_found"),
-      ("k-002", "400 repeated_number"),
-    ] {
-      refused = renew(officer, path, ["K-002", other])
-      expect verdict(refused) == expected and refused.contains("membership_numbers[1]")
-    }
-
-    expect verdict(send_numbers(officer, "{path}/invitations", ["K-003"])) == "409 not_draft"
-    expect verdict(cancel(officer, path, ["K-002"])) == "409 not_draft"
-    expect_never_written(since, issued + renewed)
-    power_loss()
-    start([])
-    expect send_code(ben, renewed[0]).text_at("membership_number") == "K-002"
-    expect_never_written(since, issued + renewed)
-  })
-}
-
-test "a code that was cancelled or struck off stays dead when its number is invited again" {
-  with_server(() => {
-    (officer, ann, ben) = (log_in("officer"), sign_up("ann"), sign_up("ben"))
-    path = draft_election(officer, for_chair)
-    first = invite(officer, path, ["K-001", "K-002"])
-    expect send_code(ann, first[0]).status() == 200
-    expect verdict(cancel(officer, path, ["K-002", "K-001"])) == "409 already_claimed"
-    expect officer.get("{path}/roll").int_at("total") == 2
-
-    expect cancel(officer, path, ["K-002"]).status() == 204
-    expect officer.delete("{path}/roll/ann").status() == 204
-    expect officer.get("{path}/readiness").text_at("problems.0.code") == "empty_roll"
-
-    second = invite(officer, path, ["K-001", "K-002"])
-    for i, client in [ann, ben] {
-      for code in first {
-        refused = send_code(client, code)
-        expect verdict(refused) == "400 bad_code" and refused.body == guess(client, 0).body
-      }
-
-      expect send_code(client, second[i]).status() == 200
-    }
-  })
-}
-
-test "when a claim races with renewing or cancelling its place, just one of them works" {
-  (route, done) = each(("renew", "200"), ("cancel", "204"))
-  with_server(() => {
-    (officer, ann) = (log_in("officer"), sign_up("ann"))
-    path = draft_election(officer, for_chair)
-    code = invite(officer, path, ["K1"])[0]
-    calls = [
-      ann.new_request("POST", "/claim", json.object().put("code", code).finish()),
-      officer.new_request("POST", "{path}/invitations/{route}", `{"membership_numbers": ["K1"]}`),
-    ]
-
-    verdicts = simulate(only: [], () => tasks.map_index(2, i => verdict(calls[i].send())))
-    if ann.get(path).status() == 200 {
-      expect verdicts == ["200", "409 already_claimed"]
-    } else {
-      expect verdicts == ["400 bad_code", done]
-    }
-  })
-}
 
 // Closes an election for one seat. Returns its members, its ballots, its winner and their
 // approvals.
@@ -533,14 +303,5 @@ test "whatever fails, a place is given back with its helper and no ballot, or no
     expect ["roll", "helpers"].all(table => stored_rows(table).size == held)
     expect stored_rows("ballots").size <= held
     if not withdraws { expect stored_rows("ballots").size == 1 }
-  })
-}
-
-test "a code works with en dashes" {
-  with_server(() => {
-    (officer, ann) = (log_in("officer"), sign_up("ann"))
-    code = invite(officer, draft_election(officer, for_chair), ["K-001", "K-002"])[0]
-    claimed = send_code(ann, code.replace("-", "\u{2013}"))
-    expect claimed.status() == 200 and claimed.text_at("membership_number") == "K-001"
   })
 }
