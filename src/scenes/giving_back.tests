@@ -1,20 +1,17 @@
 // Giving back a place that was claimed.
 import json
 import tasks
-import server/scenarios { TestClient, anonymous, power_loss, start, stored_rows }
+import server/scenarios { Reply, anonymous, power_loss, start, stored_rows }
 import ./steps {
-  appoint, cancel, codes_in, column, draft_election, enroll, for_chair, for_council, give_back,
-  guess, invite, log_in, open_election, renew, result_once_counted, send_code, sign_up, verdict,
-  vote, with_key, with_server,
+  appoint, cancel, close_and_count, codes_in, column, draft_election, enroll, for_chair,
+  for_council, give_back, guess, invite, log_in, open_election, renew, result_once_counted,
+  send_code, sign_up, verdict, vote, with_key, with_server,
 }
 
 with scenarios
 
-// Closes an election for one seat. Returns its members, its ballots, its winner and their
-// approvals.
-fn close_and_count(officer: TestClient, path: Str) -> (Int, Int, Text, Int) {
-  expect officer.post("{path}/close", "").status() == 202
-  result = result_once_counted(officer, path)
+// The members, the ballots, the winner and their approvals, in a result for one seat.
+fn figures_in(result: Reply) -> (Int, Int, Text, Int) {
   (
     result.int_at("members"),
     result.int_at("ballots"),
@@ -37,7 +34,7 @@ test "a place that was claimed by mistake is given back, and its member claims i
     expect send_code(ann, issued[0]).text_at("membership_number") == "K-001"
     expect send_code(hal, issued[1]).text_at("membership_number") == "K-002"
     for client in [ann, hal] { expect vote(client, path, client.name, [1]).status() == 204 }
-    expect close_and_count(officer, path) == (2, 2, "Amina", 2)
+    expect figures_in(close_and_count(officer, path)) == (2, 2, "Amina", 2)
   })
 }
 
@@ -158,7 +155,7 @@ test "a late repeat of giving back doesn't throw a ballot away" {
     }
 
     expect stored_rows() == rows
-    expect close_and_count(officer, path) == (2, 1, "Amina", 1)
+    expect figures_in(close_and_count(officer, path)) == (2, 1, "Amina", 1)
     expect verdict(give_back(with_key(hal, 1), path)) == "409 closed"
   })
 }
@@ -180,7 +177,7 @@ test "even a helper's blank ballot has to be withdrawn before its place is given
 
     expect ann.delete("{path}/ballots/ann").status() == 204
     expect give_back(ann, path).status() == 204
-    expect close_and_count(officer, path) == (3, 1, "Amina", 1)
+    expect figures_in(close_and_count(officer, path)) == (3, 1, "Amina", 1)
   })
 }
 
@@ -200,7 +197,7 @@ test "a place that's passed around has only its last holder's ballot, whoever ca
     expect send_code(ann, issued[0]).status() == 200
     expect ann.get("{path}/ballots/ann").status() == 404
     expect vote(ann, path, "ann", [1]).status() == 204
-    expect close_and_count(officer, path) == (2, 1, "Amina", 1)
+    expect figures_in(close_and_count(officer, path)) == (2, 1, "Amina", 1)
   })
 }
 

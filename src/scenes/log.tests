@@ -5,7 +5,8 @@ import server/scenarios {
 import ../main
 import ./steps {
   appoint, draft_election, expect_never_written, for_chair, for_council, give_back, guess, invite,
-  log_in, officer_settings, open_election, send_code, sign_up, verdict, vote, with_server,
+  log_in, officer_settings, open_election, send_code, send_form, sign_up, verdict, vote,
+  with_server,
 }
 
 with scenarios
@@ -18,9 +19,7 @@ fn lines_logged_by(requests: fn()) -> List<Text> {
   since.log_lines()
 }
 
-fn account_id(name: Str) -> Text {
-  anonymous().post("/login", "name={name}&password={name}+password", :form).text_at("id")
-}
+fn account_id(name: Str) -> Text { send_form("/login", name).text_at("id") }
 
 // Whether one line that's logged for this request has all of these texts.
 fn logs_together(texts: [Text], send: fn() -> Reply) -> Bool {

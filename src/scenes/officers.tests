@@ -6,7 +6,7 @@ import server/scenarios {
 import ./earlier_accounts { main_or_add_account, restart_with_account }
 import ./steps {
   appoint, for_council, log_in, naming, officer_settings, open_election, result_once_counted,
-  sign_up, two_seats, vote, with_key, with_server,
+  send_form, sign_up, two_seats, vote, with_key, with_server,
 }
 
 with scenarios
@@ -95,7 +95,7 @@ test "whatever fails while an officer is replaced, there's one officer" {
     })
 
     start(naming("", ""))
-    login = anonymous().post("/login", "name=grace&password=grace+password", :form)
+    login = send_form("/login", "grace")
     is_replaced = login.status() == 200
     expect officer.post("/elections", two_seats).status() == if is_replaced { 403 } else { 201 }
     if is_replaced {

@@ -6,7 +6,7 @@ import ../constitution { Constitution, Guarantee }
 import ../election { Nomination }
 import ../outcome { Seat }
 import ./steps {
-  Plan, column, draft_election, enroll, for_council, invite, log_in, result_once_counted, sign_up,
+  Plan, close_and_count, column, draft_election, enroll, for_council, invite, log_in, sign_up,
   two_seats, with_server,
 }
 
@@ -74,8 +74,7 @@ test "regions that guarantee nothing don't stop an election" {
 
     _ = officer.put("{path}/constitution", json.encode(Constitution { ..too_small, seats: 26 }))
     expect officer.post("{path}/open", "").text_at("candidates.20.region") == "R4"
-    expect officer.post("{path}/close", "").status() == 202
-    seats = json.decode<List<Seat>>(result_once_counted(officer, path).json_at("seats"))
+    seats = json.decode<List<Seat>>(close_and_count(officer, path).json_at("seats"))
     council = seats.map(seat => seat.winner.candidate)
     expect groups.all(group => council.count(it => it.groups.has(group.name)) == 2)
     expect council.all(it => it.region == "R{(it.number - 1) % 8}")

@@ -2,8 +2,8 @@
 import server/scenarios { Reply, TestClient, anonymous }
 import server/two_worlds
 import ./steps {
-  Plan, appoint, for_council, give_back, hold_election, invitation_routes, log_in, open_election,
-  result_once_counted, send_code, send_numbers, sign_up, two_seats, vote, with_server,
+  Plan, appoint, close_and_count, for_council, give_back, hold_election, invitation_routes, log_in,
+  open_election, send_code, send_numbers, sign_up, two_seats, vote, with_server,
 }
 
 with scenarios
@@ -127,8 +127,7 @@ test "nobody else can tell which ballot is whose, whoever cast it, even after th
     expect send_code(people["ivy"], issued[1]).status() == 200
     worlds.also_get(histories.map(((member, _, _)) => "{path}/ballots/{member}"))
     if is_counted {
-      expect officer.post("{path}/close", "").status() == 202
-      expect result_once_counted(officer, path).int_at("ballots") == histories.size
+      expect close_and_count(officer, path).int_at("ballots") == histories.size
     }
 
     try_writes(outsiders, path, issued)

@@ -15,15 +15,16 @@ pub const officer_settings = naming("officer", "officer password")
 
 pub fn with_server(scene: fn()) { scenarios.run(main.main, settings: officer_settings, scene) }
 
-pub fn sign_up(name: Str) -> TestClient {
-  as_user(name).with_login(anonymous().post("/join", "name={name}&password={name}+password", :form))
+// Sends /join or /login a form, in which Ann's password is "ann password".
+pub fn send_form(route: Str, name: Str) -> Reply {
+  anonymous().post(route, "name={name}&password={name}+password", :form)
 }
 
-pub fn log_in(name: Str) -> TestClient {
-  as_user(name)
-    .with_login(anonymous().post("/login", "name={name}&password={name}+password", :form))
-}
+pub fn sign_up(name: Str) -> TestClient { as_user(name).with_login(send_form("/join", name)) }
 
+pub fn log_in(name: Str) -> TestClient { as_user(name).with_login(send_form("/login", name)) }
+
+// This sends JSON and a fixed password, so it suits a name that has any characters at all.
 pub fn send_name(route: Str, name: Str) -> Reply {
   body = json.object().put("name", name).put("password", "a long password")
   anonymous().post(route, body.finish())
@@ -165,6 +166,11 @@ pub fn open_election(
   (path, issued)
 }
 
+pub fn close_and_count(officer: TestClient, path: Str) -> Reply {
+  expect officer.post("{path}/close", "").status() == 202
+  result_once_counted(officer, path)
+}
+
 // Holds an election, and returns its result. Each bloc is how many members cast a ballot, and the
 // numbers that it approves. Every member votes.
 pub fn hold_election(
@@ -179,8 +185,7 @@ pub fn hold_election(
     expect vote(voter, path, voter.name, ballots[i]).status() == 204
   }
 
-  expect officer.post("{path}/close", "").status() == 202
-  result_once_counted(officer, path)
+  close_and_count(officer, path)
 }
 
 // The log and the disk
