@@ -145,6 +145,28 @@ test "the lots aren't blamed for a tie that a guarantee would have decided" {
   expect deaf_seat(1, 0).ends_with("drawing of lots. {barred}{fills}")
 }
 
+test "a tied candidate who can't take the seat is passed over only if they're ahead in the lots" {
+  lots: List<Int> = each([1, 2, 3], [1, 3, 2], [2, 1, 3], [2, 3, 1], [3, 1, 2], [3, 2, 1])
+  var election = open_seats(2, lots)
+  election.constitution.groups = [Guarantee { name: "Deaf", places: 1 }]
+  election.candidates[1].groups = ["Deaf"]
+  outcome = result_of(election, [(10, [1]), (5, [2]), (5, [3])])
+  expect outcome.winners() == ["Amina 10 1/10", "Baraka 5 1/5"]
+
+  passed_over = outcome.seats.map(seat => seat.passed_over.map(passed => passed.figures()))
+  if lots.filter(number => number != 1) == [3, 2] {
+    expect passed_over == [[], ["Chebet 5 1/5"]]
+  } else {
+    expect passed_over == [[], []]
+    expect outcome.explanation.has(
+      "Seat 2 goes to Baraka. Baraka was approved by 5 voters, whose load is now 0.2. "
+        + "Chebet was tied, but came later in the drawing of lots. "
+        + "But electing Chebet instead would have made the guarantees impossible to meet. "
+        + "Baraka fills a guaranteed place for the Deaf group."
+    )
+  }
+}
+
 test "a candidate with few approvals is passed over with a reason, and no load" {
   var election = open_seats(2, [1, 2])
   election.constitution.groups = [Guarantee { name: "Deaf", places: 1 }]

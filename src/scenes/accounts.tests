@@ -1,5 +1,5 @@
 // Passwords, sessions, and which names an account may have.
-import server/scenarios { Reply, anonymous, as_user, stored_rows }
+import server/scenarios { Reply, anonymous, as_user, start, stored_rows }
 import ../main
 import ./earlier_accounts { main_or_add_account, restart_with_account }
 import ./steps {
@@ -18,6 +18,21 @@ test "a new password shuts out whoever knew the old one" {
     changed = ann.post("/password", `{"old_password": "ann password", "password": "only mine now"}`)
     expect as_user("ann").with_login(changed).get("/elections").status() == 200
     expect shared_phone.get("/elections").status() == 401
+  })
+}
+
+test "logging out ends just that session, even after a restart" {
+  with_server(() => {
+    (first, second) = (sign_up("ann"), log_in("ann"))
+    (path, issued) = open_election(log_in("officer"), for_chair, invited: ["K-001", "K-002"])
+    expect send_code(first, issued[0]).status() == 200
+    expect vote(first, path, "ann", [2]).status() == 204
+    expect first.post("/logout", "").status() == 204
+    for is_restarted in [false, true] {
+      if is_restarted { start([]) }
+      expect first.get("{path}/ballots/ann").status() == 401
+      expect second.get("{path}/ballots/ann").body == `{"approved":[2],"cast_by":"ann"}`
+    }
   })
 }
 

@@ -1,6 +1,9 @@
 // Creating an election, amending it and nominating its candidates.
 import server/scenarios { anonymous }
-import ./steps { draft_election, for_council, log_in, sign_up, two_seats, with_server }
+import ./steps {
+  Plan, close_and_count, draft_election, for_chair, for_council, invite, log_in, send_code, sign_up,
+  two_seats, verdict, vote, with_server,
+}
 
 with scenarios
 
@@ -57,5 +60,24 @@ test "a candidate has their own name, and only the constitution's regions and gr
     expect renamed.text_at("error") == "still_in_use"
     expect officer.put("{path}/constitution", two_seats.replace("2", "3")).status() == 200
     expect officer.get(path).int_at("constitution.seats") == 3
+  })
+}
+
+test "a full field takes nobody more, and a candidate who's nominated again gets a new number" {
+  with_server(() => {
+    (officer, ann) = (log_in("officer"), sign_up("ann"))
+    nominations = List.filled_by(100, i => "\{\"name\": \"C{i + 1}\"}")
+    path = draft_election(officer, Plan { ..for_chair, nominations })
+    expect verdict(officer.post("{path}/candidates", `{"name": "c1"}`)) == "409 name_taken"
+    expect verdict(officer.post("{path}/candidates", `{"name": "Amina"}`)) == "409 field_full"
+    expect officer.delete("{path}/candidates/1").status() == 204
+    expect officer.post("{path}/candidates", `{"name": "C1"}`).int_at("number") == 101
+
+    expect send_code(ann, invite(officer, path, ["K-001", "K-002"])[0]).status() == 200
+    expect officer.post("{path}/open", "").status() == 200
+    expect verdict(vote(ann, path, "ann", [1])) == "400 no_candidate"
+    expect vote(ann, path, "ann", [101]).status() == 204
+    expect close_and_count(officer, path).json_at("seats.0.winner")
+      == `{"candidate":{"number":101,"name":"C1","groups":[]},"approvals":1}`
   })
 }

@@ -2,7 +2,8 @@
 import tasks
 import server/scenarios { stored_rows }
 import ./steps {
-  appoint, draft_election, for_council, log_in, open_election, sign_up, vote, with_server,
+  appoint, close_and_count, draft_election, for_chair, for_council, log_in, open_election,
+  send_code, sign_up, vote, with_server,
 }
 
 with scenarios
@@ -90,5 +91,23 @@ test "a helper loses their access when their member is taken off the roll" {
     expect hal.get(path).status() == 200
     _ = officer.delete("{path}/roll/ann")
     expect hal.get(path).status() == 404
+  })
+}
+
+test "a helper who's named after the count is shown the result, and not the ballot" {
+  with_server(() => {
+    (officer, ann, hal, ivy) = (log_in("officer"), sign_up("ann"), sign_up("hal"), sign_up("ivy"))
+    (path, issued) = open_election(officer, for_chair, invited: ["K-001", "K-002"])
+    expect send_code(ann, issued[0]).status() == 200 and appoint(ann, path, "hal").status() == 200
+    expect vote(hal, path, "ann", [1]).status() == 204
+    (result, ballot) = (close_and_count(officer, path), `{"approved":[1],"cast_by":"hal"}`)
+    expect hal.get("{path}/ballots/ann").body == ballot
+
+    expect appoint(ann, path, "ivy").status() == 200
+    expect hal.get("{path}/ballots/ann").status() == 404
+      and hal.get("{path}/result").status() == 404
+    expect ivy.get("{path}/result").body == result.body
+    expect ivy.get("{path}/ballots/ann").status() == 404
+    expect ann.get("{path}/ballots/ann").body == ballot
   })
 }

@@ -4,8 +4,8 @@ import random
 import server/scenarios { Reply, TestClient }
 import ../model { apostrophes, dashes }
 import ./steps {
-  Plan, codes_in, draft_election, enroll, for_chair, for_council, invite, log_in, renew, send_name,
-  send_numbers, sign_up, two_seats, verdict, with_server,
+  Plan, codes_in, draft_election, enroll, for_chair, for_council, invite, log_in, open_election,
+  renew, send_name, send_numbers, sign_up, two_seats, verdict, with_server,
 }
 
 with scenarios
@@ -55,6 +55,25 @@ test "a curly apostrophe is shown as typed, but doesn't make another name, excep
     expect verdict(officer.post("{path}/candidates", `{"name": "Esther", "region": "Murang’a"}`))
       == "400 not_in_constitution"
     for name in ["ng'ang'a", "ng’ang’a"] { expect send_name("/join", name).status() == 200 }
+  })
+}
+
+test "a repeated region is refused with its reason, before the election's stage is looked at" {
+  with_server(() => {
+    officer = log_in("officer")
+    by_case = officer.post("/elections", two_seats.replace("Nairobi", "COAST"))
+    expect by_case.status() == 400
+    expect by_case.text_at("message") == "regions: must list at most 50, and no name twice"
+
+    (path, _) = open_election(officer, for_chair, invited: ["K-001", "K-002"])
+    once = two_seats.replace("Coast", "Taita-Taveta")
+    twice = once.replace("Nairobi", "Taita\u{2013}Taveta")
+    for by_dash in [officer.post("/elections", twice), officer.put("{path}/constitution", twice)] {
+      expect by_dash.status() == 400
+      expect by_dash.text_at("message") == "two regions or two groups have the same name"
+    }
+
+    expect verdict(officer.put("{path}/constitution", once)) == "409 not_draft"
   })
 }
 

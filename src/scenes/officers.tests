@@ -5,8 +5,9 @@ import server/scenarios {
 }
 import ./earlier_accounts { main_or_add_account, restart_with_account }
 import ./steps {
-  appoint, for_council, log_in, naming, officer_settings, open_election, result_once_counted,
-  send_form, sign_up, two_seats, vote, with_key, with_server,
+  appoint, codes_in, for_chair, for_council, log_in, naming, officer_settings, open_election, renew,
+  result_once_counted, send_code, send_form, sign_up, two_seats, verdict, vote, with_key,
+  with_server,
 }
 
 with scenarios
@@ -36,6 +37,20 @@ test "a replaced officer can't close the vote, and still has their ballot" {
     result = result_once_counted(officer, path)
     expect result.text_at("seats.0.winner.candidate.name") == "Daudi"
     expect result.int_at("seats.0.winner.approvals") == 2
+  })
+}
+
+test "a replaced officer's codes work until the new officer renews them" {
+  with_server(() => {
+    (former, ann, ben) = (log_in("officer"), sign_up("ann"), sign_up("ben"))
+    (path, issued) = open_election(former, for_chair, invited: ["K-001", "K-002"])
+    start(naming("grace", "grace password"))
+    expect send_code(ann, issued[0]).status() == 200
+
+    expect renew(former, path, ["K-002"]).status() == 403
+    renewed = codes_in(renew(log_in("grace"), path, ["K-002"]), ["K-002"])
+    expect verdict(send_code(ben, issued[1])) == "400 bad_code"
+    expect send_code(ben, renewed[0]).status() == 200
   })
 }
 

@@ -1,8 +1,8 @@
 // Who is on a roll, and listing it in pages.
 import server/scenarios { TestClient }
 import ./steps {
-  column, draft_election, enroll, for_chair, for_council, give_back, invitation_routes, invite,
-  log_in, open_election, send_code, send_numbers, sign_up, verdict, with_server,
+  cancel, column, draft_election, enroll, for_chair, for_council, give_back, invitation_routes,
+  invite, log_in, open_election, renew, send_code, send_numbers, sign_up, verdict, with_server,
 }
 
 with scenarios
@@ -60,6 +60,43 @@ test "a member sees an election only while they're on its roll" {
     expect officer.delete("{path}/roll/ann").status() == 204
     expect ann.get(path).status() == 404
     expect ann.get("/elections").int_at("elections.size") == 0
+  })
+}
+
+test "an empty batch is accepted or refused by the election's stage, as any other is" {
+  with_server(() => {
+    officer = log_in("officer")
+    path = draft_election(officer, for_chair)
+    _ = invite(officer, path, ["K-001", "K-002"])
+    for reply in [send_numbers(officer, "{path}/invitations", []), renew(officer, path, [])] {
+      expect reply.status() == 200 and reply.body == `{"invitations":[]}`
+    }
+
+    expect cancel(officer, path, []).status() == 204 and enroll(officer, path, []).status() == 204
+
+    expect officer.post("{path}/open", "").status() == 200
+    expect renew(officer, path, []).status() == 200
+    for refused in [
+      send_numbers(officer, "{path}/invitations", []),
+      cancel(officer, path, []),
+      enroll(officer, path, []),
+    ] {
+      expect verdict(refused) == "409 not_draft"
+    }
+  })
+}
+
+test "a page's limit is from 1 to 1,000" {
+  with_server(() => {
+    officer = log_in("officer")
+    (path, _) = open_election(officer, for_chair, invited: ["K-001", "K-002"])
+    for limit in [0, 1001] {
+      expect officer.get("{path}/roll?limit={limit}").status() == 400
+    }
+
+    page = officer.get("{path}/roll?limit=1000")
+    expect column(page, "members", "membership_number") == ["K-001", "K-002"]
+    expect page.int_at("total") == 2 and page.json_at("next") == "null"
   })
 }
 
