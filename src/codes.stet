@@ -1,7 +1,7 @@
 // The codes with which members claim their places. Only a code's hash is ever stored.
 import clock
 import sha256
-import ./constitution { is_dash }
+import ./names { is_dash }
 
 pub type CodeHash = [u8; 32]
 

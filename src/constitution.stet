@@ -1,47 +1,10 @@
 // What an election is for: its seats, and the places that are guaranteed among them.
 import error
 import json { Json }
-import unicode
+import ./names { Name, caseless_spelling, reading }
 
 pub const max_seats = 100
 const max_guarantees_of_a_kind = 50
-
-// Names are read out in the account of the count, so each has to be one line. Saved rows have to
-// fit this type and `Guarantees`, so the stricter checks below are made only on new input.
-pub type Name = Text where is_name(it), "must be one line of 1 to 100 characters"
-
-fn is_name(text: Str) -> Bool {
-  text.char_count() <= 100
-    and not unicode.trim(text).is_empty()
-    and not text.char_list().any(c => c.is_unsafe_to_print())
-}
-
-// What a reader makes of a name. Two names with one reading can't be told apart.
-pub fn reading(name: Str) -> Text {
-  var seen = ""
-  for c in close_reading(name).chars {
-    seen.push_char(if is_dash(c) { '-' } else if is_apostrophe(c) { '\'' } else { c })
-  }
-
-  seen
-}
-
-pub fn is_dash(c: Char) -> Bool { c is '-' | '\u{2010}'..='\u{2015}' | '\u{2212}' | '\u{ff0d}' }
-
-fn is_apostrophe(c: Char) -> Bool { c is '\'' | '\u{2018}' | '\u{2019}' | '\u{2bc}' }
-
-// This ignores case, spacing and invisible characters, but keeps each dash and apostrophe as typed.
-pub fn close_reading(name: Str) -> Text {
-  var seen = ""
-  for c in name.chars {
-    if unicode.is_default_ignorable(c) { continue }
-    seen.push_char(if c == empty_braille_cell { ' ' } else { c })
-  }
-
-  unicode.name_key(unicode.words(seen).join(" "))
-}
-
-const empty_braille_cell: Char = '\u{2800}'
 
 pub type Seats = Int where 1 <= it <= max_seats
 pub type Places = Int where 0 <= it <= max_seats
@@ -54,7 +17,7 @@ pub type Guarantees = List<Guarantee>
     "must list at most 50, and no name twice"
 
 fn has_distinct_names(guarantees: [Guarantee]) -> Bool {
-  Set.of(guarantees.map(guarantee => unicode.name_key(guarantee.name))).size == guarantees.size
+  Set.of(guarantees.map(guarantee => caseless_spelling(guarantee.name))).size == guarantees.size
 }
 
 pub data Constitution is Json {

@@ -1,7 +1,8 @@
 // One election, as it's stored.
 import error
 import json { Json }
-import ./constitution { Constitution, Name, reading }
+import ./constitution { Constitution }
+import ./names { Name, reading }
 
 const max_candidates = 100
 

@@ -4,8 +4,8 @@ import json { Json }
 import server/http { Request, Response, Staff }
 import server/verbs { Verbs }
 import ./codes
-import ./constitution { Name, close_reading, reading }
 import ./state { database, Invitation, is_unclaimed, PlaceKey, State }
+import ./names { Name, reading, reading_with_typed_punctuation }
 
 pub fn add_routes(edit router: http.Router<Text>) {
   // Without `sensitive`, a reply's codes would be stored along with its request's idempotency key.
@@ -97,7 +97,9 @@ fn spelling_on_roll(state: State, id: Str, number: Str, i: Int) -> Text {
   match spellings {
     [] => fail error.not_found("membership_numbers[{i}] isn't on the roll")
     [only] => only
-    else => spellings.first_where(it => close_reading(it) == close_reading(number))
+    else => spellings.first_where(
+      it => reading_with_typed_punctuation(it) == reading_with_typed_punctuation(number)
+    )
       else fail error.not_found(
         "membership_numbers[{i}] reads like several numbers, so spell it as the roll does"
       )

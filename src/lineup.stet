@@ -1,10 +1,11 @@
 // Turns an election's names and numbers into the positions that the search and the count work with.
 part proofs/lineup
 
-import ./constitution { Constitution, Guarantee, Name }
+import ./constitution { Constitution, Guarantee }
 import ./council { are_among, has_room_for, meets }
 import ./election { Candidate, Election }
 import ./guarantees { Field, headcount, includes, max_states }
+import ./names { Name }
 
 pub type Lineup {
   pub readonly field: Field,

@@ -1,9 +1,10 @@
 // A slow, plain version of the rules, for tests to compare with. It's written from SPEC.md's words,
 // and calls none of the service's code.
 import random
-import ./constitution { Constitution, Guarantee, Name }
+import ./constitution { Constitution, Guarantee }
 import ./election { Candidate, Election }
 import ./guarantees { Field }
+import ./names { Name }
 
 // The characters that count as a hyphen, and those that count as an apostrophe.
 pub const dashes = "-\u{2010}\u{2011}\u{2012}\u{2013}\u{2014}\u{2015}\u{2212}\u{ff0d}".char_list()

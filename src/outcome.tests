@@ -1,7 +1,8 @@
 import random
-import ./constitution { Constitution, Guarantee, Name }
+import ./constitution { Constitution, Guarantee }
 import ./model
 import ./readiness
+import ./names { Name }
 
 // The regions are out of order, so that no candidate's position is the one they were nominated in.
 const three_seats = Election {

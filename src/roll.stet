@@ -5,8 +5,8 @@ import server/http { Request, Response, Staff }
 import server/store { Page }
 import server/verbs { Verbs }
 import ./accounts
-import ./constitution { Name, reading }
 import ./state { database, State, Voter }
+import ./names { Name, reading }
 
 pub fn add_routes(edit router: http.Router<Text>) {
   router.read("GET /elections/:id/roll", list)

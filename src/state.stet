@@ -1,15 +1,15 @@
 // The stored data, and the rules that every change to it has to follow.
 import error
-import unicode
 import server/private_rows { Private }
 import server/saved_state { Tx }
 import server/store
 import ./codes { CodeHash }
-import ./constitution { reading }
+import ./constitution
 import ./council { is_council }
 import ./election { Election, Stage }
 import ./outcome { Outcome }
 import ./readiness { has_fit_field }
+import ./names { caseless_spelling, reading }
 
 // The role of a returning officer, who runs elections. Every other account has role 0.
 pub const officer_role = 1
@@ -27,7 +27,7 @@ pub data RollIndexes {
 // Anyone can make two accounts, so it's the membership number that keeps a person to one ballot.
 pub RollIndexes is store.Indexes<MemberKey, Voter> {
   fn add_keys(edit self, key: MemberKey, voter: Voter) {
-    @number.add_unique((key.0, unicode.name_key(voter.membership_number)))
+    @number.add_unique((key.0, caseless_spelling(voter.membership_number)))
 
     // Enrolling checks this one. If it were unique, an older roll could stop the service starting.
     @number_as_read.add((key.0, reading(voter.membership_number)))
@@ -50,7 +50,9 @@ pub data InvitationIndexes {
 pub InvitationIndexes is store.Indexes<PlaceKey, Invitation> {
   fn add_keys(edit self, place: PlaceKey, invitation: Invitation) {
     @code_hash.add_unique(invitation.code_hash)
-    @number_as_read.add((place.0, reading(place.1)))  // An older roll may have two that read alike.
+
+    // An older roll may have two that read alike.
+    @number_as_read.add((place.0, reading(place.1)))
     if invitation.holder is none { @unclaimed_in.add(place.0) }
   }
 }
