@@ -29,7 +29,7 @@ fn invite(officer: Staff<Text>, request: Request, id: Str, batch: Batch) -> Resp
     var invitations = List<IssuedCode>()
     for i, number in batch.membership_numbers {
       error.check(reading(number) != "", "membership_numbers[{i}] has nothing to read")
-      if state.has_number(id, number) {
+      if not state.spellings_of(id, number).is_empty() {
         fail error.conflict(
           "membership_numbers[{i}] is already on the roll",
           code: "already_enrolled",

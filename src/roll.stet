@@ -95,7 +95,7 @@ fn enroll(officer: Staff<Text>, request: Request, id: Str, enrollment: Enrollmen
         reading(entry.membership_number) != "",
         "the number of members[{i}] has nothing to read",
       )
-      if state.roll.has(key) or state.has_number(id, entry.membership_number) {
+      if state.roll.has(key) or not state.spellings_of(id, entry.membership_number).is_empty() {
         fail error.conflict(
           "the account or the number of members[{i}] is already on the roll",
           code: "already_enrolled",

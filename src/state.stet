@@ -94,15 +94,8 @@ pub fn State.unclaimed_count(self, id: Str) -> Int {
   @invitations.count_by(it => it.unclaimed_in, id)
 }
 
-// Whether a number that reads like this one is on an election's roll, whichever way it came.
-pub fn State.has_number(self, id: Str, number: Str) -> Bool {
-  key = (id, reading(number))
-  @roll.count_by(it => it.number_as_read, key) > 0
-    or @invitations.count_by(it => it.number_as_read, key) > 0
-}
-
-// The numbers on an election's roll that read like this one. Only a roll that an earlier version
-// saved can have several.
+// The numbers on an election's roll that read like this one, whether invited or enrolled by name.
+// Only a roll that an earlier version saved can have several.
 pub fn State.spellings_of(self, id: Str, number: Str) -> List<Text> {
   key = (id, reading(number))
   var spellings = @invitations.all_with_key(it => it.number_as_read, key).keys().map(it => it.1)
@@ -186,7 +179,7 @@ pub State is saved_state.Stored {
 
     // A unique index can't keep this rule, since older rolls would break it.
     is_distinct = invitations.all_changes(before.invitations, ((election, number), was, _) => {
-      was is not none or after.spellings_of(election, number).size <= 1
+      was is not none or reads_like_no_other(after, election, number)
     })
 
     tx.guard_rule("a number that's invited reads like no other on its roll", is_distinct)
@@ -330,6 +323,14 @@ fn may_become(before: Election?, after: Election?) -> Bool {
 
 pub fn is_unclaimed(row: Invitation?) -> Bool {
   row is some(invitation) and invitation.holder is none
+}
+
+// This reads the indexes itself, so that a mistake in `spellings_of` doesn't also change the rule.
+fn reads_like_no_other(state: State, election: Str, invited: Str) -> Bool {
+  key = (election, reading(invited))
+  voters = state.roll.all_with_key(it => it.number_as_read, key).values()
+  state.invitations.count_by(it => it.number_as_read, key) <= 1
+    and voters.all(voter => voter.membership_number == invited)
 }
 
 // Whether a change gave this unclaimed place to `user`, before closing, and as their only one.
