@@ -8,6 +8,7 @@ import server/verbs { Verbs }
 import ./access
 import ./accounts { account_in_path }
 import ./election { Election }
+import ./stages
 import ./state { Ballot, Choices, database, MemberKey, State }
 
 pub fn add_routes(edit router: http.Router<Text>) {
@@ -76,7 +77,7 @@ fn withdraw(caller: SignedIn<Text>, request: Request, id: Str, member: Str) -> R
 
 fn key_to_change(state: State, user: Str, id: Str, member: Member?) -> MemberKey {
   key = access.ballot_key(state, user, id, member)
-  _ = state.open_election(id)
+  _ = stages.require_open(state, id)
   access.check_not_overruling(state, user, key)
   key
 }

@@ -6,6 +6,7 @@ import server/rate
 import server/verbs { Verbs }
 import ./access
 import ./codes { CodeHash }
+import ./stages
 import ./state { database, Invitation, PlaceKey, State, Voter }
 
 pub fn add_routes(edit router: http.Router<Text>) {
@@ -62,7 +63,7 @@ fn give_place(edit state: State, code_hash: CodeHash, user: Str, name: Str) -> P
 
   (place, invitation) = place_with(state, code_hash)
   (id, membership_number) = place
-  state.check_not_closed(id)
+  stages.require_not_closed(state, id)
   if invitation.holder == user { return place }
   if invitation.holder is not none {
     fail error.conflict("another account has used this code", code: "code_used")
@@ -113,7 +114,7 @@ fn free_place(edit state: State, user: Str, id: Str) {
   claim if fails { identical(state, old state) }
 
   place = access.own_place(state, user, id)
-  state.check_not_closed(id)
+  stages.require_not_closed(state, id)
   invitation = state.invitations.get(place) else fail error.conflict(
     "you were enrolled by name, so you can't give your place back",
     code: "not_claimed",

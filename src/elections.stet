@@ -5,6 +5,7 @@ import server/verbs { Verbs }
 import ./access
 import ./constitution { Constitution }
 import ./election { Candidate, Election, Nomination, Stage }
+import ./stages
 import ./state { database }
 
 pub fn add_routes(edit router: http.Router<Text>) {
@@ -60,7 +61,7 @@ fn show(caller: SignedIn<Text>, id: Str) -> ElectionView {
 fn amend(officer: Staff<Text>, request: Request, id: Str, constitution: Constitution) -> Response {
   database.write(request, officer, (state, _) => {
     constitution.check_names(state.elections.get(id)?.constitution)
-    var election = state.draft(id)
+    var election = stages.require_draft(state, id)
     election.amend(constitution)
     state.elections.put(id, election)
     http.json_of(200, view(id, election))
@@ -69,7 +70,7 @@ fn amend(officer: Staff<Text>, request: Request, id: Str, constitution: Constitu
 
 fn nominate(officer: Staff<Text>, request: Request, id: Str, nomination: Nomination) -> Response {
   database.write(request, officer, (state, _) => {
-    var election = state.draft(id)
+    var election = stages.require_draft(state, id)
     candidate = election.nominate(nomination)
     state.elections.put(id, election)
     Created(candidate).respond()
@@ -78,7 +79,7 @@ fn nominate(officer: Staff<Text>, request: Request, id: Str, nomination: Nominat
 
 fn withdraw(officer: Staff<Text>, request: Request, id: Str, number: Int) -> Response {
   database.write(request, officer, (state, _) => {
-    var election = state.draft(id)
+    var election = stages.require_draft(state, id)
     election.withdraw(number)
     state.elections.put(id, election)
     http.empty(204)

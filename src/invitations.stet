@@ -4,6 +4,7 @@ import json { Json }
 import server/http { Request, Response, Staff }
 import server/verbs { Verbs }
 import ./codes
+import ./stages
 import ./state { database, Invitation, is_unclaimed, PlaceKey, State }
 import ./names { Name, reading, reading_with_typed_punctuation }
 
@@ -25,7 +26,7 @@ data Issued is Json { invitations: List<IssuedCode> }
 
 fn invite(officer: Staff<Text>, request: Request, id: Str, batch: Batch) -> Response {
   database.write(request, officer, (state, _) => {
-    _ = state.draft(id)
+    _ = stages.require_draft(state, id)
     var invitations = List<IssuedCode>()
     for i, number in batch.membership_numbers {
       error.check(reading(number) != "", "membership_numbers[{i}] has nothing to read")
@@ -45,7 +46,7 @@ fn invite(officer: Staff<Text>, request: Request, id: Str, batch: Batch) -> Resp
 
 fn renew(officer: Staff<Text>, request: Request, id: Str, batch: Batch) -> Response {
   database.write(request, officer, (state, _) => {
-    state.check_not_closed(id)
+    stages.require_not_closed(state, id)
     var invitations = List<IssuedCode>()
     for place in unclaimed_places(state, id, batch.membership_numbers) {
       invitations.push(issue(edit state, place))
@@ -57,7 +58,7 @@ fn renew(officer: Staff<Text>, request: Request, id: Str, batch: Batch) -> Respo
 
 fn cancel(officer: Staff<Text>, request: Request, id: Str, batch: Batch) -> Response {
   database.write(request, officer, (state, _) => {
-    _ = state.draft(id)
+    _ = stages.require_draft(state, id)
     for place in unclaimed_places(state, id, batch.membership_numbers) {
       state.invitations.remove(place)
     }

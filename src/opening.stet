@@ -6,6 +6,7 @@ import server/verbs { Verbs }
 import ./election { Candidate, Election }
 import ./elections
 import ./readiness { Assessment, Readiness }
+import ./stages
 import ./state { database, State }
 
 pub fn add_routes(edit router: http.Router<Text>) {
@@ -30,7 +31,8 @@ fn open(officer: Staff<Text>, request: Request, id: Str) -> Response {
   (draft, members) = election_and_roll_size(database.state(), id)
   assessed = request.compute(() => Assessment(draft, members))
   database.write(request, officer, (state, _) => {
-    if state.draft(id) != assessed.election or state.roll_size(id) != assessed.members {
+    if stages.require_draft(state, id) != assessed.election
+        or state.roll_size(id) != assessed.members {
       fail error.conflict("the election changed while it was checked; try again", code: "changed")
     }
 

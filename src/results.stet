@@ -13,6 +13,7 @@ import ./council { is_council }
 import ./election { Election }
 import ./elections
 import ./outcome { Outcome }
+import ./stages
 import ./state { database, State }
 
 data Counts {}
@@ -33,7 +34,7 @@ pub fn add_routes(edit router: http.Router<Text>) {
 
 fn close(officer: Staff<Text>, request: Request, id: Str) -> Response {
   database.write(request, officer, (state, tx) => {
-    var election = state.open_election(id)
+    var election = stages.require_open(state, id)
     election.stage = :closed
     state.elections.put(id, election)
     Counts {}.add(edit tx, id, id)

@@ -5,6 +5,7 @@ import server/http { Request, Response, Staff }
 import server/store { Page }
 import server/verbs { Verbs }
 import ./accounts
+import ./stages
 import ./state { database, State, Voter }
 import ./names { Name, reading }
 
@@ -86,7 +87,7 @@ data Enrollment is Json { members: Batch }
 // If any entry is refused, none is added.
 fn enroll(officer: Staff<Text>, request: Request, id: Str, enrollment: Enrollment) -> Response {
   database.write(request, officer, (state, tx) => {
-    _ = state.draft(id)
+    _ = stages.require_draft(state, id)
     for i, entry in enrollment.members {
       account = tx.members.by_name(entry.name) else fail no_account(i, entry.name)
       key = (id, account.id)
@@ -121,7 +122,7 @@ fn no_account(i: Int, name: Str) -> error.Error {
 
 fn strike_off(officer: Staff<Text>, request: Request, id: Str, member: Str) -> Response {
   database.write(request, officer, (state, tx) => {
-    _ = state.draft(id)
+    _ = stages.require_draft(state, id)
     key = (id, error.found(accounts.account_in_path(tx.members, member)).id)
     voter = error.found(state.roll.get(key))
     state.invitations.remove((id, voter.membership_number))

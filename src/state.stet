@@ -106,26 +106,6 @@ pub fn State.spellings_of(self, id: Str, number: Str) -> List<Text> {
   spellings
 }
 
-// An election that can still be edited.
-pub fn State.draft(self, id: Str) -> Election {
-  election = @election(id)
-  if election.stage is not :draft {
-    fail error.conflict("voting has already opened", code: "not_draft")
-  }
-
-  election
-}
-
-pub fn State.open_election(self, id: Str) -> Election {
-  election = @election(id)
-  if election.stage is not :open { fail error.conflict("voting isn't open", code: "not_open") }
-  election
-}
-
-pub fn State.check_not_closed(self, id: Str) {
-  if @election(id).stage is :closed { fail error.conflict("voting has closed", code: "closed") }
-}
-
 // Whether `user` may cast the ballot that has this key.
 pub fn State.acts_for(self, user: Str, key: MemberKey) -> Bool {
   @roll.has(key) and (user == key.1 or @helpers.get(key)?.id == user)
