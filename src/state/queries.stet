@@ -12,6 +12,10 @@ pub fn State.unclaimed_count(self, id: Str) -> Int {
 // The numbers on an election's roll that read like this one, whether invited or enrolled by name.
 // Only a roll that an earlier version saved can have several.
 pub fn State.spellings_of(self, id: Str, number: Str) -> List<Text> {
+  claim if result.is_empty() {
+    every member: Text { not @holds(member, (id, number)) }
+  }
+
   key = (id, reading(number))
   var spellings = @invitations.all_with_key(it => it.number_as_read, key).keys().map(it => it.1)
   for voter in @roll.all_with_key(it => it.number_as_read, key).values() {
