@@ -1,9 +1,10 @@
 // The account of a count, in short paragraphs that can be read aloud.
 import ./count { PassedOver, Round }
 import ./disclosure
-import ./lineup { Lineup, listed }
+import ./lineup { Lineup }
 import ./phragmen { Bid }
 import ./seating { could_sit_together }
+import ./wording { label, list_places, listed, promise }
 
 const method = "Each seat has a cost of 1, which is shared by the voters who approved its winner. "
   + "What a voter has paid so far is called their load. "
@@ -39,7 +40,7 @@ pub fn explain(lineup: Lineup, members: Size, ballots: Size, rounds: [Round]) ->
   for guarantee, places in lineup.field.places {
     if places == 0 { continue }
     paragraphs.push(
-      "{lineup.promise(guarantee)}, and the council has {holders(lineup, council, guarantee)}."
+      "{promise(lineup, guarantee)}, and the council has {holders(lineup, council, guarantee)}."
     )
   }
 
@@ -65,7 +66,7 @@ fn passing_over(lineup: Lineup, council: [Size], passed: PassedOver) -> Text {
   "{name} is next in line for seat {with_them.size}, but is passed over. {support} "
     + "Electing {name} would leave {seats_left}, and it would take "
     + "{passed.seats_needed - with_them.size} to fill the guaranteed places that remain: "
-    + "{lineup.list_places(unfilled(lineup, with_them))}."
+    + "{list_places(lineup, unfilled(lineup, with_them))}."
 }
 
 fn winning(lineup: Lineup, council: [Size], round: Round) -> Text {
@@ -81,7 +82,7 @@ fn winning(lineup: Lineup, council: [Size], round: Round) -> Text {
 
   filled = unfilled(lineup, council)
     .filter(((guarantee, _)) => lineup.field.counts_toward[winner.candidate].has(guarantee))
-    .map(((guarantee, _)) => lineup.guarantees[guarantee])
+    .map(((guarantee, _)) => label(lineup, guarantee))
   if not filled.is_empty() {
     sentences.push("{name} fills a guaranteed place for {listed(filled)}.")
   }

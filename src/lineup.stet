@@ -7,10 +7,12 @@ import ./election { Candidate, Election }
 import ./guarantees { Field, headcount, includes, max_states }
 import ./names { Name }
 
+pub type GuaranteeName = region(Name) | group(Name)
+
 pub type Lineup {
   pub readonly field: Field,
-  pub readonly candidates: List<Candidate>,  // by position
-  pub readonly guarantees: List<Text>,       // by position, as in "the Coast region"
+  pub readonly candidates: List<Candidate>,      // by position
+  pub readonly guarantees: List<GuaranteeName>,  // by position
 }
 
 // Whether this has each of the election's candidates once, and its regions followed by its groups.
@@ -95,8 +97,8 @@ fn sorted_lineup(
   Lineup {
     field: Field { seats: constitution.seats, places, counts_toward },
     candidates,
-    guarantees: regions.map(region => "the {region.name} region")
-      + groups.map(group => "the {group.name} group"),
+    guarantees: regions.map(region => GuaranteeName.region(region.name))
+      + groups.map(group => GuaranteeName.group(group.name)),
   }
 }
 
@@ -142,20 +144,3 @@ pub fn Lineup.positions(self, numbers: [Int]) -> List<Size> {
 }
 
 pub fn Lineup.name(self, candidate: Size) -> Text { @candidates[candidate].name }
-
-// The start of a sentence about one guarantee.
-pub fn Lineup.promise(self, guarantee: Size) -> Text {
-  places = Int(@field.places[guarantee]).with_noun("place", "places")
-  "The constitution guarantees {places} for {@guarantees[guarantee]}"
-}
-
-// Says how many places each guarantee has, as in "1 for the Coast region and 2 for the Deaf group".
-pub fn Lineup.list_places(self, places: [(Size, Int)]) -> Text {
-  listed(places.map(((guarantee, count)) => "{count} for {@guarantees[guarantee]}"))
-}
-
-// Joins items as a sentence does, as in "a, b and c".
-pub fn listed(items: [Text]) -> Text {
-  if items.size < 2 { return items.join("") }
-  "{items[..items.size - 1].join(", ")} and {items[items.size - 1]}"
-}

@@ -4,6 +4,7 @@ import ./council { can_be_filled }
 import ./election { Election }
 import ./guarantees { Obstacle, max_states, nobody }
 import ./lineup { Lineup, same_room_by_name }
+import ./wording { list_places, promise }
 
 pub data Problem is Json { code: Text, message: Text }
 pub data Readiness is Json { is_ready: Bool, problems: List<Problem> }
@@ -57,10 +58,10 @@ fn describe(lineup: Lineup, obstacle: Obstacle) -> Problem {
     }
     :short(guarantee) => Problem {
       code: "shortage",
-      message: "{lineup.promise(guarantee)}, but {standing(field.supply(guarantee))} from it.",
+      message: "{promise(lineup, guarantee)}, but {standing(field.supply(guarantee))} from it.",
     }
     :conflict(guarantees, seats_needed) => {
-      places = lineup.list_places(guarantees.map(g => (g, Int(field.places[g]))))
+      places = list_places(lineup, guarantees.map(g => (g, Int(field.places[g]))))
       Problem {
         code: "conflict",
         message: "The council has {seats}, but with these candidates it would take {seats_needed} "
