@@ -2,6 +2,7 @@
 // the result should say. This shares only the wording with the service.
 import random
 import ./election { Candidate, Election }
+import ./lineup { search_for_lineup }
 import ./model { Fraction }
 import ./outcome { Seat, Standing }
 import ./readiness
@@ -202,7 +203,7 @@ fn in_prose(items: [Text]) -> Text {
 
 // The count's own figures, before a result is made of them.
 fn working_of(election: Election, ballots: [List<Int>]) -> List<Standing> {
-  lineup = Lineup(election.constitution, election.candidates)
+  lineup = search_for_lineup(election.constitution, election.candidates)
   placed = ballots.map(ballot => lineup.positions(ballot))
   var bids = List<Bid>()
   for round in count.count(lineup.field, placed, lineup.positions(election.lots)) {

@@ -41,57 +41,58 @@ pub spec fn Lineup.flags(self, members: [Candidate]) -> [Bool] {
   range_list(0, @candidates.size).map(c => @candidates.get(c) is some(it) and members.has(it))
 }
 
-// The order of the candidates makes no difference to who wins, but it decides how large the search
-// is. A region or a group of 0 places may scatter those who fill the same places, or bring them
-// together, so this tries sorting both with and without those.
-pub fn Lineup.new(constitution: Constitution, standing: List<Candidate>) -> Lineup {
+// The order of the candidates makes no difference to who wins, but the search is far smaller when
+// those who fill the same places are next to each other. So each order sorts them by region, and
+// then by groups. A region or a group of 0 places may scatter them or bring them together, so there
+// are orders with and without those.
+//
+// Don't remove or change an order. An election doesn't save the one that let it open, so its count
+// has to find one again, and some that are already open are too tangled in all the others. Earlier
+// versions had only `by_everything`, and test/upgrade.py counts an election that needs it.
+table Order            | skips_regions_without_places: Bool | skips_groups_without_places: Bool {
+  by_everything        | false                              | false
+  without_some_groups  | false                              | true
+  without_some_regions | true                               | false
+  by_guarantees_alone  | true                               | true
+}
+
+// How many states a search may have in each pass over the orders. The limit grows, so that a good
+// order is found before much time goes on a bad one.
+const trial_limits = [4_096, 65_536, max_states]
+
+// Returns a lineup whose field isn't too tangled, if any order gives one. This can take seconds,
+// since it may search the field in each of four orders, under each of three limits.
+pub fn search_for_lineup(constitution: Constitution, standing: List<Candidate>) -> Lineup {
   spec election = Election { constitution, candidates: standing }
   claim if election.has_distinct_numbers() { result.is_for(election) }
 
   var lineups = List<Lineup>()
-  for regions in [[], names_without_places(constitution.regions)] {
-    for groups in [[], names_without_places(constitution.groups)] {
-      lineups.push_unique(sorted_lineup(constitution, standing, Ignored { regions, groups }))
-    }
+  for order in Order.all {
+    lineups.push_unique(sorted_lineup(constitution, standing, order))
   }
 
   if lineups.size == 1 { return lineups[0] }
 
-  // The limit grows, so that a good order is found before much time goes on a bad one.
-  for limit in [max_states >> 8, max_states >> 4, max_states] {
+  for limit in trial_limits {
     if lineups.first_where(it => not it.field.is_tangled(limit)) is some(lineup) { return lineup }
   }
 
-  lineups[0]
+  lineups[0]  // The check before voting reports it as too tangled.
 }
 
-fn names_without_places(guarantees: [Guarantee]) -> List<Name> {
-  guarantees.filter(guarantee => guarantee.places == 0).map(guarantee => guarantee.name)
-}
-
-// The regions and groups that candidates aren't sorted by.
-data Ignored { regions: List<Name>, groups: List<Name> }
-
-// The search is far smaller when candidates who fill the same places are next to each other.
-fn sort_key(candidate: Candidate, ignored: Ignored) -> (Text, List<Name>) {
-  groups = candidate.groups.filter(group => not ignored.groups.has(group))
-  if candidate.region is some(region) and not ignored.regions.has(region) {
-    return (region, groups)
-  }
-
-  ("", groups)
-}
-
-fn sorted_lineup(
-  constitution: Constitution,
-  standing: List<Candidate>,
-  ignored: Ignored,
-) -> Lineup {
+fn sorted_lineup(constitution: Constitution, standing: List<Candidate>, order: Order) -> Lineup {
   spec election = Election { constitution, candidates: standing }
   claim if election.has_distinct_numbers() { result.is_for(election) }
 
   (regions, groups) = (constitution.regions, constitution.groups)
-  candidates = standing.sorted_by(candidate => sort_key(candidate, ignored))
+  skipped_regions = if order.skips_regions_without_places {
+    names_without_places(regions)
+  } else {
+    []
+  }
+
+  skipped_groups = if order.skips_groups_without_places { names_without_places(groups) } else { [] }
+  candidates = standing.sorted_by(candidate => sort_key(candidate, skipped_regions, skipped_groups))
   counts_toward = candidates.map(candidate => guarantees_of(candidate, regions, groups))
   places = (regions + groups).map(guarantee => u8(guarantee.places))
   Lineup {
@@ -100,6 +101,23 @@ fn sorted_lineup(
     guarantees: regions.map(region => GuaranteeName.region(region.name))
       + groups.map(group => GuaranteeName.group(group.name)),
   }
+}
+
+fn names_without_places(guarantees: [Guarantee]) -> List<Name> {
+  guarantees.filter(guarantee => guarantee.places == 0).map(guarantee => guarantee.name)
+}
+
+fn sort_key(
+  candidate: Candidate,
+  skipped_regions: [Name],
+  skipped_groups: [Name],
+) -> (Text, List<Name>) {
+  groups = candidate.groups.filter(group => not skipped_groups.has(group))
+  if candidate.region is some(region) and not skipped_regions.has(region) {
+    return (region, groups)
+  }
+
+  ("", groups)
 }
 
 fn guarantees_of(candidate: Candidate, regions: [Guarantee], groups: [Guarantee]) -> List<Size> {

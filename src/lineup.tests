@@ -16,7 +16,7 @@ fn easy_election(edit rng: random.Rng) -> Election {
 
 // The limit is far below the real one, so that the search has to be quick as well as possible.
 fn quick_obstacles(election: Election) -> List<guarantees.Obstacle> {
-  Lineup(election.constitution, election.candidates).field.obstacles(limit: 5_000)
+  search_for_lineup(election.constitution, election.candidates).field.obstacles(limit: 5_000)
 }
 
 test "regions and groups of 0 places never tangle a field, whoever is in them" (seed: u64) {

@@ -8,7 +8,7 @@ import ./disclosure
 import ./election { Candidate, Election }
 import ./explanation
 import ./ledger { Ledger, supporters_of }
-import ./lineup { Lineup, same_by_name, same_room_by_name }
+import ./lineup { Lineup, same_by_name, same_room_by_name, search_for_lineup }
 import ./phragmen { Bid }
 import ./readiness { has_fit_field }
 import ./seating
@@ -84,7 +84,7 @@ pub fn decide(election: Election, members: Size, ballots: [List<Int>]) -> Outcom
 
   claim if has_fit_field(election) { seating.give_up never called }
 
-  lineup = Lineup(election.constitution, election.candidates)
+  lineup = search_for_lineup(election.constitution, election.candidates)
   proof same_room_by_name(lineup, election, [])
   placed_ballots = ballots.map(approved => lineup.positions(approved))
   placed_lots = lineup.positions(election.lots)

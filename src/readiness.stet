@@ -3,7 +3,7 @@ import json { Json }
 import ./council { can_be_filled }
 import ./election { Election }
 import ./guarantees { Obstacle, max_states, nobody }
-import ./lineup { Lineup, same_room_by_name }
+import ./lineup { Lineup, same_room_by_name, search_for_lineup }
 import ./wording { list_places, promise }
 
 pub data Problem is Json { code: Text, message: Text }
@@ -12,7 +12,7 @@ pub data Readiness is Json { is_ready: Bool, problems: List<Problem> }
 // The candidates can form a valid council, and they aren't too tangled to check before each seat.
 pub spec fn has_fit_field(election: Election) -> Bool {
   can_be_filled(election)
-    and if Lineup(election.constitution, election.candidates) returns lineup {
+    and if search_for_lineup(election.constitution, election.candidates) returns lineup {
       lineup.field.is_searchable(max_states)
     }
 }
@@ -38,7 +38,7 @@ pub fn assess(election: Election, members: Size) -> Readiness {
     result.is_ready or result.problems.any(problem => problem.code == "too_tangled")
   }
 
-  lineup = Lineup(election.constitution, election.candidates)
+  lineup = search_for_lineup(election.constitution, election.candidates)
   proof same_room_by_name(lineup, election, [])
   var problems = lineup.field.obstacles().map(obstacle => describe(lineup, obstacle))
   if members == 0 {
