@@ -193,21 +193,17 @@ pub fn Field.obstacles(self, limit: Int = max_states) -> List<Obstacle> {
 
   claim if result.is_empty() and limit >= 0 { @is_searchable(limit) }
 
-  // A guarantee that's short is left out of `rest`, or it would hide a conflict among the others.
-  var found = List<Obstacle>(), rest = copy self
+  var found = List<Obstacle>()
   if @size() < @seats { found.push(:too_few_candidates) }
-  for guarantee, places in @places {
-    // Nothing is found, and nothing left out, until the seats or a guarantee lack candidates.
+  for guarantee in 0..@places.size {
+    // Nothing is found until the seats or a guarantee lack candidates.
     invariant found.is_empty()
       == (@seats <= @size() and every g in 0..guarantee { @places[g] <= @available(g, 0) })
-    invariant if found.is_empty() { identical(rest, self) }
 
-    if @supply(guarantee) < places {
-      found.push(:short(guarantee))
-      rest.places[guarantee] = 0
-    }
+    if @is_short(guarantee) { found.push(:short(guarantee)) }
   }
 
+  rest = @without_shortages()
   needed = rest.seats_needed(limit) catch TooTangled(_) { return found + [:too_tangled] }
   if needed is some(seats) and seats > @seats { found.push(rest.narrowed_conflict(seats, limit)) }
   found
@@ -215,9 +211,16 @@ pub fn Field.obstacles(self, limit: Int = max_states) -> List<Obstacle> {
 
 // Whether `obstacles` would report this field as too tangled. It takes only one search.
 pub fn Field.is_tangled(self, limit: Int) -> Bool {
-  places = List.filled_by(@places.size, g => if @supply(g) < @places[g] { 0 } else { @places[g] })
-  _ = Field { ..self, places }.seats_needed(limit) catch TooTangled(_) { return true }
+  _ = @without_shortages().seats_needed(limit) catch TooTangled(_) { return true }
   false
+}
+
+fn Field.is_short(self, guarantee: Size) -> Bool { @supply(guarantee) < @places[guarantee] }
+
+// A guarantee that's short is left out of the search, or it would hide a conflict among the others.
+fn Field.without_shortages(self) -> Field {
+  places = List.filled_by(@places.size, g => if @is_short(g) { 0 } else { @places[g] })
+  Field { ..self, places }
 }
 
 fn Field.seats_needed(self, limit: Int) -> Int? {
