@@ -1,4 +1,5 @@
-// Signing up and logging in. An account gives no vote until an officer puts it on a roll.
+// Signing up and logging in. An account has no vote until it's on a roll, either because an officer
+// enrolled it or because it claimed a place with a code.
 import error
 import json
 import server/account { Password }

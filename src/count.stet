@@ -160,11 +160,11 @@ fn fill_seat(edit seating: Seating, line: [Bid]) -> Round {
   }
 
   var passed_over = List<PassedOver>()
-  for place, bid in line {
+  for index, bid in line {
     invariant seating.field == old seating.field and seating.seated == old seating.seated
 
     match seating.offer(bid.candidate) {
-      :seated => return Round { passed_over, winner: bid, behind: line.get(place + 1) }
+      :seated => return Round { passed_over, winner: bid, behind: line.get(index + 1) }
       :passed_over(seats_needed) => passed_over.push(PassedOver { bid, seats_needed })
     }
   }

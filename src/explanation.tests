@@ -10,7 +10,7 @@ import ./readiness
 const why_withheld = "Some loads are left out of this result, to keep ballots private. "
   + "The count used the exact loads, and broke any tie by the lots."
 
-// A guarantee as the explanation names it. Here a candidate is known by their place in the lots.
+// A guarantee as the explanation names it. Here a candidate is known by their index in the lots.
 data Promise { label: Text, places: Int, holders: List<Size> }
 
 fn Promise.lacks(self, council: [Size]) -> Int { @places - council.count(c => @holders.has(c)) }
@@ -204,9 +204,9 @@ fn in_prose(items: [Text]) -> Text {
 // The count's own figures, before a result is made of them.
 fn working_of(election: Election, ballots: [List<Int>]) -> List<Standing> {
   lineup = search_for_lineup(election.constitution, election.candidates)
-  placed = ballots.map(ballot => lineup.positions(ballot))
+  by_position = ballots.map(ballot => lineup.positions(ballot))
   var bids = List<Bid>()
-  for round in count.count(lineup.field, placed, lineup.positions(election.lots)) {
+  for round in count.count(lineup.field, by_position, lineup.positions(election.lots)) {
     bids += round.passed_over.map(passed => passed.bid) + [round.winner]
     if round.behind is some(behind) { bids.push(behind) }
   }

@@ -48,7 +48,7 @@ fn renew(officer: Staff<Text>, request: Request, id: Str, batch: Batch) -> Respo
   database.write(request, officer, (state, _) => {
     stages.require_not_closed(state, id)
     var invitations = List<IssuedCode>()
-    for place in unclaimed_places(state, id, batch.membership_numbers) {
+    for place in require_unclaimed(state, id, batch.membership_numbers) {
       invitations.push(issue(edit state, place))
     }
 
@@ -59,7 +59,7 @@ fn renew(officer: Staff<Text>, request: Request, id: Str, batch: Batch) -> Respo
 fn cancel(officer: Staff<Text>, request: Request, id: Str, batch: Batch) -> Response {
   database.write(request, officer, (state, _) => {
     _ = stages.require_draft(state, id)
-    for place in unclaimed_places(state, id, batch.membership_numbers) {
+    for place in require_unclaimed(state, id, batch.membership_numbers) {
       state.invitations.remove(place)
     }
 
@@ -68,7 +68,7 @@ fn cancel(officer: Staff<Text>, request: Request, id: Str, batch: Batch) -> Resp
 }
 
 // Returns each number's place, or fails unless they're all different and unclaimed.
-fn unclaimed_places(state: State, id: Str, numbers: Numbers) -> List<PlaceKey> {
+fn require_unclaimed(state: State, id: Str, numbers: Numbers) -> List<PlaceKey> {
   claim if succeeds {
     every place in result { place.0 == id and is_unclaimed(state.invitations.row(place)) }
   }

@@ -86,13 +86,13 @@ pub fn decide(election: Election, members: Size, ballots: [List<Int>]) -> Outcom
 
   lineup = search_for_lineup(election.constitution, election.candidates)
   proof same_room_by_name(lineup, election, [])
-  placed_ballots = ballots.map(approved => lineup.positions(approved))
-  placed_lots = lineup.positions(election.lots)
-  prove every c in 0..lineup.field.size() { placed_lots.has(c) } by {
+  ballots_by_position = ballots.map(approved => lineup.positions(approved))
+  lots_by_position = lineup.positions(election.lots)
+  prove every c in 0..lineup.field.size() { lots_by_position.has(c) } by {
     prove election.lots.has(lineup.candidates[c].number)
   }
 
-  rounds = count.count(lineup.field, placed_ballots, placed_lots)
+  rounds = count.count(lineup.field, ballots_by_position, lots_by_position)
   outcome = write_up(lineup, members, ballots.size, rounds)
 
   spec winners = outcome.council()
@@ -105,7 +105,7 @@ pub fn decide(election: Election, members: Size, ballots: [List<Int>]) -> Outcom
     same_room_for(passed.bid.candidate, lineup, election, rounds[..i], winners[..i])
   }
 
-  spec votes = Votes { ballots, lots: election.lots, placed_ballots, placed_lots }
+  spec votes = Votes { ballots, lots: election.lots, ballots_by_position, lots_by_position }
   prove every i, winner in winners { comes_next(winner, winners[..i], election, ballots) } by {
     deserved_by_name(rounds[i], lineup, election, votes, rounds[..i], winners[..i])
   }
@@ -126,7 +126,7 @@ pub fn decide(election: Election, members: Size, ballots: [List<Int>]) -> Outcom
     prove round.offers()[j] == passed.bid
 
     // Without this step, the proof takes a long search.
-    prove passed.bid.agrees_with(count.ledger_after(placed_ballots, rounds[..i]))
+    prove passed.bid.agrees_with(count.ledger_after(ballots_by_position, rounds[..i]))
     same_supporters(passed.bid.candidate, lineup, votes)
   }
 
@@ -167,12 +167,12 @@ fn seat_of(lineup: Lineup, round: Round) -> Seat {
   }
 
   Seat {
-    winner: standing(lineup, round.winner),
-    passed_over: round.passed_over.map(passed => standing(lineup, passed.bid)),
+    winner: result_entry(lineup, round.winner),
+    passed_over: round.passed_over.map(passed => result_entry(lineup, passed.bid)),
   }
 }
 
-fn standing(lineup: Lineup, bid: Bid) -> Standing {
+fn result_entry(lineup: Lineup, bid: Bid) -> Standing {
   Standing {
     candidate: lineup.candidates[bid.candidate],
     approvals: bid.supporters,

@@ -168,16 +168,16 @@ pub fn Loads.line_up(self, candidates: [Size]) -> List<Bid> {
     }
 
     bid = @bid(candidate)
-    place = place_for(bid, line)
-    proof belongs_at(place, bid, line, @ledger(), candidates)
-    line.insert(place, bid)
+    index = index_in_line(bid, line)
+    proof belongs_at(index, bid, line, @ledger(), candidates)
+    line.insert(index, bid)
   }
 
   line
 }
 
 // Where a bid joins a line, which is behind any that it ties with.
-fn place_for(bid: Bid, line: [Bid]) -> Int {
+fn index_in_line(bid: Bid, line: [Bid]) -> Int {
   claim 0 <= result <= line.size
   claim result == 0 or not bid.beats(line[result - 1])
   claim result == line.size or bid.beats(line[result])

@@ -54,11 +54,11 @@ fn describe(lineup: Lineup, obstacle: Obstacle) -> Problem {
   match obstacle {
     :too_few_candidates => Problem {
       code: "too_few_candidates",
-      message: "The council has {seats}, but {standing(field.size())}.",
+      message: "The council has {seats}, but {say_how_many_stand(field.size())}.",
     }
     :short(guarantee) => Problem {
       code: "shortage",
-      message: "{promise(lineup, guarantee)}, but {standing(field.supply(guarantee))} from it.",
+      message: "{promise(lineup, guarantee)}, but {say_how_many_stand(field.supply(guarantee))} from it.",
     }
     :conflict(guarantees, seats_needed) => {
       places = list_places(lineup, guarantees.map(g => (g, Int(field.places[g]))))
@@ -76,7 +76,7 @@ fn describe(lineup: Lineup, obstacle: Obstacle) -> Problem {
   }
 }
 
-fn standing(candidates: Int) -> Text {
+fn say_how_many_stand(candidates: Int) -> Text {
   match candidates {
     0 => "no candidate is standing"
     1 => "only 1 candidate is standing"

@@ -28,16 +28,16 @@ fn list(_: Staff<Text>, request: Request, id: Str, wanted: Wanted) -> RollPage {
   database.read(request, state => {
     _ = state.election(id)
     (page, total) = if wanted.unclaimed {
-      (unclaimed_places(state, id, wanted), state.unclaimed_count(id))
+      (page_of_unclaimed(state, id, wanted), state.unclaimed_count(id))
     } else {
-      (all_places(state, id, wanted), state.roll_size(id))
+      (page_of_roll(state, id, wanted), state.roll_size(id))
     }
 
     RollPage { members: page.items, total, next: page.next }
   })
 }
 
-fn unclaimed_places(state: State, id: Str, wanted: Wanted) -> Page<Place> {
+fn page_of_unclaimed(state: State, id: Str, wanted: Wanted) -> Page<Place> {
   unclaimed = state.invitations.all_with_key(it => it.unclaimed_in, id)
   unclaimed.page(wanted.from, wanted.limit, ((_, membership_number), _) => {
     Place { name: none, membership_number }
@@ -49,9 +49,9 @@ const among_invited = "invited."
 
 // Lists those who were enrolled by name, and then the invited places. A claimed one stays among
 // those, so that a claim between two pages can't skip or repeat it.
-fn all_places(state: State, id: Str, wanted: Wanted) -> Page<Place> {
+fn page_of_roll(state: State, id: Str, wanted: Wanted) -> Page<Place> {
   if wanted.from.strip_prefix(among_invited) is some(from) {
-    return invited_places(state, id, from, wanted.limit)
+    return page_of_invited(state, id, from, wanted.limit)
   }
 
   named = state.roll.all().under(id).page<Place>(wanted.from, wanted.limit, (_, voter) => {
@@ -62,11 +62,11 @@ fn all_places(state: State, id: Str, wanted: Wanted) -> Page<Place> {
   if named.next is not none or state.invitations.count_under(id) == 0 { return named }
   room = wanted.limit - named.items.size
   if room == 0 { return Page { items: named.items, next: among_invited } }
-  invited = invited_places(state, id, "", room)
+  invited = page_of_invited(state, id, "", room)
   Page { items: named.items + invited.items, next: invited.next }
 }
 
-fn invited_places(state: State, id: Str, from: Str, limit: Int) -> Page<Place> {
+fn page_of_invited(state: State, id: Str, from: Str, limit: Int) -> Page<Place> {
   page = state.invitations.all().under(id).page(from, limit, ((_, number), invitation) => {
     voter = invitation.holder.map(holder => {
       state.roll.get((id, holder)) else panic("a place goes when its holder is struck off")

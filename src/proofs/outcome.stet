@@ -65,29 +65,31 @@ proof fn same_room_for(
 spec data Votes {
   ballots: List<List<Int>>,
   lots: List<Int>,
-  placed_ballots: List<List<Size>>,
-  placed_lots: List<Size>,
+  ballots_by_position: List<List<Size>>,
+  lots_by_position: List<Size>,
 }
 
 spec fn Votes.fit(self, lineup: Lineup) -> Bool {
   lineup.candidates.all_distinct(it => it.number)
-    and lineup.are_positions(@placed_lots, @lots)
-    and @placed_ballots.size == @ballots.size
-    and every voter, ballot in @ballots { lineup.are_positions(@placed_ballots[voter], ballot) }
+    and lineup.are_positions(@lots_by_position, @lots)
+    and @ballots_by_position.size == @ballots.size
+    and every voter, ballot in @ballots {
+      lineup.are_positions(@ballots_by_position[voter], ballot)
+    }
 }
 
 proof fn same_supporters(c: Int, lineup: Lineup, votes: Votes) {
   require votes.fit(lineup) and 0 <= c < lineup.candidates.size
-  claim supporters_of(c, votes.placed_ballots)
+  claim supporters_of(c, votes.ballots_by_position)
     == supporters_of(lineup.candidates[c].number, votes.ballots)
 
   prove every voter, ballot in votes.ballots {
-    votes.placed_ballots[voter].has(c) == ballot.has(lineup.candidates[c].number)
+    votes.ballots_by_position[voter].has(c) == ballot.has(lineup.candidates[c].number)
   }
 
   filter_same(
     range_list(0, votes.ballots.size),
-    voter => votes.placed_ballots.get(voter)?.has(c) == true,
+    voter => votes.ballots_by_position.get(voter)?.has(c) == true,
     voter => votes.ballots.get(voter)?.has(lineup.candidates[c].number) == true,
   )
 }
@@ -95,9 +97,9 @@ proof fn same_supporters(c: Int, lineup: Lineup, votes: Votes) {
 proof fn same_ledger(lineup: Lineup, votes: Votes, rounds: [Round], chosen: [Candidate]) {
   require votes.fit(lineup) and won(chosen, rounds, lineup)
 
-  spec placed = count.ledger_after(votes.placed_ballots, rounds)
-  spec named = ledger_after(votes.ballots, chosen)
-  claim placed.seat_cost == named.seat_cost and placed.paid == named.paid
+  spec by_position = count.ledger_after(votes.ballots_by_position, rounds)
+  spec by_number = ledger_after(votes.ballots, chosen)
+  claim by_position.seat_cost == by_number.seat_cost and by_position.paid == by_number.paid
 
   decreases rounds.size
 
@@ -105,9 +107,9 @@ proof fn same_ledger(lineup: Lineup, votes: Votes, rounds: [Round], chosen: [Can
   n = rounds.size - 1
   same_ledger(lineup, votes, rounds[..n], chosen[..n])
   same_supporters(last.winner.candidate, lineup, votes)
-  prove placed
-    == count.ledger_after(votes.placed_ballots, rounds[..n]).with_winner(last.winner.candidate)
-  prove named == ledger_after(votes.ballots, chosen[..n]).with_winner(chosen[n].number)
+  prove by_position
+    == count.ledger_after(votes.ballots_by_position, rounds[..n]).with_winner(last.winner.candidate)
+  prove by_number == ledger_after(votes.ballots, chosen[..n]).with_winner(chosen[n].number)
 }
 
 proof fn same_order(
@@ -120,7 +122,8 @@ proof fn same_order(
 ) {
   require votes.fit(lineup) and won(chosen, rounds, lineup)
   require 0 <= a < lineup.candidates.size and 0 <= b < lineup.candidates.size
-  claim if count.ledger_after(votes.placed_ballots, rounds).is_ahead(a, b, votes.placed_lots) {
+  claim if count.ledger_after(votes.ballots_by_position, rounds)
+      .is_ahead(a, b, votes.lots_by_position) {
     ledger_after(votes.ballots, chosen)
       .is_ahead(lineup.candidates[a].number, lineup.candidates[b].number, votes.lots)
   }
@@ -144,8 +147,8 @@ proof fn deserved_by_name(
   require round.is_deserved(
     lineup.field,
     elected(lineup.field, rounds),
-    count.ledger_after(votes.placed_ballots, rounds),
-    votes.placed_lots,
+    count.ledger_after(votes.ballots_by_position, rounds),
+    votes.lots_by_position,
   )
   claim comes_next(lineup.candidates[round.winner.candidate], chosen, election, votes.ballots)
 
@@ -156,7 +159,7 @@ proof fn deserved_by_name(
         .is_ahead(lineup.candidates[winner].number, rival.number, election.lots)
     }
   } by {
-    prove votes.placed_lots.has(c)
+    prove votes.lots_by_position.has(c)
     same_room_for(c, lineup, election, rounds, chosen)
     same_order(winner, c, lineup, votes, rounds, chosen)
   }

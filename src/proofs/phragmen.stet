@@ -26,8 +26,8 @@ spec fn Bid.beats(self, other: Bid) -> Bool {
 }
 
 // A bid that's in order with its two neighbors is in order with the whole line.
-proof fn belongs_at(place: Int, bid: Bid, line: [Bid], ledger: Ledger, lots: [Int]) {
-  require 0 <= place <= line.size and ledger.is_sound() and bid.agrees_with(ledger)
+proof fn belongs_at(index: Int, bid: Bid, line: [Bid], ledger: Ledger, lots: [Int]) {
+  require 0 <= index <= line.size and ledger.is_sound() and bid.agrees_with(ledger)
   require every other in line {
     other.agrees_with(ledger) and appears_before(lots, other.candidate, bid.candidate)
   }
@@ -36,14 +36,14 @@ proof fn belongs_at(place: Int, bid: Bid, line: [Bid], ledger: Ledger, lots: [In
     every i in 0..j { ledger.is_ahead(line[i].candidate, line[j].candidate, lots) }
   }
 
-  require place == 0 or not bid.beats(line[place - 1])
-  require place == line.size or bid.beats(line[place])
-  claim every i in 0..place { ledger.is_ahead(line[i].candidate, bid.candidate, lots) } by {
-    bids_are_ordered(bid, line[place - 1], line[i], ledger)
+  require index == 0 or not bid.beats(line[index - 1])
+  require index == line.size or bid.beats(line[index])
+  claim every i in 0..index { ledger.is_ahead(line[i].candidate, bid.candidate, lots) } by {
+    bids_are_ordered(bid, line[index - 1], line[i], ledger)
   }
 
-  claim every i in place..line.size { ledger.is_ahead(bid.candidate, line[i].candidate, lots) } by {
-    bids_are_ordered(bid, line[i], line[place], ledger)
+  claim every i in index..line.size { ledger.is_ahead(bid.candidate, line[i].candidate, lots) } by {
+    bids_are_ordered(bid, line[i], line[index], ledger)
   }
 }
 
