@@ -1,40 +1,11 @@
 #!/usr/bin/env python3
 """Runs the largest elections that the limits allow through the built server."""
-import json
-import os
 import random
-import subprocess
-import time
-import urllib.error
-import urllib.request
 from fractions import Fraction
 
-PASSWORD = "a long password"
+from service import PASSWORD, call, log_in, result_once_counted, serving, sign_up
 
-
-def start():
-    settings = dict(os.environ, OFFICER_NAME="officer", OFFICER_PASSWORD=PASSWORD)
-    started = subprocess.Popen([os.environ["PROGRAM"]], env=settings, stdout=subprocess.PIPE)
-    assert started.stdout.readline(), "the server didn't start"
-    return started
-
-
-def send(token, method, path, body=None):
-    headers = {"content-type": "application/json"}
-    if token:
-        headers["authorization"] = f"Bearer {token}"
-    data = None if body is None else json.dumps(body, ensure_ascii=False).encode()
-    try:
-        reply = urllib.request.urlopen(urllib.request.Request(os.environ["URL"] + path, data, headers, method=method))
-    except urllib.error.HTTPError as refusal:
-        reply = refusal
-    return reply.status, json.loads(reply.read() or "null")
-
-
-def call(token, method, path, body=None, expect=200):
-    status, reply = send(token, method, path, body)
-    assert status == expect, (method, path, status, reply)
-    return reply
+SETTINGS = {"OFFICER_NAME": "officer", "OFFICER_PASSWORD": PASSWORD}
 
 
 def longest(name):
@@ -55,16 +26,6 @@ def vote_and_close(path, ballots):
     for (name, token), approved in zip(voters.items(), ballots):
         call(token, "PUT", f"{path}/ballots/{name}", {"approved": approved}, 204)
     call(officer, "POST", path + "/close", expect=202)
-
-
-def result_of(path):
-    for _ in range(3000):
-        status, reply = send(officer, "GET", path + "/result")
-        if status == 200:
-            return reply
-        assert reply["error"] == "counting", reply
-        time.sleep(0.1)
-    raise AssertionError("the count didn't finish")
 
 
 def phragmen(ballots, lots):
@@ -94,7 +55,7 @@ def most_of_everything():
     assert lots != sorted(lots)
     ballots = [rng.sample(lots, rng.randint(1, 100)) for _ in voters]
     vote_and_close(path, ballots)
-    winners = [seat["winner"] for seat in result_of(path)["seats"]]
+    winners = [seat["winner"] for seat in result_once_counted(officer, path)["seats"]]
     assert [(w["candidate"]["number"], Fraction(w["load"])) for w in winners] == list(phragmen(ballots, lots))
 
 
@@ -118,19 +79,21 @@ def most_tangled_twenty():
     call(officer, "POST", draft(1, [{"name": "Coast", "places": 1}], groups, candidates) + "/open")
 
 
-def at_the_limit_of_the_search():
-    """The count is long enough to be killed partway, and has to finish after the restart."""
-    global server
+def past_the_limit_of_the_search():
     assert call(officer, "POST", tangled_draft(50, 100) + "/open", expect=409)["problems"][0]["code"] == "too_tangled"
     call(officer, "POST", tangled_draft(50, 100, region_places=0) + "/open")
 
+
+def start_a_count_at_the_limit_of_the_search():
+    """Returns the election's path. Its count is long enough to be killed partway."""
     path = tangled_draft(14, 66)
     lots = call(officer, "POST", path + "/open")["lots"]
     vote_and_close(path, [rng.sample(lots, 20) for _ in voters])
-    server.kill()
-    server.wait()
-    server = start()
-    result = result_of(path)
+    return path
+
+
+def a_killed_count_finishes(path):
+    result = result_once_counted(officer, path, seconds=300)
     assert result["ballots"] == len(voters) and len(result["seats"]) == 16
     assert len({seat["winner"]["candidate"]["groups"][0] for seat in result["seats"]}) == 14
 
@@ -178,20 +141,20 @@ def a_large_register():
     assert numbers_on_roll(path, "") == sorted(numbers[:20_000])
     assert numbers_on_roll(path, "&unclaimed=true&limit=1000") == sorted(numbers[3:20_000])
     vote_and_close(path, [[1], [1], [2]])
-    assert [result_of(path)[figure] for figure in ["members", "ballots"]] == [20_000, 3]
+    assert [result_once_counted(officer, path)[figure] for figure in ["members", "ballots"]] == [20_000, 3]
 
 
 rng = random.Random(1)
-server = start()
-try:
-    officer = call(None, "POST", "/login", {"name": "officer", "password": PASSWORD})["token"]
-    accounts = [{"name": f"member{i}", "password": PASSWORD} for i in range(40)]
-    voters = {account["name"]: call(None, "POST", "/join", account)["token"] for account in accounts}
+with serving(**SETTINGS):
+    officer = log_in("officer")
+    voters = {f"member{i}": sign_up(f"member{i}") for i in range(40)}
     most_of_everything()
     a_large_register()
     most_tangled_twenty()
-    at_the_limit_of_the_search()
+    past_the_limit_of_the_search()
+    being_counted = start_a_count_at_the_limit_of_the_search()
+
+with serving(**SETTINGS) as server:
+    a_killed_count_finishes(being_counted)
     server.terminate()
     assert server.wait(30) == 0, "the server didn't stop cleanly"
-finally:
-    server.kill()

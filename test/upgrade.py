@@ -1,60 +1,17 @@
 #!/usr/bin/env python3
 """Opens data that earlier builds saved."""
-import contextlib
 import json
 import os
 import pathlib
 import shutil
-import subprocess
 import tarfile
-import time
-import urllib.error
-import urllib.request
 
-PASSWORD = "a long password"
+from service import call, log_in, result_once_counted, send, serving
 
 
-@contextlib.contextmanager
-def serving(**settings):
-    inherited = {name: value for name, value in os.environ.items() if not name.startswith("OFFICER_")}
-    server = subprocess.Popen([os.environ["PROGRAM"]], env=inherited | settings, stdout=subprocess.PIPE)
-    try:
-        assert server.stdout.readline(), "the server didn't start"
-        yield
-    finally:
-        server.kill()
-        server.wait()
-
-
-def send(token, method, path, body=None):
-    headers = {"content-type": "application/json"}
-    if token:
-        headers["authorization"] = f"Bearer {token}"
-    data = None if body is None else json.dumps(body).encode()
-    try:
-        reply = urllib.request.urlopen(urllib.request.Request(os.environ["URL"] + path, data, headers, method=method))
-    except urllib.error.HTTPError as refusal:
-        reply = refusal
-    return reply.status, reply.read()
-
-
-def log_in(name):
-    return json.loads(send(None, "POST", "/login", {"name": name, "password": PASSWORD})[1])["token"]
-
-
-def call(token, method, path, body=None, expect=200):
-    status, reply = send(token, method, path, body)
-    assert status == expect, (method, path, status, reply)
-    return json.loads(reply or "null")
-
-
-def close_and_count(officer, path):
-    call(officer, "POST", path + "/close", expect=202)
-    for _ in range(600):
-        if send(officer, "GET", path + "/result")[0] == 200:
-            break
-        time.sleep(0.1)
-    return call(officer, "GET", path + "/result")
+def close_and_count(token, path):
+    call(token, "POST", path + "/close", expect=202)
+    return result_once_counted(token, path)
 
 
 def unpack(name):
@@ -79,12 +36,8 @@ with serving():
 with serving(OFFICER_NAME="deputy"):
     assert send(deputy, "GET", paths["closed"] + "/result") == (200, pathlib.Path("result.json").read_bytes())
     assert [send(token, "POST", paths["open"] + "/close")[0] for token in (officer, deputy)] == [403, 202]
-    for _ in range(600):
-        status, result = send(deputy, "GET", paths["open"] + "/result")
-        if status == 200:
-            break
-        time.sleep(0.1)
-    assert [seat["winner"].get("load") for seat in json.loads(result)["seats"]] == ["1/12", "1/8", None]
+    result = result_once_counted(deputy, paths["open"])
+    assert [seat["winner"].get("load") for seat in result["seats"]] == ["1/12", "1/8", None]
 
     # The earlier data has no table of invitations.
     draft = json.loads(send(deputy, "POST", "/elections", {"title": "Chair", "seats": 1})[1])["id"]
