@@ -22,6 +22,31 @@ def unpack(name):
             pathlib.Path(entry.name).write_bytes(archive.extractfile(entry).read())
 
 
+def both_officers_stay_until_one_is_named(path):
+    for token in (officer, deputy):
+        call(token, "GET", path + "/roll")
+
+
+def a_result_that_was_out_keeps_its_loads(path):
+    assert send(deputy, "GET", path + "/result") == (200, pathlib.Path("result.json").read_bytes())
+
+
+def a_replaced_officer_cannot_close(path):
+    call(officer, "POST", path + "/close", expect=403)
+
+
+def a_new_result_withholds_a_load(path):
+    seats = close_and_count(deputy, path)["seats"]
+    assert [seat["winner"].get("load") for seat in seats] == ["1/12", "1/8", None]
+
+
+def codes_work_on_data_that_had_no_table_of_them():
+    path = "/elections/" + call(deputy, "POST", "/elections", {"title": "Chair", "seats": 1}, 201)["id"]
+    [issued] = call(deputy, "POST", path + "/invitations", {"membership_numbers": ["K1"]})["invitations"]
+    call(officer, "POST", "/claim", {"code": issued["code"]})
+    call(officer, "DELETE", path + "/claim", expect=204)
+
+
 # This came from the build of commit 6caa8df, before loads were withheld, or officers replaced. It has the officers
 # "officer" and "deputy", and two elections in which Chebet's one supporter also approved Amina. One was counted, and
 # result.json is what that build replied. The other is still open.
@@ -29,21 +54,15 @@ unpack("earlier_data.tar.xz")
 
 with serving():
     officer, deputy = log_in("officer"), log_in("deputy")
-    elections = json.loads(send(officer, "GET", "/elections")[1])["elections"]
+    elections = call(officer, "GET", "/elections")["elections"]
     paths = {election["stage"]: "/elections/" + election["id"] for election in elections}
-    assert [send(token, "GET", paths["open"] + "/roll")[0] for token in (officer, deputy)] == [200, 200]
+    both_officers_stay_until_one_is_named(paths["open"])
 
 with serving(OFFICER_NAME="deputy"):
-    assert send(deputy, "GET", paths["closed"] + "/result") == (200, pathlib.Path("result.json").read_bytes())
-    assert [send(token, "POST", paths["open"] + "/close")[0] for token in (officer, deputy)] == [403, 202]
-    result = result_once_counted(deputy, paths["open"])
-    assert [seat["winner"].get("load") for seat in result["seats"]] == ["1/12", "1/8", None]
-
-    # The earlier data has no table of invitations.
-    draft = json.loads(send(deputy, "POST", "/elections", {"title": "Chair", "seats": 1})[1])["id"]
-    issued = json.loads(send(deputy, "POST", f"/elections/{draft}/invitations", {"membership_numbers": ["K1"]})[1])
-    assert send(officer, "POST", "/claim", {"code": issued["invitations"][0]["code"]})[0] == 200
-    assert send(officer, "DELETE", f"/elections/{draft}/claim")[0] == 204
+    a_result_that_was_out_keeps_its_loads(paths["closed"])
+    a_replaced_officer_cannot_close(paths["open"])
+    a_new_result_withholds_a_load(paths["open"])
+    codes_work_on_data_that_had_no_table_of_them()
 
 
 def send_number(path, route, number, expect=200):
@@ -92,6 +111,15 @@ def an_amendment_keeps_a_pair_but_adds_none(path, **_):
     assert len(close_and_count(officer, path)["seats"]) == 2
 
 
+def an_open_election_is_still_counted(election):
+    """It's too tangled unless its candidates are sorted by their regions of 0 places."""
+    assert close_and_count(officer, election["path"])["seats"] == election["result"]["seats"]
+
+
+def a_result_that_was_out_still_blames_the_lots_alone(election):
+    assert call(officer, "GET", election["path"] + "/result") == election["result"]
+
+
 # This came from the build of commit 12774cc, which told dashes apart, and apostrophes too. elections.json has each
 # election's path and codes, and for some the result that that build gave.
 unpack("paired_data.tar.xz")
@@ -102,10 +130,5 @@ with serving():
     a_draft_keeps_its_pairs(**saved["draft pairs"])
     neither_of_a_pair_is_taken_for_the_other(**saved["open pairs"])
     an_amendment_keeps_a_pair_but_adds_none(**saved["paired regions"])
-
-    # This one is open, and is too tangled unless its candidates are sorted by their regions of 0 places.
-    untangled = saved["untangled by regions"]
-    assert close_and_count(officer, untangled["path"])["seats"] == untangled["result"]["seats"]
-
-    # This result was already out, so it still blames the lots alone.
-    assert call(officer, "GET", saved["tie"]["path"] + "/result") == saved["tie"]["result"]
+    an_open_election_is_still_counted(saved["untangled by regions"])
+    a_result_that_was_out_still_blames_the_lots_alone(saved["tie"])
