@@ -26,8 +26,8 @@
    wherever I send it.
 10. If the service let me join, an officer can put me on a roll, a member can name me as their helper,
     and once I'm enrolled I can cast my ballot, all under the name that I joined with. The one
-    exception is an account that already has an email address as its name. A refused sign-up leaves
-    nothing behind.
+    exception is an account that already has an email address as its name (README.md, Data from
+    earlier versions). A refused sign-up leaves nothing behind.
 11. An officer who has been replaced can do nothing that an ordinary account can't.
 
 ## Other rules
@@ -39,7 +39,6 @@
 - A candidate has at most one region and any number of groups.
 - Membership numbers, and the names of candidates, regions and groups, are each unique in an election.
   None of these, nor a title, may be just spaces and invisible characters.
-- An amendment may keep a saved pair of regions or groups that read alike, but can't add to it.
 - The check before voting reports every guarantee that has too few candidates, and one conflict among
   the rest. Solving that conflict may bring out another.
 - An officer opens and closes voting by hand, and can't reopen it.
@@ -57,12 +56,8 @@
   or giving it back doesn't move it in that list.
 - A batch of numbers is refused for its first bad entry. To renewing and cancelling, a number that was
   enrolled by name is `already_claimed`.
-- If a saved roll has a pair of numbers that read alike, renewing or cancelling under a third spelling
-  gets 404, since either could be meant. Once one of the pair is gone, any spelling means the other.
 - A claim whose body isn't just a `code` in a string counts as a malformed code.
 - An account gets one wrong guess back every six minutes, up to ten.
-- An account that already has an email address as its name, and claims a place, votes and is struck off
-  under that name.
 
 ### Ballots and helpers
 
@@ -91,8 +86,6 @@
 ### The officer
 
 - An officer votes only if they're on the election's roll.
-- Data from an earlier version may have several officers. They all stay until a start names one of
-  them, or a new one.
 - An officer is replaced before the service listens, so that stands even if its port is then in use.
 
 ### Repeated requests

@@ -174,10 +174,9 @@ An account's name has 1 to 64 bytes, in any script, and may have spaces and punc
 - A name with an invisible character, or a space at either end.
 - A name that can't be one part of a path, such as `a/b` or `..`.
 
-An account that already joined under an email address still logs in, and can claim a place with a code.
-To be enrolled by name or be a helper, its owner has to join again under another name. `OFFICER_NAME`
-may be an email address, and that account works like any other. Enrolling any other address, or naming
-one as a helper, gets 400 `no_account` with a message that says why, whether or not it has an account.
+`OFFICER_NAME` may be an email address, and that account works like any other. Enrolling any other
+address, or naming one as a helper, gets 400 `no_account` with a message that says why, whether or not
+it has an account.
 
 Membership numbers, and the names of candidates, regions and groups, are shown as they were typed. In
 comparing them, case, invisible characters and the kind and number of spaces between words are ignored.
@@ -187,8 +186,6 @@ U+02BC count as `'`.
 - **`K001` and `K-001` still differ,** and so do other look-alikes, such as `O` and `0`. Each would get
   its own place on a roll.
 - A candidate's region and groups have to be spelled exactly as in the constitution.
-- A saved election that already has two spellings of one number or name keeps both. Renew or cancel
-  either number under its own spelling.
 
 ## What a result shows
 
@@ -213,7 +210,6 @@ No rule can hide everything:
 - **The remaining loads** can show exactly how many of a candidate's supporters approved an earlier
   winner. If that's all or none of them, it's known of anyone who's known to be a supporter, such as
   the candidate.
-- **A result that was already out** before loads were withheld never changes, and keeps all of them.
 
 ## Limits
 
@@ -310,8 +306,7 @@ Only tested:
 
 ### What's saved
 
-Proved for every route and job, if the data folder began empty under this version. Data that an earlier
-version saved isn't checked against these.
+These are proved for every route and job, if the data folder began empty under this version:
 
 - Voting never opens on a field that has too few candidates, can't meet the guarantees or is too
   tangled to count.
@@ -341,9 +336,7 @@ Proved for every route and job, and checked again at each change:
 
 Only tested:
 
-- That a membership number is on a roll only once. A roll that an earlier version saved may still have
-  numbers that differ just in spacing, invisible characters, dashes or apostrophes. A script tries such
-  pairs of dashes and apostrophes, on data from that version.
+- That a membership number is on a roll only once.
 - That whoever can join can be enrolled, be a helper and vote under that name, and that a refused
   sign-up saves nothing. A test tries generated names.
 
@@ -412,3 +405,26 @@ Only tested:
 Ballots are private from other users and from officers, but not from whoever can read the data
 folder. The log shows who made each change, and not whom they approved. "What a result shows", above,
 says what the result can still give away.
+
+## Data from earlier versions
+
+If you start with an empty data folder, none of this applies to you. The service opens data that an
+earlier version saved, and keeps some things in it that it would now refuse.
+
+- **There may be several officers.** They all stay until a start names one of them, or a new one.
+- **An account may have an email address as its name.** It still logs in, and can claim a place with a
+  code. It then votes, and is struck off, under that name. To be enrolled by name or be a helper, its
+  owner has to join again under another name.
+- **An election may have two spellings of one number or name,** which differ just in spacing, invisible
+  characters, dashes or apostrophes. It keeps both.
+  - Renew or cancel either number under its own spelling. A third spelling gets 404, since either could
+    be meant. Once one of the pair is gone, any spelling means the other.
+  - An amendment may keep such a pair of regions or groups, but can't add to it.
+- **A result that was already out never changes.** If it came out before loads were withheld, it keeps
+  all of them.
+- **The data isn't checked against the first list under "What's saved".** Those proofs assume a folder
+  that began empty under this version.
+
+How the service treats such data is only tested. The script test/upgrade.py opens data from two earlier
+builds, which has two officers, published results, and pairs that differ in dashes and apostrophes.
+Other tests make accounts that have email addresses.
