@@ -46,9 +46,6 @@
 
 ### The roll and its codes
 
-- A member is whoever a returning officer enrolls by name, or whoever claims an invited number with
-  its code. The officer has to check, outside the service, that the account is that person's, or that
-  the code reaches them.
 - Once voting is open, there's no cure for a member who is left off the roll or who forgets their
   password, though a helper they've already named can still cast their ballot. An officer who could add
   members or reset passwords could also add or take over ballots.
@@ -64,7 +61,7 @@
 - A new ballot replaces the member's earlier one. A blank ballot counts toward turnout, a number
   that's repeated counts once, and a number that isn't a candidate's gets the ballot refused.
 - A member has one helper at a time in each election, and can change them at any stage. A helper
-  needs an account but not a place on the roll, isn't asked first, and may help many members.
+  isn't asked first, and may help many members.
 - A helper can't read, replace or withdraw a ballot that the member cast alone. The refusal `cast_alone`
   tells them that the member has voted, but not how. To get help after that, the member withdraws the
   ballot first.
@@ -76,7 +73,6 @@
   disability group that they belong to. A guarantee is a minimum, never a cap.
 - A candidate whom nobody approved can win, but only when no approved candidate can take the seat.
   So every seat is filled and every guarantee met, even if nobody votes. There's no quorum.
-- Ties are broken by lots, which are drawn and shown when voting opens.
 - A candidate who is passed over is listed once, at that seat, and isn't in line for a later one.
 - Where the explanation says that someone was tied but came later in the lots, and they couldn't have
   taken that seat anyway, its next sentence says so. They aren't listed as passed over at that seat.

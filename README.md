@@ -1,17 +1,56 @@
 # Representative Council Election
 
-An HTTP service that elects a council from approval ballots by Phragmén's method, with guaranteed
-places for regions and disability groups. Members vote privately, alone or through a helper they've
-named, and the count is explained in plain sentences. SPEC.md is the brief. NOTES.md has the rules.
+This HTTP service elects the council of a Kenyan disability rights group, so that it reflects the whole
+membership. Each member privately approves any number of candidates. The service fills the seats
+proportionally, keeps the places that are guaranteed to regions and disability groups, and explains the
+count in plain sentences.
 
-## Running it
+SPEC.md is the owner's brief, and NOTES.md has the rules. AGENTS.md is for whoever changes the code.
 
-`stet build` writes the program to tmp/main. These settings name the returning officer:
+## Who takes part
+
+Anyone can make an account, but an account alone has no vote.
+
+- **The officer,** or returning officer, runs every election. They set it up, decide who may vote, and
+  open and close voting. They can't read anyone else's ballot unless they cast it as that member's helper.
+- **A member** is someone who has a place on an election's **roll,** which is its list of voters. Each
+  place has a membership number and one ballot. Either the officer enrolls a member's account by name,
+  or the member claims their place with a code from the officer. The officer has to check, outside the
+  service, that the account is that person's, or that the code reaches them.
+- **A helper** is someone whom a member has named to cast that member's ballot. A helper needs an
+  account, but not a place on the roll, and gets no vote of their own by helping.
+
+## How the seats are filled
+
+An election's **constitution** gives its title, its number of seats, and how many of those are
+guaranteed to each region and disability group. Voting can't open unless the candidates can meet those
+guarantees.
+
+The count fills one seat at a time, by Phragmén's method. Each seat has a cost of 1, which is shared by
+the voters who approved its winner. What a voter has paid so far is their **load.** A winner's supporters
+share the cost so that they all end up with the same load, and each seat is offered first to the
+candidate for whom that load would be lightest. That favors the voters who aren't yet represented.
+
+For example, ten voters approve both Amina and Baraka, and six approve only Chebet. If Amina takes the
+first seat, each of the ten has a load of 1/10. Electing Baraka would raise that to 2/10, while Chebet's
+six would carry only 1/6 each. So Chebet takes the second seat.
+
+Ties, such as Amina's with Baraka for that first seat, are broken by the **lots.** Those are the
+candidates in a random order, which is drawn and shown when voting opens. Whoever is earlier wins a tie.
+
+A candidate is **passed over** if electing them would make the guarantees impossible to meet. The seat
+is then offered to the next in line.
+
+## Running an election
+
+Run `stet build`, which writes the program to tmp/main. Then start it, with a name and a password for
+the officer:
 
     OFFICER_NAME=officer OFFICER_PASSWORD='a long password' tmp/main
 
 It listens on `HOST` (127.0.0.1) and `PORT` (8080), and saves its data in the folder `DATA` (data).
-Here's a whole election, in another terminal:
+The commands below hold a whole election, in which Ann is the only member and Hal is her helper. Run them
+in another terminal, on a service whose data folder is new. They need Python 3, and curl 7.82 or later.
 
 ```sh
 api=http://127.0.0.1:8080
@@ -38,15 +77,12 @@ sleep 1
 call $ann GET $e/result ''
 ```
 
-The result's `explanation` has paragraphs such as this one:
+Baraka and Chebet win, since it takes both of them to meet the guarantees. The result's `explanation`
+has paragraphs such as this one:
 
 > Amina is next in line for seat 1, but is passed over. Amina was approved by 1 voter. Electing
 > Amina would leave only 1 seat, and it would take 2 to fill the guaranteed places that remain: 1
 > for the Coast region and 1 for the Deaf group.
-
-The log goes to standard error. Each signed-in request for a change gets an `audit: attempt` line, with
-the caller's id, and `election="…"` if its path names an election that exists. Any other id is left out,
-since it may be a code, and so is a refused host name that has 16 digits or more.
 
 ## An election with codes
 
@@ -135,6 +171,12 @@ The service says why and exits with 2, and no account changes, if the name is an
 (a former officer's included), or if it's new and either it or its password is refused, or there's no
 password.
 
+## The log
+
+The log goes to standard error. Each signed-in request for a change gets an `audit: attempt` line, with
+the caller's id, and `election="…"` if its path names an election that exists. Any other id is left out,
+since it may be a code, and so is a refused host name that has 16 digits or more.
+
 ## Routes
 
 An election's `stage` goes from `draft` to `open` to `closed`. Below, `…` stands for
@@ -160,8 +202,8 @@ An election's `stage` goes from `draft` to `open` to `closed`. Below, `…` stan
 | Member | `GET`, `PUT`, `DELETE …/helper` | Shows, names or dismisses their helper |
 | Helper | `GET …/helping` | Lists the members who have named them |
 | Member or helper | `GET`, `PUT`, `DELETE …/ballots/:member` | Shows, casts or withdraws that member's ballot |
-| All three | `GET …` | Shows the constitution, the candidates with their numbers, and the lots |
-| All three | `GET …/result` | Shows the seats and the explanation, or 409 `counting` until they're ready |
+| Officer, member or helper | `GET …` | Shows the constitution, the candidates with their numbers, and the lots |
+| Officer, member or helper | `GET …/result` | Shows the seats and the explanation, or 409 `counting` until they're ready |
 
 ## Names
 
@@ -235,7 +277,10 @@ hour, and none is ever removed. In time that could fill the memory.
   the member changes their password can be shown a ballot that's cast in that time. A change that's held
   back gets 401.
 
-A field of over 20 candidates may be too tangled to open, even if its guarantees are easy to meet.
+An election's candidates are called its field. A field is too tangled if it could fill the guarantees in
+too many ways to check them all, and then voting can't open. That may happen to a field of over 20
+candidates, even if its guarantees are easy to meet.
+
 The check on the guarantees is an exact search, which is limited to about a million partial
 councils. Any field of up to 20 candidates fits, and so do most larger ones: a trial with 100
 candidates, 47 regions and 13 groups, at one place each, took milliseconds. A trial with 50
@@ -249,14 +294,17 @@ explanation mentions takes one more search, so a count that has many can take tw
 
 ## What's proved, and what's only tested
 
+What's **proved** has been checked by `stet prove` for every possible input. What's **only tested** has
+been tried on examples, many of them random, by `stet test --scripts`.
+
 The proofs trust sign-in to say who is calling, and the store to keep what's saved. Unless it says
 otherwise below, it's only tested that valid requests are accepted, that they save what was sent, and
 that replies show what's saved. That includes the reply that gives the result.
 
 ### The count
 
-Proved of every count that finishes, whatever the election and its ballots. The claims are on `decide`
-in src/outcome.stet.
+These are proved of every count that finishes, whatever the election and its ballots. The claims are on
+`decide` in src/outcome.stet.
 
 - Each seat has a different winner who was standing, and the council has every place that the
   constitution guarantees to a region or a group.
@@ -269,14 +317,14 @@ in src/outcome.stet.
 - The result gives the number of ballots that were counted, and how many approved each winner and
   each candidate whom it lists as passed over.
 
-Proved of each separate step between a ballot and the result, however many members vote:
+These are proved of each separate step between a ballot and the result, however many members vote:
 
 - The check on a ballot refuses it exactly when one of its numbers isn't a candidate's.
 - Storing a ballot keeps exactly the numbers that were marked.
 - The count is handed each of the election's stored ballots once, with its stored marks, and no other.
 - What the count returns is saved unchanged.
 
-Only tested:
+These things are only tested:
 
 - That the explanation is right, that the result writes each load correctly, and that it lists everyone
   who was passed over, in order. Tests compare these, and the withheld loads, with a separate recount
@@ -291,11 +339,11 @@ Only tested:
 
 ### Opening
 
-Proved: unless it reports that a field is too tangled, the check before voting finds a problem exactly
-when the roll is empty, there are too few candidates for the seats, or no council could meet the
+It's proved that, unless it reports that a field is too tangled, the check before voting finds a problem
+exactly when the roll is empty, there are too few candidates for the seats, or no council could meet the
 guarantees.
 
-Only tested:
+These things are only tested:
 
 - Which guarantees the report names, and which fields count as too tangled. That includes the rule that
   regions and groups of 0 places don't make one so, which is tried on random large fields.
@@ -319,7 +367,7 @@ These are proved for every route and job, if the data folder began empty under t
 - Once voting opens, no membership number joins or leaves the roll, and every member keeps theirs,
   unless they claimed it and give it back themselves before closing.
 
-Proved for every route and job, and checked again at each change:
+These are proved for every route and job, and checked again at each change:
 
 - A ballot changes only while voting is open, for a member on the roll, and by that member or their
   current helper. A helper never changes one that the member cast. Only a member names their helper.
@@ -334,7 +382,7 @@ Proved for every route and job, and checked again at each change:
   - An account gives back the place that it claimed. The place keeps its code, and the account is left
     with no ballot or helper there.
 
-Only tested:
+These things are only tested:
 
 - That a membership number is on a roll only once.
 - That whoever can join can be enrolled, be a helper and vote under that name, and that a refused
@@ -342,7 +390,7 @@ Only tested:
 
 ### Codes
 
-Proved of `give_place` and `free_place` in src/claims.stet:
+These are proved of `give_place` and `free_place` in src/claims.stet:
 
 - Claiming gives only the place that matches a code's hash, and never one that another account holds.
   It changes no other place.
@@ -350,7 +398,7 @@ Proved of `give_place` and `free_place` in src/claims.stet:
   their place and helper, and so does the caller in other elections.
 - If either is refused, nothing changes.
 
-Only tested:
+These things are only tested:
 
 - That nobody can take an unclaimed place without sending its code. The proof doesn't say where the hash
   comes from, or that no other route gives out places.
@@ -368,15 +416,15 @@ Only tested:
 
 ### The officer
 
-Only tested, on random series of restarts: that only the last account to be named is an officer, that
-a former one gets a stranger's reply from every route about an election that they take no part in,
+It's only tested, on random series of restarts, that only the last account to be named is an officer,
+that a former one gets a stranger's reply from every route about an election that they take no part in,
 and that a refused start saves nothing. Another test crashes the service as it replaces an officer,
 and finds either the old one or the new one. The compiler checks that only src/officers.stet calls
 `members.set_role`.
 
 ### Privacy
 
-Proved: only two functions can read whom a stored ballot approves, and each has one caller.
+It's proved that only two functions can read whom a stored ballot approves, and each has one caller.
 That doesn't stop other code from comparing a ballot with a guess, by `==`. None does.
 
 - One is for `GET …/ballots/:member`. Whom a ballot approves makes no difference to that reply or its
@@ -384,11 +432,11 @@ That doesn't stop other code from comparing a ballot with a guess, by `==`. None
   the route to pass on who is asking.
 - The other feeds the count, and checks on every call that voting has closed.
 
-Also proved, of each new result: `seats` has a load exactly where a candidate has five approvals or
+It's also proved that a new result's `seats` has a load exactly where a candidate has five approvals or
 more, and nobody with one to four has won that seat or an earlier one. The code that writes the
 explanation is never given a withheld load of a winner, or of anyone who is passed over.
 
-Only tested:
+These things are only tested:
 
 - That the explanation withholds the load of whoever came next by the same rule. The proof takes their
   number of approvals on trust.
