@@ -12,7 +12,8 @@ SPEC.md is the owner's brief, and NOTES.md has the rules. AGENTS.md is for whoev
 Anyone can make an account, but an account alone has no vote.
 
 - **The officer,** or returning officer, runs every election. They set it up, decide who may vote, and
-  open and close voting. They can't read anyone else's ballot unless they cast it as that member's helper.
+  open and close voting. The service shows them nobody else's ballot, unless they cast it as that
+  member's helper.
 - **A member** is someone who has a place on an election's **roll,** which is its list of voters. Each
   place has a membership number and one ballot. Either the officer enrolls a member's account by name,
   or the member claims their place with a code from the officer. The officer has to check, outside the

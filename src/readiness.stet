@@ -58,7 +58,8 @@ fn describe(lineup: Lineup, obstacle: Obstacle) -> Problem {
     }
     :short(guarantee) => Problem {
       code: "shortage",
-      message: "{promise(lineup, guarantee)}, but {say_how_many_stand(field.supply(guarantee))} from it.",
+      message: "{promise(lineup, guarantee)}, "
+        + "but {say_how_many_stand(field.supply(guarantee))} from it.",
     }
     :conflict(guarantees, seats_needed) => {
       places = list_places(lineup, guarantees.map(g => (g, Int(field.places[g]))))
